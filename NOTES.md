@@ -1,0 +1,14 @@
+# Notes
+
+## Open questions about the spec
+- **What is the price weighed against?** The spec says that small items are duplicated when hoisting would burden too many others. If a burden and a copy were both charged by size, the size would cancel out, and small items would fare like large ones. So a copy is charged by its size, and a burden by the leaf. A caller can add a charge for a burden's size too.
+- **Where does an item go if nobody needs it?** The spec places "every item", but such an item has no lowest node, and would only be a burden. It gets no home, and doesn't pull up what it depends on.
+- **Does a leaf's inherited load include what's placed at the leaf itself?** The two are reported separately.
+
+## Rules that must always hold
+1. Every node finds each item that it needs at itself or an ancestor.
+2. Every copy of an item finds that item's dependencies at its own node or an ancestor.
+3. No item appears twice on one path from the root.
+4. With duplication forbidden, an item has one home, at the lowest common ancestor of everything that needs it.
+5. With a price, no placement that keeps rules 1 to 3 costs less than the one that's returned.
+6. The report is true: a leaf's load is the size of what's on its path, and each copy is at the lowest common ancestor of the users that are said to have forced it there.
