@@ -67,6 +67,13 @@ pub fn Tree.common_ancestor(self, first: Size, second: Size) -> Size {
   node
 }
 
+// Returns the lowest node that covers them all, or none if there are no nodes.
+pub fn Tree.ancestor_of_all(self, nodes: [Size]) -> Size? {
+  var ancestor = try nodes.first()
+  for node in nodes { ancestor = @common_ancestor(ancestor, node) }
+  ancestor
+}
+
 // Returns those of the nodes that have none of the others above them, once each and in order.
 pub fn Tree.topmost(self, take nodes: List<Size>) -> List<Size> {
   nodes.sort()
