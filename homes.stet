@@ -4,12 +4,14 @@ pub module
 
 import ./parts/groups
 import ./parts/input
+import ./parts/loads
 import ./parts/placing
 
 pub type Node = input.Node
 pub type Item = input.Item
 pub type Problem = input.Problem
 pub type Unknown = input.Unknown
+pub type Load = loads.Load
 
 // One copy of an item.
 pub data Home { node: Text }
@@ -17,6 +19,8 @@ pub data Home { node: Text }
 pub data Plan {
   // Every item's copies, by the item's name. An item that nobody needs has none.
   homes: Map<Text, List<Home>>,
+  // What each leaf carries, by the leaf's name.
+  loads: Map<Text, Load>,
 }
 
 // Finds a home for every item. The nodes and the items can come in any order.
@@ -31,5 +35,6 @@ pub fn place(nodes: [Node], items: [Item]) -> Plan fails Problem {
       group_homes[grouping.group_of[index]].map(node => Home { node: numbered.node_names[node] })
   }
 
-  Plan { homes }
+  leaves = loads.of_leaves(numbered.tree, grouping.groups, group_homes)
+  Plan { homes, loads: Map.of(leaves, ((leaf, load)) => (numbered.node_names[leaf], load)) }
 }

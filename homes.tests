@@ -59,3 +59,30 @@ test "an item that nobody needs has no home, and doesn't pull up its dependencie
   plan = place(site([("cart", "x")]), items)
   expect plan.nodes_of("unused").is_empty() and plan.nodes_of("x") == ["cart"]
 }
+
+test "a leaf carries what's at its ancestors, whether or not it needs it" {
+  items = [
+    Item { name: "dates", size: 1 },
+    Item { name: "money", size: 20 },
+    Item { name: "cards", size: 300 },
+  ]
+
+  needs = [("cart", "dates"), ("blog", "dates"), ("shop", "money"), ("checkout", "cards")]
+  loads = place(site(needs), items).loads
+  expect loads.keys() == ["cart", "checkout", "blog", "about"]
+  expect loads["cart"] == Load { inherited: 21, own: 0 }
+  expect loads["checkout"] == Load { inherited: 21, own: 300 }
+  expect loads["about"] == Load { inherited: 1, own: 0 }
+}
+
+test "a root by itself is a leaf" {
+  plan = place([Node { name: "app", needs: ["x"] }], [Item { name: "x", size: 7 }])
+  expect plan.loads["app"] == Load { inherited: 0, own: 7 }
+}
+
+test "sizes are refused only if their total would overflow" {
+  items = List.filled_by(128, index => Item { name: "{index}", size: 1 << 56 })
+  nodes = [Node { name: "app", needs: items[1..].map(item => item.name) }]
+  expect place(nodes, items) fails :sizes_too_large
+  expect place(nodes, items[1..]).loads["app"].own == 127 << 56
+}

@@ -4,6 +4,8 @@ import ./input { Numbered }
 
 pub data Group {
   items: List<Size>,
+  // The total size of the items.
+  size: Int,
   // The nodes that need one of the items.
   needed_at: List<Size>,
   // The other groups that depend on this one. They all come before it.
@@ -17,9 +19,11 @@ pub fn find(numbered: Numbered) -> Grouping {
 
   // Components come with dependencies first, and groups are the other way round.
   group_of = components.labels.map(label => Size(components.count - 1 - label))
-  var groups = List.filled(components.count, Group { items: [], needed_at: [], dependents: [] })
+  empty = Group { items: [], size: 0, needed_at: [], dependents: [] }
+  var groups = List.filled(components.count, empty)
   for item, group in group_of {
     groups[group].items.push(item)
+    groups[group].size += numbered.sizes[item]
     groups[group].needed_at.extend(numbered.needed_at[item])
     for dependency in numbered.dependencies.successors(item) {
       if group_of[dependency] != group { groups[group_of[dependency]].dependents.push(group) }

@@ -22,6 +22,7 @@ pub type Problem =
   | no_root
   | two_roots(Text, Text)
   | cut_off(Text)
+  | sizes_too_large
 
 pub Problem is Shown {
   fn text(self) -> Text {
@@ -34,6 +35,7 @@ pub Problem is Shown {
       :no_root => "the tree needs a root, which is a node with no parent"
       :two_roots(first, second) => "neither \"{first}\" nor \"{second}\" has a parent"
       :cut_off(name) => "the parents of node \"{name}\" go round in a cycle"
+      :sizes_too_large => "the items' total size doesn't fit in 64 bits"
     }
   }
 }
@@ -42,6 +44,8 @@ pub Problem is Shown {
 pub data Numbered {
   tree: Tree,
   node_names: List<Text>,
+  // Their total fits in an Int, and so does any load, since no item is on a path twice.
+  sizes: List<Size>,
   // For each item, the nodes that name it in their needs.
   needed_at: List<List<Size>>,
   // An edge from each item to each one that it needs.
@@ -50,10 +54,11 @@ pub data Numbered {
 
 pub fn number(nodes: [Node], items: [Item]) -> Numbered fails Problem {
   (tree, order) = read_tree(nodes)
-  var item_numbers = Map<Str, Size>()
+  var item_numbers = Map<Str, Size>(), total_size = 0
   for index, item in items {
     if item_numbers.has(item.name) { fail :repeated_item(item.name) }
     item_numbers[item.name] = index
+    total_size = total_size.checked_add(item.size) else fail :sizes_too_large
   }
 
   var needed_at = List.filled(items.size, List<Size>())
@@ -76,7 +81,8 @@ pub fn number(nodes: [Node], items: [Item]) -> Numbered fails Problem {
     dependencies.end_node()
   }
 
-  Numbered { tree, node_names: order.map(index => nodes[index].name), needed_at, dependencies }
+  node_names = order.map(index => nodes[index].name)
+  Numbered { tree, node_names, sizes: items.map(item => item.size), needed_at, dependencies }
 }
 
 // Returns the tree, and the index in `nodes` of each of its nodes.

@@ -54,6 +54,8 @@ fn jump_pointers(parents: [Size]) -> List<Size> {
 
 pub fn Tree.size(self) -> Size { @parents.size }
 
+pub fn Tree.is_leaf(self, node: Size) -> Bool { @ends[node] == node + 1 }
+
 // Whether `upper` is `lower` or one of its ancestors.
 pub fn Tree.covers(self, upper: Size, lower: Size) -> Bool { upper <= lower < @ends[upper] }
 
