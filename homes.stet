@@ -6,15 +6,16 @@ import ./parts/groups
 import ./parts/input
 import ./parts/loads
 import ./parts/placing
+import ./parts/reasons
 
 pub type Node = input.Node
 pub type Item = input.Item
 pub type Problem = input.Problem
 pub type Unknown = input.Unknown
 pub type Load = loads.Load
-
-// One copy of an item.
-pub data Home { node: Text }
+pub type Home = reasons.Home
+pub type User = reasons.User
+pub type ItemCopy = reasons.ItemCopy
 
 pub data Plan {
   // Every item's copies, by the item's name. An item that nobody needs has none.
@@ -28,13 +29,9 @@ pub fn place(nodes: [Node], items: [Item]) -> Plan fails Problem {
   numbered = input.number(nodes, items)
   grouping = groups.find(numbered)
   group_homes = placing.without_copies(numbered.tree, grouping.groups)
-
-  var homes = Map<Text, List<Home>>()
-  for index, item in items {
-    homes[item.name] =
-      group_homes[grouping.group_of[index]].map(node => Home { node: numbered.node_names[node] })
-  }
-
   leaves = loads.of_leaves(numbered.tree, grouping.groups, group_homes)
-  Plan { homes, loads: Map.of(leaves, ((leaf, load)) => (numbered.node_names[leaf], load)) }
+  Plan {
+    homes: reasons.explain(items, numbered, grouping, group_homes),
+    loads: Map.of(leaves, ((leaf, load)) => (numbered.node_names[leaf], load)),
+  }
 }

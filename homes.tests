@@ -86,3 +86,29 @@ test "sizes are refused only if their total would overflow" {
   expect place(nodes, items) fails :sizes_too_large
   expect place(nodes, items[1..]).loads["app"].own == 127 << 56
 }
+
+fn Plan.reasons_for(self, item: Str) -> List<Text> {
+  @homes[item].map(home => home.forced_by.map(user => "{user}").join(", "))
+}
+
+test "a copy is forced up by its users, apart from those that are below another" {
+  items = [Item { name: "money", size: 1, needs: ["digits"] }, Item { name: "digits", size: 1 }]
+  needs = [("cart", "money"), ("checkout", "money"), ("cart", "digits"), ("blog", "digits")]
+  plan = place(site(needs), items)
+  expect plan.reasons_for("money") == ["cart, checkout"]
+  forced_by: List<User> = [:item(ItemCopy { name: "money", node: "shop" }), :node("blog")]
+  expect plan.homes["digits"] == [Home { node: "app", forced_by }]
+}
+
+test "the members of a cycle don't only blame each other" {
+  items = [Item { name: "x", size: 1, needs: ["y"] }, Item { name: "y", size: 1, needs: ["x"] }]
+  plan = place(site([("cart", "x"), ("blog", "y")]), items)
+  expect plan.reasons_for("x") == ["cart, y at app"]
+  expect plan.reasons_for("y") == ["blog, x at app"]
+}
+
+test "a need counts once however often it's named, and an item isn't its own user" {
+  items = [Item { name: "x", size: 1, needs: ["y", "x", "y"] }, Item { name: "y", size: 1 }]
+  plan = place(site([("cart", "x"), ("cart", "x")]), items)
+  expect plan.reasons_for("x") == ["cart"] and plan.reasons_for("y") == ["x at cart"]
+}

@@ -46,9 +46,9 @@ pub data Numbered {
   node_names: List<Text>,
   // Their total fits in an Int, and so does any load, since no item is on a path twice.
   sizes: List<Size>,
-  // For each item, the nodes that name it in their needs.
+  // For each item, the nodes that name it in their needs, once each.
   needed_at: List<List<Size>>,
-  // An edge from each item to each one that it needs.
+  // An edge from each item to each other one that it needs, with no repeats.
   dependencies: Graph,
 }
 
@@ -70,12 +70,19 @@ pub fn number(nodes: [Node], items: [Item]) -> Numbered fails Problem {
     }
   }
 
+  for edit users in needed_at { users.dedup() }
+
   var dependencies = Graph.new()
-  for item in items {
-    for name in item.needs {
-      dependency =
-        item_numbers.get(name) else fail :unknown_dependency(Unknown { name, named_by: item.name })
-      dependencies.add(dependency)
+  for index, item in items {
+    var needed = item.needs.map(name => {
+      item_numbers.get(name)
+        else fail Problem.unknown_dependency(Unknown { name, named_by: item.name })
+    })
+
+    needed.sort()
+    needed.dedup()
+    for dependency in needed {
+      if dependency != index { dependencies.add(dependency) }
     }
 
     dependencies.end_node()
