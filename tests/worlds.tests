@@ -1,0 +1,90 @@
+// Random inputs, and the spec's words for them. Nothing here calls the package's code.
+import homes { Item, Node, Plan }
+import random
+
+// Nodes and items are named by their numbers. A parent's number is less than its child's.
+pub data World {
+  parents: List<Int?>,
+  needs: List<List<Int>>,
+  sizes: List<Size>,
+  dependencies: List<List<Int>>,
+}
+
+pub fn random_world(edit rng: random.Rng, node_count: Size, item_count: Size) -> World {
+  var parents: List<Int?> = [none]
+  for node in 1..node_count { parents.push(rng.below(node)) }
+
+  // A need near the root leaves little to decide, so leaves get most of them.
+  needs = List.filled_by(node_count, node => {
+    some_of(edit rng, item_count, if parents.has(node) { 0.04 } else { 0.35 })
+  })
+
+  density = rng.float() * 1.5 / F64(item_count)
+  World {
+    parents,
+    needs,
+    sizes: List.filled_by(item_count, _ => Size(rng.below(8))),
+    dependencies: List.filled_by(item_count, _ => some_of(edit rng, item_count, density)),
+  }
+}
+
+fn some_of(edit rng: random.Rng, count: Size, chance: F64) -> List<Int> {
+  List.filled_by(count, index => Int(index)).filter(_ => rng.chance(chance))
+}
+
+fn names(numbers: [Int]) -> List<Text> { numbers.map(number => "{number}") }
+
+pub fn number(name: Str) -> Int { name.to_int() else panic("every name is a number") }
+
+pub fn World.nodes(self) -> List<Node> {
+  List.filled_by(@parents.size, node => Node {
+    name: "{node}",
+    parent: @parents[node].map(parent => "{parent}"),
+    needs: names(@needs[node]),
+  })
+}
+
+pub fn World.items(self) -> List<Item> {
+  List.filled_by(@sizes.size, item => Item {
+    name: "{item}",
+    size: @sizes[item],
+    needs: names(@dependencies[item]),
+  })
+}
+
+// The nodes of each item's copies, in order.
+pub fn World.homes_in(self, plan: Plan) -> List<List<Int>> {
+  List.filled_by(@sizes.size, item => plan.homes["{item}"].map(home => number(home.node)).sorted())
+}
+
+pub fn World.all_nodes(self) -> List<Int> { List.filled_by(@parents.size, node => Int(node)) }
+
+pub fn World.leaves(self) -> List<Int> { @all_nodes().filter(node => not @parents.has(node)) }
+
+pub fn World.is_at_or_above(self, upper: Int, node: Int) -> Bool {
+  upper == node or (@parents[node] is some(parent) and @is_at_or_above(upper, parent))
+}
+
+// Whether a node finds an item with these homes.
+pub fn World.finds(self, node: Int, homes: [Int]) -> Bool {
+  homes.any(home => @is_at_or_above(home, node))
+}
+
+pub fn World.lowest_common_ancestor(self, nodes: [Int]) -> Int? {
+  if nodes.is_empty() { return none }
+  @all_nodes().filter(upper => nodes.all(node => @is_at_or_above(upper, node))).max()
+}
+
+// The nodes that need an item, by name or through other items.
+pub fn World.all_needing(self, item: Int) -> List<Int> {
+  var leading_to: List<Int> = [item], at = 0
+  while at < leading_to.size {
+    for other, needed in @dependencies {
+      if needed.has(leading_to[at]) { leading_to.push_unique(other) }
+    }
+
+    at += 1
+  }
+
+  @all_nodes().filter(node => @needs[node].any(need => leading_to.has(need)))
+}
