@@ -1,0 +1,47 @@
+import random
+
+fn chosen(gains: [Int], requires: [List<Int>]) -> List<Int> {
+  is_chosen = best(gains, Graph.of_lists(requires))
+  List.filled_by(gains.size, option => Int(option)).filter(option => is_chosen[option])
+}
+
+test "gains can pay together for a loss that neither could pay alone" {
+  expect chosen([-5, 3, 3], [[], [0], [0]]) == [0, 1, 2]
+  expect chosen([-5, 3, 1], [[], [0], [0]]).is_empty()
+}
+
+test "a tie goes to the larger set" {
+  expect chosen([-5, 5, 0], [[], [0], []]) == [0, 1, 2]
+  expect chosen([], []).is_empty()
+}
+
+test "gains can be as large as an Int allows" {
+  most = Int.max_value()
+  expect chosen([-most, most - 1, 1], [[], [0], [1]]) == [0, 1, 2]
+  expect chosen([-most, -most, most], [[], [], [0, 1]]).is_empty()
+}
+
+fn best_by_trying_all(gains: [Int], requires: [List<Int>]) -> List<Int> {
+  options = List.filled_by(gains.size, option => Int(option))
+  var winner = List<Int>()
+  for bits in 0..1 << gains.size {
+    set = options.filter(option => ((bits >> option) & 1) == 1)
+    if not set.all(option => requires[option].all(other => set.has(other))) { continue }
+    score = (set.sum(option => gains[option]), set.size)
+    if score > (winner.sum(option => gains[option]), winner.size) { winner = set }
+  }
+
+  winner
+}
+
+test "it finds the set that trying them all does" {
+  for seed in 0..1000 {
+    var rng = random.new(seed)
+    gains = List.filled_by(1 + seed % 9, _ => rng.below(13) - 6)
+    requires = List.filled_by(gains.size, option => {
+      List.filled_by(option, other => Int(other)).filter(_ => rng.chance(0.3))
+    })
+
+    expect chosen(gains, requires) == best_by_trying_all(gains, requires)
+  }
+}
