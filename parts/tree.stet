@@ -8,6 +8,8 @@ pub type Tree {
   ends: List<Size>,
   // An ancestor of each node, spaced so that any climb takes a logarithmic number of steps.
   jumps: List<Size>,
+  // How many leaves have a lower number than each node, and then how many there are in all.
+  leaves_before: List<Int>,
 }
   claim @ends.size == @parents.size and @jumps.size == @parents.size
 
@@ -18,7 +20,12 @@ pub fn Tree.new(take parents: List<Size>) -> Tree {
 
   ends = subtree_ends(parents)
   jumps = jump_pointers(parents)
-  Tree { parents, ends, jumps }
+  var leaves_before: List<Int> = [0]
+  for node, end in ends {
+    leaves_before.push(leaves_before[node] + Int(end == node + 1))
+  }
+
+  Tree { parents, ends, jumps, leaves_before }
 }
 
 fn subtree_ends(parents: [Size]) -> List<Size> {
@@ -55,6 +62,11 @@ fn jump_pointers(parents: [Size]) -> List<Size> {
 pub fn Tree.size(self) -> Size { @parents.size }
 
 pub fn Tree.is_leaf(self, node: Size) -> Bool { @ends[node] == node + 1 }
+
+// The number of leaves at or below a node.
+pub fn Tree.leaf_count(self, node: Size) -> Int {
+  @leaves_before[@ends[node]] - @leaves_before[node]
+}
 
 // Whether `upper` is `lower` or one of its ancestors.
 pub fn Tree.covers(self, upper: Size, lower: Size) -> Bool { upper <= lower < @ends[upper] }
