@@ -27,10 +27,11 @@ fn Plan.nodes_of(self, item: Str) -> List<Text> { @homes[item].map(home => home.
 
 test "an item sits at the lowest common ancestor of its users" {
   items = [Item { name: "x", size: 1 }]
-  expect place(site([("cart", "x")]), items).nodes_of("x") == ["cart"]
-  expect place(site([("cart", "x"), ("checkout", "x")]), items).nodes_of("x") == ["shop"]
-  expect place(site([("cart", "x"), ("shop", "x")]), items).nodes_of("x") == ["shop"]
-  expect place(site([("cart", "x"), ("blog", "x")]), items).nodes_of("x") == ["app"]
+  expect place(site([("cart", "x")]), items, :forbidden).nodes_of("x") == ["cart"]
+  expect place(site([("cart", "x"), ("checkout", "x")]), items, :forbidden).nodes_of("x")
+    == ["shop"]
+  expect place(site([("cart", "x"), ("shop", "x")]), items, :forbidden).nodes_of("x") == ["shop"]
+  expect place(site([("cart", "x"), ("blog", "x")]), items, :forbidden).nodes_of("x") == ["app"]
 }
 
 test "an item's dependencies go at least as high as it does" {
@@ -40,7 +41,7 @@ test "an item's dependencies go at least as high as it does" {
     Item { name: "dates", size: 1, needs: ["digits"] },
   ]
 
-  plan = place(site([("cart", "money"), ("blog", "dates")]), items)
+  plan = place(site([("cart", "money"), ("blog", "dates")]), items, :forbidden)
   expect plan.nodes_of("money") == ["cart"] and plan.nodes_of("dates") == ["blog"]
   expect plan.nodes_of("digits") == ["app"]
 }
@@ -50,13 +51,13 @@ test "items that depend on each other share a home" {
     Item { name: "x", size: 1, needs: ["y"] },
     Item { name: "y", size: 1, needs: ["x", "y"] },
   ]
-  plan = place(site([("cart", "x"), ("checkout", "y")]), items)
+  plan = place(site([("cart", "x"), ("checkout", "y")]), items, :forbidden)
   expect plan.nodes_of("x") == ["shop"] and plan.nodes_of("y") == ["shop"]
 }
 
 test "an item that nobody needs has no home, and doesn't pull up its dependencies" {
   items = [Item { name: "unused", size: 1, needs: ["x"] }, Item { name: "x", size: 1 }]
-  plan = place(site([("cart", "x")]), items)
+  plan = place(site([("cart", "x")]), items, :forbidden)
   expect plan.nodes_of("unused").is_empty() and plan.nodes_of("x") == ["cart"]
 }
 
@@ -68,7 +69,7 @@ test "a leaf carries what's at its ancestors, whether or not it needs it" {
   ]
 
   needs = [("cart", "dates"), ("blog", "dates"), ("shop", "money"), ("checkout", "cards")]
-  loads = place(site(needs), items).loads
+  loads = place(site(needs), items, :forbidden).loads
   expect loads.keys() == ["cart", "checkout", "blog", "about"]
   expect loads["cart"] == Load { inherited: 21, own: 0 }
   expect loads["checkout"] == Load { inherited: 21, own: 300 }
@@ -76,15 +77,15 @@ test "a leaf carries what's at its ancestors, whether or not it needs it" {
 }
 
 test "a root by itself is a leaf" {
-  plan = place([Node { name: "app", needs: ["x"] }], [Item { name: "x", size: 7 }])
+  plan = place([Node { name: "app", needs: ["x"] }], [Item { name: "x", size: 7 }], :forbidden)
   expect plan.loads["app"] == Load { inherited: 0, own: 7 }
 }
 
 test "sizes are refused only if their total would overflow" {
   items = List.filled_by(128, index => Item { name: "{index}", size: 1 << 56 })
   nodes = [Node { name: "app", needs: items[1..].map(item => item.name) }]
-  expect place(nodes, items) fails :sizes_too_large
-  expect place(nodes, items[1..]).loads["app"].own == 127 << 56
+  expect place(nodes, items, :forbidden) fails :sizes_too_large
+  expect place(nodes, items[1..], :forbidden).loads["app"].own == 127 << 56
 }
 
 fn Plan.reasons_for(self, item: Str) -> List<Text> {
@@ -94,7 +95,7 @@ fn Plan.reasons_for(self, item: Str) -> List<Text> {
 test "a copy is forced up by its users, apart from those that are below another" {
   items = [Item { name: "money", size: 1, needs: ["digits"] }, Item { name: "digits", size: 1 }]
   needs = [("cart", "money"), ("checkout", "money"), ("cart", "digits"), ("blog", "digits")]
-  plan = place(site(needs), items)
+  plan = place(site(needs), items, :forbidden)
   expect plan.reasons_for("money") == ["cart, checkout"]
   forced_by: List<User> = [:item(ItemCopy { name: "money", node: "shop" }), :node("blog")]
   expect plan.homes["digits"] == [Home { node: "app", forced_by }]
@@ -102,13 +103,81 @@ test "a copy is forced up by its users, apart from those that are below another"
 
 test "the members of a cycle don't only blame each other" {
   items = [Item { name: "x", size: 1, needs: ["y"] }, Item { name: "y", size: 1, needs: ["x"] }]
-  plan = place(site([("cart", "x"), ("blog", "y")]), items)
+  plan = place(site([("cart", "x"), ("blog", "y")]), items, :forbidden)
   expect plan.reasons_for("x") == ["cart, y at app"]
   expect plan.reasons_for("y") == ["blog, x at app"]
 }
 
 test "a need counts once however often it's named, and an item isn't its own user" {
   items = [Item { name: "x", size: 1, needs: ["y", "x", "y"] }, Item { name: "y", size: 1 }]
-  plan = place(site([("cart", "x"), ("cart", "x")]), items)
+  plan = place(site([("cart", "x"), ("cart", "x")]), items, :forbidden)
   expect plan.reasons_for("x") == ["cart"] and plan.reasons_for("y") == ["x at cart"]
+}
+
+// Burdening a leaf costs as much as copying 10 units.
+const ten_a_leaf: Duplication = :priced(Price { per_unit_copied: 1, per_leaf_burdened: 10 })
+
+fn sized(size: Size) -> List<Item> { [Item { name: "x", size }] }
+
+test "a small item is duplicated, and a large one is hoisted" {
+  // At the root, it would burden checkout and about.
+  nodes = site([("cart", "x"), ("blog", "x")])
+  small = place(nodes, sized(19), ten_a_leaf)
+  expect small.nodes_of("x") == ["cart", "blog"] and small.reasons_for("x") == ["cart", "blog"]
+  expect small.loads["about"].inherited == 0
+  expect place(nodes, sized(21), ten_a_leaf).nodes_of("x") == ["app"]
+}
+
+test "a tie goes to fewer copies" {
+  expect place(site([("cart", "x"), ("blog", "x")]), sized(20), ten_a_leaf).nodes_of("x") == ["app"]
+  siblings = site([("cart", "x"), ("checkout", "x")])
+  expect place(siblings, sized(0), ten_a_leaf).nodes_of("x") == ["shop"]
+}
+
+test "an item can be hoisted part of the way" {
+  nodes = site([("cart", "x"), ("checkout", "x"), ("blog", "x")])
+  plan = place(nodes, sized(5), ten_a_leaf)
+  expect plan.nodes_of("x") == ["shop", "blog"]
+  expect plan.reasons_for("x") == ["cart, checkout", "blog"]
+}
+
+test "an item is hoisted only if that pays for hoisting its dependencies" {
+  // At the root, x saves 5, y saves 12, and z loses 15.
+  x = Item { name: "x", size: 25, needs: ["z"] }
+  y = Item { name: "y", size: 32, needs: ["z"] }
+  items = [x, y, Item { name: "z", size: 5 }]
+  for name in ["x", "y"] {
+    alone = place(site([("cart", name), ("blog", name)]), items, ten_a_leaf)
+    expect alone.nodes_of(name) == ["cart", "blog"] and alone.nodes_of("z") == ["cart", "blog"]
+  }
+
+  both =
+    place(site([("cart", "x"), ("blog", "x"), ("cart", "y"), ("blog", "y")]), items, ten_a_leaf)
+  expect ["x", "y", "z"].all(name => both.nodes_of(name) == ["app"])
+}
+
+test "a charge for what's carried keeps a large item from the leaves that don't need it" {
+  price = Price { per_unit_copied: 1, per_leaf_burdened: 0, per_unit_carried: 1 }
+  plan = place(site([("cart", "x"), ("blog", "x")]), sized(1_000_000), :priced(price))
+  expect plan.nodes_of("x") == ["cart", "blog"]
+}
+
+test "costs are refused only if they would overflow" {
+  nodes = site([("cart", "x"), ("blog", "x")])
+  price = Price { per_unit_copied: 127, per_leaf_burdened: 1 }
+  expect place(nodes, sized(1 << 56), :priced(price)).nodes_of("x") == ["app"]
+  expect place(
+    nodes,
+    sized(1 << 56),
+    :priced(Price { ..price, per_unit_copied: 128 }),
+  ) fails :costs_too_large
+  expect place(
+    nodes,
+    sized(1 << 56),
+    :priced(Price { ..price, per_unit_carried: 64 }),
+  ) fails :costs_too_large
+
+  // Each saving fits, but their sum doesn't.
+  items = [Item { name: "x", size: 1 << 56, needs: ["y"] }, Item { name: "y", size: 1 << 56 }]
+  expect place(nodes, items, :priced(price)) fails :costs_too_large
 }

@@ -23,6 +23,8 @@ pub type Problem =
   | two_roots(Text, Text)
   | cut_off(Text)
   | sizes_too_large
+  | costs_too_large
+  | too_many_choices
 
 pub Problem is Shown {
   fn text(self) -> Text {
@@ -36,6 +38,8 @@ pub Problem is Shown {
       :two_roots(first, second) => "neither \"{first}\" nor \"{second}\" has a parent"
       :cut_off(name) => "the parents of node \"{name}\" go round in a cycle"
       :sizes_too_large => "the items' total size doesn't fit in 64 bits"
+      :costs_too_large => "the costs don't fit in 64 bits, so use smaller prices or larger units"
+      :too_many_choices => "there are more than 2^30 choices of home, or links between them"
     }
   }
 }

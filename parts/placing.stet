@@ -13,6 +13,16 @@ pub fn without_copies(tree: Tree, groups: [Group]) -> List<List<Size>> {
   homes
 }
 
+// Puts each group at the topmost of its users and of the nodes that `hoists` has for it.
+pub fn with_copies(tree: Tree, groups: [Group], hoists: [List<Size>]) -> List<List<Size>> {
+  var homes = List<List<Size>>()
+  for index, group in groups {
+    homes.push(tree.topmost(users(group, homes) + hoists[index]))
+  }
+
+  homes
+}
+
 fn users(group: Group, homes: [List<Size>]) -> List<Size> {
   var nodes = copy group.needed_at
   for dependent in group.dependents { nodes.extend(homes[dependent]) }

@@ -1,7 +1,7 @@
 // Checks plans for random inputs against the rules in NOTES.md.
 import homes { Plan, User, place }
 import random
-import ./worlds { World, number, random_world }
+import ./worlds { World, number, random_price, random_world }
 
 fn expect_sound(world: World, plan: Plan) {
   homes = world.homes_in(plan)
@@ -70,7 +70,7 @@ test "with no copies, each item is at the lowest common ancestor of all that nee
   for seed in 0..500 {
     var rng = random.new(seed)
     world = random_world(edit rng, 1 + seed % 20, 1 + seed % 7)
-    plan = place(world.nodes(), world.items())
+    plan = place(world.nodes(), world.items(), :forbidden)
     expect_sound(world, plan)
     expect_true_loads(world, plan)
     expect_true_reasons(world, plan)
@@ -78,5 +78,30 @@ test "with no copies, each item is at the lowest common ancestor of all that nee
       expect nodes.size <= 1
       expect nodes.first() == world.lowest_common_ancestor(world.all_needing(item))
     }
+  }
+}
+
+test "at any price, everyone is served once and the report is true" {
+  for seed in 0..500 {
+    var rng = random.new(seed)
+    world = random_world(edit rng, 1 + seed % 20, 1 + seed % 7)
+    plan = place(world.nodes(), world.items(), :priced(random_price(edit rng)))
+    expect_sound(world, plan)
+    expect_true_loads(world, plan)
+    expect_true_reasons(world, plan)
+  }
+}
+
+test "the order of the nodes and the items doesn't change any home or load" {
+  for seed in 0..200 {
+    var rng = random.new(seed)
+    world = random_world(edit rng, 1 + seed % 20, 1 + seed % 7)
+    price = random_price(edit rng)
+    var nodes = world.nodes(), items = world.items()
+    plan = place(nodes, items, :priced(price))
+    rng.shuffle(edit nodes)
+    rng.shuffle(edit items)
+    shuffled = place(nodes, items, :priced(price))
+    expect world.homes_in(shuffled) == world.homes_in(plan) and shuffled.loads == plan.loads
   }
 }

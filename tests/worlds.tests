@@ -1,5 +1,5 @@
 // Random inputs, and the spec's words for them. Nothing here calls the package's code.
-import homes { Item, Node, Plan }
+import homes { Item, Node, Plan, Price }
 import random
 
 // Nodes and items are named by their numbers. A parent's number is less than its child's.
@@ -25,6 +25,14 @@ pub fn random_world(edit rng: random.Rng, node_count: Size, item_count: Size) ->
     needs,
     sizes: List.filled_by(item_count, _ => Size(rng.below(8))),
     dependencies: List.filled_by(item_count, _ => some_of(edit rng, item_count, density)),
+  }
+}
+
+pub fn random_price(edit rng: random.Rng) -> Price {
+  Price {
+    per_unit_copied: rng.below(4),
+    per_leaf_burdened: rng.below(7),
+    per_unit_carried: if rng.chance(0.25) { 1 } else { 0 },
   }
 }
 
