@@ -1,0 +1,141 @@
+// Compares priced plans with two slow models, which know nothing of forks or groups.
+import graph { Network }
+import homes { Price, place }
+import random
+import ./worlds { World, random_price, random_world }
+
+// One way to place one item.
+data Choice {
+  homes: List<Int>,
+  // A bit for each node that finds the item.
+  served: Int,
+  cost: Int,
+}
+
+fn cost_of(world: World, item: Int, homes: [Int], price: Price) -> Int {
+  needing = world.all_needing(item)
+  burdened =
+    world.leaves().count(leaf => world.finds(leaf, homes) and not world.finds(leaf, needing))
+  size = world.sizes[item]
+  max(homes.size - 1, 0) * size * price.per_unit_copied
+    + burdened * (price.per_leaf_burdened + size * price.per_unit_carried)
+}
+
+// Every set of homes that serves the nodes that name the item, with no home above another.
+fn choices_for(world: World, item: Int, price: Price) -> List<Choice> {
+  nodes = world.all_nodes()
+  var choices = List<Choice>()
+  for bits in 0..1 << nodes.size {
+    homes = nodes.filter(node => ((bits >> node) & 1) == 1)
+    if homes.any(a => homes.any(b => a != b and world.is_at_or_above(a, b))) { continue }
+    if nodes.any(node => world.needs[node].has(item) and not world.finds(node, homes)) { continue }
+    served = nodes.filter(node => world.finds(node, homes)).sum(node => 1 << node)
+    choices.push(Choice { homes, served, cost: cost_of(world, item, homes, price) })
+  }
+
+  choices
+}
+
+// Tries every combination of choices in which each copy finds its dependencies.
+fn cheapest_by_trying_all(world: World, price: Price) -> List<List<Int>> {
+  var placements: List<List<Choice>> = [[]]
+  for item in 0..world.sizes.size {
+    choices = choices_for(world, item, price)
+    placements = placements.flat_map(earlier => {
+      choices.filter(choice => fits(world, earlier, choice)).map(choice => earlier + [choice])
+    })
+  }
+
+  // Lower homes serve fewer nodes, so their bits add up to less.
+  winner = placements.min_by(all => {
+    (all.sum(it => it.cost), all.sum(it => it.homes.size), all.sum(it => it.served))
+  }) else panic("putting everything at the root always works")
+
+  winner.map(choice => choice.homes)
+}
+
+fn fits(world: World, earlier: [Choice], choice: Choice) -> Bool {
+  item = earlier.size
+  for other, theirs in earlier {
+    if world.dependencies[item].has(other) and (choice.served & ~theirs.served) != 0 {
+      return false
+    }
+
+    if world.dependencies[other].has(item) and (theirs.served & ~choice.served) != 0 {
+      return false
+    }
+  }
+
+  true
+}
+
+test "the plan is the best of all placements, ties included" {
+  for seed in 0..600 {
+    var rng = random.new(seed)
+    world = random_world(edit rng, 4 + seed % 4, 1 + seed % 3)
+    price = random_price(edit rng)
+    plan = place(world.nodes(), world.items(), :priced(price))
+    expect world.homes_in(plan) == cheapest_by_trying_all(world, price)
+  }
+}
+
+// For inputs that are too large to try every placement, this cuts a network with a point for every
+// item at every node. The points on the source's side are where the item is found.
+fn cheapest_by_cutting(world: World, price: Price) -> List<List<Int>> {
+  nodes = world.all_nodes()
+  source = nodes.size * world.sizes.size
+  sink = source + 1
+  uncuttable = 1_000_000
+  var edges = List<(Int, Int, Int)>()
+  for item, size in world.sizes {
+    first = item * nodes.size
+    for node in nodes {
+      // A node holds a copy if it finds the item and its parent doesn't.
+      children = nodes.filter(child => world.parents[child] == node)
+      carrying = if children.is_empty() {
+        price.per_leaf_burdened + size * price.per_unit_carried
+      } else {
+        0
+      }
+
+      cost = (1 - children.size) * size * price.per_unit_copied + carrying
+      edges.push(if cost > 0 { (first + node, sink, cost) } else { (source, first + node, -cost) })
+
+      if world.needs[node].has(item) { edges.push((source, first + node, uncuttable)) }
+      for child in children { edges.push((first + node, first + child, uncuttable)) }
+      for needed in world.dependencies[item] {
+        edges.push((first + node, needed * nodes.size + node, uncuttable))
+      }
+    }
+  }
+
+  network = Network.from_edges(sink + 1, edges.map(edge => (edge.0, edge.1)))
+    else panic("every edge joins two points")
+  is_found = network.max_flow(source, sink, edges.map(edge => u32(edge.2))).is_source_side
+  List.filled_by(world.sizes.size, item => {
+    found = nodes.filter(node => is_found[item * nodes.size + node])
+    found.filter(node => not (world.parents[node] is some(parent) and found.has(parent)))
+  })
+}
+
+fn total_cost(world: World, homes: [List<Int>], price: Price) -> Int {
+  var total = 0
+  for item, nodes in homes { total += cost_of(world, item, nodes, price) }
+  total
+}
+
+test "a larger plan costs what a cut of the whole network does" {
+  var mixed_plans = 0
+  for seed in 0..100 {
+    var rng = random.new(seed)
+    world = random_world(edit rng, 40, 25)
+    price = random_price(edit rng)
+    homes = world.homes_in(place(world.nodes(), world.items(), :priced(price)))
+    expect total_cost(world, homes, price)
+      == total_cost(world, cheapest_by_cutting(world, price), price)
+    if homes.any(nodes => nodes == [0]) and homes.any(nodes => nodes.size > 1) { mixed_plans += 1 }
+  }
+
+  // The test would show little if the prices made every decision the same.
+  expect mixed_plans >= 30
+}
