@@ -1,0 +1,90 @@
+// Runs large inputs of three shapes, checks what's known of their answers, and prints the times.
+import homes { Duplication, Item, Node, Plan, Price, place }
+import random
+
+const priced: Duplication = :priced(Price { per_unit_copied: 1, per_leaf_burdened: 100 })
+
+fn node(index: Int, parent: Int) -> Node {
+  Node { name: "n{index}", parent: if index == 0 { none } else { "n{parent}" } }
+}
+
+fn timed(label: Str, nodes: [Node], items: [Item], duplication: Duplication) -> Plan {
+  start = Clock.monotonic()
+  plan = place(nodes, items, duplication)
+  Console.print("{label}: {Clock.monotonic() - start}")
+  plan
+}
+
+// Each page needs ten items, and each item needs three others.
+fn wide_site(node_count: Size, item_count: Size) {
+  var rng = random.new(1)
+  var nodes = List.filled_by(node_count, index => node(index, rng.below(index / 5 + 1)))
+  for edit page in nodes[node_count / 5..] {
+    for _ in 0..10 { page.needs.push("i{rng.below(item_count)}") }
+  }
+
+  items = List.filled_by(item_count, index => Item {
+    name: "i{index}",
+    size: 1 + rng.below(1 << rng.below(17)),
+    needs: List.filled_by(min(index, 3), _ => "i{rng.below(index)}"),
+  })
+
+  label = "{node_count} nodes and {item_count} items"
+  single = timed("{label}, forbidden", nodes, items, :forbidden)
+  copied = timed("{label}, priced", nodes, items, priced)
+  if single.homes.any((_, homes) => homes.size > 1) { panic("an item was duplicated") }
+  if not copied.homes.any((_, homes) => homes.size > 1) { panic("no item was duplicated") }
+  for leaf, load in copied.loads {
+    before = single.loads[leaf]
+    if load.inherited + load.own > before.inherited + before.own { panic("copies added to a load") }
+  }
+}
+
+// Each item needs the next, and two of three leaves need the first. So some tail of the chain is
+// hoisted, and it should be the one that saves the most.
+fn long_chain(length: Size) {
+  var rng = random.new(1), nodes = List.filled_by(4, index => node(index, 0))
+  for edit page in nodes[1..3] { page.needs.push("i0") }
+  items = List.filled_by(length, index => Item {
+    name: "i{index}",
+    size: rng.below(201),
+    needs: if index + 1 < length { ["i{index + 1}"] } else { [] },
+  })
+
+  var saved = 0, most_saved = 0, first_hoisted = length
+  for index, item in reverse items {
+    saved += item.size - 100
+    if saved >= most_saved { (most_saved, first_hoisted) = (saved, index) }
+  }
+
+  plan = timed("a chain of {length} items, priced", nodes, items, priced)
+  for index, item in items {
+    if (plan.homes[item.name].size == 1) != (index >= first_hoisted) { panic("the wrong tail") }
+  }
+}
+
+// The even nodes make a spine, and each has a leaf. An item is needed by one leaf and by the last.
+fn deep_tree(depth: Size) {
+  var nodes = List.filled_by(2 * depth, index => node(index, (index - 1) / 2 * 2))
+  items = List.filled_by(depth - 1, index => Item { name: "i{index}", size: 1 << 30 })
+  for index, item in items {
+    nodes[2 * index + 1].needs.push(item.name)
+    nodes[2 * depth - 1].needs.push(item.name)
+  }
+
+  for (way, duplication) in [("forbidden", Duplication.forbidden), ("priced", priced)] {
+    plan = timed("a tree {depth} deep, {way}", nodes, items, duplication)
+    for index, item in items {
+      if plan.homes[item.name].map(home => home.node) != ["n{2 * index}"] {
+        panic("the wrong home")
+      }
+    }
+  }
+}
+
+fn main() {
+  wide_site(1_000, 10_000)
+  wide_site(5_000, 50_000)
+  long_chain(100_000)
+  deep_tree(100_000)
+}
