@@ -12,11 +12,39 @@ pub type Tree {
   leaves_before: List<Int>,
 }
   claim @ends.size == @parents.size and @jumps.size == @parents.size
+  claim leads_to_root(@parents) and ends_match(@parents, @ends)
+  claim every node in 1..@parents.size {
+    @jumps[node] < node and is_at_or_above(@parents, @jumps[node], node)
+  }
+
+// This is what "at itself or an ancestor" means in every claim.
+pub spec fn is_at_or_above(parents: [Size], upper: Int, node: Int) -> Bool {
+  decreases max(node, 0)
+  claim if result { upper <= node }
+
+  upper == node
+    or (0 < node < parents.size
+      and parents[node] < node
+      and is_at_or_above(parents, upper, parents[node]))
+}
+
+spec fn leads_to_root(parents: [Size]) -> Bool {
+  parents.size > 0 and parents[0] == 0 and every node in 1..parents.size { parents[node] < node }
+}
+
+spec fn ends_match(parents: [Size], ends: [Size]) -> Bool {
+  ends.size == parents.size and every upper in 0..parents.size {
+    upper < ends[upper] <= parents.size and every node in 0..parents.size {
+      (upper <= node < ends[upper]) == is_at_or_above(parents, upper, node)
+    }
+  }
+}
 
 // Builds a tree from each node's parent. The nodes have to be in preorder.
 pub fn Tree.new(take parents: List<Size>) -> Tree {
   require parents.size > 0 and parents[0] == 0
   require every node in 1..parents.size { parents[node] < node }
+  claim result.parents == old parents
 
   ends = subtree_ends(parents)
   jumps = jump_pointers(parents)
@@ -29,11 +57,42 @@ pub fn Tree.new(take parents: List<Size>) -> Tree {
 }
 
 fn subtree_ends(parents: [Size]) -> List<Size> {
+  proved require leads_to_root(parents)
+  claim ends_match(parents, result)
+
   var ends = List.filled(parents.size, Size(parents.size))
   for node in 1..parents.size {
+    invariant ends.size == parents.size
+    invariant every upper in node..parents.size { ends[upper] == parents.size }
+    invariant every upper in 0..node {
+      upper < ends[upper] and (ends[upper] < node or ends[upper] == parents.size)
+    }
+
+    invariant every upper in 0..parents.size {
+      every lower in 0..node {
+        (upper <= lower < ends[upper]) == is_at_or_above(parents, upper, lower)
+      }
+    }
+
+    spec before = ends
+
     // This node ends the subtrees between the one before it and its parent.
     var open = node - 1
     while open > parents[node] {
+      invariant 0 <= open < node and ends.size == parents.size
+      invariant every upper in 0..=open {
+        is_at_or_above(parents, upper, node - 1) == is_at_or_above(parents, upper, open)
+      }
+
+      invariant every upper in 0..parents.size {
+        ends[upper]
+          == if open < upper < node and before[upper] == parents.size {
+            node
+          } else {
+            before[upper]
+          }
+      }
+
       ends[open] = node
       open = parents[open]
     }
@@ -46,11 +105,23 @@ fn subtree_ends(parents: [Size]) -> List<Size> {
 
 // These are Myers's skew-binary pointers: two jumps of the same length merge into a longer one.
 fn jump_pointers(parents: [Size]) -> List<Size> {
+  proved require leads_to_root(parents)
+  claim result.size == parents.size
+  claim every node in 1..parents.size {
+    result[node] < node and is_at_or_above(parents, result[node], node)
+  }
+
   var jumps: List<Size> = [0], depths: List<Int> = [0]
   for node in 1..parents.size {
+    invariant jumps.size == node and jumps[0] == 0
+    invariant every lower in 1..node {
+      jumps[lower] < lower and is_at_or_above(parents, jumps[lower], lower)
+    }
+
     parent = parents[node]
     near = jumps[parent]
     far = jumps[near]
+    proof is_transitive(parents, far, near, parent)
     is_same_length = depths[parent] - depths[near] == depths[near] - depths[far]
     jumps.push(if is_same_length { far } else { parent })
     depths.push(depths[parent] + 1)
@@ -61,6 +132,8 @@ fn jump_pointers(parents: [Size]) -> List<Size> {
 
 pub fn Tree.size(self) -> Size { @parents.size }
 
+pub fn Tree.has_all(self, nodes: [Size]) -> Bool { nodes.all(node => node < @size()) }
+
 pub fn Tree.is_leaf(self, node: Size) -> Bool { @ends[node] == node + 1 }
 
 // The number of leaves at or below a node.
@@ -69,13 +142,54 @@ pub fn Tree.leaf_count(self, node: Size) -> Int {
 }
 
 // Whether `upper` is `lower` or one of its ancestors.
-pub fn Tree.covers(self, upper: Size, lower: Size) -> Bool { upper <= lower < @ends[upper] }
+pub fn Tree.covers(self, upper: Size, lower: Size) -> Bool {
+  claim if upper < @size() and lower < @size() { result == is_at_or_above(@parents, upper, lower) }
+
+  upper <= lower < @ends[upper]
+}
 
 // Returns the lowest node that covers both.
 pub fn Tree.common_ancestor(self, first: Size, second: Size) -> Size {
+  require first < @size() and second < @size()
+  claim result < @size()
+  claim every upper in 0..@size() {
+    is_at_or_above(@parents, upper, result)
+      == (is_at_or_above(@parents, upper, first) and is_at_or_above(@parents, upper, second))
+  }
+
   var node = first
   while not @covers(node, second) {
+    invariant node < @size() and is_at_or_above(@parents, node, first)
+    invariant every upper in 0..@size() {
+      if is_at_or_above(@parents, upper, first) and is_at_or_above(@parents, upper, second) {
+        is_at_or_above(@parents, upper, node)
+      }
+    }
+
+    prove node > 0
+    prove every upper in 0..@size() {
+      if is_at_or_above(@parents, upper, node)
+          and is_at_or_above(@parents, upper, second)
+          and not is_at_or_above(@parents, @jumps[node], second) {
+        is_at_or_above(@parents, upper, @jumps[node])
+      }
+    } by {
+      are_in_line(@parents, upper, @jumps[node], node)
+      is_transitive(@parents, @jumps[node], upper, second)
+    }
+
+    proof is_transitive(@parents, @jumps[node], node, first)
+    proof is_transitive(@parents, @parents[node], node, first)
     node = if @covers(@jumps[node], second) { @parents[node] } else { @jumps[node] }
+  }
+
+  prove every upper in 0..@size() {
+    if is_at_or_above(@parents, upper, node) {
+      is_at_or_above(@parents, upper, first) and is_at_or_above(@parents, upper, second)
+    }
+  } by {
+    is_transitive(@parents, upper, node, first)
+    is_transitive(@parents, upper, node, second)
   }
 
   node
@@ -83,6 +197,10 @@ pub fn Tree.common_ancestor(self, first: Size, second: Size) -> Size {
 
 // Returns the lowest node that covers them all, or none if there are no nodes.
 pub fn Tree.ancestor_of_all(self, nodes: [Size]) -> Size? {
+  require @has_all(nodes)
+  claim (result is none) == nodes.is_empty()
+  claim if result is some(lowest) { @is_lowest_above(lowest, nodes) }
+
   var ancestor = try nodes.first()
   for node in nodes { ancestor = @common_ancestor(ancestor, node) }
   ancestor
@@ -90,12 +208,57 @@ pub fn Tree.ancestor_of_all(self, nodes: [Size]) -> Size? {
 
 // Returns those of the nodes that have none of the others above them, once each and in order.
 pub fn Tree.topmost(self, take nodes: List<Size>) -> List<Size> {
+  require @has_all(nodes)
+  claim every top in result { (old nodes).has(top) }
+  claim every node in old nodes { @finds(node, result) }
+  claim @is_once_per_path(result)
+
   nodes.sort()
   var tops = List<Size>()
-  for node in nodes {
+  for at, node in nodes {
+    // Each top's subtree ends before the next top, so only the last one can cover this node.
+    invariant every j in 0..tops.size {
+      tops[j] < @size() and every i in 0..j { @ends[tops[i]] <= tops[j] }
+    }
+
+    invariant every top in tops { nodes[..at].has(top) }
+
     if tops.last() is some(top) and @covers(top, node) { continue }
     tops.push(node)
   }
 
   tops
+}
+
+// Whether a node has one of the homes at itself or an ancestor.
+pub spec fn Tree.finds(self, node: Int, homes: [Size]) -> Bool {
+  any home in homes { is_at_or_above(@parents, home, node) }
+}
+
+// Whether no path from the root has two of the homes.
+pub spec fn Tree.is_once_per_path(self, homes: [Size]) -> Bool {
+  every i in 0..homes.size {
+    every j in 0..homes.size { i == j or not is_at_or_above(@parents, homes[i], homes[j]) }
+  }
+}
+
+// Whether the common ancestors of the nodes are exactly `lowest` and those above it.
+pub spec fn Tree.is_lowest_above(self, lowest: Int, nodes: [Size]) -> Bool {
+  0 <= lowest < @parents.size and every upper in 0..@parents.size {
+    is_at_or_above(@parents, upper, lowest)
+      == every node in nodes { is_at_or_above(@parents, upper, node) }
+  }
+}
+
+proof fn is_transitive(parents: [Size], top: Int, middle: Int, bottom: Int) {
+  claim if is_at_or_above(parents, top, middle) and is_at_or_above(parents, middle, bottom) {
+    is_at_or_above(parents, top, bottom)
+  }
+}
+
+// Of two ancestors of a node, one is at or above the other.
+proof fn are_in_line(parents: [Size], first: Int, second: Int, node: Int) {
+  claim if is_at_or_above(parents, first, node) and is_at_or_above(parents, second, node) {
+    is_at_or_above(parents, first, second) or is_at_or_above(parents, second, first)
+  }
 }
