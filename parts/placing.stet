@@ -1,30 +1,96 @@
 // Gives each group its homes. A group's users are the nodes that need it and the homes of the
 // groups that depend on it, so groups are placed in order, with dependents first.
 import ./groups { Group }
-import ./tree { Tree }
+import ./tree { Tree, is_at_or_above }
 
 // Puts each group at the lowest common ancestor of its users, or nowhere if it has none.
 pub fn without_copies(tree: Tree, groups: [Group]) -> List<List<Size>> {
+  claim result.size == groups.size
+  claim every index, group in groups { is_served(tree, group, result[index], result) }
+  claim every index, group in groups { is_single_and_lowest(tree, group, result[index], result) }
+
   var homes = List<List<Size>>()
-  for group in groups {
-    homes.push(if tree.ancestor_of_all(users(group, homes)) is some(home) { [home] } else { [] })
+  for index, group in groups {
+    invariant homes.size == index
+    invariant every done in 0..index { is_served(tree, groups[done], homes[done], homes) }
+    invariant every done in 0..index {
+      is_single_and_lowest(tree, groups[done], homes[done], homes)
+    }
+
+    homes.push(single_home(tree, group, homes))
   }
 
   homes
 }
 
-// Puts each group at the topmost of its users and of the nodes that `hoists` has for it.
+fn single_home(tree: Tree, group: Group, homes: [List<Size>]) -> List<Size> {
+  claim is_served(tree, group, result, homes)
+  claim is_single_and_lowest(tree, group, result, homes)
+
+  if tree.ancestor_of_all(users(group, homes)) is some(home) { [home] } else { [] }
+}
+
+// Puts each group at the topmost of its users and of the nodes that `hoists` has for it. So a
+// mistake in `hoists` can make a placement dear, but can't make it wrong.
 pub fn with_copies(tree: Tree, groups: [Group], hoists: [List<Size>]) -> List<List<Size>> {
+  claim result.size == groups.size
+  claim every index, group in groups { is_served(tree, group, result[index], result) }
+  claim every nodes in result { tree.is_once_per_path(nodes) }
+
   var homes = List<List<Size>>()
   for index, group in groups {
-    homes.push(tree.topmost(users(group, homes) + hoists[index]))
+    invariant homes.size == index
+    invariant every done in 0..index { is_served(tree, groups[done], homes[done], homes) }
+    invariant every nodes in homes { tree.is_once_per_path(nodes) }
+
+    homes.push(topmost_homes(tree, group, hoists[index], homes))
   }
 
   homes
+}
+
+fn topmost_homes(tree: Tree, group: Group, hoists: [Size], homes: [List<Size>]) -> List<Size> {
+  claim is_served(tree, group, result, homes)
+  claim tree.is_once_per_path(result)
+
+  tree.topmost(users(group, homes) + hoists)
 }
 
 fn users(group: Group, homes: [List<Size>]) -> List<Size> {
+  claim every dependent in group.dependents { dependent < homes.size }
+  claim every node: Size { result.has(node) == is_user(node, group, homes) }
+
   var nodes = copy group.needed_at
   for dependent in group.dependents { nodes.extend(homes[dependent]) }
   nodes
+}
+
+// In these, `own` is the group's homes, and `homes` is those of every group.
+
+spec fn is_user(node: Size, group: Group, homes: [List<Size>]) -> Bool {
+  group.needed_at.has(node)
+    or any dependent in group.dependents { dependent < homes.size and homes[dependent].has(node) }
+}
+
+// Every node that needs the group finds it, and so does every copy of a dependent.
+pub spec fn is_served(tree: Tree, group: Group, own: [Size], homes: [List<Size>]) -> Bool {
+  (every node in group.needed_at { tree.finds(node, own) })
+    and every dependent in group.dependents {
+      dependent < homes.size and every node in homes[dependent] { tree.finds(node, own) }
+    }
+}
+
+// A group with no users has no home. Any other has one, and no lower node is above all its users.
+pub spec fn is_single_and_lowest(
+  tree: Tree,
+  group: Group,
+  own: [Size],
+  homes: [List<Size>],
+) -> Bool {
+  if every node: Size { not is_user(node, group, homes) } { return own.size == 0 }
+  own.size == 1 and every upper in 0..tree.parents.size {
+    is_at_or_above(tree.parents, upper, own[0]) == every node: Size {
+      if is_user(node, group, homes) { is_at_or_above(tree.parents, upper, node) }
+    }
+  }
 }
