@@ -35,8 +35,28 @@ pub data Plan {
 // to the lowest homes.
 pub fn place(nodes: [Node], items: [Item], duplication: Duplication) -> Plan fails Problem {
   numbered = input.number(nodes, items)
+  placement = choose_homes(numbered, duplication)
+  leaves = loads.of_leaves(numbered.tree, placement.grouping.groups, placement.homes)
+  Plan {
+    homes: reasons.explain(items, numbered, placement.grouping, placement.homes),
+    loads: Map.of(leaves, ((leaf, load)) => (numbered.node_names[leaf], load)),
+  }
+}
+
+// `homes` has an entry for each group.
+data Placement { grouping: groups.Grouping, homes: List<List<Size>> }
+
+fn choose_homes(numbered: input.Numbered, duplication: Duplication) -> Placement fails Problem {
+  claim if duplication is :forbidden {
+    succeeds and every nodes in result.homes { nodes.size <= 1 }
+  }
+
+  claim if succeeds {
+    every item in 0..numbered.dependencies.node_count { keeps_rules(item, numbered, result) }
+  }
+
   grouping = groups.find(numbered)
-  group_homes = match duplication {
+  homes = match duplication {
     :forbidden => placing.without_copies(numbered.tree, grouping.groups)
     :priced(price) => {
       hoists = pricing.hoists(numbered.tree, grouping.groups, price)
@@ -44,9 +64,18 @@ pub fn place(nodes: [Node], items: [Item], duplication: Duplication) -> Plan fai
     }
   }
 
-  leaves = loads.of_leaves(numbered.tree, grouping.groups, group_homes)
-  Plan {
-    homes: reasons.explain(items, numbered, grouping, group_homes),
-    loads: Map.of(leaves, ((leaf, load)) => (numbered.node_names[leaf], load)),
-  }
+  Placement { grouping, homes }
+}
+
+spec fn Placement.homes_of(self, item: Size) -> [Size] { @homes[@grouping.group_of[item]] }
+
+// Every node that needs the item finds it, every copy of it finds what it needs, and no path has
+// two copies.
+spec fn keeps_rules(item: Size, numbered: input.Numbered, placement: Placement) -> Bool {
+  own = placement.homes_of(item)
+  (every node in numbered.needed_at[item] { numbered.tree.finds(node, own) })
+    and (every needed in numbered.dependencies.successors(item) {
+      every home in own { numbered.tree.finds(home, placement.homes_of(needed)) }
+    })
+    and numbered.tree.is_once_per_path(own)
 }

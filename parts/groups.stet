@@ -15,6 +15,11 @@ pub data Group {
 pub data Grouping { groups: List<Group>, group_of: List<Size> }
 
 pub fn find(numbered: Numbered) -> Grouping {
+  claim result.group_of.size == numbered.dependencies.node_count
+  claim every item in 0..result.group_of.size {
+    has_needs_of(item, numbered, result.group_of, result.groups)
+  }
+
   components = numbered.dependencies.strongly_connected_components()
 
   // Components come with dependencies first, and groups are the other way round.
@@ -22,6 +27,9 @@ pub fn find(numbered: Numbered) -> Grouping {
   empty = Group { items: [], size: 0, needed_at: [], dependents: [] }
   var groups = List.filled(components.count, empty)
   for item, group in group_of {
+    invariant groups.size == components.count
+    invariant every done in 0..item { has_needs_of(done, numbered, group_of, groups) }
+
     groups[group].items.push(item)
     groups[group].size += numbered.sizes[item]
     groups[group].needed_at.extend(numbered.needed_at[item])
@@ -36,4 +44,24 @@ pub fn find(numbered: Numbered) -> Grouping {
   }
 
   Grouping { groups, group_of }
+}
+
+// Whether the groups record who needs an item, and what the item needs.
+pub spec fn has_needs_of(
+  item: Size,
+  numbered: Numbered,
+  group_of: [Size],
+  groups: [Group],
+) -> Bool {
+  item < group_of.size
+    and item < numbered.needed_at.size
+    and item < numbered.dependencies.node_count
+    and group_of[item] < groups.size
+    and (every node in numbered.needed_at[item] { groups[group_of[item]].needed_at.has(node) })
+    and every needed in numbered.dependencies.successors(item) {
+      needed < group_of.size
+        and group_of[needed] < groups.size
+        and (group_of[needed] == group_of[item]
+          or groups[group_of[needed]].dependents.has(group_of[item]))
+    }
 }
