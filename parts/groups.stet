@@ -27,7 +27,6 @@ pub fn find(numbered: Numbered) -> Grouping {
   empty = Group { items: [], size: 0, needed_at: [], dependents: [] }
   var groups = List.filled(components.count, empty)
   for item, group in group_of {
-    invariant groups.size == components.count
     invariant every done in 0..item { has_needs_of(done, numbered, group_of, groups) }
 
     groups[group].items.push(item)

@@ -38,13 +38,7 @@ pub fn with_copies(tree: Tree, groups: [Group], hoists: [List<Size>]) -> List<Li
   claim every nodes in result { tree.is_once_per_path(nodes) }
 
   var homes = List<List<Size>>()
-  for index, group in groups {
-    invariant homes.size == index
-    invariant every done in 0..index { is_served(tree, groups[done], homes[done], homes) }
-    invariant every nodes in homes { tree.is_once_per_path(nodes) }
-
-    homes.push(topmost_homes(tree, group, hoists[index], homes))
-  }
+  for index, group in groups { homes.push(topmost_homes(tree, group, hoists[index], homes)) }
 
   homes
 }

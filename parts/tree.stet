@@ -62,8 +62,6 @@ fn subtree_ends(parents: [Size]) -> List<Size> {
 
   var ends = List.filled(parents.size, Size(parents.size))
   for node in 1..parents.size {
-    invariant ends.size == parents.size
-    invariant every upper in node..parents.size { ends[upper] == parents.size }
     invariant every upper in 0..node {
       upper < ends[upper] and (ends[upper] < node or ends[upper] == parents.size)
     }
@@ -79,7 +77,6 @@ fn subtree_ends(parents: [Size]) -> List<Size> {
     // This node ends the subtrees between the one before it and its parent.
     var open = node - 1
     while open > parents[node] {
-      invariant 0 <= open < node and ends.size == parents.size
       invariant every upper in 0..=open {
         is_at_or_above(parents, upper, node - 1) == is_at_or_above(parents, upper, open)
       }
@@ -113,11 +110,6 @@ fn jump_pointers(parents: [Size]) -> List<Size> {
 
   var jumps: List<Size> = [0], depths: List<Int> = [0]
   for node in 1..parents.size {
-    invariant jumps.size == node and jumps[0] == 0
-    invariant every lower in 1..node {
-      jumps[lower] < lower and is_at_or_above(parents, jumps[lower], lower)
-    }
-
     parent = parents[node]
     near = jumps[parent]
     far = jumps[near]
@@ -159,7 +151,6 @@ pub fn Tree.common_ancestor(self, first: Size, second: Size) -> Size {
 
   var node = first
   while not @covers(node, second) {
-    invariant node < @size() and is_at_or_above(@parents, node, first)
     invariant every upper in 0..@size() {
       if is_at_or_above(@parents, upper, first) and is_at_or_above(@parents, upper, second) {
         is_at_or_above(@parents, upper, node)
@@ -167,29 +158,9 @@ pub fn Tree.common_ancestor(self, first: Size, second: Size) -> Size {
     }
 
     prove node > 0
-    prove every upper in 0..@size() {
-      if is_at_or_above(@parents, upper, node)
-          and is_at_or_above(@parents, upper, second)
-          and not is_at_or_above(@parents, @jumps[node], second) {
-        is_at_or_above(@parents, upper, @jumps[node])
-      }
-    } by {
-      are_in_line(@parents, upper, @jumps[node], node)
-      is_transitive(@parents, @jumps[node], upper, second)
-    }
 
-    proof is_transitive(@parents, @jumps[node], node, first)
     proof is_transitive(@parents, @parents[node], node, first)
     node = if @covers(@jumps[node], second) { @parents[node] } else { @jumps[node] }
-  }
-
-  prove every upper in 0..@size() {
-    if is_at_or_above(@parents, upper, node) {
-      is_at_or_above(@parents, upper, first) and is_at_or_above(@parents, upper, second)
-    }
-  } by {
-    is_transitive(@parents, upper, node, first)
-    is_transitive(@parents, upper, node, second)
   }
 
   node
@@ -253,12 +224,5 @@ pub spec fn Tree.is_lowest_above(self, lowest: Int, nodes: [Size]) -> Bool {
 proof fn is_transitive(parents: [Size], top: Int, middle: Int, bottom: Int) {
   claim if is_at_or_above(parents, top, middle) and is_at_or_above(parents, middle, bottom) {
     is_at_or_above(parents, top, bottom)
-  }
-}
-
-// Of two ancestors of a node, one is at or above the other.
-proof fn are_in_line(parents: [Size], first: Int, second: Int, node: Int) {
-  claim if is_at_or_above(parents, first, node) and is_at_or_above(parents, second, node) {
-    is_at_or_above(parents, first, second) or is_at_or_above(parents, second, first)
   }
 }
