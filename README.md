@@ -1,2 +1,74 @@
 # homes
-Places each shared item at the lowest node of a tree that serves all its users.
+A Stet package that places each shared item at the lowest node of a tree that serves all its users, and duplicates small items when hoisting them would burden too many others. The items might be code shared by pages, state shared by components or supplies shared by departments.
+
+Add it to your project with `stet add DIR scope/homes`, where DIR is this folder.
+
+```stet
+import scope/homes { Item, Node, Price }
+
+fn main() {
+  nodes = [
+    Node { name: "app" },
+    Node { name: "cart", parent: "app", needs: ["dates", "charts"] },
+    Node { name: "blog", parent: "app", needs: ["charts", "dates"] },
+    Node { name: "about", parent: "app" },
+  ]
+
+  items = [
+    Item { name: "dates", size: 4 },
+    Item { name: "charts", size: 90, needs: ["colors"] },
+    Item { name: "colors", size: 2 },
+  ]
+
+  // Burdening a leaf costs as much as copying 10 units.
+  price = Price { per_unit_copied: 1, per_leaf_burdened: 10 }
+  plan = homes.place(nodes, items, :priced(price))
+
+  Console.print("{plan.homes["dates"].map(home => home.node).join(" ")}")  // cart blog
+  Console.print("{plan.homes["colors"][0].forced_by[0]}")  // charts at app
+  Console.print("{plan.loads["about"].inherited}")  // 92
+}
+```
+
+demo/main.stet is a longer example, which prints whole plans.
+
+## What goes in
+`place(nodes, items, duplication)` takes the nodes and the items in any order. Any node can need items, and items can depend on each other, even in a cycle. `duplication` is one of these:
+- `:forbidden` puts each item at the lowest common ancestor of everything that needs it.
+- `:priced(price)` finds the cheapest placement of all the items together, so an item is hoisted only if that pays for the dependencies that it drags up. A tie goes to the fewest copies, and then to the lowest homes.
+
+| Field of `Price` | What it's charged for |
+|-|-|
+| `per_unit_copied` | Each unit of size in each copy of an item after its first |
+| `per_leaf_burdened` | Each leaf that an item burdens, whatever the item's size |
+| `per_unit_carried` (0 if left out) | Each unit of an item's size, for each leaf that it burdens |
+
+An item burdens a leaf that inherits it, if nothing on the leaf's path needs it, even through other items. With only the first two prices, small items are duplicated and large ones are hoisted. Add the third to keep large items away from leaves that don't need them.
+
+## What comes out
+- `plan.homes[item]` lists the item's copies. An item that nobody needs has none.
+- Each copy has its `node`, and the users that it was `forced_by`. A user is a `:node` that needs the item, or an `:item` whose copy depends on it. The copy is at their lowest common ancestor. A user below another is left out, since it would be served anyway.
+- `plan.loads[leaf]` has the total size that the leaf has `inherited` from its ancestors, and that of the items that are its `own`.
+
+`place` fails with a `Problem` if a name is repeated or unknown, the nodes don't make one tree, the sizes or costs would overflow 64 bits, or a price leaves more than 2^30 choices or links between them.
+
+## Speed
+With a price, time and memory grow with the number of pairs of an item and a node that needs it, even indirectly. test/large.stet measured these on one core:
+
+| Input | Forbidden | Priced |
+|-|-|-|
+| 1,000 nodes, 10,000 items, 30,000 dependencies | 0.02 s | 0.3 s |
+| 5,000 nodes, 50,000 items, 150,000 dependencies | 0.1 s | 7 s, 750 MB |
+| A tree 100,000 deep, with as many items | 0.1 s | 0.1 s |
+
+## What's proved, and what's tested
+Names are turned into numbers first, and back again last. These are proved of the numbered placement in between, whenever one is returned:
+- Every node finds what it needs at itself or an ancestor, and so does every copy of an item.
+- No item appears twice on one path from the root.
+- With duplication forbidden, no item has two homes, and each home is the lowest common ancestor of the users that were gathered for it. That none is gathered needlessly is only tested.
+
+The rest is only tested, by examples and on random inputs:
+- Turning names into numbers and back, and refusing bad input.
+- That a priced placement is the cheapest. Small ones are compared with every possible placement, and larger ones with a separate, slower solver.
+- The loads, and the users that forced each copy.
+- That `place` ends without a panic. Indexes and arithmetic are checked at run time.
