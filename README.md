@@ -33,7 +33,7 @@ fn main() {
 demo/main.stet is a longer example, which prints whole plans.
 
 ## What goes in
-`place(nodes, items, duplication)` takes the nodes and the items in any order. Any node can need items, and items can depend on each other, even in a cycle. `duplication` is one of these:
+`place(nodes, items, duplication)` takes the nodes and the items in any order. Any node can need items, and items can depend on each other, even in a cycle. Sizes and prices have the type `Size`, a whole number from 0 to 2^56. `duplication` is one of these:
 - `:forbidden` puts each item at the lowest common ancestor of everything that needs it.
 - `:priced(price)` finds the cheapest placement of all the items together, so an item is hoisted only if that pays for the dependencies that it drags up. A tie goes to the fewest copies, and then to the lowest homes.
 
@@ -65,7 +65,7 @@ With a price, time and memory grow with the number of pairs of an item and a nod
 Names are turned into numbers first, and back again last. These are proved of the numbered placement in between, whenever one is returned:
 - Every node finds what it needs at itself or an ancestor, and so does every copy of an item.
 - No item appears twice on one path from the root.
-- With duplication forbidden, no item has two homes, and each home is the lowest common ancestor of the users that were gathered for it. That none is gathered needlessly is only tested.
+- With duplication forbidden, no item has two homes, and each home is the lowest common ancestor of the users that were collected for the item, or for its cycle. No user is missed, but that no extra one is collected is only tested.
 
 The rest is only tested, by examples and on random inputs:
 - Turning names into numbers and back, and refusing bad input.
