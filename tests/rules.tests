@@ -1,5 +1,5 @@
 // Checks plans for random inputs against the rules in NOTES.md.
-import homes { Plan, User, place }
+import homes { Duplication, Home, ItemCopy, Node, Plan, User, place }
 import random
 import ./worlds { World, number, random_price, random_world }
 
@@ -66,14 +66,91 @@ fn expect_true_reasons(world: World, plan: Plan) {
   }
 }
 
+// Everything that uses an item, other than the item itself.
+fn all_users(world: World, homes: [List<Int>], item: Int) -> List<User> {
+  needing = world.all_nodes().filter(node => world.needs[node].has(item))
+  var users = needing.map(node => User.node("{node}"))
+  for other, needed in world.dependencies {
+    if other == item or not needed.has(item) { continue }
+    for node in homes[other] {
+      users.push(:item(ItemCopy { name: "{other}", node: "{node}" }))
+    }
+  }
+
+  users
+}
+
+// A copy names every user that it serves, less those below a user from outside the item's cycle.
+fn expect_exact_reasons(world: World, plan: Plan) {
+  homes = world.homes_in(plan)
+  for item in 0..homes.size {
+    users = all_users(world, homes, item)
+    hiding = users
+      .filter(user => {
+        not (user is :item(it) and world.leading_to(number(it.name)).has(item))
+      })
+      .map(node_of)
+
+    for home in plan.homes["{item}"] {
+      expected = users.filter(user => {
+        node = node_of(user)
+        world.is_at_or_above(number(home.node), node)
+          and not hiding.any(upper => upper != node and world.is_at_or_above(upper, node))
+      })
+
+      expect home.forced_by.size == expected.size and Set.of(home.forced_by) == Set.of(expected)
+    }
+  }
+}
+
+fn leads_to_a_node(plan: Plan, start: Home) -> Bool {
+  var users = copy start.forced_by, at = 0
+  while at < users.size {
+    :item(it) = copy users[at] else return true
+    home = plan.homes[it.name].first_where(home => home.node == it.node) else return false
+    for user in home.forced_by { users.push_unique(user) }
+    at += 1
+  }
+
+  false
+}
+
+// The names in a depth-first walk that takes siblings as they were given.
+fn walk_below(nodes: [Node], parent: Text?) -> List<Text> {
+  children = nodes.filter(node => node.parent == parent)
+  children.flat_map(child => [child.name] + walk_below(nodes, child.name))
+}
+
+fn expect_walk_order(nodes: [Node], plan: Plan) {
+  walk = walk_below(nodes, none)
+  expect plan.loads.keys() == walk.filter(name => not nodes.any(node => node.parent == name))
+  for _, copies in plan.homes {
+    names = copies.map(home => home.node)
+    expect names == walk.filter(name => names.has(name))
+  }
+}
+
+// Places a world's nodes and items, given in a random order, and checks all that any plan promises.
+fn checked_plan(edit rng: random.Rng, world: World, duplication: Duplication) -> Plan {
+  var nodes = world.nodes(), items = world.items()
+  rng.shuffle(edit nodes)
+  rng.shuffle(edit items)
+  plan = place(nodes, items, duplication)
+  expect_sound(world, plan)
+  expect_true_loads(world, plan)
+  expect_true_reasons(world, plan)
+  expect_exact_reasons(world, plan)
+  expect plan.homes.all((_, copies) => copies.all(home => leads_to_a_node(plan, home)))
+  expect plan.homes.keys() == items.map(item => item.name)
+  expect_walk_order(nodes, plan)
+  plan
+}
+
 test "with no copies, each item is at the lowest common ancestor of all that need it" {
   for seed in 0..500 {
     var rng = random.new(seed)
     world = random_world(edit rng, 1 + seed % 20, 1 + seed % 7)
-    plan = place(world.nodes(), world.items(), :forbidden)
-    expect_sound(world, plan)
-    expect_true_loads(world, plan)
-    expect_true_reasons(world, plan)
+    plan = checked_plan(edit rng, world, :forbidden)
     for item, nodes in world.homes_in(plan) {
       expect nodes.size <= 1
       expect nodes.first() == world.lowest_common_ancestor(world.all_needing(item))
@@ -85,10 +162,24 @@ test "at any price, everyone is served once and the report is true" {
   for seed in 0..500 {
     var rng = random.new(seed)
     world = random_world(edit rng, 1 + seed % 20, 1 + seed % 7)
-    plan = place(world.nodes(), world.items(), :priced(random_price(edit rng)))
-    expect_sound(world, plan)
-    expect_true_loads(world, plan)
-    expect_true_reasons(world, plan)
+    price = random_price(edit rng)
+    _ = checked_plan(edit rng, world, :priced(price))
+  }
+}
+
+test "a plan keeps its promises when items have many dependencies, and needs are repeated" {
+  for seed in 0..300 {
+    var rng = random.new(seed)
+    var world = random_world(edit rng, 2 + seed % 20, 2 + seed % 7)
+    item_count = world.sizes.size
+    for _ in 0..item_count {
+      world.dependencies[rng.below(item_count)].push(rng.below(item_count))
+      world.needs[rng.below(world.needs.size)].push(rng.below(item_count))
+    }
+
+    price = random_price(edit rng)
+    _ = checked_plan(edit rng, world, :forbidden)
+    _ = checked_plan(edit rng, world, :priced(price))
   }
 }
 

@@ -83,16 +83,22 @@ pub fn World.lowest_common_ancestor(self, nodes: [Int]) -> Int? {
   @all_nodes().filter(upper => nodes.all(node => @is_at_or_above(upper, node))).max()
 }
 
-// The nodes that need an item, by name or through other items.
-pub fn World.all_needing(self, item: Int) -> List<Int> {
-  var leading_to: List<Int> = [item], at = 0
-  while at < leading_to.size {
+// The item itself, and those that depend on it, directly or not.
+pub fn World.leading_to(self, item: Int) -> List<Int> {
+  var found: List<Int> = [item], at = 0
+  while at < found.size {
     for other, needed in @dependencies {
-      if needed.has(leading_to[at]) { leading_to.push_unique(other) }
+      if needed.has(found[at]) { found.push_unique(other) }
     }
 
     at += 1
   }
 
+  found
+}
+
+// The nodes that need an item, by name or through other items.
+pub fn World.all_needing(self, item: Int) -> List<Int> {
+  leading_to = @leading_to(item)
   @all_nodes().filter(node => @needs[node].any(need => leading_to.has(need)))
 }
