@@ -80,12 +80,16 @@ test "the plan is the best of all placements, ties included" {
 }
 
 // For inputs that are too large to try every placement, this cuts a network with a point for every
-// item at every node. The points on the source's side are where the item is found.
+// item at every node. The points on the source's side are where the item is found. Of the cuts that
+// tie, it's the one with the fewest such points, which has the lowest homes.
 fn cheapest_by_cutting(world: World, price: Price) -> List<List<Int>> {
   nodes = world.all_nodes()
   source = nodes.size * world.sizes.size
   sink = source + 1
-  uncuttable = 1_000_000
+  uncuttable = 4_000_000_000
+
+  // A unit of cost outweighs any number of copies, so they only settle ties.
+  unit = source + 1
   var edges = List<(Int, Int, Int)>()
   for item, size in world.sizes {
     first = item * nodes.size
@@ -98,7 +102,7 @@ fn cheapest_by_cutting(world: World, price: Price) -> List<List<Int>> {
         0
       }
 
-      cost = (1 - children.size) * size * price.per_unit_copied + carrying
+      cost = (1 - children.size) * (size * price.per_unit_copied * unit + 1) + carrying * unit
       edges.push(if cost > 0 { (first + node, sink, cost) } else { (source, first + node, -cost) })
 
       if world.needs[node].has(item) { edges.push((source, first + node, uncuttable)) }
@@ -118,24 +122,42 @@ fn cheapest_by_cutting(world: World, price: Price) -> List<List<Int>> {
   })
 }
 
-fn total_cost(world: World, homes: [List<Int>], price: Price) -> Int {
-  var total = 0
-  for item, nodes in homes { total += cost_of(world, item, nodes, price) }
-  total
+test "the two models agree, ties included" {
+  for seed in 0..200 {
+    var rng = random.new(seed)
+    world = random_world(edit rng, 4 + seed % 4, 1 + seed % 3)
+    price = random_price(edit rng)
+    expect cheapest_by_cutting(world, price) == cheapest_by_trying_all(world, price)
+  }
 }
 
-test "a larger plan costs what a cut of the whole network does" {
+test "a larger plan is the one that a cut of the whole network finds, ties included" {
   var mixed_plans = 0
   for seed in 0..100 {
     var rng = random.new(seed)
     world = random_world(edit rng, 40, 25)
     price = random_price(edit rng)
     homes = world.homes_in(place(world.nodes(), world.items(), :priced(price)))
-    expect total_cost(world, homes, price)
-      == total_cost(world, cheapest_by_cutting(world, price), price)
+    expect homes == cheapest_by_cutting(world, price)
     if homes.any(nodes => nodes == [0]) and homes.any(nodes => nodes.size > 1) { mixed_plans += 1 }
   }
 
   // The test would show little if the prices made every decision the same.
   expect mixed_plans >= 30
+}
+
+test "so is a plan for a deep tree, where sizes and prices of 0 and 1 make many ties" {
+  for seed in 0..200 {
+    var rng = random.new(seed)
+    var world = random_world(edit rng, 50, 8)
+    for node in 1..world.parents.size { world.parents[node] = max(node - 1 - rng.below(5), 0) }
+    for edit size in world.sizes { size = rng.below(2) }
+    for node in world.all_nodes() {
+      if world.parents.has(node) and rng.chance(0.9) { world.needs[node].clear() }
+    }
+
+    price = Price { per_unit_copied: rng.below(2), per_leaf_burdened: rng.below(2) }
+    homes = world.homes_in(place(world.nodes(), world.items(), :priced(price)))
+    expect homes == cheapest_by_cutting(world, price)
+  }
 }
