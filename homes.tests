@@ -181,3 +181,17 @@ test "costs are refused only if they would overflow" {
   items = [Item { name: "x", size: 1 << 56, needs: ["y"] }, Item { name: "y", size: 1 << 56 }]
   expect place(nodes, items, :priced(price)) fails :costs_too_large
 }
+
+test "a price of 0 can't make a cost overflow" {
+  var nodes = List.filled_by(200, leaf => Node { name: "{leaf}", parent: "app" })
+  nodes.push(Node { name: "app" })
+
+  // Hoisting it burdens 198 leaves, at no charge for its size.
+  for edit node in nodes[..2] { node.needs.push("x") }
+  expect place(nodes, sized(1 << 56), ten_a_leaf).nodes_of("x") == ["app"]
+
+  // Hoisting it saves 198 copies, which are free.
+  for edit node in nodes[..199] { node.needs.push("x") }
+  free_copies = Price { per_unit_copied: 0, per_leaf_burdened: 1 }
+  expect place(nodes, sized(1 << 56), :priced(free_copies)).homes["x"].size == 199
+}

@@ -55,14 +55,17 @@ pub fn hoists(tree: Tree, groups: [Group], price: Price) -> List<List<Size>> fai
 
 // What hoisting to a fork saves, less what it costs. It's none if either overflows.
 fn gain_at(fork: Fork, group: Group, price: Price) -> Int? {
-  units_saved = try group.size.checked_mul(fork.copies_saved)
-  burdens = try group.items.size.checked_mul(fork.leaves_burdened)
-  units_carried = try group.size.checked_mul(fork.leaves_burdened)
-
-  saving = try units_saved.checked_mul(price.per_unit_copied)
-  leaf_cost = try burdens.checked_mul(price.per_leaf_burdened)
-  size_cost = try units_carried.checked_mul(price.per_unit_carried)
+  saving = try charge(group.size, fork.copies_saved, price.per_unit_copied)
+  leaf_cost = try charge(group.items.size, fork.leaves_burdened, price.per_leaf_burdened)
+  size_cost = try charge(group.size, fork.leaves_burdened, price.per_unit_carried)
   saving - try leaf_cost.checked_add(size_cost)
+}
+
+// The price of an amount that's paid for several times. It's none if that overflows.
+fn charge(amount: Int, times: Int, unit_price: Size) -> Int? {
+  // What's free costs nothing, even if there's too much of it to count.
+  if unit_price == 0 { return 0 }
+  (try amount.checked_mul(times)).checked_mul(unit_price)
 }
 
 // Returns a pair (a, b) for each option a that requires option b.
