@@ -45,78 +45,309 @@ pub Problem is Shown {
 }
 
 // Nodes have the tree's numbers, and items are numbered in the order that they were given.
-pub data Numbered {
-  tree: Tree,
-  node_names: List<Text>,
+pub type Numbered {
+  pub readonly tree: Tree,
+  pub readonly node_names: List<Text>,
   // Their total fits in an Int, and so does any load, since no item is on a path twice.
-  sizes: List<Size>,
+  pub readonly sizes: List<Size>,
   // For each item, the nodes that name it in their needs, once each.
-  needed_at: List<List<Size>>,
+  pub readonly needed_at: List<List<Size>>,
   // An edge from each item to each other one that it needs, with no repeats.
-  dependencies: Graph,
+  pub readonly dependencies: Graph,
+  // Where each node was in the caller's list.
+  pub readonly order: ProofOnly<List<Size>>,
+}
+  claim @node_names.size == @tree.parents.size and @order.size == @tree.parents.size
+  claim @needed_at.size == @sizes.size and @dependencies.node_count == @sizes.size
+  claim every users in @needed_at {
+    every node in users { node < @tree.parents.size }
+  }
+  claim every item in 0..@sizes.size {
+    every needed in @dependencies.successors(item) { needed < @sizes.size }
+  }
+
+// Whether the numbers say what the caller's nodes and items do, and nothing more.
+pub spec fn Numbered.stands_for(self, nodes: [Node], items: [Item]) -> Bool {
+  is_tree_of(nodes, @order, @tree.parents)
+    and (every node, index in @order { @node_names[node] == nodes[index].name })
+    and @sizes.size == items.size
+    and (every index, item in items { @sizes[index] == item.size })
+    and items.all_distinct(item => item.name)
+    and (every node in nodes { are_defined(node.needs, items) })
+    and (every item in items { are_defined(item.needs, items) })
+    and (every index, item in items {
+      every node, given in @order {
+        @needed_at[index].has(node) == nodes[given].needs.has(item.name)
+      }
+    })
+    and every index, item in items {
+      every other, needed in items {
+        @depends(index, other) == (other != index and item.needs.has(needed.name))
+      }
+    }
+}
+
+pub spec fn Numbered.depends(self, item: Int, needed: Int) -> Bool {
+  0 <= item < @sizes.size and any target in @dependencies.successors(item) { target == needed }
+}
+
+pub spec fn are_defined(names: [Text], items: [Item]) -> Bool {
+  every name in names {
+    any item in items { item.name == name }
+  }
+}
+
+// Whether `order` has each of the nodes once, and `parents` has their parents' positions in it.
+pub spec fn is_tree_of(nodes: [Node], order: [Size], parents: [Size]) -> Bool {
+  nodes.all_distinct(node => node.name)
+    and order.size == nodes.size
+    and parents.size == nodes.size
+    and order.all_distinct(index => index)
+    and (every index in order { index < nodes.size })
+    and (every index in 0..nodes.size { order.has(index) })
+    and nodes.size > 0
+    and nodes[order[0]].parent is none
+    and every node in 1..nodes.size {
+      parents[node] < node and nodes[order[node]].parent == nodes[order[parents[node]]].name
+    }
 }
 
 pub fn number(nodes: [Node], items: [Item]) -> Numbered fails Problem {
+  claim if succeeds { result.stands_for(nodes, items) }
+
   (tree, order) = read_tree(nodes)
-  var item_numbers = Map<Str, Size>(), total_size = 0
+  item_numbers = number_items(items)
+  needed_at = read_needs(nodes, order, item_numbers)
+  dependencies = read_dependencies(items, item_numbers)
+  Numbered {
+    tree,
+    node_names: order.map(index => nodes[index].name),
+    sizes: items.map(item => item.size),
+    needed_at,
+    dependencies,
+    order: proof_only(order),
+  }
+}
+
+fn number_items(items: [Item]) -> Map<Str, Size> fails Problem {
+  claim if succeeds { are_numbers_of(items, result) }
+
+  var numbers = Map<Str, Size>(), total_size = 0
   for index, item in items {
-    if item_numbers.has(item.name) { fail :repeated_item(item.name) }
-    item_numbers[item.name] = index
+    invariant numbers.size == index
+    invariant every done in 0..index { numbers.get(items[done].name) == done }
+    invariant every name, number in numbers { number < index and items[number].name == name }
+
+    if numbers.has(item.name) { fail :repeated_item(item.name) }
+    numbers[item.name] = index
     total_size = total_size.checked_add(item.size) else fail :sizes_too_large
   }
 
-  var needed_at = List.filled(items.size, List<Size>())
-  for node, index in order {
-    for name in nodes[index].needs {
-      item = item_numbers.get(name)
-        else fail :unknown_need(Unknown { name, named_by: nodes[index].name })
-      needed_at[item].push(node)
+  numbers
+}
+
+spec fn are_numbers_of(items: [Item], numbers: Map<Str, Size>) -> Bool {
+  numbers.size == items.size
+    and (every index, item in items { numbers.get(item.name) == index })
+    and every name, number in numbers { number < items.size and items[number].name == name }
+}
+
+// Returns the nodes that name each item.
+fn read_needs(nodes: [Node], order: [Size], item_numbers: Map<Str, Size>) -> List<List<Size>>
+    fails Problem {
+  proved require every index in order { index < nodes.size }
+  claim if succeeds { result.size == item_numbers.size }
+  claim if succeeds {
+    every index in order {
+      every name in nodes[index].needs { item_numbers.has(name) }
     }
   }
 
-  for edit users in needed_at { users.dedup() }
+  claim if succeeds {
+    every users in result {
+      every node in users { node < order.size }
+    }
+  }
+
+  claim if succeeds {
+    every item, users in result {
+      every node, index in order {
+        users.has(node) == mentions(nodes[index].needs, item, item_numbers)
+      }
+    }
+  }
+
+  var needed_at = List.filled(item_numbers.size, List<Size>())
+  for node, index in order {
+    invariant every users in needed_at {
+      every user in users { user < node }
+    }
+
+    invariant every item, users in needed_at {
+      every done in 0..node {
+        users.has(done) == mentions(nodes[order[done]].needs, item, item_numbers)
+      }
+    }
+
+    for at, name in nodes[index].needs {
+      invariant every users in needed_at {
+        every user in users { user <= node }
+      }
+
+      invariant every item, users in needed_at {
+        every done in 0..node {
+          users.has(done) == mentions(nodes[order[done]].needs, item, item_numbers)
+        }
+      }
+
+      invariant every item, users in needed_at {
+        users.has(node) == mentions(nodes[index].needs[..at], item, item_numbers)
+      }
+
+      item = item_numbers.get(name)
+        else fail :unknown_need(Unknown { name, named_by: nodes[index].name })
+      if needed_at[item].last() != node { needed_at[item].push(node) }
+    }
+  }
+
+  needed_at
+}
+
+spec fn mentions(names: [Text], item: Int, item_numbers: Map<Str, Size>) -> Bool {
+  any name in names { item_numbers.get(name) is some(number) and number == item }
+}
+
+fn read_dependencies(items: [Item], item_numbers: Map<Str, Size>) -> Graph fails Problem {
+  claim if succeeds { result.node_count == items.size }
+  claim if succeeds {
+    every item in items {
+      every name in item.needs { item_numbers.has(name) }
+    }
+  }
+
+  claim if succeeds {
+    every index, item in items {
+      are_needs_of(index, item, result.successors(index), item_numbers)
+    }
+  }
 
   var dependencies = Graph.new()
   for index, item in items {
-    var needed = item.needs.map(name => {
-      item_numbers.get(name)
-        else fail Problem.unknown_dependency(Unknown { name, named_by: item.name })
-    })
-
-    needed.sort()
-    needed.dedup()
-    for dependency in needed {
-      if dependency != index { dependencies.add(dependency) }
+    invariant dependencies.node_count == index
+    invariant dependencies.first_edge(index) == dependencies.targets.size
+    invariant every done in 0..index {
+      are_needs_of(done, items[done], dependencies.successors(done), item_numbers)
     }
 
-    dependencies.end_node()
+    add_node(edit dependencies, needs_of(index, item, item_numbers))
   }
 
-  node_names = order.map(index => nodes[index].name)
-  Numbered { tree, node_names, sizes: items.map(item => item.size), needed_at, dependencies }
+  dependencies
+}
+
+fn add_node(edit graph: Graph, targets: [u32]) {
+  proved require graph.first_edge(graph.node_count) == graph.targets.size
+  claim graph.first_edge(graph.node_count) == graph.targets.size
+  claim graph.node_count == old graph.node_count + 1
+  claim graph.successors(old graph.node_count) == targets
+  claim every node in 0..old graph.node_count {
+    graph.successors(node) == (old graph).successors(node)
+  }
+
+  for at, target in targets {
+    invariant graph.targets == old graph.targets + targets[..at]
+
+    graph.add(target)
+  }
+
+  graph.end_node()
+}
+
+// Returns the other items that an item names, in order and once each.
+fn needs_of(index: Size, item: Item, item_numbers: Map<Str, Size>) -> List<u32> fails Problem {
+  claim if succeeds {
+    every name in item.needs { item_numbers.has(name) }
+  }
+
+  claim if succeeds { are_needs_of(index, item, result, item_numbers) }
+
+  var needed = List<u32>()
+  for at, name in item.needs {
+    invariant are_needs_of(index, Item { ..item, needs: item.needs[..at] }, needed, item_numbers)
+
+    number =
+      item_numbers.get(name) else fail :unknown_dependency(Unknown { name, named_by: item.name })
+    if number != index { needed.push(u32(number)) }
+  }
+
+  needed.sort()
+  needed.dedup()
+  needed
+}
+
+spec fn are_needs_of(index: Int, item: Item, targets: [u32], item_numbers: Map<Str, Size>) -> Bool {
+  (every target in targets {
+    target != index and mentions(item.needs, target, item_numbers)
+  })
+    and every name in item.needs {
+      item_numbers.get(name) is some(number)
+        and (number == index or any target in targets { target == number })
+    }
 }
 
 // Returns the tree, and the index in `nodes` of each of its nodes.
 fn read_tree(nodes: [Node]) -> (Tree, List<Size>) fails Problem {
+  claim if succeeds { is_tree_of(nodes, result.1, result.0.parents) }
+
   parents = parent_indexes(nodes)
   order = preorder(parents, find_root(nodes))
   var numbers = List<Size?>.filled(nodes.size, none)
-  for node, index in order { numbers[index] = node }
+  for node, index in order {
+    invariant every done in 0..node { numbers[order[done]] == done }
+    invariant every given, number in numbers {
+      if number is some(it) { it < node and order[it] == given }
+    }
+
+    numbers[index] = node
+  }
 
   var tree_parents = List.filled(nodes.size, Size(0))
   for index, number in numbers {
+    invariant every done in 0..index {
+      numbers[done] is some(node)
+        and if parents[done] is some(parent) { numbers[parent] == tree_parents[node] }
+    }
+
     node = number else fail :cut_off(nodes[index].name)
     if parents[index] is some(parent) {
       tree_parents[node] = numbers[parent] else panic("a node is reached through its parent")
     }
   }
 
+  proof pigeonhole_in_range(order, index => index, 0, nodes.size)
+  proof pigeonhole_in_range(numbers, number => number else 0, 0, order.size)
   (Tree.new(tree_parents), order)
 }
 
 fn parent_indexes(nodes: [Node]) -> List<Size?> fails Problem {
+  claim if succeeds {
+    nodes.all_distinct(node => node.name) and result.size == nodes.size
+  }
+
+  claim if succeeds {
+    every index, parent in result {
+      match parent {
+        some(it) => it < nodes.size and nodes[index].parent == nodes[it].name
+        none => nodes[index].parent is none
+      }
+    }
+  }
+
   var indexes = Map<Str, Size>()
   for index, node in nodes {
+    invariant every done in 0..index { indexes.get(nodes[done].name) == done }
+    invariant every name, given in indexes { given < index and nodes[given].name == name }
+
     if indexes.has(node.name) { fail :repeated_node(node.name) }
     indexes[node.name] = index
   }
@@ -128,6 +359,11 @@ fn parent_indexes(nodes: [Node]) -> List<Size?> fails Problem {
 }
 
 fn find_root(nodes: [Node]) -> Size fails Problem {
+  claim if succeeds {
+    result < nodes.size
+      and every index, node in nodes { (node.parent is none) == (index == result) }
+  }
+
   root = nodes.find_where(node => node.parent is none) else fail :no_root
   if nodes[root + 1..].first_where(node => node.parent is none) is some(second) {
     fail :two_roots(nodes[root].name, second.name)
@@ -138,16 +374,57 @@ fn find_root(nodes: [Node]) -> Size fails Problem {
 
 // Lists the nodes that the root leads to. Siblings stay in the order that they were given.
 fn preorder(parents: [Size?], root: Size) -> List<Size> {
-  var children = List.filled(parents.size, List<Size>())
-  for child, parent in parents {
-    if parent is some(index) { children[index].push(child) }
+  proved require root < parents.size and parents[root] is none
+  claim result.size > 0 and result[0] == root
+  claim result.all_distinct(index => index) and every index in result { index < parents.size }
+  claim every child, parent in parents {
+    if parent is some(it) and result.has(it) { result.has(child) }
   }
 
+  children = children_of(parents)
   var order = List<Size>(), pending: List<Size> = [root]
   while pending.pop() is some(index) {
+    invariant if order.size == 0 { pending == [root] } else { order[0] == root }
+    invariant every node in order { node < parents.size }
+    invariant every node in pending { node < parents.size and not order.has(node) }
+    invariant order.all_distinct(node => node) and pending.all_distinct(node => node)
+    invariant every node, parent in parents {
+      (order.has(node) or pending.has(node))
+        == (node == root or (parent is some(it) and order.has(it)))
+    }
+
     order.push(index)
-    for child in reverse children[index] { pending.push(child) }
+    pending.extend(children[index])
   }
 
   order
+}
+
+// Lists each node's children, with the last one first.
+fn children_of(parents: [Size?]) -> List<List<Size>> {
+  claim result.size == parents.size
+  claim every index, children in result {
+    children.all_distinct(child => child)
+      and every child in children { child < parents.size and parents[child] == index }
+  }
+
+  claim every child, parent in parents {
+    if parent is some(it) { it < parents.size and result[it].has(child) }
+  }
+
+  var children = List.filled(parents.size, List<Size>())
+  for child, parent in reverse parents {
+    invariant every index, own in children {
+      own.all_distinct(it => it)
+        and every it in own { child <= it < parents.size and parents[it] == index }
+    }
+
+    invariant every done in child..parents.size {
+      if parents[done] is some(it) { it < parents.size and children[it].has(done) }
+    }
+
+    if parent is some(index) { children[index].push(child) }
+  }
+
+  children
 }
