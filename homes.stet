@@ -9,6 +9,8 @@ import ./parts/loads
 import ./parts/placing
 import ./parts/pricing
 import ./parts/reasons
+import ./parts/rules
+import ./proofs/names
 
 pub type Node = input.Node
 pub type Item = input.Item
@@ -34,13 +36,15 @@ pub data Plan {
 // With a price, the placement is the cheapest there is. A tie goes to the fewest copies, and then
 // to the lowest homes.
 pub fn place(nodes: [Node], items: [Item], duplication: Duplication) -> Plan fails Problem {
+  claim if succeeds { rules.is_sound(nodes, items, result.homes) }
+  claim if succeeds { result.homes.keys() == items.map(item => item.name) }
+
   numbered = input.number(nodes, items)
   placement = choose_homes(numbered, duplication)
   leaves = loads.of_leaves(numbered.tree, placement.grouping.groups, placement.homes)
-  Plan {
-    homes: reasons.explain(items, numbered, placement.grouping, placement.homes),
-    loads: Map.of(leaves, ((leaf, load)) => (numbered.node_names[leaf], load)),
-  }
+  homes = reasons.explain(items, numbered, placement.grouping, placement.homes)
+  proof names.is_sound_by_name(nodes, items, numbered, placement.by_item(), homes)
+  Plan { homes, loads: Map.of(leaves, ((leaf, load)) => (numbered.node_names[leaf], load)) }
 }
 
 // `homes` has an entry for each group.
@@ -51,9 +55,7 @@ fn choose_homes(numbered: input.Numbered, duplication: Duplication) -> Placement
     succeeds and every nodes in result.homes { nodes.size <= 1 }
   }
 
-  claim if succeeds {
-    every item in 0..numbered.dependencies.node_count { keeps_rules(item, numbered, result) }
-  }
+  claim if succeeds { numbered.is_sound(result.by_item()) }
 
   grouping = groups.find(numbered)
   homes = match duplication {
@@ -67,15 +69,4 @@ fn choose_homes(numbered: input.Numbered, duplication: Duplication) -> Placement
   Placement { grouping, homes }
 }
 
-spec fn Placement.homes_of(self, item: Size) -> [Size] { @homes[@grouping.group_of[item]] }
-
-// Every node that needs the item finds it, every copy of it finds what it needs, and no path has
-// two copies.
-spec fn keeps_rules(item: Size, numbered: input.Numbered, placement: Placement) -> Bool {
-  own = placement.homes_of(item)
-  (every node in numbered.needed_at[item] { numbered.tree.finds(node, own) })
-    and (every needed in numbered.dependencies.successors(item) {
-      every home in own { numbered.tree.finds(home, placement.homes_of(needed)) }
-    })
-    and numbered.tree.is_once_per_path(own)
-}
+spec fn Placement.by_item(self) -> [List<Size>] { @grouping.by_item(@homes) }

@@ -14,6 +14,16 @@ pub data Group {
 
 pub data Grouping { groups: List<Group>, group_of: List<Size> }
 
+// Each item's homes, given each group's.
+pub spec fn Grouping.by_item(self, homes: [List<Size>]) -> [List<Size>] {
+  claim result.size == @group_of.size
+  claim every item, group in @group_of {
+    if group < homes.size { result[item] == homes[group] }
+  }
+
+  @group_of.map(group => homes.get(group) else [])
+}
+
 pub fn find(numbered: Numbered) -> Grouping {
   claim result.group_of.size == numbered.dependencies.node_count
   claim every item in 0..result.group_of.size {

@@ -91,6 +91,17 @@ pub spec fn Numbered.depends(self, item: Int, needed: Int) -> Bool {
   0 <= item < @sizes.size and any target in @dependencies.successors(item) { target == needed }
 }
 
+// Rules 1 to 3 in numbers, given each item's homes.
+pub spec fn Numbered.is_sound(self, homes: [List<Size>]) -> Bool {
+  homes.size == @sizes.size and every item, own in homes {
+    (every node in @needed_at[item] { @tree.finds(node, own) })
+      and (every needed in @dependencies.successors(item) {
+        every home in own { @tree.finds(home, homes[needed]) }
+      })
+      and @tree.is_once_per_path(own)
+  }
+}
+
 pub spec fn are_defined(names: [Text], items: [Item]) -> Bool {
   every name in names {
     any item in items { item.name == name }

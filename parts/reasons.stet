@@ -32,27 +32,63 @@ pub fn explain(
   grouping: Grouping,
   homes: [List<Size>],
 ) -> Map<Text, List<Home>> {
+  proved require items.all_distinct(item => item.name) and grouping.group_of.size == items.size
+  claim result.keys() == items.map(item => item.name)
+  claim names_homes(result, items, numbered, grouping.by_item(homes))
+
   dependents = numbered.dependencies.reversed()
   var explained = Map<Text, List<Home>>()
   for index, item in items {
-    group = grouping.group_of[index]
-    nodes = homes[group]
-    var copies = nodes.map(node => Home { node: numbered.node_names[node], forced_by: [] })
-    for use in forcing_uses(index, numbered, dependents, grouping, homes) {
-      name = numbered.node_names[use.node]
-      user = match use.dependent {
-        some(dependent) => User.item(ItemCopy { name: items[dependent].name, node: name })
-        none => User.node(name)
-      }
-
-      // The homes are in order and none is above another, so the last one so far serves this user.
-      copies[nodes.partition_point(node => node <= use.node) - 1].forced_by.push(user)
+    invariant explained.keys() == items[..index].map(it => it.name)
+    invariant every done in 0..index {
+      explained.has(items[done].name)
+        and are_at(explained[items[done].name], grouping.by_item(homes)[done], numbered)
     }
 
-    explained[item.name] = copies
+    uses = forcing_uses(index, numbered, dependents, grouping, homes)
+    explained[item.name] = copies_at(homes[grouping.group_of[index]], uses, items, numbered)
   }
 
   explained
+}
+
+// Whether `named` has the same copies as `homes`, which has an entry for each item.
+pub spec fn names_homes(
+  named: Map<Text, List<Home>>,
+  items: [Item],
+  numbered: Numbered,
+  homes: [List<Size>],
+) -> Bool {
+  homes.size == items.size and every index, item in items {
+    named.has(item.name) and are_at(named[item.name], homes[index], numbered)
+  }
+}
+
+pub spec fn are_at(copies: [Home], nodes: [Size], numbered: Numbered) -> Bool {
+  copies.size == nodes.size and every at, node in nodes {
+    node < numbered.node_names.size and copies[at].node == numbered.node_names[node]
+  }
+}
+
+// Returns a copy for each of the nodes, with the uses that it serves.
+fn copies_at(nodes: [Size], uses: [Use], items: [Item], numbered: Numbered) -> List<Home> {
+  claim are_at(result, nodes, numbered)
+
+  var copies = nodes.map(node => Home { node: numbered.node_names[node], forced_by: [] })
+  for use in uses {
+    invariant are_at(copies, nodes, numbered)
+
+    name = numbered.node_names[use.node]
+    user = match use.dependent {
+      some(dependent) => User.item(ItemCopy { name: items[dependent].name, node: name })
+      none => User.node(name)
+    }
+
+    // The homes are in order and none is above another, so the last one so far serves this user.
+    copies[nodes.partition_point(node => node <= use.node) - 1].forced_by.push(user)
+  }
+
+  copies
 }
 
 fn forcing_uses(

@@ -1,0 +1,57 @@
+// The rules in NOTES.md, in terms of the caller's own nodes and items. `place` claims these.
+// Nothing here runs, or shares any code with the rest of the package.
+import ./input { Item, Node }
+import ./reasons { Home }
+
+// Each item's copies, by the item's name.
+pub type Homes = Map<Text, List<Home>>
+
+// Whether `upper` is `lower` or one of its ancestors. No path has more steps than there are nodes.
+pub spec fn is_at_or_above(nodes: [Node], upper: Text, lower: Text) -> Bool {
+  climbs_to(nodes, upper, lower, nodes.size)
+}
+
+pub spec fn climbs_to(nodes: [Node], upper: Text, lower: Text, most_steps: Int) -> Bool {
+  decreases max(most_steps, 0)
+
+  upper == lower
+    or (most_steps > 0 and any node in nodes {
+      node.name == lower
+        and node.parent is some(parent)
+        and climbs_to(nodes, upper, parent, most_steps - 1)
+    })
+}
+
+// Whether a node has a copy of an item at itself or an ancestor.
+pub spec fn finds(nodes: [Node], node: Text, item: Text, homes: Homes) -> Bool {
+  homes.has(item) and any home in homes[item] { is_at_or_above(nodes, home.node, node) }
+}
+
+// Every item is listed, and every copy is at one of the nodes.
+pub spec fn lists_items(nodes: [Node], items: [Item], homes: Homes) -> Bool {
+  every item in items {
+    homes.has(item.name) and every home in homes[item.name] {
+      any node in nodes { node.name == home.node }
+    }
+  }
+}
+
+// Rules 1 to 3.
+pub spec fn is_sound(nodes: [Node], items: [Item], homes: Homes) -> Bool {
+  lists_items(nodes, items, homes)
+    and (every node in nodes {
+      every need in node.needs { finds(nodes, node.name, need, homes) }
+    })
+    and (every item in items {
+      every home in homes[item.name] {
+        every need in item.needs { finds(nodes, home.node, need, homes) }
+      }
+    })
+    and every item in items { is_once_per_path(nodes, homes[item.name]) }
+}
+
+pub spec fn is_once_per_path(nodes: [Node], copies: [Home]) -> Bool {
+  every i, upper in copies {
+    every j, lower in copies { i == j or not is_at_or_above(nodes, upper.node, lower.node) }
+  }
+}

@@ -1,0 +1,100 @@
+// Shows that each rule means the same in numbers as in the caller's names.
+import ../parts/input { Item, Node, Numbered }
+import ../parts/reasons { names_homes }
+import ../parts/rules { Homes }
+import ../parts/tree { is_at_or_above }
+
+// Each node has one number, and each number one node.
+pub proof fn names_match(nodes: [Node], items: [Item], numbered: Numbered) {
+  require numbered.stands_for(nodes, items)
+  claim numbered.node_names.all_distinct(name => name)
+  claim every node in nodes {
+    any number, index in numbered.order {
+      numbered.node_names[number] == node.name and identical(nodes[index], node)
+    }
+  }
+}
+
+pub proof fn ancestors_match(nodes: [Node], items: [Item], numbered: Numbered) {
+  require numbered.stands_for(nodes, items)
+  claim every upper, upper_name in numbered.node_names {
+    every lower, lower_name in numbered.node_names {
+      rules.is_at_or_above(nodes, upper_name, lower_name)
+        == is_at_or_above(numbered.tree.parents, upper, lower)
+    }
+  } by {
+    climb_matches(nodes, items, numbered, upper, lower, nodes.size)
+  }
+}
+
+proof fn climb_matches(
+  nodes: [Node],
+  items: [Item],
+  numbered: Numbered,
+  upper: Int,
+  lower: Int,
+  steps: Int,
+) {
+  require numbered.stands_for(nodes, items),
+    0 <= upper < nodes.size,
+    0 <= lower < nodes.size,
+    lower <= steps
+  decreases lower
+  claim rules.climbs_to(nodes, numbered.node_names[upper], numbered.node_names[lower], steps)
+    == is_at_or_above(numbered.tree.parents, upper, lower)
+
+  names_match(nodes, items, numbered)
+  given = nodes[numbered.order[lower]]
+  prove every node in nodes {
+    if node.name == given.name { node.parent == given.parent }
+  }
+
+  if lower > 0 {
+    climb_matches(nodes, items, numbered, upper, numbered.tree.parents[lower], steps - 1)
+  }
+}
+
+pub proof fn finds_match(
+  nodes: [Node],
+  items: [Item],
+  numbered: Numbered,
+  homes: [List<Size>],
+  named: Homes,
+) {
+  require numbered.stands_for(nodes, items), names_homes(named, items, numbered, homes)
+  claim every index, item in items {
+    every node, name in numbered.node_names {
+      rules.finds(nodes, name, item.name, named) == numbered.tree.finds(node, homes[index])
+    }
+  }
+
+  ancestors_match(nodes, items, numbered)
+}
+
+pub proof fn is_sound_by_name(
+  nodes: [Node],
+  items: [Item],
+  numbered: Numbered,
+  homes: [List<Size>],
+  named: Homes,
+) {
+  require numbered.stands_for(nodes, items), names_homes(named, items, numbered, homes)
+  require numbered.is_sound(homes)
+  claim rules.is_sound(nodes, items, named)
+
+  names_match(nodes, items, numbered)
+  ancestors_match(nodes, items, numbered)
+  finds_match(nodes, items, numbered, homes, named)
+  prove rules.lists_items(nodes, items, named)
+  prove every node in nodes {
+    every need in node.needs { rules.finds(nodes, node.name, need, named) }
+  }
+
+  prove every item in items {
+    every home in named[item.name] {
+      every need in item.needs { rules.finds(nodes, home.node, need, named) }
+    }
+  }
+
+  prove every item in items { rules.is_once_per_path(nodes, named[item.name]) }
+}
