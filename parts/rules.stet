@@ -55,3 +55,6 @@ pub spec fn is_once_per_path(nodes: [Node], copies: [Home]) -> Bool {
     every j, lower in copies { i == j or not is_at_or_above(nodes, upper.node, lower.node) }
   }
 }
+
+// A number of steps, which can be larger than any Int.
+pub spec data Steps { count: Int } where count >= 0
