@@ -10,6 +10,7 @@ import ./parts/placing
 import ./parts/pricing
 import ./parts/reasons
 import ./parts/rules
+import ./proofs/lowest
 import ./proofs/names
 
 pub type Node = input.Node
@@ -37,6 +38,12 @@ pub data Plan {
 // to the lowest homes.
 pub fn place(nodes: [Node], items: [Item], duplication: Duplication) -> Plan fails Problem {
   claim if succeeds { rules.is_sound(nodes, items, result.homes) }
+  claim if succeeds and duplication is :forbidden {
+    every item in items {
+      rules.is_at_lowest_common_ancestor(nodes, items, item.name, result.homes[item.name])
+    }
+  }
+
   claim if succeeds { result.homes.keys() == items.map(item => item.name) }
 
   numbered = input.number(nodes, items)
@@ -44,6 +51,10 @@ pub fn place(nodes: [Node], items: [Item], duplication: Duplication) -> Plan fai
   leaves = loads.of_leaves(numbered.tree, placement.grouping.groups, placement.homes)
   homes = reasons.explain(items, numbered, placement.grouping, placement.homes)
   proof names.is_sound_by_name(nodes, items, numbered, placement.by_item(), homes)
+  proof if duplication is :forbidden {
+    names.is_lowest_by_name(nodes, items, numbered, placement.by_item(), homes)
+  }
+
   Plan { homes, loads: Map.of(leaves, ((leaf, load)) => (numbered.node_names[leaf], load)) }
 }
 
@@ -52,7 +63,7 @@ data Placement { grouping: groups.Grouping, homes: List<List<Size>> }
 
 fn choose_homes(numbered: input.Numbered, duplication: Duplication) -> Placement fails Problem {
   claim if duplication is :forbidden {
-    succeeds and every nodes in result.homes { nodes.size <= 1 }
+    succeeds and every item, own in result.by_item() { lowest.is_lowest(numbered, item, own) }
   }
 
   claim if succeeds { numbered.is_sound(result.by_item()) }
@@ -66,6 +77,7 @@ fn choose_homes(numbered: input.Numbered, duplication: Duplication) -> Placement
     }
   }
 
+  proof if duplication is :forbidden { lowest.homes_are_lowest(numbered, grouping, homes) }
   Placement { grouping, homes }
 }
 

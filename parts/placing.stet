@@ -61,7 +61,7 @@ fn users(group: Group, homes: [List<Size>]) -> List<Size> {
 
 // In these, `own` is the group's homes, and `homes` is those of every group.
 
-spec fn is_user(node: Size, group: Group, homes: [List<Size>]) -> Bool {
+pub spec fn is_user(node: Size, group: Group, homes: [List<Size>]) -> Bool {
   group.needed_at.has(node)
     or any dependent in group.dependents { dependent < homes.size and homes[dependent].has(node) }
 }

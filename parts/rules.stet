@@ -58,3 +58,36 @@ pub spec fn is_once_per_path(nodes: [Node], copies: [Home]) -> Bool {
 
 // A number of steps, which can be larger than any Int.
 pub spec data Steps { count: Int } where count >= 0
+
+// Whether `from` is `to`, or depends on it through a chain of at most that many steps.
+pub spec fn leads_within(items: [Item], from: Text, to: Text, most_steps: Int) -> Bool {
+  decreases max(most_steps, 0)
+
+  from == to
+    or (most_steps > 0 and any user in items {
+      user.needs.has(to) and leads_within(items, from, user.name, most_steps - 1)
+    })
+}
+
+// Whether a node needs an item, by name or through other items.
+pub spec fn needs(items: [Item], node: Node, item: Text) -> Bool {
+  any first in node.needs {
+    any steps: Steps { leads_within(items, first, item, steps.count) }
+  }
+}
+
+// Rule 4. An item that nobody needs has no home. Any other has one, and the nodes at or above it
+// are exactly those that are at or above everything that needs it.
+pub spec fn is_at_lowest_common_ancestor(
+  nodes: [Node],
+  items: [Item],
+  item: Text,
+  copies: [Home],
+) -> Bool {
+  if not any node in nodes { needs(items, node, item) } { return copies.size == 0 }
+  copies.size == 1 and every upper in nodes {
+    is_at_or_above(nodes, upper.name, copies[0].node) == every node in nodes {
+      if needs(items, node, item) { is_at_or_above(nodes, upper.name, node.name) }
+    }
+  }
+}

@@ -221,7 +221,22 @@ pub spec fn Tree.is_lowest_above(self, lowest: Int, nodes: [Size]) -> Bool {
   }
 }
 
-proof fn is_transitive(parents: [Size], top: Int, middle: Int, bottom: Int) {
+// A node that finds one of the `near` homes finds whatever they all find.
+pub proof fn Tree.finds_through(self, node: Int, near: [Size], far: [Size]) {
+  claim if @finds(node, near) and every home in near { @finds(home, far) } { @finds(node, far) }
+
+  prove every middle in near {
+    every top in far {
+      if is_at_or_above(@parents, top, middle) and is_at_or_above(@parents, middle, node) {
+        is_at_or_above(@parents, top, node)
+      }
+    }
+  } by {
+    is_transitive(@parents, top, middle, node)
+  }
+}
+
+pub proof fn is_transitive(parents: [Size], top: Int, middle: Int, bottom: Int) {
   claim if is_at_or_above(parents, top, middle) and is_at_or_above(parents, middle, bottom) {
     is_at_or_above(parents, top, bottom)
   }

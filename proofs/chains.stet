@@ -107,7 +107,7 @@ proof fn steps_add_up(
   }
 }
 
-proof fn more_steps_do(numbered: Numbered, from: Int, to: Int, fewer: Int, more: Int) {
+pub proof fn more_steps_do(numbered: Numbered, from: Int, to: Int, fewer: Int, more: Int) {
   require 0 <= fewer <= more
   decreases fewer
   claim if leads_within(numbered, from, to, fewer) { leads_within(numbered, from, to, more) }

@@ -1,8 +1,10 @@
 // Shows that each rule means the same in numbers as in the caller's names.
 import ../parts/input { Item, Node, Numbered }
 import ../parts/reasons { names_homes }
-import ../parts/rules { Homes }
+import ../parts/rules { Homes, Steps }
 import ../parts/tree { is_at_or_above }
+import ./chains { leads_to, leads_within, needs }
+import ./lowest { is_lowest }
 
 // Each node has one number, and each number one node.
 pub proof fn names_match(nodes: [Node], items: [Item], numbered: Numbered) {
@@ -97,4 +99,89 @@ pub proof fn is_sound_by_name(
   }
 
   prove every item in items { rules.is_once_per_path(nodes, named[item.name]) }
+}
+
+pub proof fn needs_match(nodes: [Node], items: [Item], numbered: Numbered) {
+  require numbered.stands_for(nodes, items)
+  claim every index, item in items {
+    every node, given in numbered.order {
+      rules.needs(items, nodes[given], item.name) == needs(numbered, node, index)
+    }
+  }
+
+  prove every from, first in items {
+    every to, last in items {
+      leads_to(numbered, from, to) == any steps: Steps {
+        rules.leads_within(items, first.name, last.name, steps.count)
+      }
+    }
+  } by {
+    prove every steps: Steps {
+      rules.leads_within(items, first.name, last.name, steps.count)
+        == leads_within(numbered, from, to, steps.count)
+    } by {
+      chain_matches(nodes, items, numbered, from, to, steps.count)
+    }
+
+    unfold leads_to(numbered, from, to)
+  }
+}
+
+proof fn chain_matches(
+  nodes: [Node],
+  items: [Item],
+  numbered: Numbered,
+  from: Int,
+  to: Int,
+  steps: Int,
+) {
+  require numbered.stands_for(nodes, items),
+    0 <= from < items.size,
+    0 <= to < items.size,
+    steps >= 0
+  decreases steps
+  claim rules.leads_within(items, items[from].name, items[to].name, steps)
+    == leads_within(numbered, from, to, steps)
+
+  if steps > 0 {
+    prove every user in 0..items.size {
+      rules.leads_within(items, items[from].name, items[user].name, steps - 1)
+        == leads_within(numbered, from, user, steps - 1)
+    } by {
+      chain_matches(nodes, items, numbered, from, user, steps - 1)
+    }
+
+    // An item's need for itself has no edge, but only makes a chain longer.
+    chains.more_steps_do(numbered, from, to, steps - 1, steps)
+  }
+}
+
+pub proof fn is_lowest_by_name(
+  nodes: [Node],
+  items: [Item],
+  numbered: Numbered,
+  homes: [List<Size>],
+  named: Homes,
+) {
+  require numbered.stands_for(nodes, items), names_homes(named, items, numbered, homes)
+  require every item, own in homes { is_lowest(numbered, item, own) }
+  claim every index in 0..items.size {
+    rules.is_at_lowest_common_ancestor(nodes, items, items[index].name, named[items[index].name])
+  } by {
+    names_match(nodes, items, numbered)
+    ancestors_match(nodes, items, numbered)
+    needs_match(nodes, items, numbered)
+    name = items[index].name
+    prove is_lowest(numbered, index, homes[index])
+    prove (any node in nodes { rules.needs(items, node, name) })
+      == any node in 0..nodes.size { needs(numbered, node, index) }
+    prove every upper, upper_name in numbered.node_names {
+      (every node in nodes {
+        if rules.needs(items, node, name) { rules.is_at_or_above(nodes, upper_name, node.name) }
+      })
+        == every node in 0..nodes.size {
+          if needs(numbered, node, index) { is_at_or_above(numbered.tree.parents, upper, node) }
+        }
+    }
+  }
 }
