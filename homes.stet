@@ -12,6 +12,7 @@ import ./parts/reasons
 import ./parts/rules
 import ./proofs/lowest
 import ./proofs/names
+import ./proofs/totals
 
 pub type Node = input.Node
 pub type Item = input.Item
@@ -44,6 +45,10 @@ pub fn place(nodes: [Node], items: [Item], duplication: Duplication) -> Plan fai
     }
   }
 
+  claim if succeeds {
+    rules.are_true_loads(nodes, items, result.homes, result.loads)
+  }
+
   claim if succeeds { result.homes.keys() == items.map(item => item.name) }
 
   numbered = input.number(nodes, items)
@@ -55,6 +60,9 @@ pub fn place(nodes: [Node], items: [Item], duplication: Duplication) -> Plan fai
     names.is_lowest_by_name(nodes, items, numbered, placement.by_item(), homes)
   }
 
+  proof totals.loads_are_true(nodes, items, numbered, placement.grouping, placement.homes, homes)
+  proof names.leaves_match(nodes, items, numbered)
+  proof names.names_match(nodes, items, numbered)
   Plan { homes, loads: Map.of(leaves, ((leaf, load)) => (numbered.node_names[leaf], load)) }
 }
 
@@ -67,6 +75,13 @@ fn choose_homes(numbered: input.Numbered, duplication: Duplication) -> Placement
   }
 
   claim if succeeds { numbered.is_sound(result.by_item()) }
+  claim if succeeds {
+    result.grouping.is_of(numbered) and result.homes.size == result.grouping.groups.size
+  }
+
+  claim if succeeds {
+    every nodes in result.homes { numbered.tree.is_once_per_path(nodes) }
+  }
 
   grouping = groups.find(numbered)
   homes = match duplication {

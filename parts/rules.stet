@@ -1,6 +1,7 @@
 // The rules in NOTES.md, in terms of the caller's own nodes and items. `place` claims these.
 // Nothing here runs, or shares any code with the rest of the package.
 import ./input { Item, Node }
+import ./loads { Load }
 import ./reasons { Home }
 
 // Each item's copies, by the item's name.
@@ -90,4 +91,41 @@ pub spec fn is_at_lowest_common_ancestor(
       if needs(items, node, item) { is_at_or_above(nodes, upper.name, node.name) }
     }
   }
+}
+
+pub spec fn is_leaf(nodes: [Node], name: Text) -> Bool {
+  (any node in nodes { node.name == name }) and not any node in nodes { node.parent == name }
+}
+
+// The first half of rule 6. Each leaf has a load, which is the size of what's on its path, and
+// nothing else has one.
+pub spec fn are_true_loads(
+  nodes: [Node],
+  items: [Item],
+  homes: Homes,
+  loads: Map<Text, Load>,
+) -> Bool {
+  (every node in nodes {
+    if is_leaf(nodes, node.name) { loads.has(node.name) }
+  })
+    and every leaf, load in loads {
+      is_leaf(nodes, leaf) and is_true_load(nodes, items, homes, leaf, load)
+    }
+}
+
+pub spec fn is_true_load(
+  nodes: [Node],
+  items: [Item],
+  homes: Homes,
+  leaf: Text,
+  load: Load,
+) -> Bool {
+  load.own == items.sum(item => if holds(leaf, item.name, homes) { Int(item.size) } else { 0 })
+    and load.inherited + load.own
+      == items.sum(item => if finds(nodes, leaf, item.name, homes) { Int(item.size) } else { 0 })
+}
+
+// Whether a node has a copy of an item at itself.
+pub spec fn holds(node: Text, item: Text, homes: Homes) -> Bool {
+  homes.has(item) and any home in homes[item] { home.node == node }
 }

@@ -126,7 +126,12 @@ pub fn Tree.size(self) -> Size { @parents.size }
 
 pub fn Tree.has_all(self, nodes: [Size]) -> Bool { nodes.all(node => node < @size()) }
 
-pub fn Tree.is_leaf(self, node: Size) -> Bool { @ends[node] == node + 1 }
+pub fn Tree.is_leaf(self, node: Size) -> Bool {
+  claim result == @is_childless(node)
+
+  proof leaves_end_at_once(@parents, @ends)
+  @ends[node] == node + 1
+}
 
 // The number of leaves at or below a node.
 pub fn Tree.leaf_count(self, node: Size) -> Int {
@@ -201,6 +206,12 @@ pub fn Tree.topmost(self, take nodes: List<Size>) -> List<Size> {
   tops
 }
 
+pub spec fn Tree.is_childless(self, node: Int) -> Bool { not has_child(@parents, node) }
+
+spec fn has_child(parents: [Size], node: Int) -> Bool {
+  any child in 1..parents.size { parents[child] == node }
+}
+
 // Whether a node has one of the homes at itself or an ancestor.
 pub spec fn Tree.finds(self, node: Int, homes: [Size]) -> Bool {
   any home in homes { is_at_or_above(@parents, home, node) }
@@ -233,6 +244,19 @@ pub proof fn Tree.finds_through(self, node: Int, near: [Size], far: [Size]) {
     }
   } by {
     is_transitive(@parents, top, middle, node)
+  }
+}
+
+proof fn leaves_end_at_once(parents: [Size], ends: [Size]) {
+  require leads_to_root(parents), ends_match(parents, ends)
+  claim every node, end in ends { (end == node + 1) == not has_child(parents, node) } by {
+    prove if end > node + 1 {
+      is_at_or_above(parents, node, node + 1) and parents[node + 1] == node
+    }
+
+    prove every child in 1..parents.size {
+      if parents[child] == node { is_at_or_above(parents, node, child) }
+    }
   }
 }
 

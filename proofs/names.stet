@@ -185,3 +185,12 @@ pub proof fn is_lowest_by_name(
     }
   }
 }
+
+pub proof fn leaves_match(nodes: [Node], items: [Item], numbered: Numbered) {
+  require numbered.stands_for(nodes, items)
+  claim every node, name in numbered.node_names {
+    rules.is_leaf(nodes, name) == numbered.tree.is_childless(node)
+  }
+
+  names_match(nodes, items, numbered)
+}
