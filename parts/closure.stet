@@ -6,12 +6,14 @@
 // Goldberg and Tarjan's push-relabel method. `graph` has a maximum flow too, but its capacities
 // only have 32 bits.
 import graph { Graph }
+import ./cut { is_best, unreachable }
 
 // Says which options to choose. Of the sets that tie, it returns the largest, which contains all
 // the others. A loss is a negative gain. The requirements can't have a cycle, and the positive
 // gains have to add up to an Int, so that no flow can overflow.
 pub fn best(take gains: List<Int>, take requires: Graph) -> List<Bool> {
   require gains.size == requires.node_count
+  claim is_best(result, old gains, old requires)
 
   var flow = Flow.new(gains, requires)
   loop {
@@ -20,11 +22,9 @@ pub fn best(take gains: List<Int>, take requires: Graph) -> List<Bool> {
     flow.push_surplus(edit active)
   }
 
-  flow.heights.map(height => height == unreachable)
+  cut.checked_best(gains, flow.requires, flow.amounts, flow.heights)
+    else panic("the flow isn't a maximum")
 }
-
-// The height of an option that can't reach an unpaid loss.
-const unreachable: u32 = 0xffff_ffff
 
 type Flow {
   // Any amount can flow along a requirement, and what has flowed can be sent back.

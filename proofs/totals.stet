@@ -5,6 +5,7 @@ import ../parts/loads { Load }
 import ../parts/reasons { names_homes }
 import ../parts/rules { Homes }
 import ./names { finds_match, names_match }
+import ./sums { by_index, only_term }
 
 // `of_group` and `of_item` both charge a group's own rates, for each unit of size and for each
 // item.
@@ -110,24 +111,6 @@ proof fn members_add_up(
   if count > 0 {
     members_add_up(numbered, group_of, group, per_unit, per_item, of_item, count - 1)
   }
-}
-
-// A sum whose terms are all 0 but one.
-pub proof fn only_term(count: Int, at: Int, term: fn(Int) -> Int) {
-  require count >= 0, every index in 0..count { index == at or term(index) == 0 }
-  decreases count
-  claim range_list(0, count).sum(term) == if 0 <= at < count { term(at) } else { 0 }
-
-  if count > 0 { only_term(count - 1, at, term) }
-}
-
-// A sum over a list is one over its indexes.
-pub proof fn by_index<T: Exact>(list: [T], of_value: fn(T) -> Int, of_index: fn(Int) -> Int) {
-  require every index, value in list { of_value(value) == of_index(index) }
-  decreases list.size
-  claim list.sum(of_value) == range_list(0, list.size).sum(of_index)
-
-  if list.size > 0 { by_index(list[..list.size - 1], of_value, of_index) }
 }
 
 // The size of the groups that pass a test is that of the items that pass the same test.
