@@ -1,5 +1,6 @@
 // Gives each group its homes. A group's users are the nodes that need it and the homes of the
 // groups that depend on it, so groups are placed in order, with dependents first.
+import ../proofs/cover { are_apart, is_in_order }
 import ./groups { Group }
 import ./tree { Tree, is_at_or_above }
 
@@ -35,7 +36,7 @@ fn single_home(tree: Tree, group: Group, homes: [List<Size>]) -> List<Size> {
 pub fn with_copies(tree: Tree, groups: [Group], hoists: [List<Size>]) -> List<List<Size>> {
   claim result.size == groups.size
   claim every index, group in groups { is_served(tree, group, result[index], result) }
-  claim every nodes in result { tree.is_once_per_path(nodes) }
+  claim every nodes in result { are_apart(tree, nodes) and is_in_order(nodes) }
 
   var homes = List<List<Size>>()
   for index, group in groups { homes.push(topmost_homes(tree, group, hoists[index], homes)) }
@@ -45,7 +46,7 @@ pub fn with_copies(tree: Tree, groups: [Group], hoists: [List<Size>]) -> List<Li
 
 fn topmost_homes(tree: Tree, group: Group, hoists: [Size], homes: [List<Size>]) -> List<Size> {
   claim is_served(tree, group, result, homes)
-  claim tree.is_once_per_path(result)
+  claim are_apart(tree, result) and is_in_order(result)
 
   tree.topmost(users(group, homes) + hoists)
 }

@@ -16,6 +16,8 @@ pub type Tree {
   claim every node in 1..@parents.size {
     @jumps[node] < node and is_at_or_above(@parents, @jumps[node], node)
   }
+  claim @leaves_before.size == @parents.size + 1
+  claim every node, count in @leaves_before { count == leaves_among(@parents, node) }
 
 // This is what "at itself or an ancestor" means in every claim.
 pub spec fn is_at_or_above(parents: [Size], upper: Int, node: Int) -> Bool {
@@ -48,8 +50,12 @@ pub fn Tree.new(take parents: List<Size>) -> Tree {
 
   ends = subtree_ends(parents)
   jumps = jump_pointers(parents)
+  proof leaves_end_at_once(parents, ends)
   var leaves_before: List<Int> = [0]
   for node, end in ends {
+    invariant leaves_before.size == node + 1
+    invariant every done, count in leaves_before { count == leaves_among(parents, done) }
+
     leaves_before.push(leaves_before[node] + Int(end == node + 1))
   }
 
@@ -135,6 +141,9 @@ pub fn Tree.is_leaf(self, node: Size) -> Bool {
 
 // The number of leaves at or below a node.
 pub fn Tree.leaf_count(self, node: Size) -> Int {
+  claim if node < @size() { result == @leaves_below(node) }
+
+  proof if node < @size() { @leaves_in_run(node, @parents.size) }
   @leaves_before[@ends[node]] - @leaves_before[node]
 }
 
@@ -188,6 +197,9 @@ pub fn Tree.topmost(self, take nodes: List<Size>) -> List<Size> {
   claim every top in result { (old nodes).has(top) }
   claim every node in old nodes { @finds(node, result) }
   claim @is_once_per_path(result)
+  claim every j in 0..result.size {
+    every i in 0..j { result[i] < result[j] }
+  }
 
   nodes.sort()
   var tops = List<Size>()
@@ -210,6 +222,15 @@ pub spec fn Tree.is_childless(self, node: Int) -> Bool { not has_child(@parents,
 
 spec fn has_child(parents: [Size], node: Int) -> Bool {
   any child in 1..parents.size { parents[child] == node }
+}
+
+pub spec fn Tree.leaves_below(self, upper: Int) -> Int {
+  range_list(0, @parents.size)
+    .count(node => @is_childless(node) and is_at_or_above(@parents, upper, node))
+}
+
+spec fn leaves_among(parents: [Size], count: Int) -> Int {
+  range_list(0, count).count(node => not has_child(parents, node))
 }
 
 // Whether a node has one of the homes at itself or an ancestor.
@@ -245,6 +266,41 @@ pub proof fn Tree.finds_through(self, node: Int, near: [Size], far: [Size]) {
   } by {
     is_transitive(@parents, top, middle, node)
   }
+}
+
+// Each subtree is a run of numbers, and lies within those of the nodes above its top.
+pub proof fn Tree.subtrees_nest(self) {
+  claim every upper in 0..@parents.size {
+    every middle in 0..@parents.size {
+      every lower in 0..@parents.size {
+        if is_at_or_above(@parents, upper, lower) and upper <= middle <= lower {
+          is_at_or_above(@parents, upper, middle)
+        }
+      }
+    }
+  }
+
+  claim every upper in 0..@parents.size {
+    every middle in 0..@parents.size {
+      every lower in 0..@parents.size {
+        if is_at_or_above(@parents, upper, middle) and is_at_or_above(@parents, middle, lower) {
+          is_at_or_above(@parents, upper, lower)
+        }
+      }
+    }
+  } by {
+    is_transitive(@parents, upper, middle, lower)
+  }
+}
+
+proof fn Tree.leaves_in_run(self, upper: Int, count: Int) {
+  require 0 <= upper < @parents.size, 0 <= count <= @parents.size
+  decreases count
+  claim range_list(0, count)
+      .count(node => @is_childless(node) and is_at_or_above(@parents, upper, node))
+    == leaves_among(@parents, min(count, @ends[upper])) - leaves_among(@parents, min(count, upper))
+
+  if count > 0 { @leaves_in_run(upper, count - 1) }
 }
 
 proof fn leaves_end_at_once(parents: [Size], ends: [Size]) {
