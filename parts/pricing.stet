@@ -5,7 +5,9 @@
 // fork adds a fixed amount to the total, and hoisting to it only requires hoisting to certain other
 // forks. So the cheapest placement is a maximum closure, which can be found exactly.
 import graph { Graph }
+import ../proofs/cover { all_find, are_apart, is_in_order }
 import ./closure
+import ./cut
 import ./forks { Fork }
 import ./groups { Group }
 import ./input { Problem }
@@ -23,38 +25,71 @@ pub data Price {
   per_unit_carried: Size = 0,
 }
 
+// Each fork of each group is one option. A group's options begin at its entry in `starts`, which
+// ends with how many there are in all.
+pub data Options { forks: List<List<Fork>>, starts: List<Size> }
+
 // Returns the nodes at which each group should be available. Those that are topmost become homes.
 pub fn hoists(tree: Tree, groups: [Group], price: Price) -> List<List<Size>> fails Problem {
   // With nothing hoisted, a group's homes are its topmost users, direct or not.
   lowest = placing.with_copies(tree, groups, List.filled(groups.size, List<Size>()))
-  group_forks = lowest.map(users => forks.between(tree, users))
+  options = options_for(tree, lowest)
+  gains = gains_of(options, groups, price)
+  is_chosen = closure.best(gains, requirements(options, groups))
+  chosen_nodes(options, is_chosen)
+}
 
-  // Each fork of each group is one option, and a group's options begin at its entry in `starts`.
-  var gains = List<Int>(), starts = List<Size>(), total = 0
+fn options_for(tree: Tree, lowest: [List<Size>]) -> Options {
+  proved require every users in lowest { is_in_order(users) and are_apart(tree, users) }
+  claim result.are_for(tree, lowest)
+
+  var options = Options { forks: [], starts: [0] }
+  for index, users in lowest {
+    invariant options.are_for(tree, lowest[..index])
+
+    own = forks.between(tree, users)
+    options.starts.push(options.starts[index] + own.size)
+    options.forks.push(own)
+  }
+
+  options
+}
+
+fn gains_of(options: Options, groups: [Group], price: Price) -> List<Int> fails Problem {
+  proved require options.are_numbered() and options.forks.size == groups.size
+  claim if succeeds { options.have_gains(result, groups, price) }
+
+  var gains = List<Int>(), total = 0
   for index, group in groups {
-    starts.push(gains.size)
-    for fork in group_forks[index] {
-      gain = gain_at(fork, group, price) else fail :costs_too_large
-      total = total.checked_add(max(gain, 0)) else fail :costs_too_large
-      gains.push(gain)
+    invariant gains.size == options.starts[index]
+    invariant every done in 0..index {
+      every at, fork in options.forks[done] {
+        options.starts[done] + at < gains.size
+          and gains[options.starts[done] + at] == gain(fork, groups[done], price)
+      }
+    }
+
+    spec before = gains
+    for at, fork in options.forks[index] {
+      invariant gains.size == before.size + at
+        and every option, it in before { gains[option] == it }
+      invariant every done in 0..at {
+        gains[before.size + done] == gain(options.forks[index][done], group, price)
+      }
+
+      amount = gain_at(fork, group, price) else fail :costs_too_large
+      total = total.checked_add(max(amount, 0)) else fail :costs_too_large
+      gains.push(amount)
     }
   }
 
-  requires = Graph.from_edges(gains.size, requirements(groups, group_forks, starts))
-    else fail :too_many_choices
-  is_chosen = closure.best(gains, requires)
-  List.filled_by(groups.size, group => {
-    var nodes = List<Size>()
-    for index, fork in group_forks[group] {
-      if is_chosen[starts[group] + index] { nodes.push(fork.node) }
-    }
-
-    nodes
-  })
+  gains
 }
 
 // What hoisting to a fork saves, less what it costs. It's none if either overflows.
 fn gain_at(fork: Fork, group: Group, price: Price) -> Int? {
+  claim if result is some(amount) { amount == gain(fork, group, price) }
+
   saving = try charge(group.size, fork.copies_saved, price.per_unit_copied)
   leaf_cost = try charge(group.items.size, fork.leaves_burdened, price.per_leaf_burdened)
   size_cost = try charge(group.size, fork.leaves_burdened, price.per_unit_carried)
@@ -63,31 +98,237 @@ fn gain_at(fork: Fork, group: Group, price: Price) -> Int? {
 
 // The price of an amount that's paid for several times. It's none if that overflows.
 fn charge(amount: Int, times: Int, unit_price: Size) -> Int? {
+  spec exact = amount * times * unit_price
+
+  claim if result is some(cost) { cost == exact }
+  claim if amount >= 0 and times >= 0 { (result is none) == (exact > Int.max_value()) }
+
   // What's free costs nothing, even if there's too much of it to count.
   if unit_price == 0 { return 0 }
   (try amount.checked_mul(times)).checked_mul(unit_price)
 }
 
-// Returns a pair (a, b) for each option a that requires option b.
-fn requirements(groups: [Group], group_forks: [List<Fork>], starts: [Size]) -> List<(Int, Int)> {
-  var pairs = List<(Int, Int)>()
-  for group, own_forks in group_forks {
-    // What's available at a fork is available at the forks below it.
-    start = starts[group]
-    for index, fork in own_forks {
-      if fork.parent is some(parent) { pairs.push((start + parent, start + index)) }
-    }
-
-    // This group has to be available wherever a dependent is. If a dependent's fork isn't one of
-    // this group's, then it's at or below one of this group's users, so that holds already.
-    for dependent in groups[group].dependents {
-      for index, fork in group_forks[dependent] {
-        if forks.find(own_forks, fork.node) is some(own) {
-          pairs.push((starts[dependent] + index, start + own))
-        }
-      }
+// Returns an edge from each option to each one that it requires.
+fn requirements(options: Options, groups: [Group]) -> Graph fails Problem {
+  proved require options.are_numbered() and options.forks.size == groups.size
+  proved require every own in options.forks {
+    every j in 0..own.size {
+      every i in 0..j { own[i].node < own[j].node }
     }
   }
 
-  pairs
+  claim if succeeds { result.node_count == options.count() }
+  claim if succeeds {
+    every set: List<Bool> {
+      if set.size == options.count() { cut.is_closed(set, result) == options.allow(set, groups) }
+    }
+  }
+
+  var pairs = List<(Int, Int)>()
+  for group in 0..groups.size {
+    invariant every set: List<Bool> {
+      keeps_pairs(set, pairs) == every done in 0..group { options.allow_group(set, groups, done) }
+    }
+
+    add_lower_forks(options, group, edit pairs)
+    for at, dependent in groups[group].dependents {
+      invariant every set: List<Bool> {
+        keeps_pairs(set, pairs)
+          == ((every done in 0..group { options.allow_group(set, groups, done) })
+            and options.reach_down(set, group)
+            and every done in 0..at { options.follow(set, groups[group].dependents[done], group) })
+      }
+
+      add_shared_forks(options, dependent, group, edit pairs)
+    }
+  }
+
+  requires = Graph.from_edges(options.starts[groups.size], pairs) else fail :too_many_choices
+  prove every option in 0..requires.node_count {
+    every other in requires.successors(option) {
+      other < requires.node_count and any pair in pairs { pair.0 == option and pair.1 == other }
+    }
+  }
+
+  prove every pair in pairs {
+    0 <= pair.0 < requires.node_count
+      and any other in requires.successors(pair.0) { other == pair.1 }
+  }
+
+  prove every set: List<Bool> {
+    if set.size == options.count() { cut.is_closed(set, requires) == keeps_pairs(set, pairs) }
+  }
+
+  requires
+}
+
+// What's available at a fork is available at the forks below it.
+fn add_lower_forks(options: Options, group: Size, edit pairs: List<(Int, Int)>) {
+  proved require options.are_numbered() and group < options.forks.size
+  claim every set: List<Bool> {
+    keeps_pairs(set, pairs) == (keeps_pairs(set, old pairs) and options.reach_down(set, group))
+  }
+
+  start = options.starts[group]
+  for index, fork in options.forks[group] {
+    invariant every set: List<Bool> {
+      keeps_pairs(set, pairs)
+        == (keeps_pairs(set, old pairs) and every done in 0..index {
+          if options.forks[group][done].parent is some(parent) {
+            entails(set, start + parent, start + done)
+          }
+        })
+    }
+
+    if fork.parent is some(parent) { pairs.push((start + parent, start + index)) }
+  }
+}
+
+// A group has to be available wherever a dependent is. If a dependent's fork isn't one of the
+// group's, then it's at or below one of the group's users, so that holds already.
+fn add_shared_forks(options: Options, dependent: Size, group: Size, edit pairs: List<(Int, Int)>) {
+  proved require options.are_numbered() and group < options.forks.size
+  proved require every j in 0..options.forks[group].size {
+    every i in 0..j { options.forks[group][i].node < options.forks[group][j].node }
+  }
+
+  claim every set: List<Bool> {
+    keeps_pairs(set, pairs)
+      == (keeps_pairs(set, old pairs) and options.follow(set, dependent, group))
+  }
+
+  for index, fork in options.forks[dependent] {
+    invariant every set: List<Bool> {
+      keeps_pairs(set, pairs)
+        == (keeps_pairs(set, old pairs) and every done in 0..index {
+          every at, it in options.forks[group] {
+            if it.node == options.forks[dependent][done].node {
+              entails(set, options.starts[dependent] + done, options.starts[group] + at)
+            }
+          }
+        })
+    }
+
+    if forks.find(options.forks[group], fork.node) is some(own) {
+      pairs.push((options.starts[dependent] + index, options.starts[group] + own))
+    }
+  }
+}
+
+// Returns the nodes of each group's chosen forks.
+fn chosen_nodes(options: Options, is_chosen: [Bool]) -> List<List<Size>> {
+  proved require options.are_numbered()
+  claim result.size == options.forks.size
+  claim every group, nodes in result {
+    are_chosen(nodes, options.forks[group], options.starts[group], is_chosen)
+  }
+
+  var hoists = List<List<Size>>()
+  for group, own in options.forks {
+    invariant hoists.size == group
+    invariant every done, nodes in hoists {
+      are_chosen(nodes, options.forks[done], options.starts[done], is_chosen)
+    }
+
+    var nodes = List<Size>()
+    for index, fork in own {
+      invariant are_chosen(nodes, own[..index], options.starts[group], is_chosen)
+
+      if is_chosen[options.starts[group] + index] { nodes.push(fork.node) }
+    }
+
+    hoists.push(nodes)
+  }
+
+  hoists
+}
+
+pub spec fn Options.are_numbered(self) -> Bool {
+  @starts.size == @forks.size + 1
+    and @starts[0] == 0
+    and every group, own in @forks { @starts[group + 1] == @starts[group] + own.size }
+}
+
+pub spec fn Options.count(self) -> Int { @starts.last() else 0 }
+
+pub spec fn Options.are_for(self, tree: Tree, lowest: [List<Size>]) -> Bool {
+  @are_numbered() and @forks.size == lowest.size and every group, users in lowest {
+    forks.are_forks_of(@forks[group], tree, users) and every homes: List<Size> {
+      if are_apart(tree, homes) and all_find(tree, users, homes) {
+        forks.counts_hold(@forks[group], tree, users, homes)
+      }
+    }
+  }
+}
+
+pub spec fn per_copy(group: Group, price: Price) -> Int { group.size * price.per_unit_copied }
+
+pub spec fn per_leaf(group: Group, price: Price) -> Int {
+  group.items.size * price.per_leaf_burdened + group.size * price.per_unit_carried
+}
+
+pub spec fn gain(fork: Fork, group: Group, price: Price) -> Int {
+  fork.copies_saved * per_copy(group, price) - fork.leaves_burdened * per_leaf(group, price)
+}
+
+pub spec fn Options.have_gains(self, gains: [Int], groups: [Group], price: Price) -> Bool {
+  @are_numbered()
+    and @forks.size == groups.size
+    and gains.size == @count()
+    and every group, own in @forks {
+      every at, fork in own {
+        @starts[group] + at < gains.size
+          and gains[@starts[group] + at] == gain(fork, groups[group], price)
+      }
+    }
+}
+
+// Whether a set of options has all that its members require.
+pub spec fn Options.allow(self, set: [Bool], groups: [Group]) -> Bool {
+  every group in 0..groups.size { @allow_group(set, groups, group) }
+}
+
+pub spec fn Options.allow_group(self, set: [Bool], groups: [Group], group: Int) -> Bool {
+  0 <= group < groups.size
+    and @reach_down(set, group)
+    and every dependent in groups[group].dependents { @follow(set, dependent, group) }
+}
+
+pub spec fn Options.reach_down(self, set: [Bool], group: Int) -> Bool {
+  0 <= group < @forks.size and group < @starts.size and every at, fork in @forks[group] {
+    if fork.parent is some(parent) { entails(set, @starts[group] + parent, @starts[group] + at) }
+  }
+}
+
+pub spec fn Options.follow(self, set: [Bool], dependent: Int, group: Int) -> Bool {
+  if not (0 <= min(dependent, group) and max(dependent, group) < min(@forks.size, @starts.size)) {
+    return true
+  }
+
+  every index, fork in @forks[dependent] {
+    every at, it in @forks[group] {
+      if it.node == fork.node {
+        entails(set, @starts[dependent] + index, @starts[group] + at)
+      }
+    }
+  }
+}
+
+pub spec fn has_option(set: [Bool], option: Int) -> Bool { 0 <= option < set.size and set[option] }
+
+pub spec fn entails(set: [Bool], option: Int, required: Int) -> Bool {
+  has_option(set, required) or not has_option(set, option)
+}
+
+spec fn keeps_pairs(set: [Bool], pairs: [(Int, Int)]) -> Bool {
+  every pair in pairs { entails(set, pair.0, pair.1) }
+}
+
+pub spec fn are_chosen(nodes: [Size], own: [Fork], start: Int, set: [Bool]) -> Bool {
+  (every at, fork in own {
+    if has_option(set, start + at) { nodes.has(fork.node) }
+  })
+    and every node in nodes {
+      any at, fork in own { fork.node == node and has_option(set, start + at) }
+    }
 }
