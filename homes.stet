@@ -87,8 +87,9 @@ fn choose_homes(numbered: input.Numbered, duplication: Duplication) -> Placement
   homes = match duplication {
     :forbidden => placing.without_copies(numbered.tree, grouping.groups)
     :priced(price) => {
-      hoists = pricing.hoists(numbered.tree, grouping.groups, price)
-      placing.with_copies(numbered.tree, grouping.groups, hoists)
+      no_hoists = List.filled(grouping.groups.size, List<Size>())
+      unhoisted = placing.with_copies(numbered.tree, grouping.groups, no_hoists)
+      pricing.cheapest(numbered.tree, grouping.groups, unhoisted, price)
     }
   }
 

@@ -1,6 +1,6 @@
 // Gives each group its homes. A group's users are the nodes that need it and the homes of the
 // groups that depend on it, so groups are placed in order, with dependents first.
-import ../proofs/cover { are_apart, is_in_order }
+import ../proofs/cover { all_find, are_apart, is_in_order }
 import ./groups { Group }
 import ./tree { Tree, is_at_or_above }
 
@@ -37,9 +37,19 @@ pub fn with_copies(tree: Tree, groups: [Group], hoists: [List<Size>]) -> List<Li
   claim result.size == groups.size
   claim every index, group in groups { is_served(tree, group, result[index], result) }
   claim every nodes in result { are_apart(tree, nodes) and is_in_order(nodes) }
+  claim every index, group in groups {
+    index < hoists.size and is_drawn_from(tree, group, hoists[index], result[index], result)
+  }
 
   var homes = List<List<Size>>()
-  for index, group in groups { homes.push(topmost_homes(tree, group, hoists[index], homes)) }
+  for index, group in groups {
+    invariant homes.size == index
+    invariant every done in 0..index {
+      done < hoists.size and is_drawn_from(tree, groups[done], hoists[done], homes[done], homes)
+    }
+
+    homes.push(topmost_homes(tree, group, hoists[index], homes))
+  }
 
   homes
 }
@@ -47,6 +57,7 @@ pub fn with_copies(tree: Tree, groups: [Group], hoists: [List<Size>]) -> List<Li
 fn topmost_homes(tree: Tree, group: Group, hoists: [Size], homes: [List<Size>]) -> List<Size> {
   claim is_served(tree, group, result, homes)
   claim are_apart(tree, result) and is_in_order(result)
+  claim is_drawn_from(tree, group, hoists, result, homes)
 
   tree.topmost(users(group, homes) + hoists)
 }
@@ -73,6 +84,18 @@ pub spec fn is_served(tree: Tree, group: Group, own: [Size], homes: [List<Size>]
     and every dependent in group.dependents {
       dependent < homes.size and every node in homes[dependent] { tree.finds(node, own) }
     }
+}
+
+// Each home is at a user or a hoist, and each hoist finds a home.
+pub spec fn is_drawn_from(
+  tree: Tree,
+  group: Group,
+  hoists: [Size],
+  own: [Size],
+  homes: [List<Size>],
+) -> Bool {
+  all_find(tree, hoists, own)
+    and every home in own { hoists.has(home) or is_user(home, group, homes) }
 }
 
 // A group with no users has no home. Any other has one, and no lower node is above all its users.

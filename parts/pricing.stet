@@ -5,6 +5,7 @@
 // fork adds a fixed amount to the total, and hoisting to it only requires hoisting to certain other
 // forks. So the cheapest placement is a maximum closure, which can be found exactly.
 import graph { Graph }
+import ../proofs/costs
 import ../proofs/cover { all_find, are_apart, is_in_order }
 import ./closure
 import ./cut
@@ -29,14 +30,38 @@ pub data Price {
 // ends with how many there are in all.
 pub data Options { forks: List<List<Fork>>, starts: List<Size> }
 
-// Returns the nodes at which each group should be available. Those that are topmost become homes.
-pub fn hoists(tree: Tree, groups: [Group], price: Price) -> List<List<Size>> fails Problem {
-  // With nothing hoisted, a group's homes are its topmost users, direct or not.
-  lowest = placing.with_copies(tree, groups, List.filled(groups.size, List<Size>()))
+// Returns each group's homes. `lowest` has those that it would have with nothing hoisted.
+pub fn cheapest(tree: Tree, groups: [Group], lowest: [List<Size>], price: Price) -> List<List<Size>>
+    fails Problem {
+  proved require costs.is_unhoisted(lowest, tree, groups)
+  claim if succeeds { costs.is_placement(result, tree, groups) }
+  claim if succeeds {
+    every other: List<List<Size>> {
+      if costs.is_placement(other, tree, groups) {
+        costs.is_as_good(result, other, lowest, tree, groups, price)
+      }
+    }
+  }
+
   options = options_for(tree, lowest)
   gains = gains_of(options, groups, price)
-  is_chosen = closure.best(gains, requirements(options, groups))
-  chosen_nodes(options, is_chosen)
+  requires = requirements(options, groups)
+  spec all_gains = gains
+  spec all_requirements = requires
+  is_chosen = closure.best(gains, requires)
+  homes = placing.with_copies(tree, groups, chosen_nodes(options, is_chosen))
+  prove costs.is_built_from(is_chosen, options, homes, groups, tree)
+  prove every other: List<List<Size>> {
+    if costs.is_placement(other, tree, groups) {
+      costs.is_as_good(homes, other, lowest, tree, groups, price)
+    }
+  } by {
+    costs.best_set_is_cheapest(
+      is_chosen, all_gains, all_requirements, options, homes, other, lowest, tree, groups, price,
+    )
+  }
+
+  homes
 }
 
 fn options_for(tree: Tree, lowest: [List<Size>]) -> Options {
@@ -117,12 +142,7 @@ fn requirements(options: Options, groups: [Group]) -> Graph fails Problem {
     }
   }
 
-  claim if succeeds { result.node_count == options.count() }
-  claim if succeeds {
-    every set: List<Bool> {
-      if set.size == options.count() { cut.is_closed(set, result) == options.allow(set, groups) }
-    }
-  }
+  claim if succeeds { options.have_requirements(result, groups) }
 
   var pairs = List<(Int, Int)>()
   for group in 0..groups.size {
@@ -281,6 +301,12 @@ pub spec fn Options.have_gains(self, gains: [Int], groups: [Group], price: Price
           and gains[@starts[group] + at] == gain(fork, groups[group], price)
       }
     }
+}
+
+pub spec fn Options.have_requirements(self, requires: Graph, groups: [Group]) -> Bool {
+  requires.node_count == @count() and every set: List<Bool> {
+    if set.size == @count() { cut.is_closed(set, requires) == @allow(set, groups) }
+  }
 }
 
 // Whether a set of options has all that its members require.

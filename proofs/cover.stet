@@ -101,3 +101,11 @@ pub proof fn each_has_its_own(tree: Tree, nodes: [Size], homes: [Size]) {
     homes.size,
   )
 }
+
+// Homes that are apart are few enough for code to hold.
+pub proof fn fits_in_tree(tree: Tree, homes: [Size]) {
+  require are_apart(tree, homes)
+  claim homes.size <= tree.parents.size
+
+  pigeonhole_in_range(homes, home => home, 0, tree.parents.size)
+}

@@ -1,0 +1,519 @@
+// Shows that the best set of options makes the cheapest placement of the groups.
+//
+// Any placement makes a closed set, of the forks that find their group in it, and saves at most
+// that set's gains. The placement that's built from a closed set saves exactly its gains.
+import graph { Graph }
+import ../parts/cut
+import ../parts/forks { Fork, burdened_by, is_fork_of, is_meeting, saved_by }
+import ../parts/groups { Group }
+import ../parts/placing { is_served, is_user }
+import ../parts/pricing { Options, Price, gain, has_option, per_copy, per_leaf }
+import ../parts/tree { Tree, is_at_or_above }
+import ./cover { all_find, are_apart, is_in_order, leaves_finding }
+import ./points
+
+// Rules 1 to 3, given each group's homes.
+pub spec fn is_placement(homes: [List<Size>], tree: Tree, groups: [Group]) -> Bool {
+  homes.size == groups.size and every index, group in groups {
+    are_apart(tree, homes[index]) and is_served(tree, group, homes[index], homes)
+  }
+}
+
+// Whether each group is at its topmost users, direct or not.
+pub spec fn is_unhoisted(lowest: [List<Size>], tree: Tree, groups: [Group]) -> Bool {
+  is_placement(lowest, tree, groups) and every index, group in groups {
+    group.size >= 0
+      and is_in_order(lowest[index])
+      and (every dependent in group.dependents { dependent < index })
+      and every home in lowest[index] { is_user(home, group, lowest) }
+  }
+}
+
+// What a group's homes cost. The leaves that find one of its topmost users aren't burdened.
+pub spec fn cost_of(own: [Size], users: [Size], tree: Tree, group: Group, price: Price) -> Int {
+  max(own.size - 1, 0) * per_copy(group, price)
+    + (leaves_finding(tree, own) - leaves_finding(tree, users)) * per_leaf(group, price)
+}
+
+// What the first `count` groups cost.
+pub spec fn cost(
+  homes: [List<Size>],
+  lowest: [List<Size>],
+  tree: Tree,
+  groups: [Group],
+  price: Price,
+  count: Int,
+) -> Int {
+  range_list(0, count).sum(group => {
+    if 0 <= group < min(groups.size, min(homes.size, lowest.size)) {
+      cost_of(homes[group], lowest[group], tree, groups[group], price)
+    } else {
+      0
+    }
+  })
+}
+
+// Whether these homes are fewer than the others, or as many and no higher.
+pub spec fn wins_tie(own: [Size], others: [Size], tree: Tree) -> Bool {
+  own.size < others.size or (own.size == others.size and all_find(tree, own, others))
+}
+
+// Rule 5 for the groups, against one other placement.
+pub spec fn is_as_good(
+  homes: [List<Size>],
+  other: [List<Size>],
+  lowest: [List<Size>],
+  tree: Tree,
+  groups: [Group],
+  price: Price,
+) -> Bool {
+  ours = cost(homes, lowest, tree, groups, price, groups.size)
+  theirs = cost(other, lowest, tree, groups, price, groups.size)
+  homes.size == other.size
+    and (ours < theirs
+      or (ours == theirs and every group, own in homes { wins_tie(own, other[group], tree) }))
+}
+
+// Any placement serves the topmost users.
+pub proof fn lowest_is_served(
+  homes: [List<Size>],
+  lowest: [List<Size>],
+  tree: Tree,
+  groups: [Group],
+  count: Int,
+) {
+  require is_placement(homes, tree, groups),
+    is_unhoisted(lowest, tree, groups),
+    0 <= count <= groups.size
+  decreases count
+  claim every group in 0..count { all_find(tree, lowest[group], homes[group]) }
+
+  if count > 0 {
+    last = count - 1
+    lowest_is_served(homes, lowest, tree, groups, last)
+    prove every dependent in groups[last].dependents {
+      all_find(tree, lowest[dependent], homes[last])
+    } by {
+      cover.finding_is_transitive(tree, homes[dependent], homes[last])
+    }
+  }
+}
+
+// Whether a set has exactly those of a group's forks that find the group.
+pub spec fn marks(set: [Bool], start: Int, own_forks: [Fork], own: [Size], tree: Tree) -> Bool {
+  every at, fork in own_forks { has_option(set, start + at) == tree.finds(fork.node, own) }
+}
+
+spec fn marks_all(set: [Bool], options: Options, homes: [List<Size>], tree: Tree) -> Bool {
+  options.are_numbered() and homes.size == options.forks.size and every group, own in homes {
+    marks(set, options.starts[group], options.forks[group], own, tree)
+  }
+}
+
+// The set that a placement makes, for the first `count` groups.
+spec fn found_options(options: Options, homes: [List<Size>], tree: Tree, count: Int) -> [Bool] {
+  require options.are_numbered(), 0 <= count <= homes.size == options.forks.size
+  decreases count
+  claim result.size == options.starts[count]
+  claim every group in 0..count {
+    options.starts[group + 1] <= result.size
+      and marks(result, options.starts[group], options.forks[group], homes[group], tree)
+  }
+
+  if count == 0 { return [] }
+  found_options(options, homes, tree, count - 1)
+    + options.forks[count - 1].map(fork => tree.finds(fork.node, homes[count - 1]))
+}
+
+proof fn found_options_are_closed(
+  set: [Bool],
+  options: Options,
+  homes: [List<Size>],
+  lowest: [List<Size>],
+  tree: Tree,
+  groups: [Group],
+) {
+  require is_placement(homes, tree, groups),
+    options.are_for(tree, lowest),
+    marks_all(set, options, homes, tree)
+  claim every group in 0..groups.size { options.allow_group(set, groups, group) } by {
+    prove options.reach_down(set, group) by { tree.subtrees_nest() }
+    prove every dependent in groups[group].dependents { options.follow(set, dependent, group) } by {
+      cover.finding_is_transitive(tree, homes[dependent], homes[group])
+    }
+  }
+}
+
+spec fn total_before(set: [Bool], gains: [Int], count: Int) -> Int {
+  range_list(0, count)
+    .sum(option => if set.get(option) == true { gains.get(option) else 0 } else { 0 })
+}
+
+// The gains of a group's marked forks are the price of their counts.
+proof fn gains_price_counts(
+  set: [Bool],
+  gains: [Int],
+  start: Int,
+  own_forks: [Fork],
+  own: [Size],
+  tree: Tree,
+  group: Group,
+  price: Price,
+) {
+  require start >= 0, marks(set, start, own_forks, own, tree)
+  require every at, fork in own_forks {
+    start + at < gains.size and gains[start + at] == gain(fork, group, price)
+  }
+
+  decreases own_forks.size
+  claim total_before(set, gains, start + own_forks.size) - total_before(set, gains, start)
+    == saved_by(own_forks, tree, own) * per_copy(group, price)
+      - burdened_by(own_forks, tree, own) * per_leaf(group, price)
+
+  if own_forks.last() is some(last) {
+    rest = own_forks[..own_forks.size - 1]
+    gains_price_counts(set, gains, start, rest, own, tree, group, price)
+    is_found = tree.finds(last.node, own)
+    prove total_before(set, gains, start + own_forks.size)
+      == total_before(set, gains, start + rest.size)
+        + if is_found { gain(last, group, price) } else { 0 }
+    prove saved_by(own_forks, tree, own)
+      == saved_by(rest, tree, own) + if is_found { last.copies_saved } else { 0 }
+    prove burdened_by(own_forks, tree, own)
+      == burdened_by(rest, tree, own) + if is_found { last.leaves_burdened } else { 0 }
+  }
+}
+
+spec fn are_at_points(own: [Size], users: [Size], tree: Tree) -> Bool {
+  every home in own { users.has(home) or is_fork_of(home, tree, users) }
+}
+
+proof fn group_saves_its_gains(
+  own: [Size],
+  users: [Size],
+  own_forks: [Fork],
+  tree: Tree,
+  group: Group,
+  price: Price,
+) {
+  require forks.are_forks_of(own_forks, tree, users),
+    forks.counts_hold(own_forks, tree, users, own),
+    all_find(tree, users, own),
+    group.size >= 0
+
+  spec saving = cost_of(users, users, tree, group, price) - cost_of(own, users, tree, group, price)
+  spec gains = saved_by(own_forks, tree, own) * per_copy(group, price)
+    - burdened_by(own_forks, tree, own) * per_leaf(group, price)
+
+  claim saving <= gains
+  claim if are_at_points(own, users, tree) { saving == gains }
+
+  prove if users.size == 0 {
+    own_forks.size == 0
+  } else {
+    tree.finds(users[0], own) and own.size > 0
+  }
+
+  scaling_keeps_order(
+    max(users.size - 1, 0) - saved_by(own_forks, tree, own),
+    max(own.size - 1, 0),
+    per_copy(group, price),
+  )
+  scaling_keeps_order(
+    burdened_by(own_forks, tree, own),
+    leaves_finding(tree, own) - leaves_finding(tree, users),
+    per_leaf(group, price),
+  )
+}
+
+proof fn placement_saves_its_gains(
+  set: [Bool],
+  gains: [Int],
+  options: Options,
+  homes: [List<Size>],
+  lowest: [List<Size>],
+  tree: Tree,
+  groups: [Group],
+  price: Price,
+  count: Int,
+) {
+  require is_placement(homes, tree, groups),
+    is_unhoisted(lowest, tree, groups),
+    0 <= count <= groups.size
+  require options.are_for(tree, lowest),
+    options.have_gains(gains, groups, price),
+    marks_all(set, options, homes, tree)
+  decreases count
+
+  spec saving = cost(lowest, lowest, tree, groups, price, count)
+    - cost(homes, lowest, tree, groups, price, count)
+
+  claim saving <= total_before(set, gains, options.starts[count])
+  claim if every group in 0..count { are_at_points(homes[group], lowest[group], tree) } {
+    saving == total_before(set, gains, options.starts[count])
+  }
+
+  if count > 0 {
+    last = count - 1
+    placement_saves_its_gains(set, gains, options, homes, lowest, tree, groups, price, last)
+    lowest_is_served(homes, lowest, tree, groups, count)
+    cover.fits_in_tree(tree, homes[last])
+    gains_price_counts(
+      set,
+      gains,
+      options.starts[last],
+      options.forks[last],
+      homes[last],
+      tree,
+      groups[last],
+      price,
+    )
+    group_saves_its_gains(homes[last], lowest[last], options.forks[last], tree, groups[last], price)
+  }
+}
+
+// Whether each home is a user of the group, or one of its chosen forks, and each of those finds a
+// home.
+pub spec fn is_built_from(
+  set: [Bool],
+  options: Options,
+  homes: [List<Size>],
+  groups: [Group],
+  tree: Tree,
+) -> Bool {
+  options.are_numbered()
+    and homes.size == options.forks.size == groups.size
+    and every group, own in homes {
+      (every home in own {
+        is_user(home, groups[group], homes) or is_chosen_fork(home, set, options, group)
+      })
+        and every at, fork in options.forks[group] {
+          if has_option(set, options.starts[group] + at) { tree.finds(fork.node, own) }
+        }
+    }
+}
+
+spec fn is_chosen_fork(node: Int, set: [Bool], options: Options, group: Int) -> Bool {
+  0 <= group < min(options.forks.size, options.starts.size)
+    and any at, fork in options.forks[group] {
+      fork.node == node and has_option(set, options.starts[group] + at)
+    }
+}
+
+// A dependent's fork joins two users, which are below one of this group's users or else two.
+proof fn forks_pass_down(node: Int, near: [Size], far: [Size], tree: Tree) {
+  require are_apart(tree, near),
+    are_apart(tree, far),
+    all_find(tree, near, far),
+    is_fork_of(node, tree, near)
+  claim tree.finds(node, far) or is_fork_of(node, tree, far)
+
+  tree.subtrees_nest()
+  prove every first in near {
+    every second in near {
+      every left in far {
+        every right in far {
+          if is_meeting(tree, node, first, second)
+              and is_at_or_above(tree.parents, left, first)
+              and is_at_or_above(tree.parents, right, second) {
+            tree.finds(node, far) or (left != right and is_meeting(tree, node, left, right))
+          }
+        }
+      }
+    }
+  }
+}
+
+proof fn homes_are_at_points(
+  set: [Bool],
+  options: Options,
+  homes: [List<Size>],
+  lowest: [List<Size>],
+  tree: Tree,
+  groups: [Group],
+  count: Int,
+) {
+  require is_placement(homes, tree, groups),
+    is_unhoisted(lowest, tree, groups),
+    0 <= count <= groups.size
+  require options.are_for(tree, lowest),
+    options.allow(set, groups),
+    is_built_from(set, options, homes, groups, tree)
+  decreases count
+  claim every group in 0..count {
+    every home in homes[group] {
+      lowest[group].has(home) or is_chosen_fork(home, set, options, group)
+    }
+  }
+
+  if count > 0 {
+    last = count - 1
+    homes_are_at_points(set, options, homes, lowest, tree, groups, last)
+    prove every dependent in groups[last].dependents {
+      every home in homes[dependent] {
+        tree.finds(home, lowest[last]) or is_chosen_fork(home, set, options, last)
+      }
+    } by {
+      prove options.follow(set, dependent, last)
+      if not lowest[dependent].has(home) {
+        prove is_chosen_fork(home, set, options, dependent)
+        forks_pass_down(home, lowest[dependent], lowest[last], tree)
+      }
+    }
+
+    lowest_is_served(homes, lowest, tree, groups, count)
+    prove every home in homes[last] {
+      if tree.finds(home, lowest[last]) { lowest[last].has(home) }
+    } by {
+      tree.subtrees_nest()
+    }
+  }
+}
+
+// A fork below a chosen one is chosen too.
+proof fn choices_reach_down(
+  set: [Bool],
+  options: Options,
+  group: Int,
+  tree: Tree,
+  upper: Int,
+  lower: Int,
+) {
+  require options.reach_down(set, group), forks.are_linked(options.forks[group], tree)
+  require 0 <= upper < options.forks[group].size, 0 <= lower < options.forks[group].size
+  decreases lower
+  claim if is_at_or_above(
+    tree.parents,
+    options.forks[group][upper].node,
+    options.forks[group][lower].node,
+  ) {
+    pricing.entails(set, options.starts[group] + upper, options.starts[group] + lower)
+  }
+
+  if options.forks[group][lower].parent is some(parent) {
+    choices_reach_down(set, options, group, tree, upper, parent)
+  }
+}
+
+proof fn built_homes_match_the_set(
+  set: [Bool],
+  options: Options,
+  homes: [List<Size>],
+  lowest: [List<Size>],
+  tree: Tree,
+  groups: [Group],
+) {
+  require is_placement(homes, tree, groups), is_unhoisted(lowest, tree, groups)
+  require options.are_for(tree, lowest),
+    options.allow(set, groups),
+    is_built_from(set, options, homes, groups, tree)
+  claim every group, own in homes {
+    marks(set, options.starts[group], options.forks[group], own, tree)
+      and are_at_points(own, lowest[group], tree)
+  } by {
+    homes_are_at_points(set, options, homes, lowest, tree, groups, groups.size)
+    points.forks_are_above_users(tree, lowest[group])
+    prove options.reach_down(set, group)
+    prove every upper, high in options.forks[group] {
+      every lower, low in options.forks[group] {
+        if is_at_or_above(tree.parents, high.node, low.node) {
+          pricing.entails(set, options.starts[group] + upper, options.starts[group] + lower)
+        }
+      }
+    } by {
+      choices_reach_down(set, options, group, tree, upper, lower)
+    }
+
+    prove every fork in options.forks[group] { not tree.finds(fork.node, lowest[group]) }
+    prove marks(set, options.starts[group], options.forks[group], own, tree)
+  }
+}
+
+// Each fork saves a copy, so homes that more forks find are fewer.
+proof fn more_forks_win_ties(
+  own: [Size],
+  others: [Size],
+  users: [Size],
+  own_forks: [Fork],
+  tree: Tree,
+) {
+  require forks.are_forks_of(own_forks, tree, users),
+    are_at_points(own, users, tree),
+    all_find(tree, users, others)
+  require forks.counts_hold(own_forks, tree, users, own),
+    forks.counts_hold(own_forks, tree, users, others)
+  require every fork in own_forks {
+    if tree.finds(fork.node, others) { tree.finds(fork.node, own) }
+  }
+
+  claim wins_tie(own, others, tree)
+
+  more_forks_save_more(own, others, own_forks, tree)
+}
+
+proof fn more_forks_save_more(own: [Size], others: [Size], own_forks: [Fork], tree: Tree) {
+  require every fork in own_forks {
+    fork.copies_saved > 0 and if tree.finds(fork.node, others) { tree.finds(fork.node, own) }
+  }
+
+  decreases own_forks.size
+  claim saved_by(own_forks, tree, others) <= saved_by(own_forks, tree, own)
+  claim if saved_by(own_forks, tree, others) == saved_by(own_forks, tree, own) {
+    every fork in own_forks {
+      if tree.finds(fork.node, own) { tree.finds(fork.node, others) }
+    }
+  }
+
+  if own_forks.size > 0 {
+    more_forks_save_more(own, others, own_forks[..own_forks.size - 1], tree)
+  }
+}
+
+pub proof fn best_set_is_cheapest(
+  chosen: [Bool],
+  gains: [Int],
+  requires: Graph,
+  options: Options,
+  homes: [List<Size>],
+  other: [List<Size>],
+  lowest: [List<Size>],
+  tree: Tree,
+  groups: [Group],
+  price: Price,
+) {
+  require is_placement(homes, tree, groups),
+    is_placement(other, tree, groups),
+    is_unhoisted(lowest, tree, groups)
+  require options.are_for(tree, lowest),
+    options.have_gains(gains, groups, price),
+    options.have_requirements(requires, groups)
+  require cut.is_best(chosen, gains, requires), is_built_from(chosen, options, homes, groups, tree)
+  claim is_as_good(homes, other, lowest, tree, groups, price)
+
+  prove options.allow(chosen, groups)
+
+  built_homes_match_the_set(chosen, options, homes, lowest, tree, groups)
+  placement_saves_its_gains(chosen, gains, options, homes, lowest, tree, groups, price, groups.size)
+
+  set = found_options(options, other, tree, groups.size)
+  found_options_are_closed(set, options, other, lowest, tree, groups)
+  placement_saves_its_gains(set, gains, options, other, lowest, tree, groups, price, groups.size)
+  prove cut.is_closed(set, requires)
+  prove cut.is_as_good(chosen, set, gains)
+  prove cut.total(set, gains) == total_before(set, gains, gains.size)
+    and cut.total(chosen, gains) == total_before(chosen, gains, gains.size)
+
+  if cut.total(set, gains) == cut.total(chosen, gains) {
+    lowest_is_served(homes, lowest, tree, groups, groups.size)
+    lowest_is_served(other, lowest, tree, groups, groups.size)
+    prove every group, own in homes { wins_tie(own, other[group], tree) } by {
+      cover.fits_in_tree(tree, own)
+      cover.fits_in_tree(tree, other[group])
+      prove every at, fork in options.forks[group] {
+        if tree.finds(fork.node, other[group]) { has_option(chosen, options.starts[group] + at) }
+      }
+
+      more_forks_win_ties(own, other[group], lowest[group], options.forks[group], tree)
+    }
+  }
+}
