@@ -12,6 +12,7 @@ import ./parts/reasons
 import ./parts/rules
 import ./proofs/lowest
 import ./proofs/names
+import ./proofs/rivals
 import ./proofs/totals
 
 pub type Node = input.Node
@@ -45,6 +46,10 @@ pub fn place(nodes: [Node], items: [Item], duplication: Duplication) -> Plan fai
     }
   }
 
+  claim if succeeds and duplication is :priced(price) {
+    rules.is_cheapest(nodes, items, result.homes, price)
+  }
+
   claim if succeeds {
     rules.are_true_loads(nodes, items, result.homes, result.loads)
   }
@@ -60,6 +65,12 @@ pub fn place(nodes: [Node], items: [Item], duplication: Duplication) -> Plan fai
     names.is_lowest_by_name(nodes, items, numbered, placement.by_item(), homes)
   }
 
+  proof if duplication is :priced(price) {
+    rivals.is_cheapest_by_name(
+      nodes, items, numbered, placement.grouping, placement.homes, homes, price,
+    )
+  }
+
   proof totals.loads_are_true(nodes, items, numbered, placement.grouping, placement.homes, homes)
   proof names.leaves_match(nodes, items, numbered)
   proof names.names_match(nodes, items, numbered)
@@ -72,6 +83,12 @@ data Placement { grouping: groups.Grouping, homes: List<List<Size>> }
 fn choose_homes(numbered: input.Numbered, duplication: Duplication) -> Placement fails Problem {
   claim if duplication is :forbidden {
     succeeds and every item, own in result.by_item() { lowest.is_lowest(numbered, item, own) }
+  }
+
+  claim if succeeds and duplication is :priced(price) {
+    any unhoisted: List<List<Size>> {
+      rivals.is_cheapest(result.homes, unhoisted, numbered, result.grouping, price)
+    }
   }
 
   claim if succeeds { numbered.is_sound(result.by_item()) }

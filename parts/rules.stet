@@ -2,6 +2,7 @@
 // Nothing here runs, or shares any code with the rest of the package.
 import ./input { Item, Node }
 import ./loads { Load }
+import ./pricing { Price }
 import ./reasons { Home }
 
 // Each item's copies, by the item's name.
@@ -128,4 +129,56 @@ pub spec fn is_true_load(
 // Whether a node has a copy of an item at itself.
 pub spec fn holds(node: Text, item: Text, homes: Homes) -> Bool {
   homes.has(item) and any home in homes[item] { home.node == node }
+}
+
+// Rule 5. Every other sound placement costs more, or ties and loses for each item.
+pub spec fn is_cheapest(nodes: [Node], items: [Item], homes: Homes, price: Price) -> Bool {
+  every other: Homes {
+    if is_sound(nodes, items, other) { is_as_good(nodes, items, homes, other, price) }
+  }
+}
+
+pub spec fn is_as_good(
+  nodes: [Node],
+  items: [Item],
+  homes: Homes,
+  other: Homes,
+  price: Price,
+) -> Bool {
+  ours = items.sum(item => cost(nodes, items, item, homes, price))
+  theirs = items.sum(item => cost(nodes, items, item, other, price))
+  ours < theirs
+    or (ours == theirs and every item in items { wins_tie(nodes, item.name, homes, other) })
+}
+
+pub spec fn cost(nodes: [Node], items: [Item], item: Item, homes: Homes, price: Price) -> Int {
+  extra_copies = max(copies_of(item.name, homes).size - 1, 0)
+  burdened = nodes.count(leaf => is_burdened(nodes, items, leaf.name, item.name, homes))
+  extra_copies * item.size * price.per_unit_copied
+    + burdened * (price.per_leaf_burdened + item.size * price.per_unit_carried)
+}
+
+// Whether a leaf carries an item that nothing on its path needs.
+pub spec fn is_burdened(
+  nodes: [Node],
+  items: [Item],
+  leaf: Text,
+  item: Text,
+  homes: Homes,
+) -> Bool {
+  is_leaf(nodes, leaf) and finds(nodes, leaf, item, homes) and not any node in nodes {
+    is_at_or_above(nodes, node.name, leaf) and needs(items, node, item)
+  }
+}
+
+// Whether an item has fewer copies than in the other placement, or as many and none higher.
+pub spec fn wins_tie(nodes: [Node], item: Text, homes: Homes, other: Homes) -> Bool {
+  ours = copies_of(item, homes)
+  theirs = copies_of(item, other)
+  ours.size < theirs.size
+    or (ours.size == theirs.size and every home in ours { finds(nodes, home.node, item, other) })
+}
+
+pub spec fn copies_of(item: Text, homes: Homes) -> [Home] {
+  if homes.has(item) { homes[item] } else { [] }
 }
