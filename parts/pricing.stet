@@ -31,14 +31,18 @@ pub data Price {
 pub data Options { forks: List<List<Fork>>, starts: List<Size> }
 
 // Returns each group's homes. `lowest` has those that it would have with nothing hoisted.
-pub fn cheapest(tree: Tree, groups: [Group], lowest: [List<Size>], price: Price) -> List<List<Size>>
-    fails Problem {
+pub fn cheapest(
+  tree: Tree,
+  groups: [Group],
+  take lowest: List<List<Size>>,
+  price: Price,
+) -> List<List<Size>> fails Problem {
   proved require costs.is_unhoisted(lowest, tree, groups)
   claim if succeeds { costs.is_placement(result, tree, groups) }
   claim if succeeds {
     every other: List<List<Size>> {
       if costs.is_placement(other, tree, groups) {
-        costs.is_as_good(result, other, lowest, tree, groups, price)
+        costs.is_as_good(result, other, old lowest, tree, groups, price)
       }
     }
   }
@@ -53,20 +57,30 @@ pub fn cheapest(tree: Tree, groups: [Group], lowest: [List<Size>], price: Price)
   prove costs.is_built_from(is_chosen, options, homes, groups, tree)
   prove every other: List<List<Size>> {
     if costs.is_placement(other, tree, groups) {
-      costs.is_as_good(homes, other, lowest, tree, groups, price)
+      costs.is_as_good(homes, other, old lowest, tree, groups, price)
     }
   } by {
     costs.best_set_is_cheapest(
-      is_chosen, all_gains, all_requirements, options, homes, other, lowest, tree, groups, price,
+      is_chosen,
+      all_gains,
+      all_requirements,
+      options,
+      homes,
+      other,
+      old lowest,
+      tree,
+      groups,
+      price,
     )
   }
 
   homes
 }
 
-fn options_for(tree: Tree, lowest: [List<Size>]) -> Options {
+// It takes `lowest` so that it's freed before the solver needs the memory.
+fn options_for(tree: Tree, take lowest: List<List<Size>>) -> Options {
   proved require every users in lowest { is_in_order(users) and are_apart(tree, users) }
-  claim result.are_for(tree, lowest)
+  claim result.are_for(tree, old lowest)
 
   var options = Options { forks: [], starts: [0] }
   for index, users in lowest {
