@@ -39,6 +39,13 @@ pub data Plan {
 // With a price, the placement is the cheapest there is. A tie goes to the fewest copies, and then
 // to the lowest homes.
 pub fn place(nodes: [Node], items: [Item], duplication: Duplication) -> Plan fails Problem {
+  spec is_valid = rules.is_one_tree(nodes) and rules.are_valid_items(nodes, items)
+
+  claim if succeeds { is_valid }
+  claim if is_valid {
+    succeeds or (duplication is :priced(_) and (fails :costs_too_large or fails :too_many_choices))
+  }
+
   claim if succeeds { rules.is_sound(nodes, items, result.homes) }
   claim if succeeds and duplication is :forbidden {
     every item in items {
@@ -81,6 +88,7 @@ pub fn place(nodes: [Node], items: [Item], duplication: Duplication) -> Plan fai
 data Placement { grouping: groups.Grouping, homes: List<List<Size>> }
 
 fn choose_homes(numbered: input.Numbered, duplication: Duplication) -> Placement fails Problem {
+  claim succeeds or fails :costs_too_large or fails :too_many_choices
   claim if duplication is :forbidden {
     succeeds and every item, own in result.by_item() { lowest.is_lowest(numbered, item, own) }
   }

@@ -1,5 +1,7 @@
 // Checks what a caller gives, and turns its names into numbers.
 import graph { Graph }
+import ../proofs/roots
+import ./rules
 import ./tree { Tree }
 
 // A place where items can live, such as a page, a component or a department. Only the root has no
@@ -124,6 +126,7 @@ pub spec fn is_tree_of(nodes: [Node], order: [Size], parents: [Size]) -> Bool {
 }
 
 pub fn number(nodes: [Node], items: [Item]) -> Numbered fails Problem {
+  claim succeeds == (rules.is_one_tree(nodes) and rules.are_valid_items(nodes, items))
   claim if succeeds { result.stands_for(nodes, items) }
 
   (tree, order) = read_tree(nodes)
@@ -141,11 +144,13 @@ pub fn number(nodes: [Node], items: [Item]) -> Numbered fails Problem {
 }
 
 fn number_items(items: [Item]) -> Map<Str, Size> fails Problem {
+  claim succeeds
+    == (items.all_distinct(item => item.name) and items.sum(item => item.size) <= Int.max_value())
   claim if succeeds { are_numbers_of(items, result) }
 
   var numbers = Map<Str, Size>(), total_size = 0
   for index, item in items {
-    invariant numbers.size == index
+    invariant numbers.size == index and total_size == items[..index].sum(it => it.size)
     invariant every done in 0..index { numbers.get(items[done].name) == done }
     invariant every name, number in numbers { number < index and items[number].name == name }
 
@@ -168,10 +173,8 @@ fn read_needs(nodes: [Node], order: [Size], item_numbers: Map<Str, Size>) -> Lis
     fails Problem {
   proved require every index in order { index < nodes.size }
   claim if succeeds { result.size == item_numbers.size }
-  claim if succeeds {
-    every index in order {
-      every name in nodes[index].needs { item_numbers.has(name) }
-    }
+  claim succeeds == every index in order {
+    every name in nodes[index].needs { item_numbers.has(name) }
   }
 
   claim if succeeds {
@@ -230,10 +233,8 @@ spec fn mentions(names: [Text], item: Int, item_numbers: Map<Str, Size>) -> Bool
 
 fn read_dependencies(items: [Item], item_numbers: Map<Str, Size>) -> Graph fails Problem {
   claim if succeeds { result.node_count == items.size }
-  claim if succeeds {
-    every item in items {
-      every name in item.needs { item_numbers.has(name) }
-    }
+  claim succeeds == every item in items {
+    every name in item.needs { item_numbers.has(name) }
   }
 
   claim if succeeds {
@@ -276,9 +277,7 @@ fn add_node(edit graph: Graph, targets: [u32]) {
 
 // Returns the other items that an item names, in order and once each.
 fn needs_of(index: Size, item: Item, item_numbers: Map<Str, Size>) -> List<u32> fails Problem {
-  claim if succeeds {
-    every name in item.needs { item_numbers.has(name) }
-  }
+  claim succeeds == every name in item.needs { item_numbers.has(name) }
 
   claim if succeeds { are_needs_of(index, item, result, item_numbers) }
 
@@ -308,10 +307,13 @@ spec fn are_needs_of(index: Int, item: Item, targets: [u32], item_numbers: Map<S
 
 // Returns the tree, and the index in `nodes` of each of its nodes.
 fn read_tree(nodes: [Node]) -> (Tree, List<Size>) fails Problem {
+  claim succeeds == rules.is_one_tree(nodes)
   claim if succeeds { is_tree_of(nodes, result.1, result.0.parents) }
 
+  proof roots.one_tree_has_parents(nodes)
   parents = parent_indexes(nodes)
   order = preorder(parents, find_root(nodes))
+  proof roots.one_tree_is_walked(nodes, parents, order)
   var numbers = List<Size?>.filled(nodes.size, none)
   for node, index in order {
     invariant every done in 0..node { numbers[order[done]] == done }
@@ -337,22 +339,14 @@ fn read_tree(nodes: [Node]) -> (Tree, List<Size>) fails Problem {
 
   proof pigeonhole_in_range(order, index => index, 0, nodes.size)
   proof pigeonhole_in_range(numbers, number => number else 0, 0, order.size)
-  (Tree.new(tree_parents), order)
+  tree = Tree.new(tree_parents)
+  proof roots.is_one_tree(nodes, order, tree.parents)
+  (tree, order)
 }
 
 fn parent_indexes(nodes: [Node]) -> List<Size?> fails Problem {
-  claim if succeeds {
-    nodes.all_distinct(node => node.name) and result.size == nodes.size
-  }
-
-  claim if succeeds {
-    every index, parent in result {
-      match parent {
-        some(it) => it < nodes.size and nodes[index].parent == nodes[it].name
-        none => nodes[index].parent is none
-      }
-    }
-  }
+  claim succeeds == (nodes.all_distinct(node => node.name) and roots.have_known_parents(nodes))
+  claim if succeeds { roots.are_parents_of(nodes, result) }
 
   var indexes = Map<Str, Size>()
   for index, node in nodes {
@@ -370,6 +364,7 @@ fn parent_indexes(nodes: [Node]) -> List<Size?> fails Problem {
 }
 
 fn find_root(nodes: [Node]) -> Size fails Problem {
+  claim succeeds == roots.have_one_root(nodes)
   claim if succeeds {
     result < nodes.size
       and every index, node in nodes { (node.parent is none) == (index == result) }

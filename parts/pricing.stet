@@ -38,6 +38,7 @@ pub fn cheapest(
   price: Price,
 ) -> List<List<Size>> fails Problem {
   proved require costs.is_unhoisted(lowest, tree, groups)
+  claim succeeds or fails :costs_too_large or fails :too_many_choices
   claim if succeeds { costs.is_placement(result, tree, groups) }
   claim if succeeds {
     every other: List<List<Size>> {

@@ -24,6 +24,29 @@ pub spec fn climbs_to(nodes: [Node], upper: Text, lower: Text, most_steps: Int) 
     })
 }
 
+// Whether the nodes make one tree, with no name repeated.
+pub spec fn is_one_tree(nodes: [Node]) -> Bool {
+  nodes.all_distinct(node => node.name) and any root in nodes {
+    root.parent is none and every node in nodes { is_at_or_above(nodes, root.name, node.name) }
+  }
+}
+
+// Whether each name that's needed is that of just one item, and the sizes can be added up.
+pub spec fn are_valid_items(nodes: [Node], items: [Item]) -> Bool {
+  items.all_distinct(item => item.name)
+    and (every node in nodes {
+      every need in node.needs {
+        any item in items { item.name == need }
+      }
+    })
+    and (every user in items {
+      every need in user.needs {
+        any item in items { item.name == need }
+      }
+    })
+    and items.sum(item => item.size) <= Int.max_value()
+}
+
 // Whether a node has a copy of an item at itself or an ancestor.
 pub spec fn finds(nodes: [Node], node: Text, item: Text, homes: Homes) -> Bool {
   homes.has(item) and any home in homes[item] { is_at_or_above(nodes, home.node, node) }
