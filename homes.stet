@@ -10,6 +10,8 @@ import ./parts/placing
 import ./parts/pricing
 import ./parts/reasons
 import ./parts/rules
+import ./proofs/cover
+import ./proofs/forcing
 import ./proofs/lowest
 import ./proofs/names
 import ./proofs/rivals
@@ -61,6 +63,14 @@ pub fn place(nodes: [Node], items: [Item], duplication: Duplication) -> Plan fai
     rules.are_true_loads(nodes, items, result.homes, result.loads)
   }
 
+  claim if succeeds {
+    every item in items {
+      every home in result.homes[item.name] {
+        rules.has_true_reasons(nodes, items, result.homes, item.name, home)
+      }
+    }
+  }
+
   claim if succeeds { result.homes.keys() == items.map(item => item.name) }
 
   numbered = input.number(nodes, items)
@@ -78,6 +88,7 @@ pub fn place(nodes: [Node], items: [Item], duplication: Duplication) -> Plan fai
     )
   }
 
+  proof forcing.reasons_are_true(nodes, items, numbered, placement.by_item(), homes)
   proof totals.loads_are_true(nodes, items, numbered, placement.grouping, placement.homes, homes)
   proof names.leaves_match(nodes, items, numbered)
   proof names.names_match(nodes, items, numbered)
@@ -99,26 +110,39 @@ fn choose_homes(numbered: input.Numbered, duplication: Duplication) -> Placement
     }
   }
 
-  claim if succeeds { numbered.is_sound(result.by_item()) }
+  claim if succeeds {
+    numbered.is_sound(result.by_item()) and forcing.are_tight(result.by_item(), numbered)
+  }
+
   claim if succeeds {
     result.grouping.is_of(numbered) and result.homes.size == result.grouping.groups.size
   }
 
   claim if succeeds {
-    every nodes in result.homes { numbered.tree.is_once_per_path(nodes) }
+    every nodes in result.homes {
+      cover.are_apart(numbered.tree, nodes) and cover.is_in_order(nodes)
+    }
   }
 
   grouping = groups.find(numbered)
   homes = match duplication {
-    :forbidden => placing.without_copies(numbered.tree, grouping.groups)
+    :forbidden => {
+      single = placing.without_copies(numbered.tree, grouping.groups)
+      proof lowest.homes_are_lowest(numbered, grouping, single)
+      proof forcing.lowest_homes_are_tight(grouping.by_item(single), numbered)
+      single
+    }
     :priced(price) => {
       no_hoists = List.filled(grouping.groups.size, List<Size>())
       unhoisted = placing.with_copies(numbered.tree, grouping.groups, no_hoists)
-      pricing.cheapest(numbered.tree, grouping.groups, unhoisted, price)
+      spec topmost_users = unhoisted
+      cheapest = pricing.cheapest(numbered.tree, grouping.groups, unhoisted, price)
+      proof rivals.items_are_sound(cheapest, numbered, grouping)
+      proof forcing.priced_homes_are_tight(cheapest, topmost_users, numbered, grouping)
+      cheapest
     }
   }
 
-  proof if duplication is :forbidden { lowest.homes_are_lowest(numbered, grouping, homes) }
   Placement { grouping, homes }
 }
 

@@ -9,6 +9,7 @@ pub fn without_copies(tree: Tree, groups: [Group]) -> List<List<Size>> {
   claim result.size == groups.size
   claim every index, group in groups { is_served(tree, group, result[index], result) }
   claim every index, group in groups { is_single_and_lowest(tree, group, result[index], result) }
+  claim every nodes in result { tree.has_all(nodes) }
 
   var homes = List<List<Size>>()
   for index, group in groups {

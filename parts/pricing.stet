@@ -41,6 +41,12 @@ pub fn cheapest(
   claim succeeds or fails :costs_too_large or fails :too_many_choices
   claim if succeeds { costs.is_placement(result, tree, groups) }
   claim if succeeds {
+    every group, own in result {
+      is_in_order(own) and costs.are_at_points(own, (old lowest)[group], tree)
+    }
+  }
+
+  claim if succeeds {
     every other: List<List<Size>> {
       if costs.is_placement(other, tree, groups) {
         costs.is_as_good(result, other, old lowest, tree, groups, price)
@@ -56,6 +62,7 @@ pub fn cheapest(
   is_chosen = closure.best(gains, requires)
   homes = placing.with_copies(tree, groups, chosen_nodes(options, is_chosen))
   prove costs.is_built_from(is_chosen, options, homes, groups, tree)
+  proof costs.built_homes_match_the_set(is_chosen, options, homes, old lowest, tree, groups)
   prove every other: List<List<Size>> {
     if costs.is_placement(other, tree, groups) {
       costs.is_as_good(homes, other, old lowest, tree, groups, price)

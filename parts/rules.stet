@@ -3,7 +3,7 @@
 import ./input { Item, Node }
 import ./loads { Load }
 import ./pricing { Price }
-import ./reasons { Home }
+import ./reasons { Home, User }
 
 // Each item's copies, by the item's name.
 pub type Homes = Map<Text, List<Home>>
@@ -204,4 +204,36 @@ pub spec fn wins_tie(nodes: [Node], item: Text, homes: Homes, other: Homes) -> B
 
 pub spec fn copies_of(item: Text, homes: Homes) -> [Home] {
   if homes.has(item) { homes[item] } else { [] }
+}
+
+// The second half of rule 6. A copy names some real users, and is at their lowest common ancestor.
+pub spec fn has_true_reasons(
+  nodes: [Node],
+  items: [Item],
+  homes: Homes,
+  item: Text,
+  home: Home,
+) -> Bool {
+  home.forced_by.size > 0
+    and (every user in home.forced_by { is_user_of(nodes, items, homes, item, user) })
+    and every upper in nodes {
+      is_at_or_above(nodes, upper.name, home.node)
+        == every user in home.forced_by { is_at_or_above(nodes, upper.name, node_of(user)) }
+    }
+}
+
+pub spec fn is_user_of(nodes: [Node], items: [Item], homes: Homes, item: Text, user: User) -> Bool {
+  match user {
+    :node(name) => any node in nodes { node.name == name and node.needs.has(item) }
+    :item(it) => it.name != item
+      and holds(it.node, it.name, homes)
+      and any other in items { other.name == it.name and other.needs.has(item) }
+  }
+}
+
+pub spec fn node_of(user: User) -> Text {
+  match user {
+    :node(name) => name
+    :item(it) => it.node
+  }
 }

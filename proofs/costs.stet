@@ -184,7 +184,7 @@ proof fn gains_price_counts(
   }
 }
 
-spec fn are_at_points(own: [Size], users: [Size], tree: Tree) -> Bool {
+pub spec fn are_at_points(own: [Size], users: [Size], tree: Tree) -> Bool {
   every home in own { users.has(home) or is_fork_of(home, tree, users) }
 }
 
@@ -395,7 +395,7 @@ proof fn choices_reach_down(
   }
 }
 
-proof fn built_homes_match_the_set(
+pub proof fn built_homes_match_the_set(
   set: [Bool],
   options: Options,
   homes: [List<Size>],

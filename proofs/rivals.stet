@@ -151,12 +151,12 @@ proof fn groups_share_homes(homes: [List<Size>], numbered: Numbered, grouping: G
   prove every index, group in grouping.groups { is_served(tree, group, shared[index], shared) }
 }
 
-proof fn items_are_sound(homes: [List<Size>], numbered: Numbered, grouping: Grouping) {
+pub proof fn items_are_sound(homes: [List<Size>], numbered: Numbered, grouping: Grouping) {
   require grouping.is_of(numbered), is_placement(homes, numbered.tree, grouping.groups)
   claim numbered.is_sound(grouping.by_item(homes))
 }
 
-proof fn topmost_users_need_it(
+pub proof fn topmost_users_need_it(
   unhoisted: [List<Size>],
   numbered: Numbered,
   grouping: Grouping,
