@@ -43,11 +43,13 @@ pub data Plan {
 pub fn place(nodes: [Node], items: [Item], duplication: Duplication) -> Plan fails Problem {
   spec is_valid = rules.is_one_tree(nodes) and rules.are_valid_items(nodes, items)
 
+  // Exactly the bad inputs are refused, unless a price makes the problem too large.
   claim if succeeds { is_valid }
   claim if is_valid {
     succeeds or (duplication is :priced(_) and (fails :costs_too_large or fails :too_many_choices))
   }
 
+  // These are the rules in NOTES.md, in order.
   claim if succeeds { rules.is_sound(nodes, items, result.homes) }
   claim if succeeds and duplication is :forbidden {
     every item in items {
@@ -74,25 +76,26 @@ pub fn place(nodes: [Node], items: [Item], duplication: Duplication) -> Plan fai
   claim if succeeds { result.homes.keys() == items.map(item => item.name) }
 
   numbered = input.number(nodes, items)
-  placement = choose_homes(numbered, duplication)
-  leaves = loads.of_leaves(numbered.tree, placement.grouping.groups, placement.homes)
-  homes = reasons.explain(items, numbered, placement.grouping, placement.homes)
-  proof names.is_sound_by_name(nodes, items, numbered, placement.by_item(), homes)
-  proof if duplication is :forbidden {
-    names.is_lowest_by_name(nodes, items, numbered, placement.by_item(), homes)
+  Placement { grouping, homes } = choose_homes(numbered, duplication)
+  leaves = loads.of_leaves(numbered.tree, grouping.groups, homes)
+  named = reasons.explain(items, numbered, grouping, homes)
+
+  // What holds of the numbers holds of the names.
+  proof {
+    by_item = grouping.by_item(homes)
+    names.names_match(nodes, items, numbered)
+    names.leaves_match(nodes, items, numbered)
+    names.is_sound_by_name(nodes, items, numbered, by_item, named)
+    totals.loads_are_true(nodes, items, numbered, grouping, homes, named)
+    forcing.reasons_are_true(nodes, items, numbered, by_item, named)
+    if duplication is :priced(price) {
+      rivals.is_cheapest_by_name(nodes, items, numbered, grouping, homes, named, price)
+    } else {
+      names.is_lowest_by_name(nodes, items, numbered, by_item, named)
+    }
   }
 
-  proof if duplication is :priced(price) {
-    rivals.is_cheapest_by_name(
-      nodes, items, numbered, placement.grouping, placement.homes, homes, price,
-    )
-  }
-
-  proof forcing.reasons_are_true(nodes, items, numbered, placement.by_item(), homes)
-  proof totals.loads_are_true(nodes, items, numbered, placement.grouping, placement.homes, homes)
-  proof names.leaves_match(nodes, items, numbered)
-  proof names.names_match(nodes, items, numbered)
-  Plan { homes, loads: Map.of(leaves, ((leaf, load)) => (numbered.node_names[leaf], load)) }
+  Plan { homes: named, loads: Map.of(leaves, ((leaf, load)) => (numbered.node_names[leaf], load)) }
 }
 
 // `homes` has an entry for each group.

@@ -8,22 +8,6 @@ import ./reasons { Home, User }
 // Each item's copies, by the item's name.
 pub type Homes = Map<Text, List<Home>>
 
-// Whether `upper` is `lower` or one of its ancestors. No path has more steps than there are nodes.
-pub spec fn is_at_or_above(nodes: [Node], upper: Text, lower: Text) -> Bool {
-  climbs_to(nodes, upper, lower, nodes.size)
-}
-
-pub spec fn climbs_to(nodes: [Node], upper: Text, lower: Text, most_steps: Int) -> Bool {
-  decreases max(most_steps, 0)
-
-  upper == lower
-    or (most_steps > 0 and any node in nodes {
-      node.name == lower
-        and node.parent is some(parent)
-        and climbs_to(nodes, upper, parent, most_steps - 1)
-    })
-}
-
 // Whether the nodes make one tree, with no name repeated.
 pub spec fn is_one_tree(nodes: [Node]) -> Bool {
   nodes.all_distinct(node => node.name) and any root in nodes {
@@ -47,20 +31,6 @@ pub spec fn are_valid_items(nodes: [Node], items: [Item]) -> Bool {
     and items.sum(item => item.size) <= Int.max_value()
 }
 
-// Whether a node has a copy of an item at itself or an ancestor.
-pub spec fn finds(nodes: [Node], node: Text, item: Text, homes: Homes) -> Bool {
-  homes.has(item) and any home in homes[item] { is_at_or_above(nodes, home.node, node) }
-}
-
-// Every item is listed, and every copy is at one of the nodes.
-pub spec fn lists_items(nodes: [Node], items: [Item], homes: Homes) -> Bool {
-  every item in items {
-    homes.has(item.name) and every home in homes[item.name] {
-      any node in nodes { node.name == home.node }
-    }
-  }
-}
-
 // Rules 1 to 3.
 pub spec fn is_sound(nodes: [Node], items: [Item], homes: Homes) -> Bool {
   lists_items(nodes, items, homes)
@@ -75,29 +45,18 @@ pub spec fn is_sound(nodes: [Node], items: [Item], homes: Homes) -> Bool {
     and every item in items { is_once_per_path(nodes, homes[item.name]) }
 }
 
-pub spec fn is_once_per_path(nodes: [Node], copies: [Home]) -> Bool {
-  every i, upper in copies {
-    every j, lower in copies { i == j or not is_at_or_above(nodes, upper.node, lower.node) }
+// Every item is listed, and every copy is at one of the nodes.
+pub spec fn lists_items(nodes: [Node], items: [Item], homes: Homes) -> Bool {
+  every item in items {
+    homes.has(item.name) and every home in homes[item.name] {
+      any node in nodes { node.name == home.node }
+    }
   }
 }
 
-// A number of steps, which can be larger than any Int.
-pub spec data Steps { count: Int } where count >= 0
-
-// Whether `from` is `to`, or depends on it through a chain of at most that many steps.
-pub spec fn leads_within(items: [Item], from: Text, to: Text, most_steps: Int) -> Bool {
-  decreases max(most_steps, 0)
-
-  from == to
-    or (most_steps > 0 and any user in items {
-      user.needs.has(to) and leads_within(items, from, user.name, most_steps - 1)
-    })
-}
-
-// Whether a node needs an item, by name or through other items.
-pub spec fn needs(items: [Item], node: Node, item: Text) -> Bool {
-  any first in node.needs {
-    any steps: Steps { leads_within(items, first, item, steps.count) }
+pub spec fn is_once_per_path(nodes: [Node], copies: [Home]) -> Bool {
+  every i, upper in copies {
+    every j, lower in copies { i == j or not is_at_or_above(nodes, upper.node, lower.node) }
   }
 }
 
@@ -115,43 +74,6 @@ pub spec fn is_at_lowest_common_ancestor(
       if needs(items, node, item) { is_at_or_above(nodes, upper.name, node.name) }
     }
   }
-}
-
-pub spec fn is_leaf(nodes: [Node], name: Text) -> Bool {
-  (any node in nodes { node.name == name }) and not any node in nodes { node.parent == name }
-}
-
-// The first half of rule 6. Each leaf has a load, which is the size of what's on its path, and
-// nothing else has one.
-pub spec fn are_true_loads(
-  nodes: [Node],
-  items: [Item],
-  homes: Homes,
-  loads: Map<Text, Load>,
-) -> Bool {
-  (every node in nodes {
-    if is_leaf(nodes, node.name) { loads.has(node.name) }
-  })
-    and every leaf, load in loads {
-      is_leaf(nodes, leaf) and is_true_load(nodes, items, homes, leaf, load)
-    }
-}
-
-pub spec fn is_true_load(
-  nodes: [Node],
-  items: [Item],
-  homes: Homes,
-  leaf: Text,
-  load: Load,
-) -> Bool {
-  load.own == items.sum(item => if holds(leaf, item.name, homes) { Int(item.size) } else { 0 })
-    and load.inherited + load.own
-      == items.sum(item => if finds(nodes, leaf, item.name, homes) { Int(item.size) } else { 0 })
-}
-
-// Whether a node has a copy of an item at itself.
-pub spec fn holds(node: Text, item: Text, homes: Homes) -> Bool {
-  homes.has(item) and any home in homes[item] { home.node == node }
 }
 
 // Rule 5. Every other sound placement costs more, or ties and loses for each item.
@@ -202,8 +124,32 @@ pub spec fn wins_tie(nodes: [Node], item: Text, homes: Homes, other: Homes) -> B
     or (ours.size == theirs.size and every home in ours { finds(nodes, home.node, item, other) })
 }
 
-pub spec fn copies_of(item: Text, homes: Homes) -> [Home] {
-  if homes.has(item) { homes[item] } else { [] }
+// The first half of rule 6. Each leaf has a load, which is the size of what's on its path, and
+// nothing else has one.
+pub spec fn are_true_loads(
+  nodes: [Node],
+  items: [Item],
+  homes: Homes,
+  loads: Map<Text, Load>,
+) -> Bool {
+  (every node in nodes {
+    if is_leaf(nodes, node.name) { loads.has(node.name) }
+  })
+    and every leaf, load in loads {
+      is_leaf(nodes, leaf) and is_true_load(nodes, items, homes, leaf, load)
+    }
+}
+
+pub spec fn is_true_load(
+  nodes: [Node],
+  items: [Item],
+  homes: Homes,
+  leaf: Text,
+  load: Load,
+) -> Bool {
+  load.own == items.sum(item => if holds(leaf, item.name, homes) { Int(item.size) } else { 0 })
+    and load.inherited + load.own
+      == items.sum(item => if finds(nodes, leaf, item.name, homes) { Int(item.size) } else { 0 })
 }
 
 // The second half of rule 6. A copy names some real users, and is at their lowest common ancestor.
@@ -237,3 +183,57 @@ pub spec fn node_of(user: User) -> Text {
     :item(it) => it.node
   }
 }
+
+// Whether `upper` is `lower` or one of its ancestors. No path has more steps than there are nodes.
+pub spec fn is_at_or_above(nodes: [Node], upper: Text, lower: Text) -> Bool {
+  climbs_to(nodes, upper, lower, nodes.size)
+}
+
+pub spec fn climbs_to(nodes: [Node], upper: Text, lower: Text, most_steps: Int) -> Bool {
+  decreases max(most_steps, 0)
+
+  upper == lower
+    or (most_steps > 0 and any node in nodes {
+      node.name == lower
+        and node.parent is some(parent)
+        and climbs_to(nodes, upper, parent, most_steps - 1)
+    })
+}
+
+pub spec fn is_leaf(nodes: [Node], name: Text) -> Bool {
+  (any node in nodes { node.name == name }) and not any node in nodes { node.parent == name }
+}
+
+// Whether a node has a copy of an item at itself or an ancestor.
+pub spec fn finds(nodes: [Node], node: Text, item: Text, homes: Homes) -> Bool {
+  homes.has(item) and any home in homes[item] { is_at_or_above(nodes, home.node, node) }
+}
+
+// Whether a node has a copy of an item at itself.
+pub spec fn holds(node: Text, item: Text, homes: Homes) -> Bool {
+  homes.has(item) and any home in homes[item] { home.node == node }
+}
+
+pub spec fn copies_of(item: Text, homes: Homes) -> [Home] {
+  if homes.has(item) { homes[item] } else { [] }
+}
+
+// Whether a node needs an item, by name or through other items.
+pub spec fn needs(items: [Item], node: Node, item: Text) -> Bool {
+  any first in node.needs {
+    any steps: Steps { leads_within(items, first, item, steps.count) }
+  }
+}
+
+// Whether `from` is `to`, or depends on it through a chain of at most that many steps.
+pub spec fn leads_within(items: [Item], from: Text, to: Text, most_steps: Int) -> Bool {
+  decreases max(most_steps, 0)
+
+  from == to
+    or (most_steps > 0 and any user in items {
+      user.needs.has(to) and leads_within(items, from, user.name, most_steps - 1)
+    })
+}
+
+// A number of steps, which can be larger than any Int.
+pub spec data Steps { count: Int } where count >= 0
