@@ -45,3 +45,16 @@ test "it finds the set that trying them all does" {
     expect chosen(gains, requires) == best_by_trying_all(gains, requires)
   }
 }
+
+test "huge gains give the same set as small ones, and don't overflow the flow or its check" {
+  for seed in 0..300 {
+    var rng = random.new(seed)
+    gains = List.filled_by(2 + seed % 60, _ => rng.below(13) - 6)
+    requires = List.filled_by(gains.size, option => {
+      List.filled_by(min(option, 3), _ => rng.below(option))
+    })
+
+    scale = Int.max_value() / max(gains.sum(gain => max(gain, 0)), 6)
+    expect chosen(gains.map(gain => gain * scale), requires) == chosen(gains, requires)
+  }
+}

@@ -1,4 +1,4 @@
-// Runs large inputs of three shapes, checks what's known of their answers, and prints the times.
+// Runs large inputs of four shapes, checks what's known of their answers, and prints the times.
 import homes { Duplication, Item, Node, Plan, Price, place }
 import random
 
@@ -63,6 +63,26 @@ fn long_chain(length: Size) {
   }
 }
 
+// Each item needs the next, and the last needs the first. Two leaves each need one, so all go to
+// the root.
+fn long_cycle(length: Size) {
+  var nodes = List.filled_by(3, index => node(index, 0))
+  nodes[1].needs.push("i0")
+  nodes[2].needs.push("i{length / 2}")
+  items = List.filled_by(length, index => Item {
+    name: "i{index}",
+    size: 1,
+    needs: ["i{(index + 1) % length}"],
+  })
+
+  for (way, duplication) in [("forbidden", Duplication.forbidden), ("priced", priced)] {
+    plan = timed("a cycle of {length} items, {way}", nodes, items, duplication)
+    if plan.homes.any((_, homes) => homes.map(home => home.node) != ["n0"]) {
+      panic("the cycle was split")
+    }
+  }
+}
+
 // The even nodes make a spine, and each has a leaf. An item is needed by one leaf and by the last.
 fn deep_tree(depth: Size) {
   var nodes = List.filled_by(2 * depth, index => node(index, (index - 1) / 2 * 2))
@@ -86,5 +106,6 @@ fn main() {
   wide_site(1_000, 10_000)
   wide_site(5_000, 50_000)
   long_chain(100_000)
+  long_cycle(100_000)
   deep_tree(100_000)
 }
