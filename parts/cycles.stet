@@ -31,6 +31,9 @@ pub fn are_cycles(numbered: Numbered, labels: [Size]) -> Bool {
 
   proof chains_join(numbered)
   leader_of = labels.map(label => leaders[label])
+
+  // Most inputs have no cycles, so there's nothing to search.
+  if leader_of == List.filled_by(labels.size, item => Size(item)) { return true }
   reaches_all(numbered, leader_of, :to_dependencies)
     and reaches_all(numbered, leader_of, :to_dependents)
 }
