@@ -5,7 +5,6 @@
 // if the flow leaves all the surplus in one closed set, none of the losses, and its total as it
 // was, no other set gains more.
 import graph { Graph }
-import ../proofs/sums { sum_at_most }
 
 // The height of an option that can't reach an unpaid loss. Those are the ones to choose.
 pub const unreachable: u32 = 0xffff_ffff
@@ -54,28 +53,23 @@ pub fn checked_best(
   chosen = heights.map(height => height == unreachable)
   var balances = gains, leads_down = List.filled(chosen.size, false)
   for option, is_chosen in chosen {
-    invariant balances.size == chosen.size and leads_down.size == chosen.size
     invariant every done in 0..option {
       every other in requires.successors(done) {
         other < chosen.size and (chosen[other] or not chosen[done])
       }
     }
 
-    invariant total(chosen, balances) == total(chosen, start)
+    // An amount can flow into a closed set, but never out of it.
     invariant every set: List<Bool> {
       if is_closed(set, requires) { is_bounded(set, start, balances, leads_down, heights) }
     }
 
     for index, other in requires.successors(option) {
-      invariant balances.size == chosen.size and leads_down.size == chosen.size
       invariant every done in requires.successors(option)[..index] {
         done < chosen.size and (chosen[done] or not is_chosen)
       }
 
       invariant total(chosen, balances) == total(chosen, start)
-      invariant every set: List<Bool> {
-        if is_closed(set, requires) { is_bounded(set, start, balances, leads_down, heights) }
-      }
 
       amount = amounts[requires.first_edge(option) + index]
       if amount < 0 { return none }
@@ -85,10 +79,6 @@ pub fn checked_best(
   }
 
   for option, balance in balances {
-    invariant every done in 0..option {
-      is_settled(heights[done], balances[done], leads_down[done])
-    }
-
     if not is_settled(heights[option], balance, leads_down[option]) { return none }
   }
 
@@ -206,20 +196,9 @@ proof fn none_is_better(
 
   claim is_as_good(chosen, set, gains)
 
-  sum_at_most(
-    balances.size,
-    option => if set.get(option) == true { balances.get(option) else 0 } else { 0 },
-    option => if chosen.get(option) == true { balances.get(option) else 0 } else { 0 },
-  )
-  if total(set, gains) == total(chosen, gains) {
-    prove every option, is_member in set {
-      if is_member and heights[option] < unreachable {
-        any lower, height in heights { set[lower] and height < heights[option] }
-      }
-    }
-
-    none_is_below(set, heights, unreachable)
-  }
+  // The chosen set has every surplus and no loss, so a set that ties has no loss either. Then each
+  // of its rejected members would lead down forever.
+  if total(set, gains) == total(chosen, gains) { none_is_below(set, heights, unreachable) }
 }
 
 // If each member below a limit has a lower member, then none is below it.

@@ -87,10 +87,7 @@ fn links_within(numbered: Numbered, leader_of: [Size], way: Way) -> List<List<Si
     invariant are_links(links, numbered, leader_of, way)
 
     for needed in numbered.dependencies.successors(item) {
-      invariant are_links(links, numbered, leader_of, way)
-
       if leader_of[needed] != leader { continue }
-      prove numbered.depends(item, needed)
       match way {
         :to_dependencies => links[item].push(needed)
         :to_dependents => links[needed].push(item)

@@ -26,8 +26,8 @@ pub fn between(tree: Tree, users: [Size]) -> List<Fork> {
   nodes = users_and_forks(tree, users)
   var forks = List<Fork>(), parent: Size? = none
   for index, node in nodes {
+    // The counts so far add up to those of the points that have been read.
     invariant points.has_read(forks, tree, users, nodes, index)
-    invariant parent is none or (parent is some(fork) and fork < forks.size)
     invariant index == nodes.size or points.is_within_all(forks, parent, tree, nodes[index])
 
     spec before = forks
@@ -63,7 +63,6 @@ fn users_and_forks(tree: Tree, users: [Size]) -> List<Size> {
   // In preorder, every fork is the common ancestor of two users that are next to each other.
   var nodes = copy users
   for index in 1..users.size {
-    invariant every user in users { nodes.has(user) }
     invariant every node in nodes {
       node < tree.size() and (users.has(node) or is_fork_of(node, tree, users))
     }
@@ -90,8 +89,6 @@ fn next_up(forks: [Fork], start: Size?, tree: Tree, node: Size) -> Size? {
 
   var parent = start
   while parent is some(fork) and not tree.covers(forks[fork].node, node) {
-    invariant points.is_within_all(forks, parent, tree, node)
-
     parent = forks[fork].parent
   }
 

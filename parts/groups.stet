@@ -70,7 +70,6 @@ fn dependent_groups(numbered: Numbered, group_of: [Size], count: Size) -> List<L
 
     for dependency in numbered.dependencies.successors(item) {
       if group_of[dependency] < group { panic("a group comes before one that depends on it") }
-      prove numbered.depends(item, dependency)
       if group_of[dependency] != group { dependents[group_of[dependency]].push(group) }
     }
   }

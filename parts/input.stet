@@ -150,7 +150,6 @@ fn number_items(items: [Item]) -> Map<Str, Size> fails Problem {
 
   var numbers = Map<Str, Size>(), total_size = 0
   for index, item in items {
-    invariant numbers.size == index and total_size == items[..index].sum(it => it.size)
     invariant every done in 0..index { numbers.get(items[done].name) == done }
     invariant every name, number in numbers { number < index and items[number].name == name }
 
@@ -204,10 +203,6 @@ fn read_needs(nodes: [Node], order: [Size], item_numbers: Map<Str, Size>) -> Lis
     }
 
     for at, name in nodes[index].needs {
-      invariant every users in needed_at {
-        every user in users { user <= node }
-      }
-
       invariant every item, users in needed_at {
         every done in 0..node {
           users.has(done) == mentions(nodes[order[done]].needs, item, item_numbers)
@@ -246,10 +241,6 @@ fn read_dependencies(items: [Item], item_numbers: Map<Str, Size>) -> Graph fails
   var dependencies = Graph.new()
   for index, item in items {
     invariant dependencies.node_count == index
-    invariant dependencies.first_edge(index) == dependencies.targets.size
-    invariant every done in 0..index {
-      are_needs_of(done, items[done], dependencies.successors(done), item_numbers)
-    }
 
     add_node(edit dependencies, needs_of(index, item, item_numbers))
   }
@@ -266,11 +257,7 @@ fn add_node(edit graph: Graph, targets: [u32]) {
     graph.successors(node) == (old graph).successors(node)
   }
 
-  for at, target in targets {
-    invariant graph.targets == old graph.targets + targets[..at]
-
-    graph.add(target)
-  }
+  for target in targets { graph.add(target) }
 
   graph.end_node()
 }
@@ -310,7 +297,6 @@ fn read_tree(nodes: [Node]) -> (Tree, List<Size>) fails Problem {
   claim succeeds == rules.is_one_tree(nodes)
   claim if succeeds { is_tree_of(nodes, result.1, result.0.parents) }
 
-  proof roots.one_tree_has_parents(nodes)
   parents = parent_indexes(nodes)
   order = preorder(parents, find_root(nodes))
   proof roots.one_tree_is_walked(nodes, parents, order)
@@ -423,10 +409,6 @@ fn children_of(parents: [Size?]) -> List<List<Size>> {
     invariant every index, own in children {
       own.all_distinct(it => it)
         and every it in own { child <= it < parents.size and parents[it] == index }
-    }
-
-    invariant every done in child..parents.size {
-      if parents[done] is some(it) { it < parents.size and children[it].has(done) }
     }
 
     if parent is some(index) { children[index].push(child) }

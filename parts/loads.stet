@@ -25,22 +25,10 @@ pub fn of_leaves(tree: Tree, groups: [Group], homes: [List<Size>]) -> List<(Size
   for node, parent in tree.parents {
     invariant loads.size == node
       and every done, load in loads { is_load_of(load, done, tree, groups, homes) }
-    invariant every done in 0..node {
-      if tree.is_childless(done) {
-        any entry in leaves { entry.0 == done }
-      }
-    }
-
-    invariant every entry in leaves {
-      entry.0 < node
-        and tree.is_childless(entry.0)
-        and is_load_of(entry.1, entry.0, tree, groups, homes)
-    }
 
     proof found_here_or_above(tree, node, groups, homes, homes.size)
     inherited = if node == 0 { 0 } else { loads[parent].inherited + loads[parent].own }
     load = Load { inherited, own: own[node] }
-    prove is_load_of(load, node, tree, groups, homes)
     loads.push(load)
     if tree.is_leaf(node) { leaves.push((node, load)) }
   }

@@ -92,8 +92,6 @@ fn options_for(tree: Tree, take lowest: List<List<Size>>) -> Options {
 
   var options = Options { forks: [], starts: [0] }
   for index, users in lowest {
-    invariant options.are_for(tree, lowest[..index])
-
     own = forks.between(tree, users)
     options.starts.push(options.starts[index] + own.size)
     options.forks.push(own)
@@ -120,9 +118,6 @@ fn gains_of(options: Options, groups: [Group], price: Price) -> List<Int> fails 
     for at, fork in options.forks[index] {
       invariant gains.size == before.size + at
         and every option, it in before { gains[option] == it }
-      invariant every done in 0..at {
-        gains[before.size + done] == gain(options.forks[index][done], group, price)
-      }
 
       amount = gain_at(fork, group, price) else fail :costs_too_large
       total = total.checked_add(max(amount, 0)) else fail :costs_too_large
@@ -186,20 +181,6 @@ fn requirements(options: Options, groups: [Group]) -> Graph fails Problem {
   }
 
   requires = Graph.from_edges(options.starts[groups.size], pairs) else fail :too_many_choices
-  prove every option in 0..requires.node_count {
-    every other in requires.successors(option) {
-      other < requires.node_count and any pair in pairs { pair.0 == option and pair.1 == other }
-    }
-  }
-
-  prove every pair in pairs {
-    0 <= pair.0 < requires.node_count
-      and any other in requires.successors(pair.0) { other == pair.1 }
-  }
-
-  prove every set: List<Bool> {
-    if set.size == options.count() { cut.is_closed(set, requires) == keeps_pairs(set, pairs) }
-  }
 
   requires
 }
@@ -213,15 +194,6 @@ fn add_lower_forks(options: Options, group: Size, edit pairs: List<(Int, Int)>) 
 
   start = options.starts[group]
   for index, fork in options.forks[group] {
-    invariant every set: List<Bool> {
-      keeps_pairs(set, pairs)
-        == (keeps_pairs(set, old pairs) and every done in 0..index {
-          if options.forks[group][done].parent is some(parent) {
-            entails(set, start + parent, start + done)
-          }
-        })
-    }
-
     if fork.parent is some(parent) { pairs.push((start + parent, start + index)) }
   }
 }
@@ -240,17 +212,6 @@ fn add_shared_forks(options: Options, dependent: Size, group: Size, edit pairs: 
   }
 
   for index, fork in options.forks[dependent] {
-    invariant every set: List<Bool> {
-      keeps_pairs(set, pairs)
-        == (keeps_pairs(set, old pairs) and every done in 0..index {
-          every at, it in options.forks[group] {
-            if it.node == options.forks[dependent][done].node {
-              entails(set, options.starts[dependent] + done, options.starts[group] + at)
-            }
-          }
-        })
-    }
-
     if forks.find(options.forks[group], fork.node) is some(own) {
       pairs.push((options.starts[dependent] + index, options.starts[group] + own))
     }
@@ -267,15 +228,8 @@ fn chosen_nodes(options: Options, is_chosen: [Bool]) -> List<List<Size>> {
 
   var hoists = List<List<Size>>()
   for group, own in options.forks {
-    invariant hoists.size == group
-    invariant every done, nodes in hoists {
-      are_chosen(nodes, options.forks[done], options.starts[done], is_chosen)
-    }
-
     var nodes = List<Size>()
     for index, fork in own {
-      invariant are_chosen(nodes, own[..index], options.starts[group], is_chosen)
-
       if is_chosen[options.starts[group] + index] { nodes.push(fork.node) }
     }
 

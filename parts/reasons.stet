@@ -57,7 +57,6 @@ pub fn explain(
 
     uses = forcing_uses(index, numbered, dependents[index], grouping, homes)
     copies = copies_at(homes[grouping.group_of[index]], uses, items, numbered)
-    prove are_explained(copies, index, items, numbered, item_homes)
     explained[item.name] = copies
   }
 
@@ -99,11 +98,8 @@ fn copies_at(nodes: [Size], uses: [Use], items: [Item], numbered: Numbered) -> L
   claim every at, node in nodes { lists_uses(result[at], node, uses, items, numbered) }
 
   var copies = nodes.map(node => Home { node: numbered.node_names[node], forced_by: [] })
-  for done, use in uses {
+  for use in uses {
     invariant are_at(copies, nodes, numbered)
-    invariant every at, node in nodes {
-      lists_uses(copies[at], node, uses[..done], items, numbered)
-    }
 
     user = name_user(use, items, numbered)
     copies[serving(nodes, use.node, numbered.tree)].forced_by.push(user)
@@ -182,9 +178,8 @@ fn topmost_uses(tree: Tree, take uses: List<Use>) -> List<Use> {
 
   uses.sort_by_int(use => use.node)
   var tops = List<Use>()
-  for at, use in uses {
+  for use in uses {
     invariant every top in tops { uses.has(top) }
-    invariant every done in uses[..at] { has_above(tops, done.node, tree) }
 
     if tops.last() is some(top) and top.node != use.node and tree.covers(top.node, use.node) {
       continue

@@ -53,9 +53,6 @@ pub fn Tree.new(take parents: List<Size>) -> Tree {
   proof leaves_end_at_once(parents, ends)
   var leaves_before: List<Int> = [0]
   for node, end in ends {
-    invariant leaves_before.size == node + 1
-    invariant every done, count in leaves_before { count == leaves_among(parents, done) }
-
     leaves_before.push(leaves_before[node] + Int(end == node + 1))
   }
 
@@ -256,16 +253,6 @@ pub spec fn Tree.is_lowest_above(self, lowest: Int, nodes: [Size]) -> Bool {
 // A node that finds one of the `near` homes finds whatever they all find.
 pub proof fn Tree.finds_through(self, node: Int, near: [Size], far: [Size]) {
   claim if @finds(node, near) and every home in near { @finds(home, far) } { @finds(node, far) }
-
-  prove every middle in near {
-    every top in far {
-      if is_at_or_above(@parents, top, middle) and is_at_or_above(@parents, middle, node) {
-        is_at_or_above(@parents, top, node)
-      }
-    }
-  } by {
-    is_transitive(@parents, top, middle, node)
-  }
 }
 
 // Each subtree is a run of numbers, and lies within those of the nodes above its top.
@@ -288,8 +275,6 @@ pub proof fn Tree.subtrees_nest(self) {
         }
       }
     }
-  } by {
-    is_transitive(@parents, upper, middle, lower)
   }
 }
 
@@ -308,10 +293,6 @@ proof fn leaves_end_at_once(parents: [Size], ends: [Size]) {
   claim every node, end in ends { (end == node + 1) == not has_child(parents, node) } by {
     prove if end > node + 1 {
       is_at_or_above(parents, node, node + 1) and parents[node + 1] == node
-    }
-
-    prove every child in 1..parents.size {
-      if parents[child] == node { is_at_or_above(parents, node, child) }
     }
   }
 }

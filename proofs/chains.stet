@@ -54,8 +54,6 @@ pub proof fn chains_join(numbered: Numbered) {
 
 pub proof fn is_chain(numbered: Numbered, from: Int, to: Int, steps: Steps) {
   claim if leads_within(numbered, from, to, steps.count) { leads_to(numbered, from, to) }
-
-  unfold leads_to(numbered, from, to)
 }
 
 proof fn two_chains_join(numbered: Numbered, from: Int, middle: Int, to: Int) {
@@ -72,11 +70,7 @@ proof fn two_chains_join(numbered: Numbered, from: Int, middle: Int, to: Int) {
     }
   } by {
     steps_add_up(numbered, from, middle, to, first.count, second.count)
-    is_chain(numbered, from, to, Steps { count: first.count + second.count })
   }
-
-  unfold leads_to(numbered, from, middle)
-  unfold leads_to(numbered, middle, to)
 }
 
 proof fn steps_add_up(

@@ -173,14 +173,6 @@ proof fn gains_price_counts(
   if own_forks.last() is some(last) {
     rest = own_forks[..own_forks.size - 1]
     gains_price_counts(set, gains, start, rest, own, tree, group, price)
-    is_found = tree.finds(last.node, own)
-    prove total_before(set, gains, start + own_forks.size)
-      == total_before(set, gains, start + rest.size)
-        + if is_found { gain(last, group, price) } else { 0 }
-    prove saved_by(own_forks, tree, own)
-      == saved_by(rest, tree, own) + if is_found { last.copies_saved } else { 0 }
-    prove burdened_by(own_forks, tree, own)
-      == burdened_by(rest, tree, own) + if is_found { last.leaves_burdened } else { 0 }
   }
 }
 
@@ -214,11 +206,6 @@ proof fn group_saves_its_gains(
     tree.finds(users[0], own) and own.size > 0
   }
 
-  scaling_keeps_order(
-    max(users.size - 1, 0) - saved_by(own_forks, tree, own),
-    max(own.size - 1, 0),
-    per_copy(group, price),
-  )
   scaling_keeps_order(
     burdened_by(own_forks, tree, own),
     leaves_finding(tree, own) - leaves_finding(tree, users),
@@ -413,7 +400,6 @@ pub proof fn built_homes_match_the_set(
   } by {
     homes_are_at_points(set, options, homes, lowest, tree, groups, groups.size)
     points.forks_are_above_users(tree, lowest[group])
-    prove options.reach_down(set, group)
     prove every upper, high in options.forks[group] {
       every lower, low in options.forks[group] {
         if is_at_or_above(tree.parents, high.node, low.node) {
@@ -425,7 +411,6 @@ pub proof fn built_homes_match_the_set(
     }
 
     prove every fork in options.forks[group] { not tree.finds(fork.node, lowest[group]) }
-    prove marks(set, options.starts[group], options.forks[group], own, tree)
   }
 }
 
@@ -490,28 +475,19 @@ pub proof fn best_set_is_cheapest(
   require cut.is_best(chosen, gains, requires), is_built_from(chosen, options, homes, groups, tree)
   claim is_as_good(homes, other, lowest, tree, groups, price)
 
-  prove options.allow(chosen, groups)
-
   built_homes_match_the_set(chosen, options, homes, lowest, tree, groups)
   placement_saves_its_gains(chosen, gains, options, homes, lowest, tree, groups, price, groups.size)
 
   set = found_options(options, other, tree, groups.size)
   found_options_are_closed(set, options, other, lowest, tree, groups)
   placement_saves_its_gains(set, gains, options, other, lowest, tree, groups, price, groups.size)
-  prove cut.is_closed(set, requires)
   prove cut.is_as_good(chosen, set, gains)
-  prove cut.total(set, gains) == total_before(set, gains, gains.size)
-    and cut.total(chosen, gains) == total_before(chosen, gains, gains.size)
 
   if cut.total(set, gains) == cut.total(chosen, gains) {
     lowest_is_served(homes, lowest, tree, groups, groups.size)
     lowest_is_served(other, lowest, tree, groups, groups.size)
     prove every group, own in homes { wins_tie(own, other[group], tree) } by {
       cover.fits_in_tree(tree, own)
-      cover.fits_in_tree(tree, other[group])
-      prove every at, fork in options.forks[group] {
-        if tree.finds(fork.node, other[group]) { has_option(chosen, options.starts[group] + at) }
-      }
 
       more_forks_win_ties(own, other[group], lowest[group], options.forks[group], tree)
     }

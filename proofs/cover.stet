@@ -47,17 +47,10 @@ pub proof fn leaves_add_up(tree: Tree, homes: [Size]) {
   if homes.last() is some(last) {
     rest = homes[..homes.size - 1]
     leaves_add_up(tree, rest)
-    tree.subtrees_nest()
-    prove every node in 0..tree.parents.size {
-      tree.finds(node, homes)
-        == (tree.finds(node, rest) or is_at_or_above(tree.parents, last, node))
-    }
 
     prove every node in 0..tree.parents.size {
       not (tree.finds(node, rest) and is_at_or_above(tree.parents, last, node))
     }
-
-    prove leaves_finding(tree, homes) == leaves_finding(tree, rest) + tree.leaves_below(last)
   }
 }
 

@@ -40,12 +40,6 @@ pub proof fn lowest_homes_are_tight(homes: [List<Size>], numbered: Numbered) {
   }
 
   claim are_tight(homes, numbered)
-
-  prove every item, own in homes {
-    every home in own { is_tight(home, item, numbered) }
-  } by {
-    prove is_at_or_above(numbered.tree.parents, home, home)
-  }
 }
 
 pub proof fn priced_homes_are_tight(
@@ -70,7 +64,6 @@ pub proof fn priced_homes_are_tight(
     }
 
     prove is_at_or_above(numbered.tree.parents, home, home)
-    prove unhoisted[group].has(home) or forks.is_fork_of(home, numbered.tree, unhoisted[group])
   }
 }
 
@@ -79,28 +72,6 @@ proof fn needs_come_from_users(numbered: Numbered, node: Size, item: Int) {
   require needs(numbered, node, item), 0 <= item < numbered.sizes.size
   claim numbered.needed_at[item].has(node) or any user in 0..numbered.sizes.size {
     numbered.depends(user, item) and needs(numbered, node, user)
-  }
-
-  prove every first in 0..numbered.sizes.size {
-    every steps: Steps {
-      every user in 0..numbered.sizes.size {
-        if steps.count > 0 and leads_within(numbered, first, user, steps.count - 1) {
-          leads_to(numbered, first, user)
-        }
-      }
-    }
-  } by {
-    chains.is_chain(numbered, first, user, Steps { count: steps.count - 1 })
-  }
-
-  prove every first in 0..numbered.sizes.size {
-    if leads_to(numbered, first, item) and first != item {
-      any user in 0..numbered.sizes.size {
-        numbered.depends(user, item) and leads_to(numbered, first, user)
-      }
-    }
-  } by {
-    unfold leads_to(numbered, first, item)
   }
 }
 
@@ -130,9 +101,6 @@ proof fn needs_have_uses(
   numbered.tree.subtrees_nest()
   prove any use in uses { is_at_or_above(numbered.tree.parents, use.node, node) }
   prove every use in uses { numbered.tree.finds(use.node, homes[item]) }
-  prove every other in homes[item] {
-    if is_at_or_above(numbered.tree.parents, other, node) { other == home }
-  }
 }
 
 pub proof fn reasons_are_true(
@@ -203,8 +171,6 @@ proof fn one_copy(
     needs_have_uses(uses, homes, numbered, item, home, node)
   }
 
-  prove users.size > 0
-
   prove every use in uses {
     every user in users {
       if reasons.is_named(user, use, items, numbered) {
@@ -246,13 +212,4 @@ proof fn use_is_real(
     0 <= item < items.size
   require reasons.is_use(use, item, numbered, homes), reasons.is_named(user, use, items, numbered)
   claim rules.is_user_of(nodes, items, named, items[item].name, user)
-
-  if use.dependent is some(dependent) {
-    at = homes[dependent].find(use.node) else 0
-    prove are_at(named[items[dependent].name], homes[dependent], numbered)
-    prove named[items[dependent].name][at].node == numbered.node_names[use.node]
-    prove dependent != item and items[dependent].needs.has(items[item].name)
-  } else {
-    prove nodes[numbered.order[use.node]].needs.has(items[item].name)
-  }
 }

@@ -52,15 +52,6 @@ pub proof fn groups_pass_needs_on(numbered: Numbered, grouping: Grouping) {
   }
 
   chains_join(numbered)
-  prove every from in 0..numbered.sizes.size {
-    every to in 0..numbered.sizes.size {
-      every node in 0..count {
-        if needs(numbered, node, from) and leads_to(numbered, from, to) {
-          needs(numbered, node, to)
-        }
-      }
-    }
-  }
 }
 
 // In any sound placement, a node that finds an item finds all that the item leads to.
@@ -83,8 +74,6 @@ pub proof fn chains_are_found(
   } by {
     steps_are_found(numbered, homes, node, from, to, steps.count)
   }
-
-  unfold leads_to(numbered, from, to)
 }
 
 proof fn steps_are_found(
@@ -142,7 +131,6 @@ pub proof fn homes_are_lowest(numbered: Numbered, grouping: Grouping, homes: [Li
     groups_pass_needs_on(numbered, grouping)
     needs_are_found(numbered, grouping.by_item(homes))
     none_is_too_high(numbered, grouping, homes, homes.size)
-    prove own.size <= 1
     prove is_low_enough(numbered, grouping, grouping.group_of[item], own)
     prove every upper in 0..numbered.tree.parents.size {
       every node in 0..numbered.tree.parents.size {

@@ -1,6 +1,6 @@
 // Shows that each rule means the same in numbers as in the caller's names.
 import ../parts/input { Item, Node, Numbered }
-import ../parts/reasons { names_homes }
+import ../parts/reasons { Home, are_at, names_homes }
 import ../parts/rules { Homes, Steps }
 import ../parts/tree { is_at_or_above }
 import ./chains { leads_to, leads_within, needs }
@@ -44,12 +44,6 @@ proof fn climb_matches(
   decreases lower
   claim rules.climbs_to(nodes, numbered.node_names[upper], numbered.node_names[lower], steps)
     == is_at_or_above(numbered.tree.parents, upper, lower)
-
-  names_match(nodes, items, numbered)
-  given = nodes[numbered.order[lower]]
-  prove every node in nodes {
-    if node.name == given.name { node.parent == given.parent }
-  }
 
   if lower > 0 {
     climb_matches(nodes, items, numbered, upper, numbered.tree.parents[lower], steps - 1)
@@ -97,8 +91,6 @@ pub proof fn is_sound_by_name(
       every need in item.needs { rules.finds(nodes, home.node, need, named) }
     }
   }
-
-  prove every item in items { rules.is_once_per_path(nodes, named[item.name]) }
 }
 
 pub proof fn needs_match(nodes: [Node], items: [Item], numbered: Numbered) {
@@ -122,8 +114,6 @@ pub proof fn needs_match(nodes: [Node], items: [Item], numbered: Numbered) {
     } by {
       chain_matches(nodes, items, numbered, from, to, steps.count)
     }
-
-    unfold leads_to(numbered, from, to)
   }
 }
 
@@ -168,22 +158,57 @@ pub proof fn is_lowest_by_name(
   claim every index in 0..items.size {
     rules.is_at_lowest_common_ancestor(nodes, items, items[index].name, named[items[index].name])
   } by {
-    names_match(nodes, items, numbered)
-    ancestors_match(nodes, items, numbered)
+    one_is_lowest(nodes, items, numbered, index, homes[index], named[items[index].name])
+  }
+}
+
+proof fn one_is_lowest(
+  nodes: [Node],
+  items: [Item],
+  numbered: Numbered,
+  item: Int,
+  own: [Size],
+  copies: [Home],
+) {
+  require numbered.stands_for(nodes, items),
+    0 <= item < items.size,
+    are_at(copies, own, numbered),
+    is_lowest(numbered, item, own)
+  claim rules.is_at_lowest_common_ancestor(nodes, items, items[item].name, copies)
+
+  name = items[item].name
+  prove (any node in nodes { rules.needs(items, node, name) })
+      == any node in 0..nodes.size { needs(numbered, node, item) } by {
     needs_match(nodes, items, numbered)
-    name = items[index].name
-    prove is_lowest(numbered, index, homes[index])
-    prove (any node in nodes { rules.needs(items, node, name) })
-      == any node in 0..nodes.size { needs(numbered, node, index) }
-    prove every upper, upper_name in numbered.node_names {
-      (every node in nodes {
-        if rules.needs(items, node, name) { rules.is_at_or_above(nodes, upper_name, node.name) }
-      })
-        == every node in 0..nodes.size {
-          if needs(numbered, node, index) { is_at_or_above(numbered.tree.parents, upper, node) }
+  }
+
+  if own.size == 1 {
+    prove every upper, given in numbered.order {
+      rules.is_at_or_above(nodes, nodes[given].name, copies[0].node) == every node in nodes {
+        if rules.needs(items, node, name) {
+          rules.is_at_or_above(nodes, nodes[given].name, node.name)
         }
+      }
+    } by {
+      ancestors_match(nodes, items, numbered)
+      needers_match(nodes, items, numbered, item, upper)
     }
   }
+}
+
+proof fn needers_match(nodes: [Node], items: [Item], numbered: Numbered, item: Int, upper: Int) {
+  require numbered.stands_for(nodes, items), 0 <= item < items.size, 0 <= upper < nodes.size
+  claim (every node in nodes {
+    if rules.needs(items, node, items[item].name) {
+      rules.is_at_or_above(nodes, numbered.node_names[upper], node.name)
+    }
+  })
+    == every node in 0..nodes.size {
+      if needs(numbered, node, item) { is_at_or_above(numbered.tree.parents, upper, node) }
+    }
+
+  ancestors_match(nodes, items, numbered)
+  needs_match(nodes, items, numbered)
 }
 
 pub proof fn leaves_match(nodes: [Node], items: [Item], numbered: Numbered) {

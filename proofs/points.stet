@@ -80,8 +80,6 @@ proof fn higher_meeting_joins(
     is_meeting(tree, left, first, middle),
     is_meeting(tree, right, middle, last)
   claim is_meeting(tree, min(left, right), first, last)
-
-  tree.subtrees_nest()
 }
 
 // A fork is strictly above a user, so it isn't at or below one.
@@ -101,7 +99,6 @@ pub proof fn forks_cover_the_next(tree: Tree, users: [Size], points: [Size], ind
       and is_at_or_above(tree.parents, points[index], points[index + 1]))
 
   tree.subtrees_nest()
-  forks_are_above_users(tree, users)
 }
 
 // Whether a fork is at or below each of those that are above a node.
@@ -236,7 +233,6 @@ pub proof fn reads_one_more(
     }
   }
 
-  tree.subtrees_nest()
   prove every fork in before { fork.node < points[index] }
   prove are_linked(after, tree)
   prove are_among(after, users, points, index + 1)
@@ -342,7 +338,6 @@ pub proof fn has_read_all(forks: [Fork], tree: Tree, users: [Size], points: [Siz
 
   forks_are_above_users(tree, users)
   forks_are_points(tree, users, points)
-  prove every fork in forks { is_fork_of(fork.node, tree, users) }
   prove every fork in forks { fork.copies_saved > 0 }
 }
 
@@ -372,12 +367,6 @@ proof fn tops_stand_for_homes(
   cover.homes_are_the_same(tree, read_users, users)
   cover.leaves_add_up(tree, read_users)
   cover.leaves_add_up(tree, tops)
-  prove tops.size == users.size - saved_by(forks, tree, homes)
-      and leaves_finding(tree, tops)
-        == leaves_finding(tree, users) + burdened_by(forks, tree, homes) by {
-    prove points[..points.size] == points
-    unfold adds_up(forks, tree, users, points, points.size, homes)
-  }
 
   cover.higher_homes_serve_more(tree, tops, homes)
   prove every first in tops {
@@ -399,7 +388,6 @@ proof fn tops_stand_for_homes(
     forks_are_points(tree, users, points)
     prove every home in homes { is_top(home, tree, points, homes) } by { tree.subtrees_nest() }
     prove all_find(tree, homes, tops)
-    cover.homes_are_the_same(tree, tops, homes)
   }
 }
 
@@ -420,7 +408,6 @@ proof fn one_top_per_home(
 
   tree.subtrees_nest()
   prove any user in users { is_at_or_above(tree.parents, first, user) }
-  prove any user in users { is_at_or_above(tree.parents, second, user) }
   prove every left in users {
     every right in users {
       every point in points {
@@ -431,9 +418,5 @@ proof fn one_top_per_home(
         }
       }
     }
-  } by {
-    prove is_at_or_above(tree.parents, home, point)
-    prove tree.finds(point, homes)
-    prove is_at_or_above(tree.parents, first, point) and is_at_or_above(tree.parents, second, point)
   }
 }

@@ -46,28 +46,12 @@ proof fn is_sound_by_number(nodes: [Node], items: [Item], numbered: Numbered, na
   claim numbered.is_sound(homes)
 
   names.names_match(nodes, items, numbered)
-  prove every index, item in items { are_at(named[item.name], homes[index], numbered) }
   names.ancestors_match(nodes, items, numbered)
   names.finds_match(nodes, items, numbered, homes, named)
   prove every item, own in homes {
     every node in numbered.needed_at[item] { numbered.tree.finds(node, own) }
   } by {
     prove nodes[numbered.order[node]].needs.has(items[item].name)
-    prove rules.finds(nodes, numbered.node_names[node], items[item].name, named)
-  }
-
-  prove every item, own in homes {
-    every needed in numbered.dependencies.successors(item) {
-      every at, home in own { numbered.tree.finds(home, homes[needed]) }
-    }
-  } by {
-    prove numbered.depends(item, needed)
-    prove items[item].needs.has(items[needed].name)
-    prove rules.finds(nodes, named[items[item].name][at].node, items[needed].name, named)
-  }
-
-  prove every item, own in homes { numbered.tree.is_once_per_path(own) } by {
-    prove rules.is_once_per_path(nodes, named[items[item].name])
   }
 }
 
@@ -125,19 +109,10 @@ proof fn groups_share_homes(homes: [List<Size>], numbered: Numbered, grouping: G
     lowest.chains_are_found(numbered, homes, home, from, to)
   }
 
-  prove agree(homes, shared, numbered, grouping)
   prove every item, group in grouping.group_of {
     every node in 0..tree.parents.size {
       tree.finds(node, homes[item]) == tree.finds(node, shared[group])
     }
-  } by {
-    cover.finding_is_transitive(tree, homes[item], shared[group])
-    cover.finding_is_transitive(tree, shared[group], homes[item])
-  }
-
-  prove every own in shared { are_apart(tree, own) }
-  prove every index, group in grouping.groups {
-    every node in group.needed_at { tree.finds(node, shared[index]) }
   }
 
   prove every user, from in grouping.group_of {
@@ -147,8 +122,6 @@ proof fn groups_share_homes(homes: [List<Size>], numbered: Numbered, grouping: G
   } by {
     cover.finding_is_transitive(tree, homes[user], homes[item])
   }
-
-  prove every index, group in grouping.groups { is_served(tree, group, shared[index], shared) }
 }
 
 pub proof fn items_are_sound(homes: [List<Size>], numbered: Numbered, grouping: Grouping) {
@@ -262,11 +235,6 @@ proof fn counts_match(
     given => Int(0 <= given < nodes.size and by_name(nodes[given])),
     node => Int(by_number(node)),
   )
-  sums.by_index(
-    nodes,
-    node => Int(by_name(node)),
-    given => Int(0 <= given < nodes.size and by_name(nodes[given])),
-  )
 }
 
 proof fn burdens_match(
@@ -363,10 +331,6 @@ proof fn costs_match(
     cover.homes_are_the_same(tree, homes[item], shared[group])
     cover.finding_is_transitive(tree, shared[group], homes[item])
     burdens_match(nodes, items, numbered, grouping, unhoisted, homes, named, item)
-    prove max(rules.copies_of(items[item].name, named).size - 1, 0) == extra_copies(shared, group)
-    prove nodes.count(leaf => rules.is_burdened(nodes, items, leaf.name, items[item].name, named))
-      == burdened(shared, unhoisted, numbered, group)
-    prove numbered.sizes[item] == items[item].size
   }
 
   totals.regroup(

@@ -24,18 +24,6 @@ pub spec fn are_parents_of(nodes: [Node], parents: [Size?]) -> Bool {
   }
 }
 
-pub proof fn one_tree_has_parents(nodes: [Node]) {
-  claim if rules.is_one_tree(nodes) { have_known_parents(nodes) and have_one_root(nodes) }
-
-  prove every root, top in nodes {
-    every index, node in nodes {
-      if nodes.all_distinct(it => it.name) and climbs_to(nodes, top.name, node.name, nodes.size) {
-        index == root or any parent in nodes { node.parent == parent.name }
-      }
-    }
-  }
-}
-
 // A list that has the root, and the children of all that it has, has every node of a tree.
 pub proof fn one_tree_is_walked(nodes: [Node], parents: [Size?], order: [Size]) {
   require are_parents_of(nodes, parents), is_closed(parents, order)

@@ -17,15 +17,3 @@ pub proof fn by_index<T: Exact>(list: [T], of_value: fn(T) -> Int, of_index: fn(
 
   if list.size > 0 { by_index(list[..list.size - 1], of_value, of_index) }
 }
-
-// If no term is larger, nor is the sum, and it's only equal if every term is.
-pub proof fn sum_at_most(count: Int, small: fn(Int) -> Int, large: fn(Int) -> Int) {
-  require count >= 0, every index in 0..count { small(index) <= large(index) }
-  decreases count
-  claim range_list(0, count).sum(small) <= range_list(0, count).sum(large)
-  claim if range_list(0, count).sum(small) == range_list(0, count).sum(large) {
-    every index in 0..count { small(index) == large(index) }
-  }
-
-  if count > 0 { sum_at_most(count - 1, small, large) }
-}

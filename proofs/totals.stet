@@ -143,15 +143,6 @@ proof fn sizes_match(
       0
     },
   )
-  by_index(
-    items,
-    item => if has_item(item) { Int(item.size) } else { 0 },
-    index => if 0 <= index < items.size and has_item(items[index]) {
-      Int(items[index].size)
-    } else {
-      0
-    },
-  )
 }
 
 pub proof fn loads_are_true(
