@@ -10,7 +10,7 @@
 2. Every copy of an item finds that item's dependencies at its own node or an ancestor.
 3. No item appears twice on one path from the root.
 4. With duplication forbidden, an item has one home, at the lowest common ancestor of everything that needs it.
-5. With a price, no placement that keeps rules 1 to 3 costs less than the one that's returned.
+5. With a price, no placement that keeps rules 1 to 3 costs less than the one that's returned. A tie goes to the fewest copies, and then to the lowest homes.
 6. The report is true: a leaf's load is the size of what's on its path, and each copy is at the lowest common ancestor of the users that are said to have forced it there.
 
 ## Other rules
@@ -19,4 +19,5 @@
 - Items in a cycle of dependencies always have the same homes. An item's `forced_by` includes the members of its cycle that depend on it, but they hide no user below them, so that following the reasons always leads to a node.
 - `plan.homes` is in the order that the items were given. Leaves, and an item's copies, are in the order of a depth-first walk that takes siblings as they were given.
 - A root with no children is a leaf.
+- A price of 0 never makes a cost too large, however much it's charged on.
 - An item that nobody needs is still checked, and its size counts toward the total that has to fit in 64 bits.

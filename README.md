@@ -43,7 +43,7 @@ demo/main.stet is a longer example, which prints whole plans.
 | `per_leaf_burdened` | Each leaf that an item burdens, whatever the item's size |
 | `per_unit_carried` (0 if left out) | Each unit of an item's size, for each leaf that it burdens |
 
-An item burdens a leaf that inherits it, if nothing on the leaf's path needs it, even through other items. With only the first two prices, small items are duplicated and large ones are hoisted. Add the third to keep large items away from leaves that don't need them.
+An item burdens a leaf that has it on its path, if nothing on that path needs it, even through other items. With only the first two prices, small items are duplicated and large ones are hoisted. Add the third to keep large items away from leaves that don't need them.
 
 ## What comes out
 - `plan.homes[item]` lists the item's copies. An item that nobody needs has none.
@@ -62,13 +62,24 @@ With a price, time and memory grow with the number of pairs of an item and a nod
 | A tree 100,000 deep, with as many items | 0.1 s | 0.1 s |
 
 ## What's proved, and what's tested
-Names are turned into numbers first, and back again last. These are proved of the numbered placement in between, whenever one is returned:
+These are **proved** of every plan that `place` returns, in terms of the nodes and items that you gave it. parts/rules.stet has the exact words.
 - Every node finds what it needs at itself or an ancestor, and so does every copy of an item.
 - No item appears twice on one path from the root.
-- With duplication forbidden, no item has two homes, and each home is the lowest common ancestor of the users that were collected for the item, or for its cycle. No user is missed, but that no extra one is collected is only tested.
+- Each leaf has a load, which is the size of what's on its path, and no other node has one.
+- `plan.homes` has every item, in the order that they were given.
+- A plan is only returned for a valid input. A valid input is never refused, except under a price, with `:costs_too_large` or `:too_many_choices`.
 
-The rest is only tested, by examples and on random inputs:
-- Turning names into numbers and back, and refusing bad input.
-- That a priced placement is the cheapest. Small ones are compared with every possible placement, and larger ones with a separate, slower solver.
-- The loads, and the users that forced each copy.
-- That `place` ends without a panic. Indexes and arithmetic are checked at run time.
+These hold of every plan too, but rest on answers that are **checked on every call**. The checks are proved, and so is everything from them to the plan. If one failed, `place` would panic, and not return a worse plan.
+- With duplication forbidden, an item has one home, at the lowest common ancestor of all the nodes that need it, directly or not. If none does, it has no home.
+- With a price, no placement that keeps the first two rules costs less. Against one that costs the same, each item has fewer copies, or as many and none higher.
+- Each copy is at the lowest common ancestor of the users that it was `forced_by`, and each of those really uses the item.
+
+All three rest on the cycles of dependencies that the `graph` package finds (parts/cycles.stet checks them). The second also rests on the solver's minimum cut (parts/cut.stet checks it). Neither of those searches is proved.
+
+The rest is **only tested**, by examples and on random inputs:
+- That `place` ends, and without a panic. Besides those checks, indexes, arithmetic and the order of the nodes and the cycles are checked at run time.
+- That a refusal names the right problem, and that costs are only refused when they would overflow. `:too_many_choices` takes too much memory to test.
+- That `forced_by` has every user once, apart from those below another, and that following the reasons leads to a node.
+- The order of the leaves, and of an item's copies.
+
+The tests also compare priced plans, ties included, with every possible placement of small inputs, and with a separate solver on larger ones. The proofs assume the claims of `graph` and of Stet's standard library.
