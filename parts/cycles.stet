@@ -7,7 +7,7 @@ type Way = to_dependencies | to_dependents
 
 // Whether any two items with the same label depend on each other, directly or not. It's false if
 // they only do so through an item with another label.
-pub fn are_cycles(numbered: Numbered, labels: [Size]) -> Bool {
+internal fn are_cycles(numbered: Numbered, labels: [Size]) -> Bool {
   proved require labels.size == numbered.sizes.size
   claim if result {
     every from, label in labels {

@@ -14,7 +14,7 @@ pub data Fork {
 }
 
 // Returns the forks in the order of their nodes.
-pub fn between(tree: Tree, users: [Size]) -> List<Fork> {
+internal fn between(tree: Tree, users: [Size]) -> List<Fork> {
   proved require is_in_order(users) and are_apart(tree, users)
   claim are_forks_of(result, tree, users)
   claim every homes: List<Size> {

@@ -6,7 +6,7 @@ import ./tree { Tree }
 pub data Load { inherited: Int, own: Int }
 
 // Returns each leaf with its load, in order. `homes` has an entry for each group.
-pub fn of_leaves(tree: Tree, groups: [Group], homes: [List<Size>]) -> List<(Size, Load)> {
+internal fn of_leaves(tree: Tree, groups: [Group], homes: [List<Size>]) -> List<(Size, Load)> {
   proved require homes.size == groups.size and every nodes in homes { tree.is_once_per_path(nodes) }
   claim every node in 0..tree.size() {
     if tree.is_childless(node) {

@@ -31,7 +31,7 @@ pub data Price {
 pub data Options { forks: List<List<Fork>>, starts: List<Size> }
 
 // Returns each group's homes. `lowest` has those that it would have with nothing hoisted.
-pub fn cheapest(
+internal fn cheapest(
   tree: Tree,
   groups: [Group],
   take lowest: List<List<Size>>,

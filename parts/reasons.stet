@@ -26,7 +26,7 @@ pub data Home { node: Text, forced_by: List<User> }
 pub data Use { node: Size, dependent: Size? }
 
 // Returns each item's copies, by the item's name. `homes` has an entry for each group.
-pub fn explain(
+internal fn explain(
   items: [Item],
   numbered: Numbered,
   grouping: Grouping,

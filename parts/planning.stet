@@ -1,0 +1,92 @@
+// Runs the stages of a plan in order. Those with a `proved require` are `internal` and called from
+// here, since a `pub` one would make each program that imports the package prove it again.
+import ../homes { Duplication, Plan }
+import ../proofs/cover
+import ../proofs/forcing
+import ../proofs/lowest
+import ../proofs/names
+import ../proofs/rivals
+import ../proofs/totals
+import ./groups
+import ./input { Item, Node, Problem }
+import ./loads
+import ./placing
+import ./pricing
+import ./reasons
+
+pub inline fn plan(nodes: [Node], items: [Item], duplication: Duplication) -> Plan fails Problem {
+  numbered = input.number(nodes, items)
+  Placement { grouping, homes } = choose_homes(numbered, duplication)
+  leaves = loads.of_leaves(numbered.tree, grouping.groups, homes)
+  named = reasons.explain(items, numbered, grouping, homes)
+
+  // What holds of the numbers holds of the names.
+  proof {
+    by_item = grouping.by_item(homes)
+    names.names_match(nodes, items, numbered)
+    names.leaves_match(nodes, items, numbered)
+    names.is_sound_by_name(nodes, items, numbered, by_item, named)
+    totals.loads_are_true(nodes, items, numbered, grouping, homes, named)
+    forcing.reasons_are_true(nodes, items, numbered, by_item, named)
+    if duplication is :priced(price) {
+      rivals.is_cheapest_by_name(nodes, items, numbered, grouping, homes, named, price)
+    } else {
+      names.is_lowest_by_name(nodes, items, numbered, by_item, named)
+    }
+  }
+
+  Plan { homes: named, loads: Map.of(leaves, ((leaf, load)) => (numbered.node_names[leaf], load)) }
+}
+
+// `homes` has an entry for each group.
+data Placement { grouping: groups.Grouping, homes: List<List<Size>> }
+
+fn choose_homes(numbered: input.Numbered, duplication: Duplication) -> Placement fails Problem {
+  claim succeeds or fails :costs_too_large or fails :too_many_choices
+  claim if duplication is :forbidden {
+    succeeds and every item, own in result.by_item() { lowest.is_lowest(numbered, item, own) }
+  }
+
+  claim if succeeds and duplication is :priced(price) {
+    any unhoisted: List<List<Size>> {
+      rivals.is_cheapest(result.homes, unhoisted, numbered, result.grouping, price)
+    }
+  }
+
+  claim if succeeds {
+    numbered.is_sound(result.by_item()) and forcing.are_tight(result.by_item(), numbered)
+  }
+
+  claim if succeeds {
+    result.grouping.is_of(numbered) and result.homes.size == result.grouping.groups.size
+  }
+
+  claim if succeeds {
+    every nodes in result.homes {
+      cover.are_apart(numbered.tree, nodes) and cover.is_in_order(nodes)
+    }
+  }
+
+  grouping = groups.find(numbered)
+  homes = match duplication {
+    :forbidden => {
+      single = placing.without_copies(numbered.tree, grouping.groups)
+      proof lowest.homes_are_lowest(numbered, grouping, single)
+      proof forcing.lowest_homes_are_tight(grouping.by_item(single), numbered)
+      single
+    }
+    :priced(price) => {
+      no_hoists = List.filled(grouping.groups.size, List<Size>())
+      unhoisted = placing.with_copies(numbered.tree, grouping.groups, no_hoists)
+      spec topmost_users = unhoisted
+      cheapest = pricing.cheapest(numbered.tree, grouping.groups, unhoisted, price)
+      proof rivals.items_are_sound(cheapest, numbered, grouping)
+      proof forcing.priced_homes_are_tight(cheapest, topmost_users, numbered, grouping)
+      cheapest
+    }
+  }
+
+  Placement { grouping, homes }
+}
+
+spec fn Placement.by_item(self) -> [List<Size>] { @grouping.by_item(@homes) }

@@ -1,0 +1,19 @@
+#!/bin/sh
+# Adds the package to a new program, which is the README's example. It has to prove, and to print
+# what the example's comments say.
+set -eu
+package=$(pwd)
+scratch=$(mktemp -d)
+trap 'rm -rf "$scratch"' EXIT
+
+stet new "$scratch/app" tool empty
+cd "$scratch/app"
+stet add "$package" scope/homes
+rm -f src/main.tests
+sed -n '/^```stet$/,/^```$/p' "$package/README.md" | grep -v '^```' > src/main.stet
+stet prove
+
+sed -n 's|.*Console.print.*  // ||p' src/main.stet > "$scratch/expected"
+stet run > "$scratch/printed"
+test -s "$scratch/expected"
+diff "$scratch/expected" "$scratch/printed"
