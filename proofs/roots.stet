@@ -26,7 +26,7 @@ pub spec fn are_parents_of(nodes: [Node], parents: [Size?]) -> Bool {
 
 // A list that has the root, and the children of all that it has, has every node of a tree.
 pub proof fn one_tree_is_walked(nodes: [Node], parents: [Size?], order: [Size]) {
-  require are_parents_of(nodes, parents), is_closed(parents, order)
+  require nodes.size <= 1 << 56, are_parents_of(nodes, parents), is_closed(parents, order)
   claim if rules.is_one_tree(nodes) {
     every index in 0..nodes.size { order.has(index) }
   }

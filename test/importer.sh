@@ -13,6 +13,17 @@ rm -f src/main.tests
 sed -n '/^```stet$/,/^```$/p' "$package/README.md" | grep -v '^```' > src/main.stet
 stet prove
 
+# A program that relies on a claim proves the package's claims again, in its own setting.
+cat >> src/main.stet <<'END'
+
+pub fn planned(nodes: [Node], items: [Item], duplication: homes.Duplication) -> homes.Plan {
+  claim if succeeds { result.homes.keys() == items.map(item => item.name) }
+
+  homes.place(nodes, items, duplication)
+}
+END
+stet prove --thorough
+
 sed -n 's|.*Console.print.*  // ||p' src/main.stet > "$scratch/expected"
 stet run > "$scratch/printed"
 test -s "$scratch/expected"
