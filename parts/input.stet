@@ -151,7 +151,6 @@ fn number_items(items: [Item]) -> Map<Str, Size> fails Problem {
   var numbers = Map<Str, Size>(), total_size = 0
   for index, item in items {
     invariant every done in 0..index { numbers.get(items[done].name) == done }
-    invariant every name, number in numbers { number < index and items[number].name == name }
 
     if numbers.has(item.name) { fail :repeated_item(item.name) }
     numbers[item.name] = index
@@ -196,19 +195,7 @@ fn read_needs(nodes: [Node], order: [Size], item_numbers: Map<Str, Size>) -> Lis
       every user in users { user < node }
     }
 
-    invariant every item, users in needed_at {
-      every done in 0..node {
-        users.has(done) == mentions(nodes[order[done]].needs, item, item_numbers)
-      }
-    }
-
     for at, name in nodes[index].needs {
-      invariant every item, users in needed_at {
-        every done in 0..node {
-          users.has(done) == mentions(nodes[order[done]].needs, item, item_numbers)
-        }
-      }
-
       invariant every item, users in needed_at {
         users.has(node) == mentions(nodes[index].needs[..at], item, item_numbers)
       }
@@ -377,7 +364,6 @@ fn preorder(parents: [Size?], root: Size) -> List<Size> {
   var order = List<Size>(), pending: List<Size> = [root]
   while pending.pop() is some(index) {
     invariant if order.size == 0 { pending == [root] } else { order[0] == root }
-    invariant every node in order { node < parents.size }
     invariant every node in pending { node < parents.size and not order.has(node) }
     invariant order.all_distinct(node => node) and pending.all_distinct(node => node)
     invariant every node, parent in parents {

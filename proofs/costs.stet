@@ -199,18 +199,6 @@ proof fn group_saves_its_gains(
 
   claim saving <= gains
   claim if are_at_points(own, users, tree) { saving == gains }
-
-  prove if users.size == 0 {
-    own_forks.size == 0
-  } else {
-    tree.finds(users[0], own) and own.size > 0
-  }
-
-  scaling_keeps_order(
-    burdened_by(own_forks, tree, own),
-    leaves_finding(tree, own) - leaves_finding(tree, users),
-    per_leaf(group, price),
-  )
 }
 
 proof fn placement_saves_its_gains(
@@ -409,8 +397,6 @@ pub proof fn built_homes_match_the_set(
     } by {
       choices_reach_down(set, options, group, tree, upper, lower)
     }
-
-    prove every fork in options.forks[group] { not tree.finds(fork.node, lowest[group]) }
   }
 }
 

@@ -63,12 +63,9 @@ pub proof fn homes_are_the_same(tree: Tree, first: [Size], second: [Size]) {
   claim first.size == second.size and leaves_finding(tree, first) == leaves_finding(tree, second)
 
   tree.subtrees_nest()
-  prove every home in first { second.has(home) }
-  prove every home in second { first.has(home) }
   pigeonhole(first, home => home, second)
   pigeonhole(second, home => home, first)
   higher_homes_serve_more(tree, first, second)
-  higher_homes_serve_more(tree, second, first)
 }
 
 // If no two of the nodes find the same home, there are at least as many homes.
