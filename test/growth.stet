@@ -1,6 +1,7 @@
 // Checks that a price doesn't make a long, thin input slow. Each of these has few nodes or few
 // items, so weighing the copies should take about as long as reading the input does.
 import homes { Duplication, Item, Node, Price, place }
+import random
 
 // An item of size 100 breaks even if each copy that it saves burdens one leaf.
 const priced: Duplication = :priced(Price { per_unit_copied: 1, per_leaf_burdened: 100 })
@@ -45,4 +46,68 @@ fn savings_far_from_the_burden() {
   expect_quick("a deep tree with one item", nodes, [Item { name: "x", size: 100 }])
 }
 
-fn main() { savings_far_from_the_burden() }
+// Numbers from 0 to 200, in runs that each drift from one level to another. They're often exactly
+// 100, since what breaks even neither stops a saving nor adds to it.
+fn drifting(edit rng: random.Rng) -> List<Size> {
+  runs = 1 << rng.below(5)
+  noise = rng.below(60)
+  evenness = rng.float()
+  levels = List.filled_by(runs + 1, _ => rng.below(201))
+  List.filled_by(length, at => {
+    run = at * runs / length
+    level = levels[run] + (levels[run + 1] - levels[run]) * (at * runs % length) / length
+    if rng.chance(evenness) {
+      100
+    } else {
+      (level + rng.below(2 * noise + 1) - noise).clamp(0, 200)
+    }
+  })
+}
+
+// Two of three leaves need the first item. Each item needs the next, and perhaps another nearby.
+fn random_chain(seed: Size) {
+  var rng = random.new(seed), nodes = List.filled_by(4, index => node(index, 0))
+  for edit page in nodes[1..3] { page.needs.push("i0") }
+  reach = 1 + seed % 3
+  sizes = drifting(edit rng)
+  items = List.filled_by(length, index => Item {
+    name: "i{index}",
+    size: sizes[index],
+    needs: [1, 1 + rng.below(reach)].map(step => "i{min(index + step, length - 1)}"),
+  })
+
+  expect_quick("chain {seed}", nodes, items)
+}
+
+// Each node of a spine, which may branch, has a leaf that needs the first of a few items, and up to
+// two leaves that need nothing.
+fn random_deep_tree(seed: Size) {
+  var rng = random.new(seed)
+  branching = if seed % 2 == 0 { 0.0 } else { 0.0002 }
+  var nodes = List.filled_by(length, index => {
+    node(index, if index > 0 and rng.chance(branching) { rng.below(index) } else { index - 1 })
+  })
+
+  for at, level in drifting(edit rng) {
+    nodes.push(Node { ..node(nodes.size, at), needs: ["i0"] })
+    for _ in 0..(level + rng.below(100)) / 100 { nodes.push(node(nodes.size, at)) }
+  }
+
+  count = 1 + seed % 3
+  items = List.filled_by(count, index => Item {
+    name: "i{index}",
+    size: 90 + 10 * rng.below(3),
+    needs: ["i{min(index + 1, count - 1)}"],
+  })
+
+  expect_quick("deep tree {seed}", nodes, items)
+}
+
+fn main() {
+  for seed in 0..24 {
+    random_chain(seed)
+    random_deep_tree(seed)
+  }
+
+  savings_far_from_the_burden()
+}
