@@ -5,21 +5,37 @@
 // be paid. An option is then rejected if it can still reach an unpaid loss. The flow is found by
 // Goldberg and Tarjan's push-relabel method. `graph` has a maximum flow too, but its capacities
 // only have 32 bits.
+//
+// Heights usually count every step to a loss, so that a gain pays the nearest. But on a long chain,
+// each round then pays off just a little more of it. So if that takes too many rounds, the solver
+// starts over and counts only the steps that send an amount back. Surplus then runs down a whole
+// chain in one wave, but it's up to six times as slow on graphs that are both wide and deep.
 import graph { Graph }
 import ./cut { is_best, unreachable }
 
 // Says which options to choose. Of the sets that tie, it returns the largest, which contains all
 // the others. A loss is a negative gain. The requirements can't have a cycle, and the positive
-// gains have to add up to an Int, so that no flow can overflow.
-pub fn best(take gains: List<Int>, take requires: Graph) -> List<Bool> {
+// gains have to add up to an Int, so that no flow can overflow. It's fastest if each option only
+// requires later ones. `patience` is how many rounds it has before it starts over, and wide graphs
+// were found to need 10 to 40.
+pub fn best(take gains: List<Int>, take requires: Graph, patience: Size = 48) -> List<Bool> {
   require gains.size == requires.node_count
   claim is_best(result, old gains, old requires)
 
-  var flow = Flow.new(gains, requires)
+  var flow = Flow.new(gains, requires), rounds = 0
   loop {
-    var active = flow.measure_heights()
-    if active.is_empty() { break }
-    flow.push_surplus(edit active)
+    if rounds == patience { flow.start_over(gains) }
+    rounds += 1
+
+    found = flow.measure_heights()
+    active = found.filter(option => flow.balances[option] > 0)
+    if active.is_empty() {
+      // The check needs every step toward a loss to go down, as it does in the search's order.
+      for rank, option in found { flow.heights[option] = u32(rank) }
+      break
+    }
+
+    flow.push_surplus(active)
   }
 
   cut.checked_best(gains, flow.requires, flow.amounts, flow.heights)
@@ -36,10 +52,21 @@ type Flow {
   amounts: List<Int>,
   // Each option's surplus, or if it's negative, the part of its loss that's unpaid.
   balances: List<Int>,
-  // A lower bound on each option's distance from an unpaid loss. Surplus only moves downhill.
+  // How long a step along a requirement is, which is 1 or 0. A step back is always 1.
+  stride: u32 = 1,
+  // A lower bound on each option's distance from an unpaid loss. Surplus only takes a step that
+  // goes down by at least its length.
   heights: List<u32>,
-  // How many of each option's edges have been found not to lead down from its present height.
+  // How many of each option's edges have been found to be of no use at its present height.
   tried: List<u32>,
+}
+
+// An option that's waiting to pass its surplus on.
+data Turn { height: u32, option: u32 }
+
+// An option goes before any that it can send to, so that surplus merges on the way.
+fn goes_first(a: Turn, b: Turn) -> Bool {
+  a.height > b.height or (a.height == b.height and a.option < b.option)
 }
 
 fn Flow.new(take balances: List<Int>, take requires: Graph) -> Flow {
@@ -56,30 +83,44 @@ fn Flow.new(take balances: List<Int>, take requires: Graph) -> Flow {
   Flow { requires, required_by, opposites, amounts, balances, heights, tried: filled }
 }
 
-// Sets every height to the exact distance, by searching back from the unpaid losses. Returns the
-// options whose surplus can reach one, highest first so that it merges on the way down.
-fn Flow.measure_heights(edit self) -> Deque<Size> {
+// What has flowed so far would only be in the way, as each amount is another step back to try.
+fn Flow.start_over(edit self, gains: [Int]) {
+  @amounts.fill(0)
+  @balances = gains
+  @stride = 0
+}
+
+// Makes every height exact, by searching back from the unpaid losses. Returns the options that can
+// reach one, in the order that they were found.
+fn Flow.measure_heights(edit self) -> List<u32> {
   @heights.fill(unreachable)
   @tried.fill(0)
-  var found = List<u32>(), active = Deque<Size>(), at = 0
+  var found = List<u32>(), at = 0, height: u32 = 0
   for option, balance in @balances {
-    if balance < 0 { reach(u32(option), 0, edit @heights, edit found) }
+    if balance < 0 { reach(u32(option), height, edit @heights, edit found) }
   }
 
   while at < found.size {
-    option = found[at]
-    at += 1
-    if @balances[option] > 0 { active.push_front(option) }
+    level_start = at
+    while at < found.size and @heights[found[at]] == height {
+      for other in @required_by.successors(found[at]) {
+        reach(other, height + @stride, edit @heights, edit found)
+      }
 
-    height = @heights[option] + 1
-    for other in @required_by.successors(option) { reach(other, height, edit @heights, edit found) }
-    for index, other in @requires.successors(option) {
-      can_send_back = @amounts[@requires.first_edge(option) + index] > 0
-      if can_send_back { reach(other, height, edit @heights, edit found) }
+      at += 1
+    }
+
+    height += 1
+    for place in level_start..at {
+      option = found[place]
+      for index, other in @requires.successors(option) {
+        can_send_back = @amounts[@requires.first_edge(option) + index] > 0
+        if can_send_back { reach(other, height, edit @heights, edit found) }
+      }
     }
   }
 
-  active
+  found
 }
 
 fn reach(option: u32, height: u32, edit heights: [u32], edit found: List<u32>) {
@@ -88,17 +129,23 @@ fn reach(option: u32, height: u32, edit heights: [u32], edit found: List<u32>) {
   found.push(option)
 }
 
-// Moves surplus downhill until none can move. It stops early to have the heights measured
+// Moves surplus in waves until none can move. An option that's raised waits for the next wave, so
+// that one stuck surplus can't hold up the rest. It stops early to have the heights measured
 // again, since only that shows quickly when a surplus has nowhere to go. On large inputs, stopping
 // after an eighth of the graph was up to five times as fast as stopping after all of it.
-fn Flow.push_surplus(edit self, edit active: Deque<Size>) {
+fn Flow.push_surplus(edit self, take active: List<u32>) {
   var work_left = (@balances.size + @amounts.size).ceil_div(8)
-  while work_left > 0 and active.pop_front() is some(option) {
-    @discharge(option, edit active)
-    if @balances[option] > 0 {
-      work_left -= 1 + @edge_count(option)
-      @relabel(option)
-      if @heights[option] != unreachable { active.push_back(option) }
+  while work_left > 0 and not active.is_empty() {
+    var wave = Heap.of(active.map(option => Turn { height: @heights[option], option }), goes_first)
+    active.clear()
+    while wave.pop(goes_first) is some(Turn { option, .. }) {
+      @discharge(option, edit wave)
+      work_left -= 1
+      if @balances[option] > 0 {
+        work_left -= 1 + @edge_count(option)
+        @relabel(option)
+        if @heights[option] != unreachable { active.push(option) }
+      }
     }
   }
 }
@@ -107,25 +154,25 @@ fn Flow.edge_count(self, option: Size) -> Int {
   @requires.successors(option).size + @required_by.successors(option).size
 }
 
-// Passes on as much of an option's surplus as its downhill edges can take.
-fn Flow.discharge(edit self, option: Size, edit active: Deque<Size>) {
+// Passes on as much of an option's surplus as its height and its edges allow.
+fn Flow.discharge(edit self, option: Size, edit wave: Heap<Turn>) {
   back_count = @required_by.successors(option).size
   while @tried[option] < @edge_count(option) {
     index = Int(@tried[option])
     if index < back_count {
       edge = @required_by.first_edge(option) + index
       target = @required_by.targets[edge]
-      if @is_downhill(option, target) {
+      if @heights[target] < @heights[option] {
         amount = min(@balances[option], @amounts[@opposites[edge]])
         @amounts[@opposites[edge]] -= amount
-        @transfer(option, target, amount, edit active)
+        @transfer(option, target, amount, edit wave)
       }
     } else {
       edge = @requires.first_edge(option) + index - back_count
       target = @requires.targets[edge]
-      if @is_downhill(option, target) {
+      if Int(@heights[target]) + @stride <= @heights[option] {
         @amounts[edge] += @balances[option]
-        @transfer(option, target, @balances[option], edit active)
+        @transfer(option, target, @balances[option], edit wave)
       }
     }
 
@@ -134,25 +181,25 @@ fn Flow.discharge(edit self, option: Size, edit active: Deque<Size>) {
   }
 }
 
-fn Flow.is_downhill(self, from: Size, to: Size) -> Bool { @heights[to] < @heights[from] }
-
-fn Flow.transfer(edit self, from: Size, to: Size, amount: Int, edit active: Deque<Size>) {
+fn Flow.transfer(edit self, from: Size, to: u32, amount: Int, edit wave: Heap<Turn>) {
   was_active = @balances[to] > 0
   @balances[from] -= amount
   @balances[to] += amount
-  if @balances[to] > 0 and not was_active { active.push_back(to) }
+  if @balances[to] > 0 and not was_active {
+    wave.push(Turn { height: @heights[to], option: to }, goes_first)
+  }
 }
 
-// Raises an option to just above the lowest neighbor that it can send to.
+// Raises an option just enough that it can send to a neighbor.
 fn Flow.relabel(edit self, option: Size) {
-  var lowest = unreachable
-  for other in @requires.successors(option) { lowest = min(lowest, @heights[other]) }
+  var lowest = Int(unreachable)
+  for other in @requires.successors(option) { lowest = min(lowest, Int(@heights[other]) + @stride) }
   for index, other in @required_by.successors(option) {
     can_send_back = @amounts[@opposites[@required_by.first_edge(option) + index]] > 0
-    if can_send_back { lowest = min(lowest, @heights[other]) }
+    if can_send_back { lowest = min(lowest, Int(@heights[other]) + 1) }
   }
 
   // No path is longer than the number of options.
-  @heights[option] = if lowest < @heights.size { lowest + 1 } else { unreachable }
+  @heights[option] = if lowest < @heights.size { u32(lowest) } else { unreachable }
   @tried[option] = 0
 }

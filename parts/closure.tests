@@ -2,6 +2,12 @@ import random
 
 fn chosen(gains: [Int], requires: [List<Int>]) -> List<Int> {
   is_chosen = best(gains, Graph.of_lists(requires))
+
+  // Small inputs take few rounds, so they only start over if they're made to.
+  for patience in 0..3 {
+    expect best(gains, Graph.of_lists(requires), patience) == is_chosen
+  }
+
   List.filled_by(gains.size, option => Int(option)).filter(option => is_chosen[option])
 }
 
@@ -56,5 +62,20 @@ test "huge gains give the same set as small ones, and don't overflow the flow or
 
     scale = Int.max_value() / max(gains.sum(gain => max(gain, 0)), 6)
     expect chosen(gains.map(gain => gain * scale), requires) == chosen(gains, requires)
+  }
+}
+
+test "it doesn't matter whether options require earlier ones or later ones" {
+  for seed in 0..300 {
+    var rng = random.new(seed)
+    last = 1 + seed % 60
+    gains = List.filled_by(last + 1, _ => rng.below(13) - 6)
+    requires = List.filled_by(gains.size, option => {
+      List.filled_by(min(option, 3), _ => option - 1 - rng.below(min(option, 1 + seed % 7)))
+    })
+
+    mirrored = requires.reversed().map(others => others.map(other => last - other))
+    expect chosen(gains.reversed(), mirrored).reversed().map(option => last - option)
+      == chosen(gains, requires)
   }
 }

@@ -38,8 +38,8 @@ pub spec fn is_as_good(chosen: [Bool], other: [Bool], gains: [Int]) -> Bool {
 }
 
 // Returns the options whose height is `unreachable`, or none if the evidence doesn't show that
-// they're the best set. `amounts` has what flows along each edge of `requires`, and `heights` has
-// each option's distance from an unpaid loss.
+// they're the best set. `amounts` has what flows along each edge of `requires`, and the other
+// options' `heights` go down at each step of some way to an unpaid loss.
 pub fn checked_best(
   take gains: List<Int>,
   requires: Graph,

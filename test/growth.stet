@@ -7,7 +7,7 @@ import random
 const priced: Duplication = :priced(Price { per_unit_copied: 1, per_leaf_burdened: 100 })
 const length = 60_000
 
-// How many times as long a price may take. It's usually under 5, and time that grew with the square
+// How many times as long a price may take. It's 10 at most, and time that grew with the square
 // of the length would make it hundreds.
 const most_slowdown = 40
 
