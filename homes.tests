@@ -195,3 +195,14 @@ test "a price of 0 can't make a cost overflow" {
   free_copies = Price { per_unit_copied: 0, per_leaf_burdened: 1 }
   expect place(nodes, sized(1 << 56), :priced(free_copies)).homes["x"].size == 199
 }
+
+test "a very high price says never to burden a leaf, or never to copy" {
+  var nodes = List.filled_by(200, leaf => Node { name: "{leaf}", parent: "app" })
+  nodes.push(Node { name: "app" })
+  for edit node in nodes[..2] { node.needs.push("x") }
+
+  never_burden = Price { per_unit_copied: 1, per_leaf_burdened: 1 << 56 }
+  expect place(nodes, sized(400), :priced(never_burden)).nodes_of("x") == ["0", "1"]
+  never_copy = Price { per_unit_copied: 1 << 56, per_leaf_burdened: 1 }
+  expect place(nodes, sized(400), :priced(never_copy)).nodes_of("x") == ["app"]
+}
