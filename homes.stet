@@ -42,6 +42,10 @@ pub fn place(nodes: [Node], items: [Item], duplication: Duplication) -> Plan fai
     succeeds or (duplication is :priced(_) and (fails :costs_too_large or fails :too_many_choices))
   }
 
+  claim if is_valid and duplication is :priced(price) and fails :costs_too_large {
+    rules.cost_ceiling(nodes, items, price) > i128.max_value()
+  }
+
   // These are the rules in NOTES.md, in order.
   claim if succeeds { rules.is_sound(nodes, items, result.homes) }
   claim if succeeds and duplication is :forbidden {

@@ -31,6 +31,13 @@ pub spec fn are_valid_items(nodes: [Node], items: [Item]) -> Bool {
     and items.sum(item => item.size) <= Int.max_value()
 }
 
+// What it would cost if every node were charged every price for every item.
+pub spec fn cost_ceiling(nodes: [Node], items: [Item], price: Price) -> Int {
+  nodes.size * items.sum(item => {
+    item.size * (price.per_unit_copied + price.per_unit_carried) + price.per_leaf_burdened
+  })
+}
+
 // Rules 1 to 3.
 pub spec fn is_sound(nodes: [Node], items: [Item], homes: Homes) -> Bool {
   lists_items(nodes, items, homes)

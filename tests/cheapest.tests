@@ -161,3 +161,26 @@ test "so is a plan for a deep tree, where sizes and prices of 0 and 1 make many 
     expect homes == cheapest_by_cutting(world, price)
   }
 }
+
+test "only the ratios matter, however large the sizes and the prices are" {
+  for seed in 0..300 {
+    var rng = random.new(seed)
+    world = random_world(edit rng, 40, 25)
+    var price = random_price(edit rng)
+
+    // The price of a burden grows with both of these, so it's dropped if it wouldn't be a Size.
+    size_shift = rng.below(54)
+    price_shift = rng.below(54)
+    if size_shift + price_shift > 53 { price.per_leaf_burdened = 0 }
+
+    larger = World { ..world, sizes: world.sizes.map(size => Size(size << size_shift)) }
+    dearer = Price {
+      per_unit_copied: price.per_unit_copied << price_shift,
+      per_leaf_burdened: (price.per_leaf_burdened << size_shift) << price_shift,
+      per_unit_carried: price.per_unit_carried << price_shift,
+    }
+
+    expect larger.homes_in(place(larger.nodes(), larger.items(), :priced(dearer)))
+      == world.homes_in(place(world.nodes(), world.items(), :priced(price)))
+  }
+}
