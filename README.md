@@ -50,7 +50,7 @@ An item burdens a leaf that has it on its path, if nothing on that path needs it
 - Each copy has its `node`, and the users that it was `forced_by`. A user is a `:node` that needs the item, or an `:item` whose copy depends on it. The copy is at their lowest common ancestor. A user below another is left out, since it would be served anyway.
 - `plan.loads[leaf]` has the total size that the leaf has `inherited` from its ancestors, and that of the items that are its `own`.
 
-`place` fails with a `Problem` if a name is repeated or unknown, the nodes don't make one tree, the sizes or costs would overflow 64 bits, or a price leaves more than 2^30 choices or links between them.
+`place` fails with a `Problem` if a name is repeated or unknown, the nodes don't make one tree, the sizes would overflow 64 bits or the costs 128, or a price leaves more than 2^30 choices or links between them.
 
 ## Speed
 With a price, time and memory grow with the number of pairs of an item and a node that needs it, even indirectly. test/large.stet measured these on one core:
@@ -68,6 +68,7 @@ These are **proved** of every plan that `place` returns, in terms of the nodes a
 - Each leaf has a load, which is the size of what's on its path, and no other node has one.
 - `plan.homes` has every item, in the order that they were given.
 - A plan is only returned for a valid input. A valid input is never refused, except under a price, with `:costs_too_large` or `:too_many_choices`.
+- Costs aren't too large unless charging every node every price for every item would come to 2^127. So no price is too high for a million nodes and a terabyte of items, counted in bytes.
 
 These hold of every plan too, but rest on answers that are **checked on every call**. The checks are proved, and so is everything from them to the plan. If one failed, `place` would panic, and not return a worse plan.
 - With duplication forbidden, an item has one home, at the lowest common ancestor of all the nodes that need it, directly or not. If none does, it has no home.
@@ -78,7 +79,7 @@ All three rest on the cycles of dependencies that the `graph` package finds (par
 
 The rest is **only tested**, by examples and on random inputs:
 - That `place` ends, and without a panic. Besides those checks, indexes, arithmetic and the order of the nodes and the cycles are checked at run time.
-- That a refusal names the right problem, and that costs are only refused when they would overflow. `:too_many_choices` takes too much memory to test.
+- That a refusal names the right problem, and that beyond the proved limit, costs are only refused if the savings or a choice's cost would overflow. `:too_many_choices` takes too much memory to test.
 - That `forced_by` has every user once, apart from those below another, and that following the reasons leads to a node.
 - The order of the leaves, and of an item's copies.
 

@@ -162,24 +162,35 @@ test "a charge for what's carried keeps a large item from the leaves that don't 
   expect plan.nodes_of("x") == ["cart", "blog"]
 }
 
+// Each needs the next, so they're placed together, and their sizes add up to 2^62.
+fn huge_cycle() -> List<Item> {
+  List.filled_by(64, at => Item { name: "x{at}", size: 1 << 56, needs: ["x{(at + 1) % 64}"] })
+}
+
+// A root with some leaves that need an item, and some that don't.
+fn flat_site(item: Str, users: Size, others: Size) -> List<Node> {
+  [Node { name: "app" }] + List.filled_by(users + others, leaf => Node {
+    name: "{leaf}",
+    parent: "app",
+    needs: if leaf < users { [item] } else { [] },
+  })
+}
+
 test "costs are refused only if they would overflow" {
-  nodes = site([("cart", "x"), ("blog", "x")])
-  price = Price { per_unit_copied: 127, per_leaf_burdened: 1 }
-  expect place(nodes, sized(1 << 56), :priced(price)).nodes_of("x") == ["app"]
-  expect place(
-    nodes,
-    sized(1 << 56),
-    :priced(Price { ..price, per_unit_copied: 128 }),
-  ) fails :costs_too_large
-  expect place(
-    nodes,
-    sized(1 << 56),
-    :priced(Price { ..price, per_unit_carried: 64 }),
-  ) fails :costs_too_large
+  // Each copy or burdened leaf costs 2^118, so 512 of them are too many.
+  items = huge_cycle()
+  copying: Duplication = :priced(Price { per_unit_copied: 1 << 56, per_leaf_burdened: 1 })
+  expect place(flat_site("x0", 512, 1), items, copying).nodes_of("x0") == ["app"]
+  expect place(flat_site("x0", 513, 1), items, copying) fails :costs_too_large
+
+  carrying: Duplication =
+    :priced(Price { per_unit_copied: 1, per_leaf_burdened: 1, per_unit_carried: 1 << 56 })
+  expect place(flat_site("x0", 2, 511), items, carrying).nodes_of("x0") == ["0", "1"]
+  expect place(flat_site("x0", 2, 512), items, carrying) fails :costs_too_large
 
   // Each saving fits, but their sum doesn't.
-  items = [Item { name: "x", size: 1 << 56, needs: ["y"] }, Item { name: "y", size: 1 << 56 }]
-  expect place(nodes, items, :priced(price)) fails :costs_too_large
+  more = items + [Item { name: "y", size: 1 << 56, needs: ["x0"] }]
+  expect place(flat_site("y", 512, 1), more, copying) fails :costs_too_large
 }
 
 test "a price of 0 can't make a cost overflow" {
@@ -197,10 +208,7 @@ test "a price of 0 can't make a cost overflow" {
 }
 
 test "a very high price says never to burden a leaf, or never to copy" {
-  var nodes = List.filled_by(200, leaf => Node { name: "{leaf}", parent: "app" })
-  nodes.push(Node { name: "app" })
-  for edit node in nodes[..2] { node.needs.push("x") }
-
+  nodes = flat_site("x", 2, 198)
   never_burden = Price { per_unit_copied: 1, per_leaf_burdened: 1 << 56 }
   expect place(nodes, sized(400), :priced(never_burden)).nodes_of("x") == ["0", "1"]
   never_copy = Price { per_unit_copied: 1 << 56, per_leaf_burdened: 1 }

@@ -15,10 +15,10 @@ import ./cut { is_best, unreachable }
 
 // Says which options to choose. Of the sets that tie, it returns the largest, which contains all
 // the others. A loss is a negative gain. The requirements can't have a cycle, and the positive
-// gains have to add up to an Int, so that no flow can overflow. It's fastest if each option only
+// gains have to add up to an i128, so that no flow can overflow. It's fastest if each option only
 // requires later ones. `patience` is how many rounds it has before it starts over, and wide graphs
 // were found to need 10 to 40.
-pub fn best(take gains: List<Int>, take requires: Graph, patience: Size = 48) -> List<Bool> {
+pub fn best(take gains: List<i128>, take requires: Graph, patience: Size = 48) -> List<Bool> {
   require gains.size == requires.node_count
   claim is_best(result, old gains, old requires)
 
@@ -49,9 +49,9 @@ type Flow {
   // For each edge of `required_by`, the number of its opposite in `requires`.
   opposites: List<u32>,
   // What has flowed along each edge of `requires`.
-  amounts: List<Int>,
+  amounts: List<i128>,
   // Each option's surplus, or if it's negative, the part of its loss that's unpaid.
-  balances: List<Int>,
+  balances: List<i128>,
   // How long a step along a requirement is, which is 1 or 0. A step back is always 1.
   stride: u32 = 1,
   // A lower bound on each option's distance from an unpaid loss. Surplus only takes a step that
@@ -69,7 +69,7 @@ fn goes_first(a: Turn, b: Turn) -> Bool {
   a.height > b.height or (a.height == b.height and a.option < b.option)
 }
 
-fn Flow.new(take balances: List<Int>, take requires: Graph) -> Flow {
+fn Flow.new(take balances: List<i128>, take requires: Graph) -> Flow {
   count = requires.node_count
   required_by = requires.reversed()
   var opposites = List.filled(requires.targets.size, u32(0)), filled = List.filled(count, u32(0))
@@ -78,13 +78,13 @@ fn Flow.new(take balances: List<Int>, take requires: Graph) -> Flow {
     filled[target] += 1
   }
 
-  amounts = List.filled(opposites.size, 0)
+  amounts = List.filled(opposites.size, i128(0))
   heights = List.filled(count, unreachable)
   Flow { requires, required_by, opposites, amounts, balances, heights, tried: filled }
 }
 
 // What has flowed so far would only be in the way, as each amount is another step back to try.
-fn Flow.start_over(edit self, gains: [Int]) {
+fn Flow.start_over(edit self, gains: [i128]) {
   @amounts.fill(0)
   @balances = gains
   @stride = 0
@@ -181,7 +181,7 @@ fn Flow.discharge(edit self, option: Size, edit wave: Heap<Turn>) {
   }
 }
 
-fn Flow.transfer(edit self, from: Size, to: u32, amount: Int, edit wave: Heap<Turn>) {
+fn Flow.transfer(edit self, from: Size, to: u32, amount: i128, edit wave: Heap<Turn>) {
   was_active = @balances[to] > 0
   @balances[from] -= amount
   @balances[to] += amount

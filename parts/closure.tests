@@ -1,6 +1,6 @@
 import random
 
-fn chosen(gains: [Int], requires: [List<Int>]) -> List<Int> {
+fn chosen(gains: [i128], requires: [List<Int>]) -> List<Int> {
   is_chosen = best(gains, Graph.of_lists(requires))
 
   // Small inputs take few rounds, so they only start over if they're made to.
@@ -21,13 +21,13 @@ test "a tie goes to the larger set" {
   expect chosen([], []).is_empty()
 }
 
-test "gains can be as large as an Int allows" {
-  most = Int.max_value()
+test "gains can be as large as an i128 allows" {
+  most = i128.max_value()
   expect chosen([-most, most - 1, 1], [[], [0], [1]]) == [0, 1, 2]
   expect chosen([-most, -most, most], [[], [], [0, 1]]).is_empty()
 }
 
-fn best_by_trying_all(gains: [Int], requires: [List<Int>]) -> List<Int> {
+fn best_by_trying_all(gains: [i128], requires: [List<Int>]) -> List<Int> {
   options = List.filled_by(gains.size, option => Int(option))
   var winner = List<Int>()
   for bits in 0..1 << gains.size {
@@ -43,7 +43,7 @@ fn best_by_trying_all(gains: [Int], requires: [List<Int>]) -> List<Int> {
 test "it finds the set that trying them all does" {
   for seed in 0..1000 {
     var rng = random.new(seed)
-    gains = List.filled_by(1 + seed % 9, _ => rng.below(13) - 6)
+    gains = List.filled_by(1 + seed % 9, _ => i128(rng.below(13) - 6))
     requires = List.filled_by(gains.size, option => {
       List.filled_by(option, other => Int(other)).filter(_ => rng.chance(0.3))
     })
@@ -55,12 +55,12 @@ test "it finds the set that trying them all does" {
 test "huge gains give the same set as small ones, and don't overflow the flow or its check" {
   for seed in 0..300 {
     var rng = random.new(seed)
-    gains = List.filled_by(2 + seed % 60, _ => rng.below(13) - 6)
+    gains = List.filled_by(2 + seed % 60, _ => i128(rng.below(13) - 6))
     requires = List.filled_by(gains.size, option => {
       List.filled_by(min(option, 3), _ => rng.below(option))
     })
 
-    scale = Int.max_value() / max(gains.sum(gain => max(gain, 0)), 6)
+    scale = i128.max_value() / max(gains.sum(gain => max(gain, 0)), 6)
     expect chosen(gains.map(gain => gain * scale), requires) == chosen(gains, requires)
   }
 }
@@ -69,7 +69,7 @@ test "it doesn't matter whether options require earlier ones or later ones" {
   for seed in 0..300 {
     var rng = random.new(seed)
     last = 1 + seed % 60
-    gains = List.filled_by(last + 1, _ => rng.below(13) - 6)
+    gains = List.filled_by(last + 1, _ => i128(rng.below(13) - 6))
     requires = List.filled_by(gains.size, option => {
       List.filled_by(min(option, 3), _ => option - 1 - rng.below(min(option, 1 + seed % 7)))
     })

@@ -18,19 +18,19 @@ pub spec fn is_closed(set: [Bool], requires: Graph) -> Bool {
   }
 }
 
-pub spec fn total(set: [Bool], gains: [Int]) -> Int {
+pub spec fn total(set: [Bool], gains: [i128]) -> Int {
   range_list(0, gains.size)
     .sum(option => if set.get(option) == true { gains.get(option) else 0 } else { 0 })
 }
 
 // Whether a set is closed, and every other closed set either gains less, or ties and is part of it.
-pub spec fn is_best(chosen: [Bool], gains: [Int], requires: Graph) -> Bool {
+pub spec fn is_best(chosen: [Bool], gains: [i128], requires: Graph) -> Bool {
   is_closed(chosen, requires) and every other: List<Bool> {
     if is_closed(other, requires) { is_as_good(chosen, other, gains) }
   }
 }
 
-pub spec fn is_as_good(chosen: [Bool], other: [Bool], gains: [Int]) -> Bool {
+pub spec fn is_as_good(chosen: [Bool], other: [Bool], gains: [i128]) -> Bool {
   total(other, gains) < total(chosen, gains)
     or (total(other, gains) == total(chosen, gains) and every option, is_member in other {
       if is_member { chosen.get(option) == true }
@@ -41,9 +41,9 @@ pub spec fn is_as_good(chosen: [Bool], other: [Bool], gains: [Int]) -> Bool {
 // they're the best set. `amounts` has what flows along each edge of `requires`, and the other
 // options' `heights` go down at each step of some way to an unpaid loss.
 pub fn checked_best(
-  take gains: List<Int>,
+  take gains: List<i128>,
   requires: Graph,
-  amounts: [Int],
+  amounts: [i128],
   heights: [u32],
 ) -> List<Bool>? {
   require heights.size == gains.size, requires.node_count == gains.size
@@ -92,16 +92,16 @@ pub fn checked_best(
 }
 
 // A rejected option has to lead to an unpaid loss, or a larger set would tie.
-fn is_settled(height: u32, balance: Int, leads_down: Bool) -> Bool {
+fn is_settled(height: u32, balance: i128, leads_down: Bool) -> Bool {
   if height == unreachable { balance >= 0 } else { balance < 0 or (balance == 0 and leads_down) }
 }
 
 // Sends an amount along an edge, and notes if either end could pass a surplus down to the other.
 inline fn send(
-  amount: Int,
+  amount: i128,
   from: Size,
   to: Size,
-  edit balances: [Int],
+  edit balances: [i128],
   edit leads_down: [Bool],
   heights: [u32],
 ) {
@@ -146,8 +146,8 @@ inline fn send(
 // from outside, so each way down from a member stays in the set.
 spec fn is_bounded(
   set: [Bool],
-  gains: [Int],
-  balances: [Int],
+  gains: [i128],
+  balances: [i128],
   leads_down: [Bool],
   heights: [u32],
 ) -> Bool {
@@ -160,7 +160,7 @@ spec fn is_bounded(
       }))
 }
 
-proof fn one_change(set: [Bool], before: [Int], after: [Int], at: Int) {
+proof fn one_change(set: [Bool], before: [i128], after: [i128], at: Int) {
   require 0 <= at < set.size,
     set.size == before.size == after.size,
     every option in 0..set.size { option == at or before[option] == after[option] }
@@ -177,8 +177,8 @@ proof fn one_change(set: [Bool], before: [Int], after: [Int], at: Int) {
 proof fn none_is_better(
   chosen: [Bool],
   set: [Bool],
-  gains: [Int],
-  balances: [Int],
+  gains: [i128],
+  balances: [i128],
   leads_down: [Bool],
   heights: [u32],
 ) {

@@ -1,5 +1,5 @@
 // Options 1 and 2 both require option 0.
-fn checked(gains: [Int], amounts: [Int], heights: [u32]) -> List<Bool>? {
+fn checked(gains: [i128], amounts: [i128], heights: [u32]) -> List<Bool>? {
   checked_best(gains, Graph.of_lists([[], [0], [0]]), amounts, heights)
 }
 

@@ -17,6 +17,7 @@ pub data Fork {
 internal fn between(tree: Tree, users: [Size]) -> List<Fork> {
   proved require is_in_order(users) and are_apart(tree, users)
   claim are_forks_of(result, tree, users)
+  claim are_within(result, tree.parents.size)
   claim every homes: List<Size> {
     if are_apart(tree, homes) and all_find(tree, users, homes) {
       counts_hold(result, tree, users, homes)
@@ -29,6 +30,8 @@ internal fn between(tree: Tree, users: [Size]) -> List<Fork> {
     // The counts so far add up to those of the points that have been read.
     invariant points.has_read(forks, tree, users, nodes, index)
     invariant index == nodes.size or points.is_within_all(forks, parent, tree, nodes[index])
+    invariant forks.sum(fork => fork.copies_saved) <= index
+    invariant every fork in forks { fork.leaves_burdened <= tree.parents.size }
 
     spec before = forks
     parent = next_up(forks, parent, tree, node)
@@ -51,6 +54,7 @@ internal fn between(tree: Tree, users: [Size]) -> List<Fork> {
     proof points.reads_one_more(before, counted, forks, above, tree, users, nodes, index)
   }
 
+  proof pigeonhole_in_range(nodes, node => node, 0, tree.parents.size)
   proof points.has_read_all(forks, tree, users, nodes)
   forks
 }
@@ -119,6 +123,12 @@ pub spec fn are_forks_of(forks: [Fork], tree: Tree, users: [Size]) -> Bool {
         any fork in forks { fork.node == node }
       }
     }
+}
+
+// Whether the forks' counts are ones that a tree with that many nodes could have.
+pub spec fn are_within(forks: [Fork], node_count: Int) -> Bool {
+  forks.sum(fork => fork.copies_saved) <= node_count
+    and every fork in forks { fork.copies_saved > 0 and fork.leaves_burdened <= node_count }
 }
 
 pub spec fn is_fork_of(node: Int, tree: Tree, users: [Size]) -> Bool {

@@ -40,7 +40,7 @@ pub Problem is Shown {
       :two_roots(first, second) => "neither \"{first}\" nor \"{second}\" has a parent"
       :cut_off(name) => "the parents of node \"{name}\" go round in a cycle"
       :sizes_too_large => "the items' total size doesn't fit in 64 bits"
-      :costs_too_large => "the costs don't fit in 64 bits, so use smaller prices or larger units"
+      :costs_too_large => "the costs don't fit in 128 bits, so use smaller prices or larger units"
       :too_many_choices => "there are more than 2^30 choices of home, or links between them"
     }
   }

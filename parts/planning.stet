@@ -3,6 +3,7 @@
 import ../homes { Duplication, Plan }
 import ../proofs/cover
 import ../proofs/forcing
+import ../proofs/limits
 import ../proofs/lowest
 import ../proofs/names
 import ../proofs/rivals
@@ -16,6 +17,7 @@ import ./reasons
 
 pub inline fn plan(nodes: [Node], items: [Item], duplication: Duplication) -> Plan fails Problem {
   numbered = input.number(nodes, items)
+  proof if duplication is :priced(price) { limits.ceilings_match(nodes, items, numbered, price) }
   Placement { grouping, homes } = choose_homes(numbered, duplication)
   leaves = loads.of_leaves(numbered.tree, grouping.groups, homes)
   named = reasons.explain(items, numbered, grouping, homes)
@@ -43,6 +45,10 @@ data Placement { grouping: groups.Grouping, homes: List<List<Size>> }
 
 fn choose_homes(numbered: input.Numbered, duplication: Duplication) -> Placement fails Problem {
   claim succeeds or fails :costs_too_large or fails :too_many_choices
+  claim if duplication is :priced(price) and fails :costs_too_large {
+    limits.cost_ceiling(numbered, price) > i128.max_value()
+  }
+
   claim if duplication is :forbidden {
     succeeds and every item, own in result.by_item() { lowest.is_lowest(numbered, item, own) }
   }
@@ -79,6 +85,7 @@ fn choose_homes(numbered: input.Numbered, duplication: Duplication) -> Placement
       no_hoists = List.filled(grouping.groups.size, List<Size>())
       unhoisted = placing.with_copies(numbered.tree, grouping.groups, no_hoists)
       spec topmost_users = unhoisted
+      proof limits.groups_have_the_ceiling(numbered, grouping, price)
       cheapest = pricing.cheapest(numbered.tree, grouping.groups, unhoisted, price)
       proof rivals.items_are_sound(cheapest, numbered, grouping)
       proof forcing.priced_homes_are_tight(cheapest, topmost_users, numbered, grouping)

@@ -7,6 +7,7 @@
 import graph { Graph }
 import ../proofs/costs
 import ../proofs/cover { all_find, are_apart, is_in_order }
+import ../proofs/limits
 import ./closure
 import ./cut
 import ./forks { Fork }
@@ -39,6 +40,10 @@ internal fn cheapest(
 ) -> List<List<Size>> fails Problem {
   proved require costs.is_unhoisted(lowest, tree, groups)
   claim succeeds or fails :costs_too_large or fails :too_many_choices
+  claim if fails :costs_too_large {
+    tree.parents.size * all_prices(groups, price) > i128.max_value()
+  }
+
   claim if succeeds { costs.is_placement(result, tree, groups) }
   claim if succeeds {
     every group, own in result {
@@ -55,7 +60,7 @@ internal fn cheapest(
   }
 
   options = options_for(tree, lowest)
-  gains = gains_of(options, groups, price)
+  gains = gains_of(options, groups, price, proof_only(tree.size()))
   requires = requirements(options, groups)
   spec all_gains = gains
   spec all_requirements = requires
@@ -89,6 +94,7 @@ internal fn cheapest(
 fn options_for(tree: Tree, take lowest: List<List<Size>>) -> Options {
   proved require every users in lowest { is_in_order(users) and are_apart(tree, users) }
   claim result.are_for(tree, old lowest)
+  claim every own in result.forks { forks.are_within(own, tree.parents.size) }
 
   var options = Options { forks: [], starts: [0] }
   for index, users in lowest {
@@ -100,13 +106,22 @@ fn options_for(tree: Tree, take lowest: List<List<Size>>) -> Options {
   options
 }
 
-fn gains_of(options: Options, groups: [Group], price: Price) -> List<Int> fails Problem {
+fn gains_of(
+  options: Options,
+  groups: [Group],
+  price: Price,
+  node_count: ProofOnly<Size>,
+) -> List<i128> fails Problem {
   proved require options.are_numbered() and options.forks.size == groups.size
+  proved require every group in groups { group.size >= 0 }
+  proved require every own in options.forks { forks.are_within(own, node_count) }
   claim if succeeds { options.have_gains(result, groups, price) }
+  claim if fails { node_count * all_prices(groups, price) > i128.max_value() }
 
-  var gains = List<Int>(), total = 0
+  var gains = List<i128>(), total: i128 = 0
   for index, group in groups {
     invariant gains.size == options.starts[index]
+    invariant total <= node_count * all_prices(groups[..index], price)
     invariant every done in 0..index {
       every at, fork in options.forks[done] {
         options.starts[done] + at < gains.size
@@ -115,10 +130,15 @@ fn gains_of(options: Options, groups: [Group], price: Price) -> List<Int> fails 
     }
 
     spec before = gains
+    spec total_before = total
+    proof limits.group_is_under(options.forks[index], groups, index, node_count, price)
     for at, fork in options.forks[index] {
       invariant gains.size == before.size + at
         and every option, it in before { gains[option] == it }
+      invariant total
+        <= total_before + limits.saved(options.forks[index][..at]) * per_copy(group, price)
 
+      proof limits.fork_is_under(options.forks[index], at, group, node_count, price)
       amount = gain_at(fork, group, price) else fail :costs_too_large
       total = total.checked_add(max(amount, 0)) else fail :costs_too_large
       gains.push(amount)
@@ -129,8 +149,16 @@ fn gains_of(options: Options, groups: [Group], price: Price) -> List<Int> fails 
 }
 
 // What hoisting to a fork saves, less what it costs. It's none if either overflows.
-fn gain_at(fork: Fork, group: Group, price: Price) -> Int? {
+fn gain_at(fork: Fork, group: Group, price: Price) -> i128? {
   claim if result is some(amount) { amount == gain(fork, group, price) }
+  claim if group.size >= 0 {
+    if result is some(amount) {
+      amount <= fork.copies_saved * per_copy(group, price)
+    } else {
+      fork.copies_saved * per_copy(group, price) > i128.max_value()
+        or fork.leaves_burdened * per_leaf(group, price) > i128.max_value()
+    }
+  }
 
   saving = try charge(group.size, fork.copies_saved, price.per_unit_copied)
   leaf_cost = try charge(group.items.size, fork.leaves_burdened, price.per_leaf_burdened)
@@ -139,15 +167,13 @@ fn gain_at(fork: Fork, group: Group, price: Price) -> Int? {
 }
 
 // The price of an amount that's paid for several times. It's none if that overflows.
-fn charge(amount: Int, times: Int, unit_price: Size) -> Int? {
+fn charge(amount: Int, times: Size, unit_price: Size) -> i128? {
   spec exact = amount * times * unit_price
 
   claim if result is some(cost) { cost == exact }
-  claim if amount >= 0 and times >= 0 { (result is none) == (exact > Int.max_value()) }
+  claim if amount >= 0 { (result is none) == (exact > i128.max_value()) }
 
-  // What's free costs nothing, even if there's too much of it to count.
-  if unit_price == 0 { return 0 }
-  (try amount.checked_mul(times)).checked_mul(unit_price)
+  (i128(amount) * times).checked_mul(unit_price)
 }
 
 // Returns an edge from each option to each one that it requires.
@@ -263,11 +289,16 @@ pub spec fn per_leaf(group: Group, price: Price) -> Int {
   group.items.size * price.per_leaf_burdened + group.size * price.per_unit_carried
 }
 
+// What one copy and one burdened leaf of every group would cost.
+pub spec fn all_prices(groups: [Group], price: Price) -> Int {
+  groups.sum(group => per_copy(group, price) + per_leaf(group, price))
+}
+
 pub spec fn gain(fork: Fork, group: Group, price: Price) -> Int {
   fork.copies_saved * per_copy(group, price) - fork.leaves_burdened * per_leaf(group, price)
 }
 
-pub spec fn Options.have_gains(self, gains: [Int], groups: [Group], price: Price) -> Bool {
+pub spec fn Options.have_gains(self, gains: [i128], groups: [Group], price: Price) -> Bool {
   @are_numbered()
     and @forks.size == groups.size
     and gains.size == @count()

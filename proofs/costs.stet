@@ -144,7 +144,7 @@ proof fn found_options_are_closed(
   }
 }
 
-spec fn total_before(set: [Bool], gains: [Int], count: Int) -> Int {
+spec fn total_before(set: [Bool], gains: [i128], count: Int) -> Int {
   range_list(0, count)
     .sum(option => if set.get(option) == true { gains.get(option) else 0 } else { 0 })
 }
@@ -152,7 +152,7 @@ spec fn total_before(set: [Bool], gains: [Int], count: Int) -> Int {
 // The gains of a group's marked forks are the price of their counts.
 proof fn gains_price_counts(
   set: [Bool],
-  gains: [Int],
+  gains: [i128],
   start: Int,
   own_forks: [Fork],
   own: [Size],
@@ -203,7 +203,7 @@ proof fn group_saves_its_gains(
 
 proof fn placement_saves_its_gains(
   set: [Bool],
-  gains: [Int],
+  gains: [i128],
   options: Options,
   homes: [List<Size>],
   lowest: [List<Size>],
@@ -442,7 +442,7 @@ proof fn more_forks_save_more(own: [Size], others: [Size], own_forks: [Fork], tr
 
 pub proof fn best_set_is_cheapest(
   chosen: [Bool],
-  gains: [Int],
+  gains: [i128],
   requires: Graph,
   options: Options,
   homes: [List<Size>],
