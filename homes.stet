@@ -46,6 +46,8 @@ pub fn place(nodes: [Node], items: [Item], duplication: Duplication) -> Plan fai
     rules.cost_ceiling(nodes, items, price) > i128.max_value()
   }
 
+  claim if is_valid and fails :too_many_choices { rules.choice_ceiling(nodes, items) > 1 << 30 }
+
   // These are the rules in NOTES.md, in order.
   claim if succeeds { rules.is_sound(nodes, items, result.homes) }
   claim if succeeds and duplication is :forbidden {

@@ -127,7 +127,8 @@ pub spec fn are_forks_of(forks: [Fork], tree: Tree, users: [Size]) -> Bool {
 
 // Whether the forks' counts are ones that a tree with that many nodes could have.
 pub spec fn are_within(forks: [Fork], node_count: Int) -> Bool {
-  forks.sum(fork => fork.copies_saved) <= node_count
+  forks.size <= node_count
+    and forks.sum(fork => fork.copies_saved) <= node_count
     and every fork in forks { fork.copies_saved > 0 and fork.leaves_burdened <= node_count }
 }
 

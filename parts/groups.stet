@@ -28,6 +28,9 @@ pub spec fn Grouping.by_item(self, homes: [List<Size>]) -> [List<Size>] {
 
 pub fn find(numbered: Numbered) -> Grouping {
   claim result.is_of(numbered)
+  claim result.groups.size <= numbered.sizes.size
+  claim result.groups.sum(group => group.dependents.size)
+    <= numbered.dependencies_before(numbered.sizes.size)
 
   components = numbered.dependencies.strongly_connected_components()
 
@@ -57,6 +60,7 @@ pub fn find(numbered: Numbered) -> Grouping {
 fn dependent_groups(numbered: Numbered, group_of: [Size], count: Size) -> List<List<Size>> {
   proved require group_of.size == numbered.sizes.size and every group in group_of { group < count }
   claim result.size == count
+  claim result.sum(others => others.size) <= numbered.dependencies_before(numbered.sizes.size)
   claim every group, others in result { are_dependents(others, group, numbered, group_of) }
   claim every item in 0..group_of.size { is_dependent(item, result, numbered, group_of) }
 
@@ -67,8 +71,11 @@ fn dependent_groups(numbered: Numbered, group_of: [Size], count: Size) -> List<L
     }
 
     invariant every done in 0..item { is_dependent(done, dependents, numbered, group_of) }
+    invariant dependents.sum(others => others.size) <= numbered.dependencies_before(item)
 
-    for dependency in numbered.dependencies.successors(item) {
+    for at, dependency in numbered.dependencies.successors(item) {
+      invariant dependents.sum(others => others.size) <= numbered.dependencies_before(item) + at
+
       if group_of[dependency] < group { panic("a group comes before one that depends on it") }
       if group_of[dependency] != group { dependents[group_of[dependency]].push(group) }
     }

@@ -93,6 +93,15 @@ pub spec fn Numbered.depends(self, item: Int, needed: Int) -> Bool {
   0 <= item < @sizes.size and any target in @dependencies.successors(item) { target == needed }
 }
 
+pub spec fn Numbered.dependency_count(self, item: Int) -> Int {
+  if 0 <= item < @sizes.size { @dependencies.successors(item).size } else { 0 }
+}
+
+// How many dependencies the first `count` items have.
+pub spec fn Numbered.dependencies_before(self, count: Int) -> Int {
+  range_list(0, count).sum(item => @dependency_count(item))
+}
+
 // Rules 1 to 3 in numbers, given each item's homes.
 pub spec fn Numbered.is_sound(self, homes: [List<Size>]) -> Bool {
   homes.size == @sizes.size and every item, own in homes {
@@ -128,6 +137,9 @@ pub spec fn is_tree_of(nodes: [Node], order: [Size], parents: [Size]) -> Bool {
 pub fn number(nodes: [Node], items: [Item]) -> Numbered fails Problem {
   claim succeeds == (rules.is_one_tree(nodes) and rules.are_valid_items(nodes, items))
   claim if succeeds { result.stands_for(nodes, items) }
+  claim if succeeds {
+    every index, item in items { result.dependency_count(index) <= item.needs.size }
+  }
 
   (tree, order) = read_tree(nodes)
   item_numbers = number_items(items)
@@ -270,9 +282,10 @@ fn needs_of(index: Size, item: Item, item_numbers: Map<Str, Size>) -> List<u32> 
 }
 
 spec fn are_needs_of(index: Int, item: Item, targets: [u32], item_numbers: Map<Str, Size>) -> Bool {
-  (every target in targets {
-    target != index and mentions(item.needs, target, item_numbers)
-  })
+  targets.size <= item.needs.size
+    and (every target in targets {
+      target != index and mentions(item.needs, target, item_numbers)
+    })
     and every name in item.needs {
       item_numbers.get(name) is some(number)
         and (number == index or any target in targets { target == number })

@@ -18,6 +18,7 @@ import ./reasons
 pub inline fn plan(nodes: [Node], items: [Item], duplication: Duplication) -> Plan fails Problem {
   numbered = input.number(nodes, items)
   proof if duplication is :priced(price) { limits.ceilings_match(nodes, items, numbered, price) }
+  proof limits.choices_are_under(nodes, items, numbered)
   Placement { grouping, homes } = choose_homes(numbered, duplication)
   leaves = loads.of_leaves(numbered.tree, grouping.groups, homes)
   named = reasons.explain(items, numbered, grouping, homes)
@@ -49,6 +50,7 @@ fn choose_homes(numbered: input.Numbered, duplication: Duplication) -> Placement
     limits.cost_ceiling(numbered, price) > i128.max_value()
   }
 
+  claim if fails :too_many_choices { limits.choice_ceiling(numbered) > pricing.most_choices }
   claim if duplication is :forbidden {
     succeeds and every item, own in result.by_item() { lowest.is_lowest(numbered, item, own) }
   }

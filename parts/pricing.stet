@@ -27,6 +27,9 @@ pub data Price {
   per_unit_carried: Size = 0,
 }
 
+// A Graph holds no more nodes or edges than this.
+pub const most_choices = 1 << 30
+
 // Each fork of each group is one option. A group's options begin at its entry in `starts`, which
 // ends with how many there are in all.
 pub data Options { forks: List<List<Fork>>, starts: List<Size> }
@@ -44,6 +47,7 @@ internal fn cheapest(
     tree.parents.size * all_prices(groups, price) > i128.max_value()
   }
 
+  claim if fails :too_many_choices { tree.parents.size * all_links(groups) > most_choices }
   claim if succeeds { costs.is_placement(result, tree, groups) }
   claim if succeeds {
     every group, own in result {
@@ -61,7 +65,7 @@ internal fn cheapest(
 
   options = options_for(tree, lowest)
   gains = gains_of(options, groups, price, proof_only(tree.size()))
-  requires = requirements(options, groups)
+  requires = requirements(options, groups, most_choices, proof_only(tree.size()))
   spec all_gains = gains
   spec all_requirements = requires
   is_chosen = closure.best(gains, requires)
@@ -176,8 +180,14 @@ fn charge(amount: Int, times: Size, unit_price: Size) -> i128? {
   (i128(amount) * times).checked_mul(unit_price)
 }
 
-// Returns an edge from each option to each one that it requires.
-fn requirements(options: Options, groups: [Group]) -> Graph fails Problem {
+// Returns an edge from each option to each one that it requires, unless there are more than `limit`
+// options or edges.
+fn requirements(
+  options: Options,
+  groups: [Group],
+  limit: Size,
+  node_count: ProofOnly<Size>,
+) -> Graph fails Problem {
   proved require options.are_numbered() and options.forks.size == groups.size
   proved require every own in options.forks {
     every j in 0..own.size {
@@ -185,7 +195,9 @@ fn requirements(options: Options, groups: [Group]) -> Graph fails Problem {
     }
   }
 
+  proved require every own in options.forks { own.size <= node_count }
   claim if succeeds { options.have_requirements(result, groups) }
+  claim if fails { node_count * all_links(groups) > limit }
 
   var pairs = List<(Int, Int)>()
   for group in 0..groups.size {
@@ -193,6 +205,9 @@ fn requirements(options: Options, groups: [Group]) -> Graph fails Problem {
       keeps_pairs(set, pairs) == every done in 0..group { options.allow_group(set, groups, done) }
     }
 
+    invariant max(pairs.size, options.starts[group]) <= node_count * all_links(groups[..group])
+
+    spec before = pairs.size
     add_lower_forks(options, group, edit pairs)
     for at, dependent in groups[group].dependents {
       invariant every set: List<Bool> {
@@ -202,13 +217,15 @@ fn requirements(options: Options, groups: [Group]) -> Graph fails Problem {
             and every done in 0..at { options.follow(set, groups[group].dependents[done], group) })
       }
 
+      invariant pairs.size <= before + node_count * (1 + at)
+
       add_shared_forks(options, dependent, group, edit pairs)
     }
   }
 
-  requires = Graph.from_edges(options.starts[groups.size], pairs) else fail :too_many_choices
-
-  requires
+  count = options.starts[groups.size]
+  if max(count, pairs.size) > limit { fail :too_many_choices }
+  Graph.from_edges(count, pairs) else panic("each pair joins two options, and a Graph holds them")
 }
 
 // What's available at a fork is available at the forks below it.
@@ -217,6 +234,8 @@ fn add_lower_forks(options: Options, group: Size, edit pairs: List<(Int, Int)>) 
   claim every set: List<Bool> {
     keeps_pairs(set, pairs) == (keeps_pairs(set, old pairs) and options.reach_down(set, group))
   }
+
+  claim pairs.size <= old pairs.size + options.forks[group].size
 
   start = options.starts[group]
   for index, fork in options.forks[group] {
@@ -236,6 +255,9 @@ fn add_shared_forks(options: Options, dependent: Size, group: Size, edit pairs: 
     keeps_pairs(set, pairs)
       == (keeps_pairs(set, old pairs) and options.follow(set, dependent, group))
   }
+
+  claim dependent < options.forks.size
+    and pairs.size <= old pairs.size + options.forks[dependent].size
 
   for index, fork in options.forks[dependent] {
     if forks.find(options.forks[group], fork.node) is some(own) {
@@ -293,6 +315,10 @@ pub spec fn per_leaf(group: Group, price: Price) -> Int {
 pub spec fn all_prices(groups: [Group], price: Price) -> Int {
   groups.sum(group => per_copy(group, price) + per_leaf(group, price))
 }
+
+// How many links one node could have: one to each group from the fork above, and one from each
+// dependent.
+pub spec fn all_links(groups: [Group]) -> Int { groups.sum(group => 1 + group.dependents.size) }
 
 pub spec fn gain(fork: Fork, group: Group, price: Price) -> Int {
   fork.copies_saved * per_copy(group, price) - fork.leaves_burdened * per_leaf(group, price)

@@ -38,6 +38,11 @@ pub spec fn cost_ceiling(nodes: [Node], items: [Item], price: Price) -> Int {
   })
 }
 
+// How many choices and links there would be if every item and dependency had one at every node.
+pub spec fn choice_ceiling(nodes: [Node], items: [Item]) -> Int {
+  nodes.size * items.sum(item => 1 + item.needs.size)
+}
+
 // Rules 1 to 3.
 pub spec fn is_sound(nodes: [Node], items: [Item], homes: Homes) -> Bool {
   lists_items(nodes, items, homes)

@@ -57,6 +57,25 @@ pub spec fn cost_ceiling(numbered: Numbered, price: Price) -> Int {
     .sum(item => prices_of(numbered.sizes.get(item) else 0, price))
 }
 
+pub spec fn choice_ceiling(numbered: Numbered) -> Int {
+  numbered.tree.parents.size
+    * (numbered.sizes.size + numbered.dependencies_before(numbered.sizes.size))
+}
+
+pub proof fn choices_are_under(nodes: [Node], items: [Item], numbered: Numbered) {
+  require numbered.stands_for(nodes, items),
+    every index, item in items { numbered.dependency_count(index) <= item.needs.size }
+  claim choice_ceiling(numbered) <= rules.choice_ceiling(nodes, items)
+
+  sums.by_index(items, item => item.needs.size, index => items.get(index)?.needs.size else 0)
+  sum_le(
+    range_list(0, items.size),
+    index => numbered.dependency_count(index),
+    index => items.get(index)?.needs.size else 0,
+  )
+  prove items.sum(item => 1 + item.needs.size) == items.size + items.sum(item => item.needs.size)
+}
+
 pub proof fn ceilings_match(nodes: [Node], items: [Item], numbered: Numbered, price: Price) {
   require numbered.stands_for(nodes, items)
   claim cost_ceiling(numbered, price) == rules.cost_ceiling(nodes, items, price)
