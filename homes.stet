@@ -72,6 +72,12 @@ pub fn place(nodes: [Node], items: [Item], duplication: Duplication) -> Plan fai
     }
   }
 
+  claim if succeeds {
+    every item in items {
+      rules.names_every_user(nodes, items, result.homes, item.name)
+    }
+  }
+
   claim if succeeds { result.homes.keys() == items.map(item => item.name) }
 
   planning.plan(nodes, items, duplication)

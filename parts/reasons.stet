@@ -149,9 +149,11 @@ fn forcing_uses(
   for at, dependent in dependents {
     invariant every use in outside { is_use(use, item, numbered, item_homes) }
     invariant every use in in_cycle { is_use(use, item, numbered, item_homes) }
-    invariant every node in numbered.needed_at[item] { has_node(outside, node) }
+    invariant every node in numbered.needed_at[item] { has_use(outside, node, none) }
     invariant every done in dependents[..at] {
-      every node in item_homes[done] { has_node(outside, node) or has_node(in_cycle, node) }
+      every node in item_homes[done] {
+        has_use(outside, node, done) or has_use(in_cycle, node, done)
+      }
     }
 
     group = grouping.group_of[dependent]
@@ -174,7 +176,7 @@ fn add_copies(edit uses: List<Use>, dependent: Size, nodes: [Size]) {
 fn topmost_uses(tree: Tree, take uses: List<Use>) -> List<Use> {
   proved require every use in uses { use.node < tree.size() }
   claim every top in result { (old uses).has(top) }
-  claim every use in old uses { has_above(result, use.node, tree) }
+  claim every use in old uses { accounts_for(result, use.node, use.dependent, tree) }
 
   uses.sort_by_int(use => use.node)
   var tops = List<Use>()
@@ -224,14 +226,14 @@ pub spec fn are_explained(
   }
 }
 
-// Whether these are real uses of an item, and each of its users is at or below one of them.
+// Whether these are real uses of an item, and each of its users is one of them or below one.
 pub spec fn are_forcing(uses: [Use], item: Int, numbered: Numbered, homes: [List<Size>]) -> Bool {
   0 <= item < numbered.sizes.size
     and (every use in uses { is_use(use, item, numbered, homes) })
-    and (every node in numbered.needed_at[item] { has_above(uses, node, numbered.tree) })
+    and (every node in numbered.needed_at[item] { accounts_for(uses, node, none, numbered.tree) })
     and every user, nodes in homes {
       if numbered.depends(user, item) {
-        every node in nodes { has_above(uses, node, numbered.tree) }
+        every node in nodes { accounts_for(uses, node, user, numbered.tree) }
       }
     }
 }
@@ -245,12 +247,15 @@ pub spec fn is_use(use: Use, item: Int, numbered: Numbered, homes: [List<Size>])
     }
 }
 
-spec fn has_node(uses: [Use], node: Size) -> Bool {
-  any use in uses { use.node == node }
+spec fn has_use(uses: [Use], node: Size, dependent: Size?) -> Bool {
+  any use in uses { use.node == node and use.dependent == dependent }
 }
 
-spec fn has_above(uses: [Use], node: Size, tree: Tree) -> Bool {
-  any use in uses { is_at_or_above(tree.parents, use.node, node) }
+pub spec fn accounts_for(uses: [Use], node: Size, dependent: Int?, tree: Tree) -> Bool {
+  any use in uses {
+    is_at_or_above(tree.parents, use.node, node)
+      and (use.node != node or use.dependent == dependent)
+  }
 }
 
 // Whether a copy names exactly the uses that are at or below its node.

@@ -180,6 +180,25 @@ pub spec fn has_true_reasons(
     }
 }
 
+// Whether each of an item's users is named, unless a named one is at a node above its own.
+pub spec fn names_every_user(nodes: [Node], items: [Item], homes: Homes, item: Text) -> Bool {
+  every user: User {
+    if is_user_of(nodes, items, homes, item, user) {
+      accounts_for(nodes, copies_of(item, homes), user)
+    }
+  }
+}
+
+pub spec fn accounts_for(nodes: [Node], copies: [Home], user: User) -> Bool {
+  any home in copies {
+    any named in home.forced_by {
+      named == user
+        or (node_of(named) != node_of(user)
+          and is_at_or_above(nodes, node_of(named), node_of(user)))
+    }
+  }
+}
+
 pub spec fn is_user_of(nodes: [Node], items: [Item], homes: Homes, item: Text, user: User) -> Bool {
   match user {
     :node(name) => any node in nodes { node.name == name and node.needs.has(item) }

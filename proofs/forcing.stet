@@ -213,3 +213,76 @@ proof fn use_is_real(
   require reasons.is_use(use, item, numbered, homes), reasons.is_named(user, use, items, numbered)
   claim rules.is_user_of(nodes, items, named, items[item].name, user)
 }
+
+pub proof fn users_are_named(
+  nodes: [Node],
+  items: [Item],
+  numbered: Numbered,
+  homes: [List<Size>],
+  named: Homes,
+) {
+  require numbered.stands_for(nodes, items),
+    numbered.is_sound(homes),
+    names_homes(named, items, numbered, homes)
+  require every index, item in items {
+    are_explained(named[item.name], index, items, numbered, homes)
+  }
+
+  claim every item in items { rules.names_every_user(nodes, items, named, item.name) }
+
+  prove every index, item in items {
+    every user: User {
+      every uses: List<Use> {
+        if rules.is_user_of(nodes, items, named, item.name, user)
+            and are_forcing(uses, index, numbered, homes)
+            and every at, node in homes[index] {
+              lists_uses(named[item.name][at], node, uses, items, numbered)
+            } {
+          rules.accounts_for(nodes, named[item.name], user)
+        }
+      }
+    }
+  } by {
+    one_user(nodes, items, numbered, homes, named, uses, index, user)
+  }
+}
+
+proof fn one_user(
+  nodes: [Node],
+  items: [Item],
+  numbered: Numbered,
+  homes: [List<Size>],
+  named: Homes,
+  uses: [Use],
+  item: Int,
+  user: User,
+) {
+  require numbered.stands_for(nodes, items),
+    numbered.is_sound(homes),
+    names_homes(named, items, numbered, homes)
+  require 0 <= item < items.size,
+    are_forcing(uses, item, numbered, homes),
+    rules.is_user_of(nodes, items, named, items[item].name, user)
+  require every at, node in homes[item] {
+    lists_uses(named[items[item].name][at], node, uses, items, numbered)
+  }
+
+  claim rules.accounts_for(nodes, named[items[item].name], user)
+
+  names.names_match(nodes, items, numbered)
+  prove any node, name in numbered.node_names {
+    name == rules.node_of(user) and any use in uses {
+      is_at_or_above(numbered.tree.parents, use.node, node)
+        and (use.node != node or reasons.is_named(user, use, items, numbered))
+    }
+  }
+
+  prove every use in uses { numbered.tree.finds(use.node, homes[item]) }
+  prove every use in uses {
+    any home in named[items[item].name] {
+      any it in home.forced_by { reasons.is_named(it, use, items, numbered) }
+    }
+  }
+
+  names.ancestors_match(nodes, items, numbered)
+}
