@@ -69,6 +69,7 @@ These are **proved** of every plan that `place` returns, in terms of the nodes a
 - Every user of an item is in a copy's `forced_by`, unless one that's named there is at a node above it.
 - `plan.homes` has every item, in the order that they were given.
 - A plan is only returned for a valid input. A valid input is never refused, except under a price, with `:costs_too_large` or `:too_many_choices`.
+- What a refusal says is so: the name that it gives really is repeated, unknown, a second root or cut off from the root, there really is no root, or the sizes really do overflow.
 - Costs aren't too large unless charging every node every price for every item would come to 2^127. So no price is too high for a million nodes and a terabyte of items, counted in bytes.
 - There aren't too many choices unless the number of nodes, times the number of items and dependencies, is over 2^30.
 
@@ -81,7 +82,7 @@ All three rest on the cycles of dependencies that the `graph` package finds (par
 
 The rest is **only tested**, by examples and on random inputs:
 - That `place` ends, and without a panic. Besides those checks, indexes, arithmetic and the order of the nodes and the cycles are checked at run time.
-- That a refusal names the right problem, and that beyond the proved limit, costs are only refused if the savings or a choice's cost would overflow. Counting the choices and their links is tested with a small limit.
+- The wording of a problem's message, and that beyond the proved limit, costs are only refused if the savings or a choice's cost would overflow. Counting the choices and their links is tested with a small limit.
 - That `forced_by` names no user twice, that it does leave out those below another, and that following the reasons leads to a node.
 - The order of the leaves, and of an item's copies.
 

@@ -42,6 +42,8 @@ pub fn place(nodes: [Node], items: [Item], duplication: Duplication) -> Plan fai
     succeeds or (duplication is :priced(_) and (fails :costs_too_large or fails :too_many_choices))
   }
 
+  // A refusal tells the truth, and a price is only refused beyond these limits.
+  claim if fails Problem(problem) { rules.is_true_problem(nodes, items, problem) }
   claim if is_valid and duplication is :priced(price) and fails :costs_too_large {
     rules.cost_ceiling(nodes, items, price) > i128.max_value()
   }

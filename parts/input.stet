@@ -136,6 +136,7 @@ pub spec fn is_tree_of(nodes: [Node], order: [Size], parents: [Size]) -> Bool {
 
 pub fn number(nodes: [Node], items: [Item]) -> Numbered fails Problem {
   claim succeeds == (rules.is_one_tree(nodes) and rules.are_valid_items(nodes, items))
+  claim if fails Problem(problem) { rules.is_true_problem(nodes, items, problem) }
   claim if succeeds { result.stands_for(nodes, items) }
   claim if succeeds {
     every index, item in items { result.dependency_count(index) <= item.needs.size }
@@ -158,6 +159,7 @@ pub fn number(nodes: [Node], items: [Item]) -> Numbered fails Problem {
 fn number_items(items: [Item]) -> Map<Str, Size> fails Problem {
   claim succeeds
     == (items.all_distinct(item => item.name) and items.sum(item => item.size) <= Int.max_value())
+  claim if fails Problem(problem) { rules.is_true_of_items(items, problem) }
   claim if succeeds { are_numbers_of(items, result) }
 
   var numbers = Map<Str, Size>(), total_size = 0
@@ -182,6 +184,10 @@ spec fn are_numbers_of(items: [Item], numbers: Map<Str, Size>) -> Bool {
 fn read_needs(nodes: [Node], order: [Size], item_numbers: Map<Str, Size>) -> List<List<Size>>
     fails Problem {
   proved require every index in order { index < nodes.size }
+  claim succeeds
+    or (fails :unknown_need(it)
+      and not item_numbers.has(it.name)
+      and any node in nodes { node.name == it.named_by and node.needs.has(it.name) })
   claim if succeeds { result.size == item_numbers.size }
   claim succeeds == every index in order {
     every name in nodes[index].needs { item_numbers.has(name) }
@@ -226,6 +232,10 @@ spec fn mentions(names: [Text], item: Int, item_numbers: Map<Str, Size>) -> Bool
 }
 
 fn read_dependencies(items: [Item], item_numbers: Map<Str, Size>) -> Graph fails Problem {
+  claim succeeds
+    or (fails :unknown_dependency(it)
+      and not item_numbers.has(it.name)
+      and any item in items { item.name == it.named_by and item.needs.has(it.name) })
   claim if succeeds { result.node_count == items.size }
   claim succeeds == every item in items {
     every name in item.needs { item_numbers.has(name) }
@@ -295,6 +305,7 @@ spec fn are_needs_of(index: Int, item: Item, targets: [u32], item_numbers: Map<S
 // Returns the tree, and the index in `nodes` of each of its nodes.
 fn read_tree(nodes: [Node]) -> (Tree, List<Size>) fails Problem {
   claim succeeds == rules.is_one_tree(nodes)
+  claim if fails Problem(problem) { rules.is_true_of_nodes(nodes, problem) }
   claim if succeeds { is_tree_of(nodes, result.1, result.0.parents) }
 
   parents = parent_indexes(nodes)
@@ -332,6 +343,7 @@ fn read_tree(nodes: [Node]) -> (Tree, List<Size>) fails Problem {
 
 fn parent_indexes(nodes: [Node]) -> List<Size?> fails Problem {
   claim succeeds == (nodes.all_distinct(node => node.name) and roots.have_known_parents(nodes))
+  claim if fails Problem(problem) { rules.is_true_of_nodes(nodes, problem) }
   claim if succeeds { roots.are_parents_of(nodes, result) }
 
   var indexes = Map<Str, Size>()
@@ -350,7 +362,9 @@ fn parent_indexes(nodes: [Node]) -> List<Size?> fails Problem {
 }
 
 fn find_root(nodes: [Node]) -> Size fails Problem {
+  proved require nodes.all_distinct(node => node.name)
   claim succeeds == roots.have_one_root(nodes)
+  claim if fails Problem(problem) { rules.is_true_of_nodes(nodes, problem) }
   claim if succeeds {
     result < nodes.size
       and every index, node in nodes { (node.parent is none) == (index == result) }

@@ -1,6 +1,6 @@
 // The rules in NOTES.md, in terms of the caller's own nodes and items. `place` claims these.
 // Nothing here runs, or shares any code with the rest of the package.
-import ./input { Item, Node }
+import ./input { Item, Node, Problem }
 import ./loads { Load }
 import ./pricing { Price }
 import ./reasons { Home, User }
@@ -29,6 +29,57 @@ pub spec fn are_valid_items(nodes: [Node], items: [Item]) -> Bool {
       }
     })
     and items.sum(item => item.size) <= Int.max_value()
+}
+
+// Whether what a refusal says of the input is so. The limits on a price have claims of their own.
+pub spec fn is_true_problem(nodes: [Node], items: [Item], problem: Problem) -> Bool {
+  match problem {
+    :unknown_need(it) => not has_item(items, it.name)
+      and any node in nodes { node.name == it.named_by and node.needs.has(it.name) }
+    :costs_too_large | :too_many_choices => is_one_tree(nodes) and are_valid_items(nodes, items)
+    else => is_true_of_nodes(nodes, problem) or is_true_of_items(items, problem)
+  }
+}
+
+pub spec fn is_true_of_nodes(nodes: [Node], problem: Problem) -> Bool {
+  match problem {
+    :repeated_node(name) => any j in 0..nodes.size {
+      any i in 0..j { nodes[i].name == name and nodes[j].name == name }
+    }
+    :unknown_parent(it) => not has_node(nodes, it.name)
+      and any node in nodes { node.name == it.named_by and node.parent == it.name }
+    :no_root => every node in nodes { node.parent is not none }
+    :two_roots(first, second) =>
+      first != second and is_root(nodes, first) and is_root(nodes, second)
+    :cut_off(name) => has_node(nodes, name) and not any root in nodes {
+      root.parent is none and is_at_or_above(nodes, root.name, name)
+    }
+    else => false
+  }
+}
+
+pub spec fn is_true_of_items(items: [Item], problem: Problem) -> Bool {
+  match problem {
+    :repeated_item(name) => any j in 0..items.size {
+      any i in 0..j { items[i].name == name and items[j].name == name }
+    }
+    :unknown_dependency(it) => not has_item(items, it.name)
+      and any item in items { item.name == it.named_by and item.needs.has(it.name) }
+    :sizes_too_large => items.sum(item => item.size) > Int.max_value()
+    else => false
+  }
+}
+
+pub spec fn has_node(nodes: [Node], name: Text) -> Bool {
+  any node in nodes { node.name == name }
+}
+
+pub spec fn has_item(items: [Item], name: Text) -> Bool {
+  any item in items { item.name == name }
+}
+
+pub spec fn is_root(nodes: [Node], name: Text) -> Bool {
+  any node in nodes { node.name == name and node.parent is none }
 }
 
 // What it would cost if every node were charged every price for every item.

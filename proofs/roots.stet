@@ -24,11 +24,21 @@ pub spec fn are_parents_of(nodes: [Node], parents: [Size?]) -> Bool {
   }
 }
 
-// A list that has the root, and the children of all that it has, has every node of a tree.
+// A list that has the root, and the children of all that it has, has every node below the root.
 pub proof fn one_tree_is_walked(nodes: [Node], parents: [Size?], order: [Size]) {
   require nodes.size <= 1 << 56, are_parents_of(nodes, parents), is_closed(parents, order)
   claim if rules.is_one_tree(nodes) {
     every index in 0..nodes.size { order.has(index) }
+  }
+
+  claim every top in nodes {
+    every index, node in nodes {
+      if nodes.all_distinct(it => it.name)
+          and top.parent is none
+          and climbs_to(nodes, top.name, node.name, nodes.size) {
+        order.has(index)
+      }
+    }
   }
 
   if nodes.all_distinct(it => it.name) {
