@@ -43,30 +43,33 @@ demo/main.stet is a longer example, which prints whole plans.
 | `per_leaf_burdened` | Each leaf that an item burdens, whatever the item's size |
 | `per_unit_carried` (0 if left out) | Each unit of an item's size, for each leaf that it burdens |
 
-An item burdens a leaf that has it on its path, if nothing on that path needs it, even through other items. With only the first two prices, small items are duplicated and large ones are hoisted. Add the third to keep large items away from leaves that don't need them.
+An item burdens a leaf that has it on its path, if no node on that path needs it, even through other items. With only the first two prices, small items are duplicated and large ones are hoisted. Add the third to keep large items away from leaves that don't need them.
 
 ## What comes out
 - `plan.homes[item]` lists the item's copies. An item that nobody needs has none.
-- Each copy has its `node`, and the users that it was `forced_by`. A user is a `:node` that needs the item, or an `:item` whose copy depends on it. The copy is at their lowest common ancestor. A user below another is left out, since it would be served anyway.
+- Each copy has its `node`, and the users that it was `forced_by`. A user is a `:node` that needs the item, or an `:item` whose copy depends on it. The copy is at their lowest common ancestor. A user below another is left out, since it would be served anyway. But an item in the same cycle hides nobody, or its members would only blame each other.
 - `plan.loads[leaf]` has the total size that the leaf has `inherited` from its ancestors, and that of the items that are its `own`.
 
 `place` fails with a `Problem` if a name is repeated or unknown, the nodes don't make one tree, the sizes would overflow 64 bits or the costs 128, or a price leaves more than 2^30 choices or links between them.
 
 ## Speed
-With a price, time and memory grow with the number of pairs of an item and a node that needs it, even indirectly. test/large.stet measured these on one core:
+With a price, each item and each dependency is weighed for every node that needs it, even indirectly. So time and memory can grow with the number of nodes times the number of items and dependencies, which is far faster than the input does. test/large.stet measured these on one core:
 
 | Input | Forbidden | Priced |
 |-|-|-|
-| 1,000 nodes, 10,000 items, 30,000 dependencies | 0.02 s | 0.3 s |
-| 5,000 nodes, 50,000 items, 150,000 dependencies | 0.1 s | 7 s, 750 MB |
+| 1,000 nodes, 10,000 items, 30,000 dependencies, and each page names 10 items | 0.02 s | 0.3 s |
+| The same numbers, but every page needs every item | 0.02 s | 0.5 s |
+| 5,000 nodes, 50,000 items, 150,000 dependencies, and each page names 10 items | 0.1 s | 7 s, 750 MB |
 | A tree 100,000 deep, with as many items | 0.1 s | 0.1 s |
+
+**Nothing limits the memory that a price takes.** With 5,000 nodes that nearly all needed the same 50,000 items, one run took 50 s and 8 GB. Most machines would run out long before `:too_many_choices`, so limit the size of any input that you don't trust.
 
 ## What's proved, and what's tested
 These are **proved** of every plan that `place` returns, in terms of the nodes and items that you gave it. parts/rules.stet has the exact words.
 - Every node finds what it needs at itself or an ancestor, and so does every copy of an item.
 - No item appears twice on one path from the root.
 - Each leaf has a load, which is the size of what's on its path, and no other node has one.
-- Every user of an item is in a copy's `forced_by`, unless one that's named there is at a node above it.
+- Every user of an item is in the `forced_by` of one of its copies, or else one that's named is at a node above it.
 - `plan.homes` has every item, in the order that they were given.
 - A plan is only returned for a valid input. A valid input is never refused, except under a price, with `:costs_too_large` or `:too_many_choices`.
 - What a refusal says is so: the name that it gives really is repeated, unknown, a second root or cut off from the root, there really is no root, or the sizes really do overflow.
@@ -85,5 +88,6 @@ The rest is **only tested**, by examples and on random inputs:
 - The wording of a problem's message, and that beyond the proved limit, costs are only refused if the savings or a choice's cost would overflow. Counting the choices and their links is tested with a small limit.
 - That `forced_by` names no user twice, that it does leave out those below another, and that following the reasons leads to a node.
 - The order of the leaves, and of an item's copies.
+- That a price doesn't make a deep tree or a long chain of dependencies slow (test/growth.stet).
 
 The tests also compare priced plans, ties included, with every possible placement of small inputs, and with a separate solver on larger ones. The proofs assume the claims of `graph` and of Stet's standard library.

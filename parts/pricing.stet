@@ -17,7 +17,8 @@ import ./placing
 import ./tree { Tree }
 
 // What a placement costs, in any currency. Only the ratios matter. A leaf is burdened by an item if
-// it inherits the item, and nothing on its path from the root needs it, even through other items.
+// the item is on its path from the root, and no node on that path needs it, even through other
+// items.
 pub data Price {
   // For each unit of size in each copy of an item after its first.
   per_unit_copied: Size,

@@ -19,7 +19,8 @@ pub User is Shown {
 }
 
 // One copy of an item, which is at the lowest common ancestor of the users in `forced_by`. Those
-// are the users that it serves, less any that are below another and would be served anyway.
+// are the users that it serves, less any that are below another and would be served anyway. An
+// item in the same cycle of dependencies doesn't hide the users below it.
 pub data Home { node: Text, forced_by: List<User> }
 
 // A user in numbers. It's the node itself unless there's a dependent item.

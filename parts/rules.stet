@@ -166,7 +166,7 @@ pub spec fn cost(nodes: [Node], items: [Item], item: Item, homes: Homes, price: 
     + burdened * (price.per_leaf_burdened + item.size * price.per_unit_carried)
 }
 
-// Whether a leaf carries an item that nothing on its path needs.
+// Whether a leaf carries an item that no node on its path needs.
 pub spec fn is_burdened(
   nodes: [Node],
   items: [Item],

@@ -1,4 +1,4 @@
-// Runs large inputs of four shapes, checks what's known of their answers, and prints the times.
+// Runs large inputs of five shapes, checks what's known of their answers, and prints the times.
 import homes { Duplication, Item, Node, Plan, Price, place }
 import random
 
@@ -37,6 +37,29 @@ fn wide_site(node_count: Size, item_count: Size) {
   for leaf, load in copied.loads {
     before = single.loads[leaf]
     if load.inherited + load.own > before.inherited + before.own { panic("copies added to a load") }
+  }
+}
+
+// Every leaf needs the last item, which leads to all the others. So they all go to the root.
+fn shared_framework(node_count: Size, item_count: Size) {
+  var rng = random.new(1), nodes = List.filled_by(node_count, index => node(index, (index - 1) / 5))
+  for edit page in nodes[node_count / 5..] { page.needs.push("i{item_count - 1}") }
+  items = List.filled_by(item_count, index => Item {
+    name: "i{index}",
+    size: 1 + rng.below(1 << rng.below(17)),
+    needs: if index == 0 {
+      []
+    } else {
+      [index - 1, rng.below(index), rng.below(index)].map(it => "i{it}")
+    },
+  })
+
+  for (way, duplication) in [("forbidden", Duplication.forbidden), ("priced", priced)] {
+    plan =
+      timed("{node_count} nodes that share {item_count} items, {way}", nodes, items, duplication)
+    if plan.homes.any((_, homes) => homes.map(home => home.node) != ["n0"]) {
+      panic("an item isn't at the root")
+    }
   }
 }
 
@@ -105,6 +128,7 @@ fn deep_tree(depth: Size) {
 fn main() {
   wide_site(1_000, 10_000)
   wide_site(5_000, 50_000)
+  shared_framework(1_000, 10_000)
   long_chain(100_000)
   long_cycle(100_000)
   deep_tree(100_000)
