@@ -182,8 +182,6 @@ fn topmost_uses(tree: Tree, take uses: List<Use>) -> List<Use> {
   uses.sort_by_int(use => use.node)
   var tops = List<Use>()
   for use in uses {
-    invariant every top in tops { uses.has(top) }
-
     if tops.last() is some(top) and top.node != use.node and tree.covers(top.node, use.node) {
       continue
     }

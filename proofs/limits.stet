@@ -21,8 +21,6 @@ pub proof fn fork_is_under(forks: [Fork], at: Int, group: Group, node_count: Siz
     == saved(forks[..at]) * copy_price + forks[at].copies_saved * copy_price
   claim 0 <= forks[at].copies_saved * copy_price <= saved(forks[..at + 1]) * copy_price <= share
   claim forks[at].leaves_burdened * per_leaf(group, price) <= share
-
-  prove 0 <= saved(forks[..at]) and saved(forks[..at + 1]) <= saved(forks)
 }
 
 pub proof fn group_is_under(
@@ -42,10 +40,6 @@ pub proof fn group_is_under(
 
   claim before >= 0 and before + share == after <= node_count * all_prices(groups, price)
   claim saved(forks) * per_copy(groups[index], price) <= share
-
-  prove every group in groups { per_copy(group, price) + per_leaf(group, price) >= 0 }
-  prove 0 <= all_prices(groups[..index], price)
-    and all_prices(groups[..index + 1], price) <= all_prices(groups, price)
 }
 
 spec fn prices_of(size: Int, price: Price) -> Int {
@@ -103,14 +97,5 @@ pub proof fn groups_have_the_ceiling(numbered: Numbered, grouping: Grouping, pri
       0
     },
     item => prices_of(numbered.sizes.get(item) else 0, price),
-  )
-  sums.by_index(
-    grouping.groups,
-    group => per_copy(group, price) + per_leaf(group, price),
-    index => if grouping.groups.get(index) is some(group) {
-      per_copy(group, price) + per_leaf(group, price)
-    } else {
-      0
-    },
   )
 }
