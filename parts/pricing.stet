@@ -121,7 +121,8 @@ fn gains_of(
   proved require every group in groups { group.size >= 0 }
   proved require every own in options.forks { forks.are_within(own, node_count) }
   claim if succeeds { options.have_gains(result, groups, price) }
-  claim if fails { node_count * all_prices(groups, price) > i128.max_value() }
+  claim succeeds
+    or (fails :costs_too_large and node_count * all_prices(groups, price) > i128.max_value())
 
   var gains = List<i128>(), total: i128 = 0
   for index, group in groups {
@@ -198,7 +199,7 @@ fn requirements(
 
   proved require every own in options.forks { own.size <= node_count }
   claim if succeeds { options.have_requirements(result, groups) }
-  claim if fails { node_count * all_links(groups) > limit }
+  claim succeeds or (fails :too_many_choices and node_count * all_links(groups) > limit)
 
   var pairs = List<(Int, Int)>()
   for group in 0..groups.size {
