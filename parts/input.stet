@@ -10,7 +10,13 @@ pub data Node { name: Text, parent: Text? = none, needs: List<Text> = [] }
 
 // Something that nodes share. `needs` names the items that it depends on, which may depend on it in
 // turn.
-pub data Item { name: Text, size: Size, needs: List<Text> = [] }
+pub data Item {
+  name: Text,
+  size: Size,
+  needs: List<Text> = [],
+  // A single item has one home at most, whatever the price.
+  is_single: Bool = false,
+}
 
 // A reference to a `name` that isn't defined, made by the node or item that's called `named_by`.
 pub data Unknown { name: Text, named_by: Text }
@@ -56,6 +62,7 @@ pub type Numbered {
   pub readonly needed_at: List<List<Size>>,
   // An edge from each item to each other one that it needs, with no repeats.
   pub readonly dependencies: Graph,
+  pub readonly is_single: List<Bool>,
   // Where each node was in the caller's list.
   pub readonly order: ProofOnly<List<Size>>,
 }
@@ -152,6 +159,7 @@ pub fn number(nodes: [Node], items: [Item]) -> Numbered fails Problem {
     sizes: items.map(item => item.size),
     needed_at,
     dependencies,
+    is_single: items.map(item => item.is_single),
     order: proof_only(order),
   }
 }

@@ -14,6 +14,7 @@ import ./loads
 import ./placing
 import ./pricing
 import ./reasons
+import ./restrictions
 
 pub inline fn plan(nodes: [Node], items: [Item], duplication: Duplication) -> Plan fails Problem {
   numbered = input.number(nodes, items)
@@ -85,11 +86,11 @@ fn choose_homes(numbered: input.Numbered, duplication: Duplication) -> Placement
       single
     }
     :priced(price) => {
-      no_hoists = List.filled(grouping.groups.size, List<Size>())
-      unhoisted = placing.with_copies(numbered.tree, grouping.groups, no_hoists)
+      pins = restrictions.pins(numbered, grouping)
+      unhoisted = placing.with_copies(numbered.tree, grouping.groups, pins)
       spec topmost_users = unhoisted
       proof limits.groups_have_the_ceiling(numbered, grouping, price)
-      cheapest = pricing.cheapest(numbered.tree, grouping.groups, unhoisted, price)
+      cheapest = pricing.cheapest(numbered.tree, grouping.groups, pins, unhoisted, price)
       proof rivals.items_are_sound(cheapest, numbered, grouping)
       proof forcing.priced_homes_are_tight(cheapest, topmost_users, numbered, grouping)
       cheapest

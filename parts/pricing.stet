@@ -35,10 +35,12 @@ pub const most_choices = 1 << 30
 // ends with how many there are in all.
 pub data Options { forks: List<List<Fork>>, starts: List<Size> }
 
-// Returns each group's homes. `lowest` has those that it would have with nothing hoisted.
+// Returns each group's homes. `lowest` has those that it would have if it were only hoisted to its
+// `pins`.
 internal fn cheapest(
   tree: Tree,
   groups: [Group],
+  pins: [List<Size>],
   take lowest: List<List<Size>>,
   price: Price,
 ) -> List<List<Size>> fails Problem {
@@ -70,7 +72,7 @@ internal fn cheapest(
   spec all_gains = gains
   spec all_requirements = requires
   is_chosen = closure.best(gains, requires)
-  homes = placing.with_copies(tree, groups, chosen_nodes(options, is_chosen))
+  homes = placing.with_copies(tree, groups, all_hoists(pins, options, is_chosen))
   prove costs.is_built_from(is_chosen, options, homes, groups, tree)
   proof costs.built_homes_match_the_set(is_chosen, options, homes, old lowest, tree, groups)
   prove every other: List<List<Size>> {
@@ -268,8 +270,8 @@ fn add_shared_forks(options: Options, dependent: Size, group: Size, edit pairs: 
   }
 }
 
-// Returns the nodes of each group's chosen forks.
-fn chosen_nodes(options: Options, is_chosen: [Bool]) -> List<List<Size>> {
+// Returns each group's pins, and the nodes of its chosen forks.
+fn all_hoists(pins: [List<Size>], options: Options, is_chosen: [Bool]) -> List<List<Size>> {
   proved require options.are_numbered()
   claim result.size == options.forks.size
   claim every group, nodes in result {
@@ -278,7 +280,7 @@ fn chosen_nodes(options: Options, is_chosen: [Bool]) -> List<List<Size>> {
 
   var hoists = List<List<Size>>()
   for group, own in options.forks {
-    var nodes = List<Size>()
+    var nodes = copy pins[group]
     for index, fork in own {
       if is_chosen[options.starts[group] + index] { nodes.push(fork.node) }
     }

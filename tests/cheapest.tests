@@ -2,7 +2,7 @@
 import graph { Network }
 import homes { Price, place }
 import random
-import ./worlds { World, random_price, random_world }
+import ./worlds { World, random_price, random_world, restricted }
 
 // One way to place one item.
 data Choice {
@@ -21,12 +21,13 @@ fn cost_of(world: World, item: Int, homes: [Int], price: Price) -> Int {
     + burdened * (price.per_leaf_burdened + size * price.per_unit_carried)
 }
 
-// Every set of homes that serves the nodes that name the item, with no home above another.
+// Every allowed set of homes that serves the nodes that name the item, with no home above another.
 fn choices_for(world: World, item: Int, price: Price) -> List<Choice> {
   nodes = world.all_nodes()
   var choices = List<Choice>()
   for bits in 0..1 << nodes.size {
     homes = nodes.filter(node => ((bits >> node) & 1) == 1)
+    if not world.allows(item, homes) { continue }
     if homes.any(a => homes.any(b => a != b and world.is_at_or_above(a, b))) { continue }
     if nodes.any(node => world.needs[node].has(item) and not world.finds(node, homes)) { continue }
     served = nodes.filter(node => world.finds(node, homes)).sum(node => 1 << node)
@@ -79,6 +80,21 @@ test "the plan is the best of all placements, ties included" {
   }
 }
 
+test "with restrictions, it's the best of the placements that keep them" {
+  var changed = 0
+  for seed in 0..1500 {
+    var rng = random.new(seed)
+    free = random_world(edit rng, 4 + seed % 4, 1 + seed % 3)
+    world = restricted(edit rng, free)
+    price = random_price(edit rng)
+    homes = world.homes_in(place(world.nodes(), world.items(), :priced(price)))
+    expect homes == cheapest_by_trying_all(world, price)
+    if homes != free.homes_in(place(free.nodes(), free.items(), :priced(price))) { changed += 1 }
+  }
+
+  expect changed >= 50
+}
+
 // For inputs that are too large to try every placement, this cuts a network with a point for every
 // item at every node. The points on the source's side are where the item is found. Of the cuts that
 // tie, it's the one with the fewest such points, which has the lowest homes.
@@ -93,6 +109,13 @@ fn cheapest_by_cutting(world: World, price: Price) -> List<List<Int>> {
   var edges = List<(Int, Int, Int)>()
   for item, size in world.sizes {
     first = item * nodes.size
+
+    // One copy can only serve all its users if it's found where their paths meet.
+    if world.singles.has(item)
+        and world.lowest_common_ancestor(world.all_needing(item)) is some(top) {
+      edges.push((source, first + top, uncuttable))
+    }
+
     for node in nodes {
       // A node holds a copy if it finds the item and its parent doesn't.
       children = nodes.filter(child => world.parents[child] == node)
@@ -127,7 +150,9 @@ test "the two models agree, ties included" {
     var rng = random.new(seed)
     world = random_world(edit rng, 4 + seed % 4, 1 + seed % 3)
     price = random_price(edit rng)
-    expect cheapest_by_cutting(world, price) == cheapest_by_trying_all(world, price)
+    for it in [world, restricted(edit rng, world)] {
+      expect cheapest_by_cutting(it, price) == cheapest_by_trying_all(it, price)
+    }
   }
 }
 
@@ -144,6 +169,21 @@ test "a larger plan is the one that a cut of the whole network finds, ties inclu
 
   // The test would show little if the prices made every decision the same.
   expect mixed_plans >= 30
+}
+
+test "so is a larger plan with restrictions" {
+  var changed = 0
+  for seed in 0..150 {
+    var rng = random.new(seed)
+    free = random_world(edit rng, 40, 25)
+    world = restricted(edit rng, free)
+    price = random_price(edit rng)
+    homes = world.homes_in(place(world.nodes(), world.items(), :priced(price)))
+    expect homes == cheapest_by_cutting(world, price)
+    if homes != free.homes_in(place(free.nodes(), free.items(), :priced(price))) { changed += 1 }
+  }
+
+  expect changed >= 50
 }
 
 test "so is a plan for a deep tree, where sizes and prices of 0 and 1 make many ties" {

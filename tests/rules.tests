@@ -1,7 +1,7 @@
 // Checks plans for random inputs against the rules in NOTES.md.
 import homes { Duplication, Home, ItemCopy, Node, Plan, User, place }
 import random
-import ./worlds { World, number, random_price, random_world }
+import ./worlds { World, number, random_price, random_world, restricted }
 
 fn expect_sound(world: World, plan: Plan) {
   homes = world.homes_in(plan)
@@ -10,6 +10,7 @@ fn expect_sound(world: World, plan: Plan) {
   }
 
   for item, nodes in homes {
+    expect world.allows(item, nodes)
     for node in nodes {
       for dependency in world.dependencies[item] { expect world.finds(node, homes[dependency]) }
       expect nodes.count(other => world.is_at_or_above(other, node)) == 1
@@ -180,6 +181,18 @@ test "a plan keeps its promises when items have many dependencies, and needs are
     price = random_price(edit rng)
     _ = checked_plan(edit rng, world, :forbidden)
     _ = checked_plan(edit rng, world, :priced(price))
+  }
+}
+
+test "a plan keeps its promises when items are restricted" {
+  for seed in 0..600 {
+    var rng = random.new(seed)
+    free = random_world(edit rng, 1 + seed % 20, 1 + seed % 7)
+    world = restricted(edit rng, free)
+    price = random_price(edit rng)
+    _ = checked_plan(edit rng, world, :priced(price))
+    expect checked_plan(edit rng, world, :forbidden).loads
+      == place(free.nodes(), free.items(), :forbidden).loads
   }
 }
 

@@ -8,6 +8,7 @@ pub data World {
   needs: List<List<Int>>,
   sizes: List<Size>,
   dependencies: List<List<Int>>,
+  singles: List<Int> = [],
 }
 
 pub fn random_world(edit rng: random.Rng, node_count: Size, item_count: Size) -> World {
@@ -26,6 +27,11 @@ pub fn random_world(edit rng: random.Rng, node_count: Size, item_count: Size) ->
     sizes: List.filled_by(item_count, _ => Size(rng.below(8))),
     dependencies: List.filled_by(item_count, _ => some_of(edit rng, item_count, density)),
   }
+}
+
+// Restricts none, a few or most of a world's items.
+pub fn restricted(edit rng: random.Rng, world: World) -> World {
+  World { ..world, singles: some_of(edit rng, world.sizes.size, rng.float().powi(2)) }
 }
 
 pub fn random_price(edit rng: random.Rng) -> Price {
@@ -57,6 +63,7 @@ pub fn World.items(self) -> List<Item> {
     name: "{item}",
     size: @sizes[item],
     needs: names(@dependencies[item]),
+    is_single: @singles.has(item),
   })
 }
 
@@ -76,6 +83,11 @@ pub fn World.is_at_or_above(self, upper: Int, node: Int) -> Bool {
 // Whether a node finds an item with these homes.
 pub fn World.finds(self, node: Int, homes: [Int]) -> Bool {
   homes.any(home => @is_at_or_above(home, node))
+}
+
+// Whether an item's restrictions allow it these homes.
+pub fn World.allows(self, item: Int, homes: [Int]) -> Bool {
+  homes.size <= 1 or not @singles.has(item)
 }
 
 pub fn World.lowest_common_ancestor(self, nodes: [Int]) -> Int? {
