@@ -16,6 +16,9 @@ pub data Item {
   needs: List<Text> = [],
   // A single item has one home at most, whatever the price.
   is_single: Bool = false,
+  // If there's a list, each copy has to be at one of these nodes or below one. So an empty list
+  // allows no home at all.
+  areas: List<Text>? = none,
 }
 
 // A reference to a `name` that isn't defined, made by the node or item that's called `named_by`.
@@ -27,6 +30,7 @@ pub type Problem =
   | unknown_parent(Unknown)
   | unknown_need(Unknown)
   | unknown_dependency(Unknown)
+  | unknown_area(Unknown)
   | no_root
   | two_roots(Text, Text)
   | cut_off(Text)
@@ -42,6 +46,7 @@ pub Problem is Shown {
       :unknown_parent(it) => "node \"{it.named_by}\" has the unknown parent \"{it.name}\""
       :unknown_need(it) => "node \"{it.named_by}\" needs the unknown item \"{it.name}\""
       :unknown_dependency(it) => "item \"{it.named_by}\" needs the unknown item \"{it.name}\""
+      :unknown_area(it) => "item \"{it.named_by}\" is confined to the unknown node \"{it.name}\""
       :no_root => "the tree needs a root, which is a node with no parent"
       :two_roots(first, second) => "neither \"{first}\" nor \"{second}\" has a parent"
       :cut_off(name) => "the parents of node \"{name}\" go round in a cycle"
@@ -63,6 +68,7 @@ pub type Numbered {
   // An edge from each item to each other one that it needs, with no repeats.
   pub readonly dependencies: Graph,
   pub readonly is_single: List<Bool>,
+  pub readonly areas: List<List<Size>?>,
   // Where each node was in the caller's list.
   pub readonly order: ProofOnly<List<Size>>,
 }
@@ -153,13 +159,16 @@ pub fn number(nodes: [Node], items: [Item]) -> Numbered fails Problem {
   item_numbers = number_items(items)
   needed_at = read_needs(nodes, order, item_numbers)
   dependencies = read_dependencies(items, item_numbers)
+  node_names = order.map(index => nodes[index].name)
+  areas = read_areas(items, node_names)
   Numbered {
     tree,
-    node_names: order.map(index => nodes[index].name),
+    node_names,
     sizes: items.map(item => item.size),
     needed_at,
     dependencies,
     is_single: items.map(item => item.is_single),
+    areas,
     order: proof_only(order),
   }
 }
@@ -308,6 +317,28 @@ spec fn are_needs_of(index: Int, item: Item, targets: [u32], item_numbers: Map<S
       item_numbers.get(name) is some(number)
         and (number == index or any target in targets { target == number })
     }
+}
+
+// Returns each item's areas, or none for one that isn't confined.
+fn read_areas(items: [Item], node_names: [Text]) -> List<List<Size>?> fails Problem {
+  var areas = List<List<Size>?>.filled(items.size, none)
+
+  // Most inputs confine nothing, so the nodes needn't be indexed.
+  if items.all(item => item.areas is none) { return areas }
+  var node_numbers = Map<Str, Size>()
+  for node, name in node_names { node_numbers[name] = node }
+  for index, item in items {
+    if item.areas is some(names) { areas[index] = number_areas(item, names, node_numbers) }
+  }
+
+  areas
+}
+
+fn number_areas(item: Item, names: [Text], node_numbers: Map<Str, Size>) -> List<Size>
+    fails Problem {
+  names.map(name => {
+    node_numbers.get(name) else fail Problem.unknown_area(Unknown { name, named_by: item.name })
+  })
 }
 
 // Returns the tree, and the index in `nodes` of each of its nodes.

@@ -43,6 +43,17 @@ test "an item has to be defined, and only once" {
   })
 }
 
+test "an area has to be a node, even if nobody needs its item" {
+  nodes = [child("shop", "app"), root("app")]
+  item = Item { name: "old", size: 1 }
+  items = [item, Item { name: "y", size: 1, areas: ["shop", "app"] }]
+  expect number(nodes, items).areas == [none, [1, 0]]
+
+  unknown = Unknown { name: "attic", named_by: "old" }
+  expect number(nodes, [Item { ..item, areas: ["shop", "attic"] }]) fails :unknown_area(unknown)
+  expect "{Problem.unknown_area(unknown)}" == `item "old" is confined to the unknown node "attic"`
+}
+
 test "a problem's message names what's at fault" {
   problem = Problem.unknown_need(Unknown { name: "chart", named_by: "blog" })
   expect "{problem}" == `node "blog" needs the unknown item "chart"`

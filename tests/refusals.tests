@@ -43,6 +43,10 @@ fn problems_in(nodes: [Node], items: [Item]) -> List<Problem> {
         problems.push(:unknown_dependency(Unknown { name, named_by }))
       }
     }
+
+    for name in item.areas else [] {
+      if not node_names.has(name) { problems.push(:unknown_area(Unknown { name, named_by })) }
+    }
   }
 
   problems
@@ -51,14 +55,16 @@ fn problems_in(nodes: [Node], items: [Item]) -> List<Problem> {
 // Makes one change, which may be harmless. A name is often one that's in use.
 fn damage(edit rng: random.Rng, edit nodes: [Node], edit items: [Item]) {
   name = "{rng.below(nodes.size + 1)}"
+  every_node = nodes.map(node => node.name)
   edit node = nodes[rng.below(nodes.size)]
   edit item = items[rng.below(items.size)]
-  match rng.below(7) {
+  match rng.below(8) {
     0 => node.name = name
     1 => node.parent = none
     2 => node.needs.push(name)
     3 => item.name = name
     4 => item.needs.push(name)
+    5 => item.areas = every_node + [name]
     else => node.parent = name
   }
 }
@@ -86,5 +92,5 @@ test "an input is refused just when something is wrong with it, and the problem 
   }
 
   // Every problem came up, apart from the three about overflow, and so did harmless changes.
-  expect kinds.size == 8 and accepted >= 100
+  expect kinds.size == 9 and accepted >= 100
 }
