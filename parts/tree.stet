@@ -151,6 +151,9 @@ pub fn Tree.covers(self, upper: Size, lower: Size) -> Bool {
   upper <= lower < @ends[upper]
 }
 
+// The first number after those of a node's subtree.
+pub fn Tree.subtree_end(self, node: Size) -> Size { @ends[node] }
+
 // Returns the lowest node that covers both.
 pub fn Tree.common_ancestor(self, first: Size, second: Size) -> Size {
   require first < @size() and second < @size()
