@@ -23,4 +23,4 @@
 - A price of 0 never makes a cost too large, however much it's charged on.
 - An item that nobody needs is still checked, and its size counts toward the total that has to fit in 64 bits.
 - An unknown area is only reported if nothing else is wrong with the input.
-- If several confined items can't be kept in their areas, the refusal is about the one that was given first, and the first of its homes that would be outside. The chain is a shortest one from there.
+- A conflict's chain is a shortest one that's true of its node and its confined item. If the node names the first item, that's the cause that's given, even if the item may also have only one home.

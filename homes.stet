@@ -3,6 +3,7 @@
 
 pub module
 
+import ./parts/conflicts
 import ./parts/input
 import ./parts/loads
 import ./parts/planning
@@ -15,6 +16,8 @@ pub type Item = input.Item
 pub type Price = pricing.Price
 pub type Problem = input.Problem
 pub type Unknown = input.Unknown
+pub type Conflict = conflicts.Conflict
+pub type Cause = conflicts.Cause
 pub type Load = loads.Load
 pub type Home = reasons.Home
 pub type User = reasons.User

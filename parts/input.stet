@@ -1,6 +1,7 @@
 // Checks what a caller gives, and turns its names into numbers.
 import graph { Graph }
 import ../proofs/roots
+import ./conflicts { Conflict }
 import ./rules
 import ./tree { Tree }
 
@@ -35,6 +36,7 @@ pub type Problem =
   | two_roots(Text, Text)
   | cut_off(Text)
   | sizes_too_large
+  | cannot_confine(Conflict)
   | costs_too_large
   | too_many_choices
 
@@ -51,6 +53,7 @@ pub Problem is Shown {
       :two_roots(first, second) => "neither \"{first}\" nor \"{second}\" has a parent"
       :cut_off(name) => "the parents of node \"{name}\" go round in a cycle"
       :sizes_too_large => "the items' total size doesn't fit in 64 bits"
+      :cannot_confine(conflict) => "{conflict}"
       :costs_too_large => "the costs don't fit in 128 bits, so use smaller prices or larger units"
       :too_many_choices => "there are more than 2^30 choices of home, or links between them"
     }

@@ -8,6 +8,7 @@ import ../proofs/lowest
 import ../proofs/names
 import ../proofs/rivals
 import ../proofs/totals
+import ./conflicts { Breach }
 import ./groups
 import ./input { Item, Node, Problem }
 import ./loads
@@ -20,7 +21,10 @@ pub inline fn plan(nodes: [Node], items: [Item], duplication: Duplication) -> Pl
   numbered = input.number(nodes, items)
   proof if duplication is :priced(price) { limits.ceilings_match(nodes, items, numbered, price) }
   proof limits.choices_are_under(nodes, items, numbered)
-  Placement { grouping, homes } = choose_homes(numbered, duplication)
+  Placement { grouping, homes } = choose_homes(numbered, duplication) catch Breach(breach) {
+    fail :cannot_confine(breach.named(items, numbered))
+  }
+
   leaves = loads.of_leaves(numbered.tree, grouping.groups, homes)
   named = reasons.explain(items, numbered, grouping, homes)
 
@@ -46,7 +50,8 @@ pub inline fn plan(nodes: [Node], items: [Item], duplication: Duplication) -> Pl
 // `homes` has an entry for each group.
 data Placement { grouping: groups.Grouping, homes: List<List<Size>> }
 
-fn choose_homes(numbered: input.Numbered, duplication: Duplication) -> Placement fails Problem {
+fn choose_homes(numbered: input.Numbered, duplication: Duplication) -> Placement
+    fails Problem | Breach {
   claim succeeds or fails :costs_too_large or fails :too_many_choices
   claim if duplication is :priced(price) and fails :costs_too_large {
     limits.cost_ceiling(numbered, price) > i128.max_value()
@@ -78,9 +83,11 @@ fn choose_homes(numbered: input.Numbered, duplication: Duplication) -> Placement
   }
 
   grouping = groups.find(numbered)
+  fences = restrictions.fences(numbered, grouping)
   homes = match duplication {
     :forbidden => {
       single = placing.without_copies(numbered.tree, grouping.groups)
+      conflicts.check(single, fences, numbered, grouping, allows_copies: false)
       proof lowest.homes_are_lowest(numbered, grouping, single)
       proof forcing.lowest_homes_are_tight(grouping.by_item(single), numbered)
       single
@@ -88,6 +95,7 @@ fn choose_homes(numbered: input.Numbered, duplication: Duplication) -> Placement
     :priced(price) => {
       pins = restrictions.pins(numbered, grouping)
       unhoisted = placing.with_copies(numbered.tree, grouping.groups, pins)
+      conflicts.check(unhoisted, fences, numbered, grouping, allows_copies: true)
       spec topmost_users = unhoisted
       proof limits.groups_have_the_ceiling(numbered, grouping, price)
       cheapest = pricing.cheapest(numbered.tree, grouping.groups, pins, unhoisted, price)

@@ -1,5 +1,6 @@
 // Turns the items' restrictions into limits on where their groups can go. The members of a group
 // share their homes, so one member's restrictions bind them all.
+import ./fence { Fence, Gap }
 import ./groups { Grouping }
 import ./input { Numbered }
 import ./placing
@@ -17,4 +18,17 @@ internal fn pins(numbered: Numbered, grouping: Grouping) -> List<List<Size>> {
   }
 
   pins
+}
+
+// Returns what each group is kept out of by its own members. What's confined through a dependency
+// needs no fence, since it can't go anywhere that the dependency can't.
+internal fn fences(numbered: Numbered, grouping: Grouping) -> List<Fence> {
+  var gaps = List.filled(grouping.groups.size, List<Gap>())
+  for item, group in grouping.group_of {
+    if numbered.areas[item] is some(areas) {
+      gaps[group].append(fence.gaps_between(numbered.tree, areas))
+    }
+  }
+
+  gaps.map(own => Fence.new(own))
 }

@@ -1,5 +1,7 @@
 // Examples of single and confined items.
-import homes { Duplication, Item, Load, Node, Plan, Price, place }
+import homes {
+  Cause, Conflict, Duplication, Item, Load, Node, Plan, Price, Problem, Unknown, place,
+}
 
 // app
 // ├─ shop
@@ -33,6 +35,7 @@ fn site(needs: [(Str, Str)]) -> List<Node> {
 }
 
 const ten_a_leaf: Duplication = :priced(Price { per_unit_copied: 1, per_leaf_burdened: 10 })
+const never_copy: Duplication = :priced(Price { per_unit_copied: 1 << 56, per_leaf_burdened: 10 })
 const never_burden: Duplication = :priced(Price { per_unit_copied: 1, per_leaf_burdened: 1 << 56 })
 
 fn Plan.nodes_of(self, item: Str) -> List<Text> { @homes[item].map(home => home.node) }
@@ -93,4 +96,84 @@ test "a single item that nobody needs has no home, and pulls nothing up" {
 
   plan = place(site([("cart", "util"), ("pay", "util")]), items, ten_a_leaf)
   expect plan.nodes_of("old").is_empty() and plan.nodes_of("util") == ["cart", "pay"]
+}
+
+fn refusal(node: Str, take chain: List<Text>, cause: Cause) -> Problem {
+  :cannot_confine(Conflict { node, chain, cause })
+}
+
+fn problem_with(nodes: [Node], items: [Item], duplication: Duplication) -> Problem? {
+  _ = place(nodes, items, duplication) catch problem { return problem }
+  none
+}
+
+test "a need from outside an item's areas is refused, with the chain that leads to it" {
+  items = [
+    Item { name: "keys", size: 1, areas: ["admin"] },
+    Item { name: "form", size: 1, needs: ["auth"] },
+    Item { name: "auth", size: 1, needs: ["keys"] },
+  ]
+
+  problem = refusal("about", ["form", "auth", "keys"], :needed_there)
+  expect problem_with(site([("users", "keys"), ("about", "form")]), items, ten_a_leaf) == problem
+  expect "{problem}"
+    == `item "keys" must be found from node "about", which is outside its areas, because "about"`
+      + ` needs "form" (chain: "form" -> "auth" -> "keys")`
+}
+
+test "an item with only one home can't serve two areas" {
+  keys = Item { name: "keys", size: 1, areas: ["shop", "admin"] }
+  session = Item { name: "session", size: 1, needs: ["keys"] }
+  nodes = site([("cart", "session"), ("users", "session")])
+  plan = place(nodes, [keys, session], ten_a_leaf)
+  expect plan.nodes_of("keys") == ["cart", "users"]
+    and plan.nodes_of("session") == ["cart", "users"]
+
+  problem = refusal("app", ["session", "keys"], :one_home)
+  expect problem_with(nodes, [keys, Item { ..session, is_single: true }], ten_a_leaf) == problem
+  expect "{problem}"
+    == `item "keys" must be found from node "app", which is outside its areas, because "session"`
+      + ` may have only one home, and "app" is the lowest common ancestor of the nodes that need it`
+      + ` (chain: "session" -> "keys")`
+
+  expect problem_with(site([("cart", "keys"), ("users", "keys")]), [keys], :forbidden)
+    == refusal("app", ["keys"], :one_home)
+}
+
+test "one member's restrictions bind a whole cycle" {
+  nodes = site([("cart", "a"), ("pay", "b")])
+  a = Item { name: "a", size: 1, needs: ["b"], is_single: true }
+  b = Item { name: "b", size: 1, needs: ["a"] }
+  plan = place(nodes, [a, Item { ..b, areas: ["shop", "cart", "shop"] }], ten_a_leaf)
+  expect plan.nodes_of("a") == ["shop"] and plan.nodes_of("b") == ["shop"]
+  expect problem_with(nodes, [a, Item { ..b, areas: ["cart", "pay"] }], ten_a_leaf)
+    == refusal("shop", ["a", "b"], :one_home)
+}
+
+test "an item with no areas is only refused if it's needed" {
+  duplication = each(ten_a_leaf, Duplication.forbidden)
+  item = Item { name: "old", size: 1, areas: [] }
+  expect place(site([]), [item], duplication).nodes_of("old").is_empty()
+  expect problem_with(site([("about", "old")]), [item], duplication)
+    == refusal("about", ["old"], :needed_there)
+  expect problem_with(site([]), [Item { ..item, areas: ["attic"] }], duplication)
+    == Problem.unknown_area(Unknown { name: "attic", named_by: "old" })
+}
+
+test "a conflict comes after bad input, and before a price's costs" {
+  // Each copy of this cycle costs 2^118, so 512 of them are too many.
+  var items =
+    List.filled_by(64, at => Item { name: "x{at}", size: 1 << 56, needs: ["x{(at + 1) % 64}"] })
+  nodes = [Node { name: "app" }]
+    + List.filled_by(513, leaf => Node { name: "{leaf}", parent: "app", needs: ["x0"] })
+  expect place(nodes, items, never_copy) fails :costs_too_large
+
+  items[0].areas = ["0"]
+  expect problem_with(nodes, items, never_copy) == refusal("1", ["x0"], :needed_there)
+
+  items[63].areas = ["attic"]
+  expect place(nodes, items, never_copy) fails :unknown_area(_)
+
+  items[63].needs.push("y")
+  expect place(nodes, items, never_copy) fails :unknown_dependency(_)
 }
