@@ -98,7 +98,7 @@ fn choose_homes(numbered: input.Numbered, duplication: Duplication) -> Placement
       conflicts.check(unhoisted, fences, numbered, grouping, allows_copies: true)
       spec topmost_users = unhoisted
       proof limits.groups_have_the_ceiling(numbered, grouping, price)
-      cheapest = pricing.cheapest(numbered.tree, grouping.groups, pins, unhoisted, price)
+      cheapest = pricing.cheapest(numbered.tree, grouping.groups, pins, fences, unhoisted, price)
       proof rivals.items_are_sound(cheapest, numbered, grouping)
       proof forcing.priced_homes_are_tight(cheapest, topmost_users, numbered, grouping)
       cheapest

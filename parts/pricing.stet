@@ -10,6 +10,7 @@ import ../proofs/cover { all_find, are_apart, is_in_order }
 import ../proofs/limits
 import ./closure
 import ./cut
+import ./fence { Fence }
 import ./forks { Fork }
 import ./groups { Group }
 import ./input { Problem }
@@ -31,6 +32,10 @@ pub data Price {
 // A Graph holds no more nodes or edges than this.
 pub const most_choices = 1 << 30
 
+// The gain of a hoist that a fence bars. All the savings together fit in an i128, so they can't pay
+// for this, whatever the price.
+pub const barred: i128 = i128.min_value()
+
 // Each fork of each group is one option. A group's options begin at its entry in `starts`, which
 // ends with how many there are in all.
 pub data Options { forks: List<List<Fork>>, starts: List<Size> }
@@ -41,6 +46,7 @@ internal fn cheapest(
   tree: Tree,
   groups: [Group],
   pins: [List<Size>],
+  fences: [Fence],
   take lowest: List<List<Size>>,
   price: Price,
 ) -> List<List<Size>> fails Problem {
@@ -67,7 +73,7 @@ internal fn cheapest(
   }
 
   options = options_for(tree, lowest)
-  gains = gains_of(options, groups, price, proof_only(tree.size()))
+  gains = gains_of(options, groups, fences, price, proof_only(tree.size()))
   requires = requirements(options, groups, most_choices, proof_only(tree.size()))
   spec all_gains = gains
   spec all_requirements = requires
@@ -116,6 +122,7 @@ fn options_for(tree: Tree, take lowest: List<List<Size>>) -> Options {
 fn gains_of(
   options: Options,
   groups: [Group],
+  fences: [Fence],
   price: Price,
   node_count: ProofOnly<Size>,
 ) -> List<i128> fails Problem {
@@ -147,7 +154,12 @@ fn gains_of(
         <= total_before + limits.saved(options.forks[index][..at]) * per_copy(group, price)
 
       proof limits.fork_is_under(options.forks[index], at, group, node_count, price)
-      amount = gain_at(fork, group, price) else fail :costs_too_large
+      amount = if fences[index].keeps_out(fork.node) {
+        barred
+      } else {
+        gain_at(fork, group, price) else fail :costs_too_large
+      }
+
       total = total.checked_add(max(amount, 0)) else fail :costs_too_large
       gains.push(amount)
     }

@@ -98,6 +98,51 @@ test "a single item that nobody needs has no home, and pulls nothing up" {
   expect plan.nodes_of("old").is_empty() and plan.nodes_of("util") == ["cart", "pay"]
 }
 
+test "what depends on a confined item stays in its areas, and what it depends on needn't" {
+  nodes = site([("cart", "dash"), ("pay", "dash"), ("users", "dash"), ("reports", "dash")])
+  var items = [
+    Item { name: "dash", size: 80, needs: ["charts"] },
+    Item { name: "charts", size: 90, needs: ["colors"] },
+    Item { name: "colors", size: 50 },
+  ]
+
+  free = place(nodes, items, ten_a_leaf)
+  expect items.all(item => free.nodes_of(item.name) == ["app"])
+
+  items[1].areas = ["shop", "admin"]
+  plan = place(nodes, items, each(ten_a_leaf, never_copy))
+  expect plan.nodes_of("dash") == ["shop", "admin"] and plan.nodes_of("charts") == ["shop", "admin"]
+  expect plan.nodes_of("colors") == ["app"] and plan.loads["about"].inherited == 50
+}
+
+// Each copy of this cycle costs 2^118 under `never_copy`, so 512 extra ones are too many.
+fn huge_cycle() -> List<Item> {
+  List.filled_by(64, at => Item { name: "x{at}", size: 1 << 56, needs: ["x{(at + 1) % 64}"] })
+}
+
+fn flat_site(item: Str, leaves: Size) -> List<Node> {
+  [Node { name: "app" }]
+    + List.filled_by(leaves, leaf => Node { name: "{leaf}", parent: "app", needs: [item] })
+}
+
+test "savings that nearly fill 128 bits don't outweigh a restriction" {
+  nodes = flat_site("x0", 512)
+  var items = huge_cycle()
+  items[0].needs.push("keys")
+  items.push(Item { name: "keys", size: 0, areas: nodes[1..].map(node => node.name) })
+  plan = place(nodes, items, never_copy)
+  expect plan.homes["keys"].size == 512 and plan.homes["x0"].size == 512
+}
+
+test "a hoist that an item's own restrictions settle can't make the costs too large" {
+  nodes = flat_site("x0", 513)
+  var single = huge_cycle(), confined = huge_cycle()
+  single[5].is_single = true
+  confined[5].areas = nodes[1..].map(node => node.name)
+  expect place(nodes, single, never_copy).nodes_of("x0") == ["app"]
+  expect place(nodes, confined, never_copy).homes["x0"].size == 513
+}
+
 fn refusal(node: Str, take chain: List<Text>, cause: Cause) -> Problem {
   :cannot_confine(Conflict { node, chain, cause })
 }
@@ -161,11 +206,8 @@ test "an item with no areas is only refused if it's needed" {
 }
 
 test "a conflict comes after bad input, and before a price's costs" {
-  // Each copy of this cycle costs 2^118, so 512 of them are too many.
-  var items =
-    List.filled_by(64, at => Item { name: "x{at}", size: 1 << 56, needs: ["x{(at + 1) % 64}"] })
-  nodes = [Node { name: "app" }]
-    + List.filled_by(513, leaf => Node { name: "{leaf}", parent: "app", needs: ["x0"] })
+  nodes = flat_site("x0", 513)
+  var items = huge_cycle()
   expect place(nodes, items, never_copy) fails :costs_too_large
 
   items[0].areas = ["0"]
