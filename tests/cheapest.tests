@@ -37,8 +37,9 @@ fn choices_for(world: World, item: Int, price: Price) -> List<Choice> {
   choices
 }
 
-// Tries every combination of choices in which each copy finds its dependencies.
-fn cheapest_by_trying_all(world: World, price: Price) -> List<List<Int>> {
+// Tries every combination of choices in which each copy finds its dependencies. It's none if there
+// isn't one.
+fn cheapest_by_trying_all(world: World, price: Price) -> List<List<Int>>? {
   var placements: List<List<Choice>> = [[]]
   for item in 0..world.sizes.size {
     choices = choices_for(world, item, price)
@@ -48,9 +49,9 @@ fn cheapest_by_trying_all(world: World, price: Price) -> List<List<Int>> {
   }
 
   // Lower homes serve fewer nodes, so their bits add up to less.
-  winner = placements.min_by(all => {
+  winner = try placements.min_by(all => {
     (all.sum(it => it.cost), all.sum(it => it.homes.size), all.sum(it => it.served))
-  }) else panic("putting everything at the root always works")
+  })
 
   winner.map(choice => choice.homes)
 }
@@ -80,25 +81,34 @@ test "the plan is the best of all placements, ties included" {
   }
 }
 
-test "with restrictions, it's the best of the placements that keep them" {
-  var changed = 0
-  for seed in 0..1500 {
+// It's none if the restrictions are refused as impossible.
+fn priced_homes(world: World, price: Price) -> List<List<Int>>? {
+  plan = place(world.nodes(), world.items(), :priced(price)) catch :cannot_confine(_) {
+    return none
+  }
+
+  world.homes_in(plan)
+}
+
+test "with restrictions, it's the best that keeps them, and is only refused if none does" {
+  var changed = 0, refused = 0
+  for seed in 0..2000 {
     var rng = random.new(seed)
     free = random_world(edit rng, 4 + seed % 4, 1 + seed % 3)
     world = restricted(edit rng, free)
     price = random_price(edit rng)
-    homes = world.homes_in(place(world.nodes(), world.items(), :priced(price)))
+    homes = priced_homes(world, price)
     expect homes == cheapest_by_trying_all(world, price)
-    if homes != free.homes_in(place(free.nodes(), free.items(), :priced(price))) { changed += 1 }
+    if homes is none { refused += 1 } else if homes != priced_homes(free, price) { changed += 1 }
   }
 
-  expect changed >= 50
+  expect changed >= 50 and refused >= 50
 }
 
 // For inputs that are too large to try every placement, this cuts a network with a point for every
 // item at every node. The points on the source's side are where the item is found. Of the cuts that
 // tie, it's the one with the fewest such points, which has the lowest homes.
-fn cheapest_by_cutting(world: World, price: Price) -> List<List<Int>> {
+fn cheapest_by_cutting(world: World, price: Price) -> List<List<Int>>? {
   nodes = world.all_nodes()
   source = nodes.size * world.sizes.size
   sink = source + 1
@@ -129,6 +139,7 @@ fn cheapest_by_cutting(world: World, price: Price) -> List<List<Int>> {
       edges.push(if cost > 0 { (first + node, sink, cost) } else { (source, first + node, -cost) })
 
       if world.needs[node].has(item) { edges.push((source, first + node, uncuttable)) }
+      if world.is_outside(node, item) { edges.push((first + node, sink, uncuttable)) }
       for child in children { edges.push((first + node, first + child, uncuttable)) }
       for needed in world.dependencies[item] {
         edges.push((first + node, needed * nodes.size + node, uncuttable))
@@ -138,7 +149,9 @@ fn cheapest_by_cutting(world: World, price: Price) -> List<List<Int>> {
 
   network = Network.from_edges(sink + 1, edges.map(edge => (edge.0, edge.1)))
     else panic("every edge joins two points")
-  is_found = network.max_flow(source, sink, edges.map(edge => u32(edge.2))).is_source_side
+  flow = network.max_flow(source, sink, edges.map(edge => u32(edge.2)))
+  if flow.total >= uncuttable { return none }
+  is_found = flow.is_source_side
   List.filled_by(world.sizes.size, item => {
     found = nodes.filter(node => is_found[item * nodes.size + node])
     found.filter(node => not (world.parents[node] is some(parent) and found.has(parent)))
@@ -172,18 +185,18 @@ test "a larger plan is the one that a cut of the whole network finds, ties inclu
 }
 
 test "so is a larger plan with restrictions" {
-  var changed = 0
-  for seed in 0..150 {
+  var changed = 0, refused = 0
+  for seed in 0..200 {
     var rng = random.new(seed)
     free = random_world(edit rng, 40, 25)
     world = restricted(edit rng, free)
     price = random_price(edit rng)
-    homes = world.homes_in(place(world.nodes(), world.items(), :priced(price)))
+    homes = priced_homes(world, price)
     expect homes == cheapest_by_cutting(world, price)
-    if homes != free.homes_in(place(free.nodes(), free.items(), :priced(price))) { changed += 1 }
+    if homes is none { refused += 1 } else if homes != priced_homes(free, price) { changed += 1 }
   }
 
-  expect changed >= 50
+  expect changed >= 50 and refused >= 20
 }
 
 test "so is a plan for a deep tree, where sizes and prices of 0 and 1 make many ties" {

@@ -1,5 +1,5 @@
 // Checks plans for random inputs against the rules in NOTES.md.
-import homes { Duplication, Home, ItemCopy, Node, Plan, User, place }
+import homes { Cause, Conflict, Duplication, Home, ItemCopy, Node, Plan, User, place }
 import random
 import ./worlds { World, number, random_price, random_world, restricted }
 
@@ -184,16 +184,74 @@ test "a plan keeps its promises when items have many dependencies, and needs are
   }
 }
 
-test "a plan keeps its promises when items are restricted" {
+fn expect_true_conflict(world: World, duplication: Duplication, conflict: Conflict) {
+  node = number(conflict.node)
+  chain = conflict.chain.map(name => number(name))
+  expect world.is_outside(node, chain[chain.size - 1]) and Set.of(chain).size == chain.size
+  for at in 1..chain.size { expect world.dependencies[chain[at - 1]].has(chain[at]) }
+  expect cause_at(world, duplication, node, chain[0]) == conflict.cause
+
+  // No shorter chain has a cause.
+  all_items = List.filled_by(world.sizes.size, item => Int(item))
+  var nearer: List<Int> = [chain[chain.size - 1]]
+  for _ in 1..chain.size {
+    expect nearer.all(item => cause_at(world, duplication, node, item) is none)
+    nearer += all_items.filter(item => world.dependencies[item].any(it => nearer.has(it)))
+  }
+}
+
+fn cause_at(world: World, duplication: Duplication, node: Int, item: Int) -> Cause? {
+  if world.needs[node].has(item) { return :needed_there }
+  has_one_home = duplication is :forbidden or world.singles.has(item)
+  is_meeting = world.lowest_common_ancestor(world.all_needing(item)) == node
+  if has_one_home and is_meeting { :one_home } else { none }
+}
+
+test "with restrictions, a plan keeps its promises, and a refusal is true and always the same" {
+  var plans = 0, long_chains = Map<Text, Int>()
+  for seed in 0..3000 {
+    var rng = random.new(seed)
+    free = random_world(edit rng, 1 + seed % 20, 1 + seed % 7)
+    world = restricted(edit rng, free)
+    duplication = Duplication.priced(random_price(edit rng))
+    var nodes = world.nodes(), items = world.items()
+    rng.shuffle(edit nodes)
+    rng.shuffle(edit items)
+    _ = place(nodes, items, duplication) catch :cannot_confine(conflict) {
+      expect_true_conflict(world, duplication, conflict)
+      expect place(nodes, items, duplication) fails :cannot_confine(conflict)
+      if conflict.chain.size > 1 { long_chains.increment(conflict.cause.name) }
+      continue
+    }
+
+    _ = checked_plan(edit rng, world, duplication)
+    plans += 1
+  }
+
+  expect plans >= 1000 and long_chains.size == 2 and long_chains.all((_, count) => count >= 20)
+}
+
+test "with no copies, restrictions move nothing, and are refused just when a home breaks one" {
+  var plans = 0, refusals = 0
   for seed in 0..600 {
     var rng = random.new(seed)
     free = random_world(edit rng, 1 + seed % 20, 1 + seed % 7)
     world = restricted(edit rng, free)
-    price = random_price(edit rng)
-    _ = checked_plan(edit rng, world, :priced(price))
-    expect checked_plan(edit rng, world, :forbidden).loads
-      == place(free.nodes(), free.items(), :forbidden).loads
+    expected = place(free.nodes(), free.items(), :forbidden)
+    homes = free.homes_in(expected)
+    is_allowed = world.areas.all((item, _) => world.allows(item, homes[item]))
+    plan = place(world.nodes(), world.items(), :forbidden) catch :cannot_confine(conflict) {
+      expect not is_allowed
+      expect_true_conflict(world, :forbidden, conflict)
+      refusals += 1
+      continue
+    }
+
+    expect is_allowed and plan == expected
+    plans += 1
   }
+
+  expect plans >= 100 and refusals >= 100
 }
 
 test "the order of the nodes and the items doesn't change any home or load" {

@@ -9,6 +9,8 @@ pub data World {
   sizes: List<Size>,
   dependencies: List<List<Int>>,
   singles: List<Int> = [],
+  // Only the confined items have an entry.
+  areas: Map<Int, List<Int>> = Map(),
 }
 
 pub fn random_world(edit rng: random.Rng, node_count: Size, item_count: Size) -> World {
@@ -31,7 +33,29 @@ pub fn random_world(edit rng: random.Rng, node_count: Size, item_count: Size) ->
 
 // Restricts none, a few or most of a world's items.
 pub fn restricted(edit rng: random.Rng, world: World) -> World {
-  World { ..world, singles: some_of(edit rng, world.sizes.size, rng.float().powi(2)) }
+  singles = some_of(edit rng, world.sizes.size, rng.float().powi(3))
+  var areas = Map<Int, List<Int>>()
+  for item in some_of(edit rng, world.sizes.size, rng.float().powi(2)) {
+    areas[item] = random_areas(edit rng, world, item)
+  }
+
+  World { ..world, singles, areas }
+}
+
+// Areas that were simply drawn would nearly always be impossible. So most of these are at or a
+// little above a node that needs the item, and they often overlap and repeat.
+fn random_areas(edit rng: random.Rng, world: World, item: Int) -> List<Int> {
+  var areas = some_of(edit rng, world.parents.size, 0.03)
+  forgets_dependents = rng.chance(0.1)
+  for node in world.all_needing(item) {
+    if rng.chance(0.005) or (forgets_dependents and not world.needs[node].has(item)) { continue }
+    var area = node
+    while world.parents[area] is some(parent) and rng.chance(0.2) { area = parent }
+    areas.push(area)
+  }
+
+  rng.shuffle(edit areas)
+  areas
 }
 
 pub fn random_price(edit rng: random.Rng) -> Price {
@@ -64,6 +88,7 @@ pub fn World.items(self) -> List<Item> {
     size: @sizes[item],
     needs: names(@dependencies[item]),
     is_single: @singles.has(item),
+    areas: @areas.get(item).map(areas => names(areas)),
   })
 }
 
@@ -87,7 +112,11 @@ pub fn World.finds(self, node: Int, homes: [Int]) -> Bool {
 
 // Whether an item's restrictions allow it these homes.
 pub fn World.allows(self, item: Int, homes: [Int]) -> Bool {
-  homes.size <= 1 or not @singles.has(item)
+  (homes.size <= 1 or not @singles.has(item)) and not homes.any(home => @is_outside(home, item))
+}
+
+pub fn World.is_outside(self, node: Int, item: Int) -> Bool {
+  @areas.get(item) is some(areas) and not areas.any(area => @is_at_or_above(area, node))
 }
 
 pub fn World.lowest_common_ancestor(self, nodes: [Int]) -> Int? {
