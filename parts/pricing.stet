@@ -8,7 +8,7 @@ import graph { Graph }
 import ../proofs/costs
 import ../proofs/cover { all_find, are_apart, is_in_order }
 import ../proofs/limits
-import ./closure
+import ./bars { barred }
 import ./cut
 import ./fence { Fence }
 import ./forks { Fork }
@@ -31,10 +31,6 @@ pub data Price {
 
 // A Graph holds no more nodes or edges than this.
 pub const most_choices = 1 << 30
-
-// The gain of a hoist that a fence bars. All the savings together fit in an i128, so they can't pay
-// for this, whatever the price.
-pub const barred: i128 = i128.min_value()
 
 // Each fork of each group is one option. A group's options begin at its entry in `starts`, which
 // ends with how many there are in all.
@@ -77,7 +73,7 @@ internal fn cheapest(
   requires = requirements(options, groups, most_choices, proof_only(tree.size()))
   spec all_gains = gains
   spec all_requirements = requires
-  is_chosen = closure.best(gains, requires)
+  is_chosen = bars.best(gains, requires)
   homes = placing.with_copies(tree, groups, all_hoists(pins, options, is_chosen))
   prove costs.is_built_from(is_chosen, options, homes, groups, tree)
   proof costs.built_homes_match_the_set(is_chosen, options, homes, old lowest, tree, groups)
