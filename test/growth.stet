@@ -1,5 +1,5 @@
-// Checks that a price doesn't make a long, thin input slow. Each of these has few nodes or few
-// items, so weighing the copies should take about as long as reading the input does.
+// Checks that a price or a restriction doesn't make a long, thin input slow. Each of these has few
+// nodes or few items, so weighing the copies should take about as long as reading the input does.
 import homes { Duplication, Item, Node, Price, place }
 import random
 
@@ -7,7 +7,7 @@ import random
 const priced: Duplication = :priced(Price { per_unit_copied: 1, per_leaf_burdened: 100 })
 const length = 60_000
 
-// How many times as long a price may take. It's 10 at most, and time that grew with the square
+// How many times as long a price may take. It's 20 at most, and time that grew with the square
 // of the length would make it hundreds.
 const most_slowdown = 40
 
@@ -22,9 +22,11 @@ fn time_to_place(nodes: [Node], items: [Item], duplication: Duplication) -> Dura
 }
 
 fn expect_quick(label: Str, nodes: [Node], items: [Item]) {
+  unrestricted = items.map(item => Item { ..item, is_single: false, areas: none })
+
   // A busy machine can spoil one measurement.
   for _ in 0..3 {
-    without_price = time_to_place(nodes, items, :forbidden)
+    without_price = time_to_place(nodes, unrestricted, :forbidden)
     with_price = time_to_place(nodes, items, priced)
     Console.print("{label}: {without_price} forbidden, {with_price} priced")
     if with_price <= without_price * most_slowdown { return }
@@ -77,6 +79,15 @@ fn random_chain(seed: Size) {
   })
 
   expect_quick("chain {seed}", nodes, items)
+
+  // The head of the chain is held down, and its tail is held up.
+  var restricted = copy items
+  for _ in 0..1 << rng.below(12) {
+    restricted[rng.below(length * 3 / 4)].areas = ["n1", "n2"]
+    restricted[length - 1 - rng.below(length / 8)].is_single = true
+  }
+
+  expect_quick("restricted chain {seed}", nodes, restricted)
 }
 
 // Each node of a spine, which may branch, has a leaf that needs the first of a few items, and up to
@@ -101,6 +112,37 @@ fn random_deep_tree(seed: Size) {
   })
 
   expect_quick("deep tree {seed}", nodes, items)
+
+  // One item is confined to each leaf that needs it, and to the lower part of the spine.
+  var restricted = copy items
+  top = rng.below(length)
+  areas = nodes[top..length] + nodes.filter(page => not page.needs.is_empty())
+  restricted[rng.below(count)].areas = areas.map(area => area.name)
+  expect_quick("confined deep tree {seed}", nodes, restricted)
+
+  restricted = items
+  restricted[rng.below(count)].is_single = true
+  expect_quick("single deep tree {seed}", nodes, restricted)
+}
+
+// Every member of a cycle is confined, and the first has as many areas as there are members. The
+// cycle has that many users too, so nothing can afford to go through those for each member.
+fn confined_cycle() {
+  var nodes = List.filled_by(3, index => node(index, 0))
+  for _ in 0..length {
+    nodes.push(Node { ..node(nodes.size, 1), needs: ["i0"] })
+    nodes.push(node(nodes.size, 2))
+  }
+
+  var items = List.filled_by(length, index => Item {
+    name: "i{index}",
+    size: 1,
+    needs: ["i{(index + 1) % length}"],
+    areas: ["n0"],
+  })
+
+  items[0].areas = nodes.filter(page => page.name == "n1" or page.parent == "n2").map(it => it.name)
+  expect_quick("a confined cycle", nodes, items)
 }
 
 fn main() {
@@ -110,4 +152,5 @@ fn main() {
   }
 
   savings_far_from_the_burden()
+  confined_cycle()
 }

@@ -1,4 +1,4 @@
-// Runs large inputs of five shapes, checks what's known of their answers, and prints the times.
+// Runs large inputs of six shapes, checks what's known of their answers, and prints the times.
 import homes { Duplication, Item, Node, Plan, Price, place }
 import random
 
@@ -37,6 +37,31 @@ fn wide_site(node_count: Size, item_count: Size) {
   for leaf, load in copied.loads {
     before = single.loads[leaf]
     if load.inherited + load.own > before.inherited + before.own { panic("copies added to a load") }
+  }
+
+  confine_site("{label}, priced and confined", nodes, items)
+  singles = items.map(item => Item { ..item, is_single: rng.chance(0.002) })
+  confine_site("{label}, priced with both restrictions", nodes, singles)
+}
+
+// Confines some items to the homes that they'd have if burdens were dearer. So the areas can be
+// kept, but they stop many hoists that would pay.
+fn confine_site(label: Str, nodes: [Node], take items: List<Item>) {
+  var rng = random.new(2)
+  lower = place(nodes, items, :priced(Price { per_unit_copied: 1, per_leaf_burdened: 10_000 }))
+  for edit item in items {
+    if rng.chance(0.01) { item.areas = lower.homes[item.name].map(home => home.node) }
+  }
+
+  plan = timed(label, nodes, items, priced)
+  parents = Map.of(nodes, node => (node.name, node.parent))
+  for item in items {
+    if item.is_single and plan.homes[item.name].size > 1 { panic("a single item was copied") }
+    areas = Set.of(item.areas else continue)
+    for home in plan.homes[item.name] {
+      var name = copy home.node
+      while not areas.has(name) { name = parents[name] else panic("an item left its areas") }
+    }
   }
 }
 
@@ -86,6 +111,29 @@ fn long_chain(length: Size) {
   }
 }
 
+// Each item needs the next, and the last is confined to a leaf. Another leaf needs the first.
+fn long_conflict(length: Size) {
+  var nodes = List.filled_by(3, index => node(index, 0))
+  nodes[1].needs.push("i0")
+  items = List.filled_by(length, index => Item {
+    name: "i{index}",
+    size: 1,
+    needs: if index + 1 < length { ["i{index + 1}"] } else { [] },
+    areas: if index + 1 < length { ["n0"] } else { ["n2"] },
+  })
+
+  start = Clock.monotonic()
+  _ = place(nodes, items, priced) catch :cannot_confine(conflict) {
+    message = "{conflict}"
+    Console.print("a conflict through {length} items: {Clock.monotonic() - start}")
+    if conflict.chain != items.map(item => item.name) { panic("the wrong chain") }
+    if message.count(" -> ") != length - 1 { panic("the message leaves out part of the chain") }
+    return
+  }
+
+  panic("an impossible input was placed")
+}
+
 // Each item needs the next, and the last needs the first. Two leaves each need one, so all go to
 // the root.
 fn long_cycle(length: Size) {
@@ -115,8 +163,18 @@ fn deep_tree(depth: Size) {
     nodes[2 * depth - 1].needs.push(item.name)
   }
 
-  for (way, duplication) in [("forbidden", Duplication.forbidden), ("priced", priced)] {
-    plan = timed("a tree {depth} deep, {way}", nodes, items, duplication)
+  restricted = List.filled_by(items.size, index => {
+    Item { ..items[index], is_single: index % 2 == 0, areas: ["n{2 * index}"] }
+  })
+
+  ways = [
+    ("forbidden", Duplication.forbidden, items),
+    ("priced", priced, items),
+    ("priced and restricted", priced, restricted),
+  ]
+
+  for (way, duplication, given) in ways {
+    plan = timed("a tree {depth} deep, {way}", nodes, given, duplication)
     for index, item in items {
       if plan.homes[item.name].map(home => home.node) != ["n{2 * index}"] {
         panic("the wrong home")
@@ -130,6 +188,7 @@ fn main() {
   wide_site(5_000, 50_000)
   shared_framework(1_000, 10_000)
   long_chain(100_000)
+  long_conflict(100_000)
   long_cycle(100_000)
   deep_tree(100_000)
 }
