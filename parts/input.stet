@@ -77,6 +77,8 @@ pub type Numbered {
 }
   claim @node_names.size == @tree.parents.size and @order.size == @tree.parents.size
   claim @needed_at.size == @sizes.size and @dependencies.node_count == @sizes.size
+  claim @is_single.size == @sizes.size and @areas.size == @sizes.size
+  claim every own in @areas { are_below(own, @tree.parents.size) }
   claim every users in @needed_at {
     every node in users { node < @tree.parents.size }
   }
@@ -103,6 +105,26 @@ pub spec fn Numbered.stands_for(self, nodes: [Node], items: [Item]) -> Bool {
         @depends(index, other) == (other != index and item.needs.has(needed.name))
       }
     }
+}
+
+// Whether the numbers have the same restrictions as the caller's items.
+pub spec fn Numbered.has_restrictions_of(self, items: [Item]) -> Bool {
+  @sizes.size == items.size and every index, item in items {
+    @is_single[index] == item.is_single and are_areas_of(item, @areas[index], @node_names)
+  }
+}
+
+pub spec fn are_areas_of(item: Item, areas: List<Size>?, node_names: [Text]) -> Bool {
+  names = item.areas else return areas is none
+  areas is some(nodes)
+    and nodes.size == names.size
+    and every at, node in nodes { node < node_names.size and node_names[node] == names[at] }
+}
+
+spec fn are_below(areas: List<Size>?, limit: Int) -> Bool {
+  if areas is some(nodes) {
+    every node in nodes { node < limit }
+  }
 }
 
 pub spec fn Numbered.depends(self, item: Int, needed: Int) -> Bool {
@@ -153,7 +175,10 @@ pub spec fn is_tree_of(nodes: [Node], order: [Size], parents: [Size]) -> Bool {
 pub fn number(nodes: [Node], items: [Item]) -> Numbered fails Problem {
   claim succeeds == (rules.is_one_tree(nodes) and rules.are_valid_items(nodes, items))
   claim if fails Problem(problem) { rules.is_true_problem(nodes, items, problem) }
-  claim if succeeds { result.stands_for(nodes, items) }
+  claim if succeeds {
+    result.stands_for(nodes, items) and result.has_restrictions_of(items)
+  }
+
   claim if succeeds {
     every index, item in items { result.dependency_count(index) <= item.needs.size }
   }
@@ -324,13 +349,39 @@ spec fn are_needs_of(index: Int, item: Item, targets: [u32], item_numbers: Map<S
 
 // Returns each item's areas, or none for one that isn't confined.
 fn read_areas(items: [Item], node_names: [Text]) -> List<List<Size>?> fails Problem {
+  claim succeeds == every item in items {
+    if item.areas is some(names) {
+      every name in names { node_names.has(name) }
+    }
+  }
+
+  claim succeeds
+    or (fails :unknown_area(it) and not node_names.has(it.name) and any item in items {
+      item.name == it.named_by and item.areas is some(names) and names.has(it.name)
+    })
+
+  claim if succeeds {
+    result.size == items.size
+      and every index, item in items { are_areas_of(item, result[index], node_names) }
+  }
+
   var areas = List<List<Size>?>.filled(items.size, none)
 
   // Most inputs confine nothing, so the nodes needn't be indexed.
   if items.all(item => item.areas is none) { return areas }
   var node_numbers = Map<Str, Size>()
-  for node, name in node_names { node_numbers[name] = node }
+  for node, name in node_names {
+    invariant every done in 0..node { node_numbers.has(node_names[done]) }
+    invariant every key, number in node_numbers { number < node and node_names[number] == key }
+
+    node_numbers[name] = node
+  }
+
   for index, item in items {
+    invariant areas.size == items.size
+    invariant every done in 0..index { are_areas_of(items[done], areas[done], node_names) }
+    invariant every later in index..items.size { areas[later] is none }
+
     if item.areas is some(names) { areas[index] = number_areas(item, names, node_numbers) }
   }
 
@@ -339,6 +390,16 @@ fn read_areas(items: [Item], node_names: [Text]) -> List<List<Size>?> fails Prob
 
 fn number_areas(item: Item, names: [Text], node_numbers: Map<Str, Size>) -> List<Size>
     fails Problem {
+  claim succeeds == every name in names { node_numbers.has(name) }
+  claim succeeds
+    or (fails :unknown_area(it)
+      and it.named_by == item.name
+      and names.has(it.name)
+      and not node_numbers.has(it.name))
+  claim if succeeds {
+    result.size == names.size and every at, name in names { node_numbers.get(name) == result[at] }
+  }
+
   names.map(name => {
     node_numbers.get(name) else fail Problem.unknown_area(Unknown { name, named_by: item.name })
   })

@@ -15,7 +15,8 @@ pub spec fn is_one_tree(nodes: [Node]) -> Bool {
   }
 }
 
-// Whether each name that's needed is that of just one item, and the sizes can be added up.
+// Whether each name that's needed is that of just one item, each area is a node, and the sizes can
+// be added up.
 pub spec fn are_valid_items(nodes: [Node], items: [Item]) -> Bool {
   items.all_distinct(item => item.name)
     and (every node in nodes {
@@ -28,15 +29,27 @@ pub spec fn are_valid_items(nodes: [Node], items: [Item]) -> Bool {
         any item in items { item.name == need }
       }
     })
+    and (every item in items { has_known_areas(nodes, item) })
     and items.sum(item => item.size) <= Int.max_value()
 }
 
-// Whether what a refusal says of the input is so. The limits on a price have claims of their own.
+pub spec fn has_known_areas(nodes: [Node], item: Item) -> Bool {
+  if item.areas is some(areas) {
+    every area in areas { has_node(nodes, area) }
+  }
+}
+
+// Whether what a refusal says of the input is so. A conflict and the limits on a price have claims
+// of their own.
 pub spec fn is_true_problem(nodes: [Node], items: [Item], problem: Problem) -> Bool {
   match problem {
     :unknown_need(it) => not has_item(items, it.name)
       and any node in nodes { node.name == it.named_by and node.needs.has(it.name) }
-    :costs_too_large | :too_many_choices => is_one_tree(nodes) and are_valid_items(nodes, items)
+    :unknown_area(it) => not has_node(nodes, it.name) and any item in items {
+      item.name == it.named_by and item.areas is some(areas) and areas.has(it.name)
+    }
+    :cannot_confine(_) | :costs_too_large | :too_many_choices =>
+      is_one_tree(nodes) and are_valid_items(nodes, items)
     else => is_true_of_nodes(nodes, problem) or is_true_of_items(items, problem)
   }
 }
