@@ -151,6 +151,17 @@ pub spec fn Numbered.is_sound(self, homes: [List<Size>]) -> Bool {
   }
 }
 
+pub spec fn Numbered.is_outside(self, node: Int, item: Int) -> Bool {
+  0 <= item < @areas.size and @areas[item] is some(areas) and not @tree.finds(node, areas)
+}
+
+// Rule 7 in numbers, given each item's homes.
+pub spec fn Numbered.keeps_restrictions(self, homes: [List<Size>]) -> Bool {
+  homes.size == @sizes.size and every item, own in homes {
+    (own.size <= 1 or not @is_single[item]) and every home in own { not @is_outside(home, item) }
+  }
+}
+
 pub spec fn are_defined(names: [Text], items: [Item]) -> Bool {
   every name in names {
     any item in items { item.name == name }

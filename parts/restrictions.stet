@@ -1,6 +1,7 @@
 // Turns the items' restrictions into limits on where their groups can go. The members of a group
 // share their homes, so one member's restrictions bind them all.
-import ./fence { Fence, Gap }
+import ../proofs/lowest { is_lowest }
+import ./fence { Fence, Gap, is_in_gap }
 import ./groups { Grouping }
 import ./input { Numbered }
 import ./placing
@@ -9,11 +10,26 @@ import ./placing
 // item is pinned where it would be with duplication forbidden. That serves all its users, so it
 // gets no other copy, and has no fork left to go higher.
 internal fn pins(numbered: Numbered, grouping: Grouping) -> List<List<Size>> {
+  proved require grouping.is_of(numbered)
+  claim are_pins(result, numbered, grouping)
+
   var pins = List.filled(grouping.groups.size, List<Size>())
   if not numbered.is_single.has(true) { return pins }
 
   only_homes = placing.without_copies(numbered.tree, grouping.groups)
+  proof lowest.homes_are_lowest(numbered, grouping, only_homes)
   for item, group in grouping.group_of {
+    invariant pins.size == only_homes.size
+    invariant every done in 0..item {
+      if numbered.is_single[done] {
+        pins[grouping.group_of[done]] == only_homes[grouping.group_of[done]]
+      }
+    }
+
+    invariant every index, own in pins {
+      own.size == 0 or (own == only_homes[index] and has_single(index, numbered, grouping))
+    }
+
     if numbered.is_single[item] { pins[group] = only_homes[group] }
   }
 
@@ -23,12 +39,52 @@ internal fn pins(numbered: Numbered, grouping: Grouping) -> List<List<Size>> {
 // Returns what each group is kept out of by its own members. What's confined through a dependency
 // needs no fence, since it can't go anywhere that the dependency can't.
 internal fn fences(numbered: Numbered, grouping: Grouping) -> List<Fence> {
+  proved require grouping.is_of(numbered)
+  claim are_fences(result, numbered, grouping)
+
   var gaps = List.filled(grouping.groups.size, List<Gap>())
   for item, group in grouping.group_of {
+    invariant gaps.size == grouping.groups.size
+    invariant every index, own in gaps {
+      every node in 0..numbered.tree.size() {
+        is_in_gap(node, own) == any done in 0..item {
+          grouping.group_of[done] == index and numbered.is_outside(node, done)
+        }
+      }
+    }
+
     if numbered.areas[item] is some(areas) {
       gaps[group].append(fence.gaps_between(numbered.tree, areas))
     }
   }
 
   gaps.map(own => Fence.new(own))
+}
+
+// Whether each group with a single item is pinned as rule 4 would place that item, and no other is.
+pub spec fn are_pins(pins: [List<Size>], numbered: Numbered, grouping: Grouping) -> Bool {
+  pins.size == grouping.groups.size
+    and grouping.group_of.size == numbered.sizes.size
+    and (every item, group in grouping.group_of {
+      if numbered.is_single[item] { group < pins.size and is_lowest(numbered, item, pins[group]) }
+    })
+    and every group, own in pins {
+      every pin in own {
+        pin < numbered.tree.parents.size and has_single(group, numbered, grouping)
+      }
+    }
+}
+
+pub spec fn has_single(group: Int, numbered: Numbered, grouping: Grouping) -> Bool {
+  any item, it in grouping.group_of { it == group and numbered.is_single.get(item) == true }
+}
+
+// Whether each group's fence bars exactly the nodes that are outside some member's areas.
+pub spec fn are_fences(fences: [Fence], numbered: Numbered, grouping: Grouping) -> Bool {
+  fences.size == grouping.groups.size and every group, own in fences {
+    every node in 0..numbered.tree.parents.size {
+      own.bars(node)
+        == any item, it in grouping.group_of { it == group and numbered.is_outside(node, item) }
+    }
+  }
 }

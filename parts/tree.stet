@@ -152,7 +152,13 @@ pub fn Tree.covers(self, upper: Size, lower: Size) -> Bool {
 }
 
 // The first number after those of a node's subtree.
-pub fn Tree.subtree_end(self, node: Size) -> Size { @ends[node] }
+pub fn Tree.subtree_end(self, node: Size) -> Size {
+  claim every lower in 0..@size() {
+    (node <= lower < result) == is_at_or_above(@parents, node, lower)
+  }
+
+  @ends[node]
+}
 
 // Returns the lowest node that covers both.
 pub fn Tree.common_ancestor(self, first: Size, second: Size) -> Size {
