@@ -39,10 +39,13 @@ pub data Plan {
 pub fn place(nodes: [Node], items: [Item], duplication: Duplication) -> Plan fails Problem {
   spec is_valid = rules.is_one_tree(nodes) and rules.are_valid_items(nodes, items)
 
-  // Exactly the bad inputs are refused, unless a price makes the problem too large.
+  // Exactly the bad inputs are refused, unless the restrictions conflict, or a price makes the
+  // problem too large.
   claim if succeeds { is_valid }
   claim if is_valid {
-    succeeds or (duplication is :priced(_) and (fails :costs_too_large or fails :too_many_choices))
+    succeeds
+      or fails :cannot_confine(_)
+      or (duplication is :priced(_) and (fails :costs_too_large or fails :too_many_choices))
   }
 
   // A refusal tells the truth, and a price is only refused beyond these limits.
@@ -81,6 +84,11 @@ pub fn place(nodes: [Node], items: [Item], duplication: Duplication) -> Plan fai
     every item in items {
       rules.names_every_user(nodes, items, result.homes, item.name)
     }
+  }
+
+  claim if fails :cannot_confine(conflict) {
+    rules.is_true_conflict(nodes, items, duplication, conflict)
+      and every other: rules.Homes { not rules.is_allowed(nodes, items, other, duplication) }
   }
 
   claim if succeeds { result.homes.keys() == items.map(item => item.name) }

@@ -1,8 +1,10 @@
 // Finds out whether the confined items can be kept in their areas, and if not, why.
+import ../proofs/lowest { is_lowest }
 import ./fence { Fence }
 import ./groups { Grouping }
 import ./input { Item, Numbered }
 import ./placing
+import ./restrictions { are_fences }
 
 // Why an item would have to be found from a node that's outside its areas. `chain` ends with that
 // item, and each of the others depends directly on the next. `cause` says why the first has to be
@@ -33,6 +35,8 @@ pub Conflict is Shown {
 pub data Breach { node: Size, chain: List<Size>, cause: Cause }
 
 pub fn Breach.named(self, items: [Item], numbered: Numbered) -> Conflict {
+  claim @is_named(result, items, numbered)
+
   chain = @chain.map(item => items[item].name)
   Conflict { node: numbered.node_names[@node], chain, cause: @cause }
 }
@@ -40,14 +44,19 @@ pub fn Breach.named(self, items: [Item], numbered: Numbered) -> Conflict {
 // Fails if one of a group's homes is outside its fence. These have to be the lowest homes that are
 // allowed, since any others would then be outside too.
 internal fn check(
-  lowest: [List<Size>],
+  homes: [List<Size>],
   fences: [Fence],
   numbered: Numbered,
   grouping: Grouping,
   allows_copies: Bool,
 ) fails Breach {
-  for group, homes in lowest {
-    for home in homes {
+  proved require grouping.is_of(numbered) and are_fences(fences, numbered, grouping)
+  proved require homes.size == fences.size and every own in homes { numbered.tree.has_all(own) }
+  claim succeeds == are_inside(homes, fences)
+  claim if fails Breach(breach) { breach.is_true(numbered, allows_copies) }
+
+  for group, own in homes {
+    for home in own {
       if fences[group].keeps_out(home) {
         fail find_breach(home, group, numbered, grouping, allows_copies)
       }
@@ -63,23 +72,55 @@ fn find_breach(
   grouping: Grouping,
   allows_copies: Bool,
 ) -> Breach {
+  proved require grouping.is_of(numbered) and node < numbered.tree.size()
+  claim result.is_true(numbered, allows_copies)
+
   confined = grouping.groups[group].items.first_where(item => is_outside(node, item, numbered))
     else panic("a fence only keeps out what one of its items does")
 
   only_homes = placing.without_copies(numbered.tree, grouping.groups)
+  proof lowest.homes_are_lowest(numbered, grouping, only_homes)
   causes = List.filled_by(numbered.sizes.size, item => {
     cause_of(node, item, only_homes[grouping.group_of[item]], numbered, allows_copies)
   })
+
+  prove every item, cause in causes {
+    if cause is some(it) { is_cause(it, node, item, numbered, allows_copies) }
+  }
 
   if causes[confined] is some(cause) { return Breach { node, chain: [confined], cause } }
   path = numbered.dependencies.reversed().shortest_path(confined, item => causes[item] is not none)
     else panic("a lowest home is where some dependent is needed, or has its only home")
 
   chain = path.reversed().map(item => Size(item))
+  if not is_chain_to(confined, chain, numbered) { panic("the search didn't find a chain") }
   Breach { node, chain, cause: causes[chain[0]] else panic("the search ends at a cause") }
 }
 
+// `graph` doesn't prove that its paths are right.
+fn is_chain_to(last: Size, chain: [Size], numbered: Numbered) -> Bool {
+  claim if result { is_chain(chain, numbered) and chain[chain.size - 1] == last }
+
+  var is_seen = List.filled(numbered.sizes.size, false)
+  for at, item in chain {
+    invariant is_seen.size == numbered.sizes.size
+    invariant every done in chain[..at] { done < is_seen.size and is_seen[done] }
+    invariant at == 0 or is_chain(chain[..at], numbered)
+
+    if is_seen[item] { return false }
+    if at > 0 and not numbered.dependencies.successors(chain[at - 1]).has(u32(item)) {
+      return false
+    }
+
+    is_seen[item] = true
+  }
+
+  chain.last() == last
+}
+
 fn is_outside(node: Size, item: Size, numbered: Numbered) -> Bool {
+  claim if node < numbered.tree.size() { result == numbered.is_outside(node, item) }
+
   numbered.areas[item] is some(areas) and not areas.any(area => numbered.tree.covers(area, node))
 }
 
@@ -94,4 +135,47 @@ fn cause_of(
   if numbered.needed_at[item].has(node) { return :needed_there }
   if (numbered.is_single[item] or not allows_copies) and only_home.has(node) { return :one_home }
   none
+}
+
+// Whether no group has a home that its fence bars.
+pub spec fn are_inside(homes: [List<Size>], fences: [Fence]) -> Bool {
+  homes.size == fences.size and every group, own in homes {
+    every home in own { not fences[group].bars(home) }
+  }
+}
+
+// The second half of rule 8, in numbers.
+pub spec fn Breach.is_true(self, numbered: Numbered, allows_copies: Bool) -> Bool {
+  @node < numbered.tree.parents.size
+    and is_chain(@chain, numbered)
+    and numbered.is_outside(@node, @chain[@chain.size - 1])
+    and is_cause(@cause, @node, @chain[0], numbered, allows_copies)
+}
+
+pub spec fn is_chain(chain: [Size], numbered: Numbered) -> Bool {
+  chain.size > 0
+    and (every item in chain { item < numbered.sizes.size })
+    and chain.all_distinct(item => item)
+    and every at in 1..chain.size { numbered.depends(chain[at - 1], chain[at]) }
+}
+
+spec fn is_cause(
+  cause: Cause,
+  node: Size,
+  item: Int,
+  numbered: Numbered,
+  allows_copies: Bool,
+) -> Bool {
+  0 <= item < numbered.sizes.size and match cause {
+    :needed_there => numbered.needed_at[item].has(node)
+    :one_home =>
+      (numbered.is_single[item] or not allows_copies) and is_lowest(numbered, item, [node])
+  }
+}
+
+pub spec fn Breach.is_named(self, conflict: Conflict, items: [Item], numbered: Numbered) -> Bool {
+  numbered.node_names.get(@node) == conflict.node
+    and conflict.cause == @cause
+    and conflict.chain.size == @chain.size
+    and every at, item in @chain { item < items.size and conflict.chain[at] == items[item].name }
 }

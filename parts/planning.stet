@@ -1,6 +1,7 @@
 // Runs the stages of a plan in order. Those with a `proved require` are `internal` and called from
 // here, since a `pub` one would make each program that imports the package prove it again.
 import ../homes { Duplication, Plan }
+import ../proofs/breaches
 import ../proofs/cover
 import ../proofs/forcing
 import ../proofs/limits
@@ -22,7 +23,10 @@ pub inline fn plan(nodes: [Node], items: [Item], duplication: Duplication) -> Pl
   proof if duplication is :priced(price) { limits.ceilings_match(nodes, items, numbered, price) }
   proof limits.choices_are_under(nodes, items, numbered)
   Placement { grouping, homes } = choose_homes(numbered, duplication) catch Breach(breach) {
-    fail :cannot_confine(breach.named(items, numbered))
+    conflict = breach.named(items, numbered)
+    proof breaches.is_true_by_name(nodes, items, numbered, duplication, breach, conflict)
+    proof breaches.is_impossible(nodes, items, numbered, duplication, breach)
+    fail :cannot_confine(conflict)
   }
 
   leaves = loads.of_leaves(numbered.tree, grouping.groups, homes)
@@ -52,14 +56,17 @@ data Placement { grouping: groups.Grouping, homes: List<List<Size>> }
 
 fn choose_homes(numbered: input.Numbered, duplication: Duplication) -> Placement
     fails Problem | Breach {
-  claim succeeds or fails :costs_too_large or fails :too_many_choices
+  claim succeeds
+    or fails Breach
+    or (duplication is :priced(_) and (fails :costs_too_large or fails :too_many_choices))
+  claim if fails Breach(breach) { breach.is_true(numbered, duplication is :priced(_)) }
   claim if duplication is :priced(price) and fails :costs_too_large {
     limits.cost_ceiling(numbered, price) > i128.max_value()
   }
 
   claim if fails :too_many_choices { limits.choice_ceiling(numbered) > pricing.most_choices }
-  claim if duplication is :forbidden {
-    succeeds and every item, own in result.by_item() { lowest.is_lowest(numbered, item, own) }
+  claim if succeeds and duplication is :forbidden {
+    every item, own in result.by_item() { lowest.is_lowest(numbered, item, own) }
   }
 
   claim if succeeds and duplication is :priced(price) {

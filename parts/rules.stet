@@ -1,5 +1,7 @@
 // The rules in NOTES.md, in terms of the caller's own nodes and items. `place` claims these.
 // Nothing here runs, or shares any code with the rest of the package.
+import ../homes { Duplication }
+import ./conflicts { Conflict }
 import ./input { Item, Node, Problem }
 import ./loads { Load }
 import ./pricing { Price }
@@ -136,8 +138,7 @@ pub spec fn is_once_per_path(nodes: [Node], copies: [Home]) -> Bool {
   }
 }
 
-// Rule 4. An item that nobody needs has no home. Any other has one, and the nodes at or above it
-// are exactly those that are at or above everything that needs it.
+// Rule 4. An item that nobody needs has no home, and any other has one.
 pub spec fn is_at_lowest_common_ancestor(
   nodes: [Node],
   items: [Item],
@@ -145,8 +146,14 @@ pub spec fn is_at_lowest_common_ancestor(
   copies: [Home],
 ) -> Bool {
   if not any node in nodes { needs(items, node, item) } { return copies.size == 0 }
-  copies.size == 1 and every upper in nodes {
-    is_at_or_above(nodes, upper.name, copies[0].node) == every node in nodes {
+  copies.size == 1 and is_where_needs_meet(nodes, items, item, copies[0].node)
+}
+
+// Whether the nodes at or above `meeting` are exactly those that are at or above everything that
+// needs an item.
+pub spec fn is_where_needs_meet(nodes: [Node], items: [Item], item: Text, meeting: Text) -> Bool {
+  every upper in nodes {
+    is_at_or_above(nodes, upper.name, meeting) == every node in nodes {
       if needs(items, node, item) { is_at_or_above(nodes, upper.name, node.name) }
     }
   }
@@ -277,6 +284,62 @@ pub spec fn node_of(user: User) -> Text {
     :node(name) => name
     :item(it) => it.node
   }
+}
+
+// Rule 7.
+pub spec fn keeps_restrictions(nodes: [Node], items: [Item], homes: Homes) -> Bool {
+  every item in items {
+    (if item.is_single { copies_of(item.name, homes).size <= 1 })
+      and every home in copies_of(item.name, homes) { not is_outside(nodes, home.node, item) }
+  }
+}
+
+// Whether an item is confined, and a node is neither one of its areas nor below one.
+pub spec fn is_outside(nodes: [Node], node: Text, item: Item) -> Bool {
+  item.areas is some(areas) and not any area in areas { is_at_or_above(nodes, area, node) }
+}
+
+// For the first half of rule 8. With duplication forbidden, this allows an item's one home to be
+// anywhere, so a refusal rules out more than the placement of rule 4.
+pub spec fn is_allowed(
+  nodes: [Node],
+  items: [Item],
+  homes: Homes,
+  duplication: Duplication,
+) -> Bool {
+  is_sound(nodes, items, homes)
+    and keeps_restrictions(nodes, items, homes)
+    and if duplication is :forbidden {
+      every item in items { copies_of(item.name, homes).size <= 1 }
+    }
+}
+
+// The second half of rule 8.
+pub spec fn is_true_conflict(
+  nodes: [Node],
+  items: [Item],
+  duplication: Duplication,
+  conflict: Conflict,
+) -> Bool {
+  chain = conflict.chain
+  has_node(nodes, conflict.node)
+    and (any item in items {
+      item.name == chain[chain.size - 1] and is_outside(nodes, conflict.node, item)
+    })
+    and chain.all_distinct(name => name)
+    and (every at in 1..chain.size { depends_on(items, chain[at - 1], chain[at]) })
+    and match conflict.cause {
+      :needed_there => any node in nodes { node.name == conflict.node and node.needs.has(chain[0]) }
+      :one_home => (any item in items {
+        item.name == chain[0] and (item.is_single or duplication is :forbidden)
+      })
+        and (any node in nodes { needs(items, node, chain[0]) })
+        and is_where_needs_meet(nodes, items, chain[0], conflict.node)
+    }
+}
+
+pub spec fn depends_on(items: [Item], user: Text, needed: Text) -> Bool {
+  any item in items { item.name == user and item.needs.has(needed) }
 }
 
 // Whether `upper` is `lower` or one of its ancestors. No path has more steps than there are nodes.

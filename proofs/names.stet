@@ -176,23 +176,40 @@ proof fn one_is_lowest(
     is_lowest(numbered, item, own)
   claim rules.is_at_lowest_common_ancestor(nodes, items, items[item].name, copies)
 
-  name = items[item].name
-  prove (any node in nodes { rules.needs(items, node, name) })
-      == any node in 0..nodes.size { needs(numbered, node, item) } by {
+  needs_match(nodes, items, numbered)
+  if own.size == 1 { meeting_matches(nodes, items, numbered, item, own[0]) }
+}
+
+pub proof fn meeting_matches(
+  nodes: [Node],
+  items: [Item],
+  numbered: Numbered,
+  item: Int,
+  meeting: Size,
+) {
+  require numbered.stands_for(nodes, items),
+    0 <= item < items.size,
+    meeting < nodes.size,
+    is_lowest(numbered, item, [meeting])
+
+  spec name = items[item].name
+
+  claim any node in nodes { rules.needs(items, node, name) } by {
     needs_match(nodes, items, numbered)
   }
 
-  if own.size == 1 {
-    prove every upper, given in numbered.order {
-      rules.is_at_or_above(nodes, nodes[given].name, copies[0].node) == every node in nodes {
+  claim rules.is_where_needs_meet(nodes, items, name, numbered.node_names[meeting])
+
+  prove every upper, given in numbered.order {
+    rules.is_at_or_above(nodes, nodes[given].name, numbered.node_names[meeting])
+      == every node in nodes {
         if rules.needs(items, node, name) {
           rules.is_at_or_above(nodes, nodes[given].name, node.name)
         }
       }
-    } by {
-      ancestors_match(nodes, items, numbered)
-      needers_match(nodes, items, numbered, item, upper)
-    }
+  } by {
+    ancestors_match(nodes, items, numbered)
+    needers_match(nodes, items, numbered, item, upper)
   }
 }
 
@@ -218,4 +235,32 @@ pub proof fn leaves_match(nodes: [Node], items: [Item], numbered: Numbered) {
   }
 
   names_match(nodes, items, numbered)
+}
+
+pub proof fn outsides_match(nodes: [Node], items: [Item], numbered: Numbered) {
+  require numbered.stands_for(nodes, items), numbered.has_restrictions_of(items)
+  claim every index, item in items {
+    every node, name in numbered.node_names {
+      rules.is_outside(nodes, name, item) == numbered.is_outside(node, index)
+    }
+  }
+
+  ancestors_match(nodes, items, numbered)
+}
+
+pub proof fn restrictions_match(
+  nodes: [Node],
+  items: [Item],
+  numbered: Numbered,
+  homes: [List<Size>],
+  named: Homes,
+) {
+  require numbered.stands_for(nodes, items), numbered.has_restrictions_of(items)
+  require names_homes(named, items, numbered, homes)
+  claim rules.keeps_restrictions(nodes, items, named) == numbered.keeps_restrictions(homes)
+
+  outsides_match(nodes, items, numbered)
+  prove every index, item in items {
+    are_at(rules.copies_of(item.name, named), homes[index], numbered)
+  }
 }

@@ -17,7 +17,7 @@ import ./sums
 import ./totals
 
 // Each item's homes in numbers.
-spec fn numbers_of(named: Homes, items: [Item], numbered: Numbered) -> [List<Size>] {
+pub spec fn numbers_of(named: Homes, items: [Item], numbered: Numbered) -> [List<Size>] {
   claim result.size == items.size
   claim every index, item in items {
     result[index] == nodes_of(rules.copies_of(item.name, named), numbered)
@@ -37,7 +37,7 @@ spec fn nodes_of(copies: [Home], numbered: Numbered) -> List<Size> {
   copies.map(home => numbered.node_names.find(home.node) else 0)
 }
 
-proof fn is_sound_by_number(nodes: [Node], items: [Item], numbered: Numbered, named: Homes) {
+pub proof fn is_sound_by_number(nodes: [Node], items: [Item], numbered: Numbered, named: Homes) {
   require numbered.stands_for(nodes, items), rules.is_sound(nodes, items, named)
 
   spec homes = numbers_of(named, items, numbered)
