@@ -3,6 +3,7 @@
 // Any placement makes a closed set, of the forks that find their group in it, and saves at most
 // that set's gains. The placement that's built from a closed set saves exactly its gains.
 import graph { Graph }
+import ../parts/bars { total_before }
 import ../parts/cut
 import ../parts/forks { Fork, burdened_by, is_fork_of, is_meeting, saved_by }
 import ../parts/groups { Group }
@@ -142,11 +143,6 @@ proof fn found_options_are_closed(
       cover.finding_is_transitive(tree, homes[dependent], homes[group])
     }
   }
-}
-
-spec fn total_before(set: [Bool], gains: [i128], count: Int) -> Int {
-  range_list(0, count)
-    .sum(option => if set.get(option) == true { gains.get(option) else 0 } else { 0 })
 }
 
 // The gains of a group's marked forks are the price of their counts.
