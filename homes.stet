@@ -34,8 +34,8 @@ pub data Plan {
 
 // Finds a home for every item. The nodes and the items can come in any order.
 //
-// With a price, the placement is the cheapest there is. A tie goes to the fewest copies, and then
-// to the lowest homes.
+// With a price, the placement is the cheapest that keeps the items' restrictions. A tie goes to the
+// fewest copies, and then to the lowest homes.
 pub fn place(nodes: [Node], items: [Item], duplication: Duplication) -> Plan fails Problem {
   spec is_valid = rules.is_one_tree(nodes) and rules.are_valid_items(nodes, items)
 
@@ -86,6 +86,7 @@ pub fn place(nodes: [Node], items: [Item], duplication: Duplication) -> Plan fai
     }
   }
 
+  claim if succeeds { rules.keeps_restrictions(nodes, items, result.homes) }
   claim if fails :cannot_confine(conflict) {
     rules.is_true_conflict(nodes, items, duplication, conflict)
       and every other: rules.Homes { not rules.is_allowed(nodes, items, other, duplication) }

@@ -10,6 +10,7 @@ import ../proofs/names
 import ../proofs/rivals
 import ../proofs/totals
 import ./conflicts { Breach }
+import ./fence { Fence }
 import ./groups
 import ./input { Item, Node, Problem }
 import ./loads
@@ -38,6 +39,7 @@ pub inline fn plan(nodes: [Node], items: [Item], duplication: Duplication) -> Pl
     names.names_match(nodes, items, numbered)
     names.leaves_match(nodes, items, numbered)
     names.is_sound_by_name(nodes, items, numbered, by_item, named)
+    names.restrictions_match(nodes, items, numbered, by_item, named)
     totals.loads_are_true(nodes, items, numbered, grouping, homes, named)
     forcing.reasons_are_true(nodes, items, numbered, by_item, named)
     forcing.users_are_named(nodes, items, numbered, by_item, named)
@@ -70,10 +72,14 @@ fn choose_homes(numbered: input.Numbered, duplication: Duplication) -> Placement
   }
 
   claim if succeeds and duplication is :priced(price) {
-    any unhoisted: List<List<Size>> {
-      rivals.is_cheapest(result.homes, unhoisted, numbered, result.grouping, price)
+    any pins: List<List<Size>> {
+      any fences: List<Fence> {
+        rivals.is_cheapest(result.homes, pins, fences, numbered, result.grouping, price)
+      }
     }
   }
+
+  claim if succeeds { numbered.keeps_restrictions(result.by_item()) }
 
   claim if succeeds {
     numbered.is_sound(result.by_item()) and forcing.are_tight(result.by_item(), numbered)
@@ -107,7 +113,9 @@ fn choose_homes(numbered: input.Numbered, duplication: Duplication) -> Placement
       proof limits.groups_have_the_ceiling(numbered, grouping, price)
       cheapest = pricing.cheapest(numbered.tree, grouping.groups, pins, fences, unhoisted, price)
       proof rivals.items_are_sound(cheapest, numbered, grouping)
-      proof forcing.priced_homes_are_tight(cheapest, topmost_users, numbered, grouping)
+      proof forcing.priced_homes_are_tight(cheapest, topmost_users, pins, numbered, grouping)
+      proof forcing.singles_have_one_home(cheapest, pins, numbered, grouping)
+      prove rivals.is_cheapest(cheapest, pins, fences, numbered, grouping, price)
       cheapest
     }
   }

@@ -9,6 +9,7 @@ import ../proofs/costs
 import ../proofs/cover { all_find, are_apart, is_in_order }
 import ../proofs/limits
 import ./bars { barred }
+import ./conflicts { are_inside }
 import ./cut
 import ./fence { Fence }
 import ./forks { Fork }
@@ -46,7 +47,7 @@ internal fn cheapest(
   take lowest: List<List<Size>>,
   price: Price,
 ) -> List<List<Size>> fails Problem {
-  proved require costs.is_unhoisted(lowest, tree, groups)
+  proved require costs.is_unhoisted(lowest, pins, tree, groups) and are_inside(lowest, fences)
   claim succeeds or fails :costs_too_large or fails :too_many_choices
   claim if fails :costs_too_large {
     tree.parents.size * all_prices(groups, price) > i128.max_value()
@@ -55,6 +56,10 @@ internal fn cheapest(
   claim if fails :too_many_choices { tree.parents.size * all_links(groups) > most_choices }
   claim if succeeds { costs.is_placement(result, tree, groups) }
   claim if succeeds {
+    costs.are_served(pins, result, tree) and are_inside(result, fences)
+  }
+
+  claim if succeeds {
     every group, own in result {
       is_in_order(own) and costs.are_at_points(own, (old lowest)[group], tree)
     }
@@ -62,8 +67,8 @@ internal fn cheapest(
 
   claim if succeeds {
     every other: List<List<Size>> {
-      if costs.is_placement(other, tree, groups) {
-        costs.is_as_good(result, other, old lowest, tree, groups, price)
+      if costs.is_allowed(other, pins, fences, tree, groups) {
+        costs.is_as_good(result, other, tree, groups, price)
       }
     }
   }
@@ -74,12 +79,23 @@ internal fn cheapest(
   spec all_gains = gains
   spec all_requirements = requires
   is_chosen = bars.best(gains, requires)
-  homes = placing.with_copies(tree, groups, all_hoists(pins, options, is_chosen))
-  prove costs.is_built_from(is_chosen, options, homes, groups, tree)
+  hoists = all_hoists(pins, options, is_chosen)
+  homes = placing.with_copies(tree, groups, hoists)
+  proof costs.hoists_build_the_homes(
+    is_chosen,
+    options,
+    hoists,
+    homes,
+    old lowest,
+    pins,
+    tree,
+    groups,
+  )
   proof costs.built_homes_match_the_set(is_chosen, options, homes, old lowest, tree, groups)
+  proof costs.built_homes_are_inside(is_chosen, all_gains, options, homes, old lowest, fences)
   prove every other: List<List<Size>> {
-    if costs.is_placement(other, tree, groups) {
-      costs.is_as_good(homes, other, old lowest, tree, groups, price)
+    if costs.is_allowed(other, pins, fences, tree, groups) {
+      costs.is_as_good(homes, other, tree, groups, price)
     }
   } by {
     costs.best_set_is_cheapest(
@@ -90,6 +106,8 @@ internal fn cheapest(
       homes,
       other,
       old lowest,
+      pins,
+      fences,
       tree,
       groups,
       price,
@@ -123,20 +141,25 @@ fn gains_of(
   node_count: ProofOnly<Size>,
 ) -> List<i128> fails Problem {
   proved require options.are_numbered() and options.forks.size == groups.size
-  proved require every group in groups { group.size >= 0 }
+  proved require fences.size == groups.size and every group in groups { group.size >= 0 }
   proved require every own in options.forks { forks.are_within(own, node_count) }
-  claim if succeeds { options.have_gains(result, groups, price) }
+  claim if succeeds {
+    options.have_gains(result, groups, price) and options.have_bars(result, fences)
+  }
+
+  claim if succeeds { bars.savings(result) <= i128.max_value() }
   claim succeeds
     or (fails :costs_too_large and node_count * all_prices(groups, price) > i128.max_value())
 
   var gains = List<i128>(), total: i128 = 0
   for index, group in groups {
     invariant gains.size == options.starts[index]
+    invariant total == bars.savings(gains)
     invariant total <= node_count * all_prices(groups[..index], price)
     invariant every done in 0..index {
       every at, fork in options.forks[done] {
         options.starts[done] + at < gains.size
-          and gains[options.starts[done] + at] == gain(fork, groups[done], price)
+          and is_gain_of(gains[options.starts[done] + at], fork, groups[done], fences[done], price)
       }
     }
 
@@ -146,6 +169,17 @@ fn gains_of(
     for at, fork in options.forks[index] {
       invariant gains.size == before.size + at
         and every option, it in before { gains[option] == it }
+      invariant total == bars.savings(gains)
+      invariant every done in 0..at {
+        is_gain_of(
+          gains[before.size + done],
+          options.forks[index][done],
+          group,
+          fences[index],
+          price,
+        )
+      }
+
       invariant total
         <= total_before + limits.saved(options.forks[index][..at]) * per_copy(group, price)
 
@@ -169,7 +203,7 @@ fn gain_at(fork: Fork, group: Group, price: Price) -> i128? {
   claim if result is some(amount) { amount == gain(fork, group, price) }
   claim if group.size >= 0 {
     if result is some(amount) {
-      amount <= fork.copies_saved * per_copy(group, price)
+      barred < amount <= fork.copies_saved * per_copy(group, price)
     } else {
       fork.copies_saved * per_copy(group, price) > i128.max_value()
         or fork.leaves_burdened * per_leaf(group, price) > i128.max_value()
@@ -280,10 +314,10 @@ fn add_shared_forks(options: Options, dependent: Size, group: Size, edit pairs: 
 
 // Returns each group's pins, and the nodes of its chosen forks.
 fn all_hoists(pins: [List<Size>], options: Options, is_chosen: [Bool]) -> List<List<Size>> {
-  proved require options.are_numbered()
+  proved require options.are_numbered() and pins.size == options.forks.size
   claim result.size == options.forks.size
   claim every group, nodes in result {
-    are_chosen(nodes, options.forks[group], options.starts[group], is_chosen)
+    are_hoists(nodes, pins[group], options.forks[group], options.starts[group], is_chosen)
   }
 
   var hoists = List<List<Size>>()
@@ -336,6 +370,10 @@ pub spec fn gain(fork: Fork, group: Group, price: Price) -> Int {
   fork.copies_saved * per_copy(group, price) - fork.leaves_burdened * per_leaf(group, price)
 }
 
+spec fn is_gain_of(amount: i128, fork: Fork, group: Group, fence: Fence, price: Price) -> Bool {
+  if fence.bars(fork.node) { amount == barred } else { barred < amount == gain(fork, group, price) }
+}
+
 pub spec fn Options.have_gains(self, gains: [i128], groups: [Group], price: Price) -> Bool {
   @are_numbered()
     and @forks.size == groups.size
@@ -343,9 +381,19 @@ pub spec fn Options.have_gains(self, gains: [i128], groups: [Group], price: Pric
     and every group, own in @forks {
       every at, fork in own {
         @starts[group] + at < gains.size
-          and gains[@starts[group] + at] == gain(fork, groups[group], price)
+          and (gains[@starts[group] + at] == barred
+            or gains[@starts[group] + at] == gain(fork, groups[group], price))
       }
     }
+}
+
+pub spec fn Options.have_bars(self, gains: [i128], fences: [Fence]) -> Bool {
+  @are_numbered() and @forks.size == fences.size and every group, own in @forks {
+    every at, fork in own {
+      @starts[group] + at < gains.size
+        and (gains[@starts[group] + at] == barred) == fences[group].bars(fork.node)
+    }
+  }
 }
 
 pub spec fn Options.have_requirements(self, requires: Graph, groups: [Group]) -> Bool {
@@ -395,11 +443,12 @@ spec fn keeps_pairs(set: [Bool], pairs: [(Int, Int)]) -> Bool {
   every pair in pairs { entails(set, pair.0, pair.1) }
 }
 
-pub spec fn are_chosen(nodes: [Size], own: [Fork], start: Int, set: [Bool]) -> Bool {
-  (every at, fork in own {
-    if has_option(set, start + at) { nodes.has(fork.node) }
-  })
+pub spec fn are_hoists(nodes: [Size], pins: [Size], own: [Fork], start: Int, set: [Bool]) -> Bool {
+  (every pin in pins { nodes.has(pin) })
+    and (every at, fork in own {
+      if has_option(set, start + at) { nodes.has(fork.node) }
+    })
     and every node in nodes {
-      any at, fork in own { fork.node == node and has_option(set, start + at) }
+      pins.has(node) or any at, fork in own { fork.node == node and has_option(set, start + at) }
     }
 }

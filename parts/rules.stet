@@ -159,10 +159,13 @@ pub spec fn is_where_needs_meet(nodes: [Node], items: [Item], item: Text, meetin
   }
 }
 
-// Rule 5. Every other sound placement costs more, or ties and loses for each item.
+// Rule 5. Every other sound placement that keeps the restrictions costs more, or ties and loses for
+// each item.
 pub spec fn is_cheapest(nodes: [Node], items: [Item], homes: Homes, price: Price) -> Bool {
   every other: Homes {
-    if is_sound(nodes, items, other) { is_as_good(nodes, items, homes, other, price) }
+    if is_sound(nodes, items, other) and keeps_restrictions(nodes, items, other) {
+      is_as_good(nodes, items, homes, other, price)
+    }
   }
 }
 

@@ -1,10 +1,12 @@
 // Shows that the best set of options makes the cheapest placement of the groups.
 //
-// Any placement makes a closed set, of the forks that find their group in it, and saves at most
-// that set's gains. The placement that's built from a closed set saves exactly its gains.
+// Any allowed placement makes a closed set, of the forks that find their group in it, and saves at
+// most that set's gains. The placement that's built from a closed set saves exactly its gains.
 import graph { Graph }
-import ../parts/bars { total_before }
+import ../parts/bars { avoids_bars, barred, total_before }
+import ../parts/conflicts { are_inside }
 import ../parts/cut
+import ../parts/fence { Fence }
 import ../parts/forks { Fork, burdened_by, is_fork_of, is_meeting, saved_by }
 import ../parts/groups { Group }
 import ../parts/placing { is_served, is_user }
@@ -20,34 +22,69 @@ pub spec fn is_placement(homes: [List<Size>], tree: Tree, groups: [Group]) -> Bo
   }
 }
 
-// Whether each group is at its topmost users, direct or not.
-pub spec fn is_unhoisted(lowest: [List<Size>], tree: Tree, groups: [Group]) -> Bool {
+// Whether each group's nodes find its homes.
+pub spec fn are_served(nodes: [List<Size>], homes: [List<Size>], tree: Tree) -> Bool {
+  nodes.size == homes.size and every group, own in homes { all_find(tree, nodes[group], own) }
+}
+
+// Whether each group is found from its pins, and from no node that its fence bars.
+pub spec fn is_allowed(
+  homes: [List<Size>],
+  pins: [List<Size>],
+  fences: [Fence],
+  tree: Tree,
+  groups: [Group],
+) -> Bool {
+  is_placement(homes, tree, groups)
+    and are_served(pins, homes, tree)
+    and fences.size == homes.size
+    and every group, own in homes {
+      every node in 0..tree.parents.size {
+        not (tree.finds(node, own) and fences[group].bars(node))
+      }
+    }
+}
+
+// Whether each group is at the topmost of its pins and its users, direct or not.
+pub spec fn is_unhoisted(
+  lowest: [List<Size>],
+  pins: [List<Size>],
+  tree: Tree,
+  groups: [Group],
+) -> Bool {
+  is_baseline(lowest, tree, groups)
+    and are_served(pins, lowest, tree)
+    and every index, group in groups {
+      every home in lowest[index] { pins[index].has(home) or is_user(home, group, lowest) }
+    }
+}
+
+// Whether savings can be counted from a placement. Its homes then stand in for each group's users.
+spec fn is_baseline(lowest: [List<Size>], tree: Tree, groups: [Group]) -> Bool {
   is_placement(lowest, tree, groups) and every index, group in groups {
     group.size >= 0
       and is_in_order(lowest[index])
       and (every dependent in group.dependents { dependent < index })
-      and every home in lowest[index] { is_user(home, group, lowest) }
   }
 }
 
-// What a group's homes cost. The leaves that find one of its topmost users aren't burdened.
-pub spec fn cost_of(own: [Size], users: [Size], tree: Tree, group: Group, price: Price) -> Int {
-  max(own.size - 1, 0) * per_copy(group, price)
-    + (leaves_finding(tree, own) - leaves_finding(tree, users)) * per_leaf(group, price)
+// What a group's homes cost. This charges for the leaves that need the group too, which adds the
+// same to every placement.
+pub spec fn cost_of(own: [Size], tree: Tree, group: Group, price: Price) -> Int {
+  max(own.size - 1, 0) * per_copy(group, price) + leaves_finding(tree, own) * per_leaf(group, price)
 }
 
 // What the first `count` groups cost.
 pub spec fn cost(
   homes: [List<Size>],
-  lowest: [List<Size>],
   tree: Tree,
   groups: [Group],
   price: Price,
   count: Int,
 ) -> Int {
   range_list(0, count).sum(group => {
-    if 0 <= group < min(groups.size, min(homes.size, lowest.size)) {
-      cost_of(homes[group], lowest[group], tree, groups[group], price)
+    if 0 <= group < min(groups.size, homes.size) {
+      cost_of(homes[group], tree, groups[group], price)
     } else {
       0
     }
@@ -63,35 +100,36 @@ pub spec fn wins_tie(own: [Size], others: [Size], tree: Tree) -> Bool {
 pub spec fn is_as_good(
   homes: [List<Size>],
   other: [List<Size>],
-  lowest: [List<Size>],
   tree: Tree,
   groups: [Group],
   price: Price,
 ) -> Bool {
-  ours = cost(homes, lowest, tree, groups, price, groups.size)
-  theirs = cost(other, lowest, tree, groups, price, groups.size)
+  ours = cost(homes, tree, groups, price, groups.size)
+  theirs = cost(other, tree, groups, price, groups.size)
   homes.size == other.size
     and (ours < theirs
       or (ours == theirs and every group, own in homes { wins_tie(own, other[group], tree) }))
 }
 
-// Any placement serves the topmost users.
+// Any placement that serves the pins serves the unhoisted homes.
 pub proof fn lowest_is_served(
   homes: [List<Size>],
   lowest: [List<Size>],
+  pins: [List<Size>],
   tree: Tree,
   groups: [Group],
   count: Int,
 ) {
   require is_placement(homes, tree, groups),
-    is_unhoisted(lowest, tree, groups),
+    are_served(pins, homes, tree),
+    is_unhoisted(lowest, pins, tree, groups),
     0 <= count <= groups.size
   decreases count
   claim every group in 0..count { all_find(tree, lowest[group], homes[group]) }
 
   if count > 0 {
     last = count - 1
-    lowest_is_served(homes, lowest, tree, groups, last)
+    lowest_is_served(homes, lowest, pins, tree, groups, last)
     prove every dependent in groups[last].dependents {
       all_find(tree, lowest[dependent], homes[last])
     } by {
@@ -145,6 +183,43 @@ proof fn found_options_are_closed(
   }
 }
 
+// A set has no barred option if no group is found from a fork that its fence bars.
+proof fn found_options_avoid_bars(
+  set: [Bool],
+  gains: [i128],
+  options: Options,
+  homes: [List<Size>],
+  fences: [Fence],
+  tree: Tree,
+  count: Int,
+) {
+  require marks_all(set, options, homes, tree),
+    options.have_bars(gains, fences),
+    0 <= count <= homes.size
+  require every group, own in homes {
+    every fork in options.forks[group] {
+      not (tree.finds(fork.node, own) and fences[group].bars(fork.node))
+    }
+  }
+
+  decreases count
+  claim every option in 0..options.starts[count] {
+    not (has_option(set, option) and gains.get(option) == barred)
+  }
+
+  if count > 0 {
+    last = count - 1
+    start = options.starts[last]
+    found_options_avoid_bars(set, gains, options, homes, fences, tree, last)
+    prove every option in start..options.starts[count] {
+      not (has_option(set, option) and gains.get(option) == barred)
+    } by {
+      prove has_option(set, option)
+        == tree.finds(options.forks[last][option - start].node, homes[last])
+    }
+  }
+}
+
 // The gains of a group's marked forks are the price of their counts.
 proof fn gains_price_counts(
   set: [Bool],
@@ -158,7 +233,8 @@ proof fn gains_price_counts(
 ) {
   require start >= 0, marks(set, start, own_forks, own, tree)
   require every at, fork in own_forks {
-    start + at < gains.size and gains[start + at] == gain(fork, group, price)
+    start + at < gains.size
+      and if has_option(set, start + at) { gains[start + at] == gain(fork, group, price) }
   }
 
   decreases own_forks.size
@@ -189,7 +265,7 @@ proof fn group_saves_its_gains(
     all_find(tree, users, own),
     group.size >= 0
 
-  spec saving = cost_of(users, users, tree, group, price) - cost_of(own, users, tree, group, price)
+  spec saving = cost_of(users, tree, group, price) - cost_of(own, tree, group, price)
   spec gains = saved_by(own_forks, tree, own) * per_copy(group, price)
     - burdened_by(own_forks, tree, own) * per_leaf(group, price)
 
@@ -209,15 +285,16 @@ proof fn placement_saves_its_gains(
   count: Int,
 ) {
   require is_placement(homes, tree, groups),
-    is_unhoisted(lowest, tree, groups),
+    is_baseline(lowest, tree, groups),
+    are_served(lowest, homes, tree),
     0 <= count <= groups.size
   require options.are_for(tree, lowest),
     options.have_gains(gains, groups, price),
-    marks_all(set, options, homes, tree)
+    marks_all(set, options, homes, tree),
+    avoids_bars(set, gains)
   decreases count
 
-  spec saving = cost(lowest, lowest, tree, groups, price, count)
-    - cost(homes, lowest, tree, groups, price, count)
+  spec saving = cost(lowest, tree, groups, price, count) - cost(homes, tree, groups, price, count)
 
   claim saving <= total_before(set, gains, options.starts[count])
   claim if every group in 0..count { are_at_points(homes[group], lowest[group], tree) } {
@@ -227,7 +304,6 @@ proof fn placement_saves_its_gains(
   if count > 0 {
     last = count - 1
     placement_saves_its_gains(set, gains, options, homes, lowest, tree, groups, price, last)
-    lowest_is_served(homes, lowest, tree, groups, count)
     cover.fits_in_tree(tree, homes[last])
     gains_price_counts(
       set,
@@ -243,20 +319,24 @@ proof fn placement_saves_its_gains(
   }
 }
 
-// Whether each home is a user of the group, or one of its chosen forks, and each of those finds a
-// home.
+// Whether each home is a user of the group, one of its chosen forks or no higher than a home in
+// `lowest`, and each of those finds a home.
 pub spec fn is_built_from(
   set: [Bool],
   options: Options,
   homes: [List<Size>],
+  lowest: [List<Size>],
   groups: [Group],
   tree: Tree,
 ) -> Bool {
   options.are_numbered()
+    and are_served(lowest, homes, tree)
     and homes.size == options.forks.size == groups.size
     and every group, own in homes {
       (every home in own {
-        is_user(home, groups[group], homes) or is_chosen_fork(home, set, options, group)
+        is_user(home, groups[group], homes)
+          or is_chosen_fork(home, set, options, group)
+          or tree.finds(home, lowest[group])
       })
         and every at, fork in options.forks[group] {
           if has_option(set, options.starts[group] + at) { tree.finds(fork.node, own) }
@@ -269,6 +349,29 @@ spec fn is_chosen_fork(node: Int, set: [Bool], options: Options, group: Int) -> 
     and any at, fork in options.forks[group] {
       fork.node == node and has_option(set, options.starts[group] + at)
     }
+}
+
+pub proof fn hoists_build_the_homes(
+  set: [Bool],
+  options: Options,
+  hoists: [List<Size>],
+  homes: [List<Size>],
+  lowest: [List<Size>],
+  pins: [List<Size>],
+  tree: Tree,
+  groups: [Group],
+) {
+  require is_placement(homes, tree, groups), is_unhoisted(lowest, pins, tree, groups)
+  require options.are_numbered(), hoists.size == options.forks.size == groups.size
+  require every group, nodes in hoists {
+    pricing.are_hoists(nodes, pins[group], options.forks[group], options.starts[group], set)
+      and placing.is_drawn_from(tree, groups[group], nodes, homes[group], homes)
+  }
+
+  claim are_served(pins, homes, tree)
+  claim is_built_from(set, options, homes, lowest, groups, tree)
+
+  lowest_is_served(homes, lowest, pins, tree, groups, groups.size)
 }
 
 // A dependent's fork joins two users, which are below one of this group's users or else two.
@@ -305,11 +408,11 @@ proof fn homes_are_at_points(
   count: Int,
 ) {
   require is_placement(homes, tree, groups),
-    is_unhoisted(lowest, tree, groups),
+    is_baseline(lowest, tree, groups),
     0 <= count <= groups.size
   require options.are_for(tree, lowest),
     options.allow(set, groups),
-    is_built_from(set, options, homes, groups, tree)
+    is_built_from(set, options, homes, lowest, groups, tree)
   decreases count
   claim every group in 0..count {
     every home in homes[group] {
@@ -332,7 +435,6 @@ proof fn homes_are_at_points(
       }
     }
 
-    lowest_is_served(homes, lowest, tree, groups, count)
     prove every home in homes[last] {
       if tree.finds(home, lowest[last]) { lowest[last].has(home) }
     } by {
@@ -374,13 +476,16 @@ pub proof fn built_homes_match_the_set(
   tree: Tree,
   groups: [Group],
 ) {
-  require is_placement(homes, tree, groups), is_unhoisted(lowest, tree, groups)
+  require is_placement(homes, tree, groups), is_baseline(lowest, tree, groups)
   require options.are_for(tree, lowest),
     options.allow(set, groups),
-    is_built_from(set, options, homes, groups, tree)
+    is_built_from(set, options, homes, lowest, groups, tree)
   claim every group, own in homes {
     marks(set, options.starts[group], options.forks[group], own, tree)
       and are_at_points(own, lowest[group], tree)
+      and (every home in own {
+        lowest[group].has(home) or is_chosen_fork(home, set, options, group)
+      })
   } by {
     homes_are_at_points(set, options, homes, lowest, tree, groups, groups.size)
     points.forks_are_above_users(tree, lowest[group])
@@ -394,6 +499,25 @@ pub proof fn built_homes_match_the_set(
       choices_reach_down(set, options, group, tree, upper, lower)
     }
   }
+}
+
+pub proof fn built_homes_are_inside(
+  set: [Bool],
+  gains: [i128],
+  options: Options,
+  homes: [List<Size>],
+  lowest: [List<Size>],
+  fences: [Fence],
+) {
+  require are_inside(lowest, fences), options.have_bars(gains, fences), avoids_bars(set, gains)
+  require homes.size == lowest.size,
+    every group, own in homes {
+      every home in own {
+        lowest[group].has(home) or is_chosen_fork(home, set, options, group)
+      }
+    }
+
+  claim are_inside(homes, fences)
 }
 
 // Each fork saves a copy, so homes that more forks find are fewer.
@@ -444,30 +568,34 @@ pub proof fn best_set_is_cheapest(
   homes: [List<Size>],
   other: [List<Size>],
   lowest: [List<Size>],
+  pins: [List<Size>],
+  fences: [Fence],
   tree: Tree,
   groups: [Group],
   price: Price,
 ) {
   require is_placement(homes, tree, groups),
-    is_placement(other, tree, groups),
-    is_unhoisted(lowest, tree, groups)
+    is_allowed(other, pins, fences, tree, groups),
+    is_unhoisted(lowest, pins, tree, groups)
   require options.are_for(tree, lowest),
     options.have_gains(gains, groups, price),
+    options.have_bars(gains, fences),
     options.have_requirements(requires, groups)
-  require cut.is_best(chosen, gains, requires), is_built_from(chosen, options, homes, groups, tree)
-  claim is_as_good(homes, other, lowest, tree, groups, price)
+  require bars.is_best(chosen, gains, requires),
+    is_built_from(chosen, options, homes, lowest, groups, tree)
+  claim is_as_good(homes, other, tree, groups, price)
 
   built_homes_match_the_set(chosen, options, homes, lowest, tree, groups)
   placement_saves_its_gains(chosen, gains, options, homes, lowest, tree, groups, price, groups.size)
 
   set = found_options(options, other, tree, groups.size)
   found_options_are_closed(set, options, other, lowest, tree, groups)
+  found_options_avoid_bars(set, gains, options, other, fences, tree, groups.size)
+  lowest_is_served(other, lowest, pins, tree, groups, groups.size)
   placement_saves_its_gains(set, gains, options, other, lowest, tree, groups, price, groups.size)
   prove cut.is_as_good(chosen, set, gains)
 
   if cut.total(set, gains) == cut.total(chosen, gains) {
-    lowest_is_served(homes, lowest, tree, groups, groups.size)
-    lowest_is_served(other, lowest, tree, groups, groups.size)
     prove every group, own in homes { wins_tie(own, other[group], tree) } by {
       cover.fits_in_tree(tree, own)
 

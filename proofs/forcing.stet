@@ -4,13 +4,14 @@ import ../parts/forks
 import ../parts/groups { Grouping }
 import ../parts/input { Item, Node, Numbered }
 import ../parts/reasons { Use, User, are_explained, are_forcing, are_at, lists_uses, names_homes }
+import ../parts/restrictions { are_pins }
 import ../parts/rules { Homes, Steps }
 import ../parts/tree { is_at_or_above }
 import ./chains { leads_to, leads_within, needs }
 import ./costs
+import ./cover
 import ./lowest
 import ./names
-import ./rivals
 
 // Whether each home is the lowest common ancestor of the nodes below it that need its item.
 pub spec fn are_tight(homes: [List<Size>], numbered: Numbered) -> Bool {
@@ -42,28 +43,148 @@ pub proof fn lowest_homes_are_tight(homes: [List<Size>], numbered: Numbered) {
   claim are_tight(homes, numbered)
 }
 
+// A pin is tight for its single item, and what's tight for an item is tight for all that it needs.
+proof fn unhoisted_homes_are_tight(
+  unhoisted: [List<Size>],
+  pins: [List<Size>],
+  numbered: Numbered,
+  grouping: Grouping,
+  count: Int,
+) {
+  require grouping.is_of(numbered), are_pins(pins, numbered, grouping)
+  require costs.is_unhoisted(unhoisted, pins, numbered.tree, grouping.groups),
+    0 <= count <= unhoisted.size
+  decreases count
+  claim every item, group in grouping.group_of {
+    every home in unhoisted[group] {
+      if group < count { is_tight(home, item, numbered) }
+    }
+  }
+
+  if count > 0 {
+    last = count - 1
+    unhoisted_homes_are_tight(unhoisted, pins, numbered, grouping, last)
+    prove every item, group in grouping.group_of {
+      every other, others_group in grouping.group_of {
+        every home in unhoisted[last] {
+          if group == last
+              and (others_group == last or grouping.groups[last].dependents.has(others_group))
+              and is_tight(home, other, numbered) {
+            is_tight(home, item, numbered)
+          }
+        }
+      }
+    } by {
+      lowest.groups_pass_needs_on(numbered, grouping)
+      tightness_passes_on(numbered, home, other, item)
+    }
+
+    prove every item, group in grouping.group_of {
+      every home in unhoisted[last] {
+        if group == last { is_tight(home, item, numbered) }
+      }
+    } by {
+      if pins[last].has(home) {
+        prove any other, it in grouping.group_of { it == last and is_tight(home, other, numbered) }
+      } else if grouping.groups[last].needed_at.has(home) {
+        lowest.groups_pass_needs_on(numbered, grouping)
+        prove needs(numbered, home, item) and is_at_or_above(numbered.tree.parents, home, home)
+      } else {
+        prove any other, it in grouping.group_of {
+          grouping.groups[last].dependents.has(it) and it < last and unhoisted[it].has(home)
+        }
+      }
+    }
+  }
+}
+
+proof fn tightness_passes_on(numbered: Numbered, home: Int, user: Int, item: Int) {
+  require is_tight(home, user, numbered),
+    every node in 0..numbered.tree.parents.size {
+      if needs(numbered, node, user) { needs(numbered, node, item) }
+    }
+
+  claim is_tight(home, item, numbered)
+}
+
+proof fn meetings_are_tight(
+  numbered: Numbered,
+  item: Int,
+  meeting: Int,
+  first: Size,
+  second: Size,
+) {
+  require is_tight(first, item, numbered), is_tight(second, item, numbered)
+  require first < numbered.tree.parents.size, second < numbered.tree.parents.size
+  require forks.is_meeting(numbered.tree, meeting, first, second)
+  claim is_tight(meeting, item, numbered)
+
+  numbered.tree.subtrees_nest()
+}
+
 pub proof fn priced_homes_are_tight(
   homes: [List<Size>],
   unhoisted: [List<Size>],
+  pins: [List<Size>],
   numbered: Numbered,
   grouping: Grouping,
 ) {
   require grouping.is_of(numbered),
-    costs.is_unhoisted(unhoisted, numbered.tree, grouping.groups),
+    are_pins(pins, numbered, grouping),
+    costs.is_unhoisted(unhoisted, pins, numbered.tree, grouping.groups),
     homes.size == unhoisted.size
   require every group, own in homes { costs.are_at_points(own, unhoisted[group], numbered.tree) }
   claim are_tight(grouping.by_item(homes), numbered)
 
+  unhoisted_homes_are_tight(unhoisted, pins, numbered, grouping, unhoisted.size)
   prove every item, group in grouping.group_of {
     every home in homes[group] { is_tight(home, item, numbered) }
   } by {
-    rivals.topmost_users_need_it(unhoisted, numbered, grouping, unhoisted.size)
-    lowest.groups_pass_needs_on(numbered, grouping)
-    prove every user in unhoisted[group] {
-      user < numbered.tree.parents.size and needs(numbered, user, item)
+    prove every first in unhoisted[group] {
+      every second in unhoisted[group] {
+        if forks.is_meeting(numbered.tree, home, first, second) { is_tight(home, item, numbered) }
+      }
+    } by {
+      meetings_are_tight(numbered, item, home, first, second)
     }
+  }
+}
 
-    prove is_at_or_above(numbered.tree.parents, home, home)
+// A tight home is at or below the pin, and some home is at or above it, so they're the same.
+proof fn pinned_item_has_one_home(numbered: Numbered, item: Int, own: [Size], pins: [Size]) {
+  require lowest.is_lowest(numbered, item, pins),
+    every pin in pins { pin < numbered.tree.parents.size }
+  require cover.are_apart(numbered.tree, own), cover.all_find(numbered.tree, pins, own)
+  require every home in own { is_tight(home, item, numbered) }
+  claim own.size <= 1
+
+  if own.size > 0 {
+    prove is_tight(own[0], item, numbered)
+    prove pins.size == 1 and is_at_or_above(numbered.tree.parents, pins[0], pins[0])
+    prove every home in own { is_at_or_above(numbered.tree.parents, pins[0], home) }
+    numbered.tree.subtrees_nest()
+    prove any at, top in own {
+      every home in own { is_at_or_above(numbered.tree.parents, top, home) }
+    }
+  }
+}
+
+pub proof fn singles_have_one_home(
+  homes: [List<Size>],
+  pins: [List<Size>],
+  numbered: Numbered,
+  grouping: Grouping,
+) {
+  require grouping.is_of(numbered),
+    are_pins(pins, numbered, grouping),
+    are_tight(grouping.by_item(homes), numbered)
+  require costs.is_placement(homes, numbered.tree, grouping.groups),
+    costs.are_served(pins, homes, numbered.tree)
+  claim every item, group in grouping.group_of {
+    if numbered.is_single[item] { homes[group].size <= 1 }
+  } by {
+    prove grouping.by_item(homes)[item] == homes[group]
+    pinned_item_has_one_home(numbered, item, homes[group], pins[group])
   }
 }
 

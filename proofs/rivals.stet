@@ -1,15 +1,18 @@
 // Shows that the cheapest placement of the groups is the cheapest of the caller's items. Any sound
 // placement of the items gives those of a group the same homes, so it's one of the groups too, at
 // the same cost.
+import ../parts/fence { Fence }
 import ../parts/groups { Grouping }
 import ../parts/input { Item, Node, Numbered }
 import ../parts/placing { is_served }
 import ../parts/pricing { Price }
 import ../parts/reasons { Home, are_at, names_homes }
+import ../parts/restrictions { are_fences, are_pins }
 import ../parts/rules { Homes }
 import ../parts/tree { is_at_or_above }
 import ./chains { needs }
-import ./costs { is_placement, is_unhoisted }
+import ./breaches
+import ./costs { is_allowed, is_placement }
 import ./cover { all_find, are_apart, leaves_finding }
 import ./lowest { needs_group }
 import ./names
@@ -129,65 +132,54 @@ pub proof fn items_are_sound(homes: [List<Size>], numbered: Numbered, grouping: 
   claim numbered.is_sound(grouping.by_item(homes))
 }
 
-pub proof fn topmost_users_need_it(
-  unhoisted: [List<Size>],
-  numbered: Numbered,
-  grouping: Grouping,
-  count: Int,
-) {
-  require grouping.is_of(numbered),
-    is_unhoisted(unhoisted, numbered.tree, grouping.groups),
-    0 <= count <= unhoisted.size
-  decreases count
-  claim every group in 0..count {
-    every home in unhoisted[group] { needs_group(numbered, grouping, home, group) }
-  }
-
-  lowest.groups_pass_needs_on(numbered, grouping)
-  if count > 0 {
-    topmost_users_need_it(unhoisted, numbered, grouping, count - 1)
+// Whether something on a node's path needs a group.
+spec fn path_needs(numbered: Numbered, grouping: Grouping, lower: Int, group: Int) -> Bool {
+  any node in 0..numbered.tree.parents.size {
+    is_at_or_above(numbered.tree.parents, node, lower)
+      and needs_group(numbered, grouping, node, group)
   }
 }
 
-// A node finds one of a group's topmost users just when something on its path needs the group.
+// How many leaves a group doesn't burden, wherever it is.
+spec fn leaves_needing(numbered: Numbered, grouping: Grouping, group: Int) -> Int {
+  range_list(0, numbered.tree.parents.size)
+    .count(leaf => numbered.tree.is_childless(leaf) and path_needs(numbered, grouping, leaf, group))
+}
+
+// A path needs a group just when it needs one of its items, and then it has a copy.
 proof fn paths_that_need(
   nodes: [Node],
   items: [Item],
   numbered: Numbered,
   grouping: Grouping,
-  unhoisted: [List<Size>],
+  homes: [List<Size>],
   item: Int,
   leaf: Int,
 ) {
-  require numbered.stands_for(nodes, items),
-    grouping.is_of(numbered),
-    is_unhoisted(unhoisted, numbered.tree, grouping.groups)
+  require numbered.stands_for(nodes, items), grouping.is_of(numbered), numbered.is_sound(homes)
   require 0 <= item < items.size, 0 <= leaf < nodes.size
 
-  spec users = unhoisted[grouping.group_of[item]]
+  spec is_needed = path_needs(numbered, grouping, leaf, grouping.group_of[item])
 
-  claim numbered.tree.finds(leaf, users) == any node in nodes {
+  claim is_needed == any node in nodes {
     rules.is_at_or_above(nodes, node.name, numbered.node_names[leaf])
       and rules.needs(items, node, items[item].name)
+  } by {
+    names.names_match(nodes, items, numbered)
+    names.ancestors_match(nodes, items, numbered)
+    names.needs_match(nodes, items, numbered)
   }
 
-  prove numbered.tree.finds(leaf, users) == any node in 0..nodes.size {
+  claim if is_needed { numbered.tree.finds(leaf, homes[item]) } by {
+    lowest.needs_are_found(numbered, homes)
+    numbered.tree.subtrees_nest()
+  }
+
+  prove is_needed == any node in 0..nodes.size {
     is_at_or_above(numbered.tree.parents, node, leaf) and needs(numbered, node, item)
   } by {
-    items_are_sound(unhoisted, numbered, grouping)
-    lowest.needs_are_found(numbered, grouping.by_item(unhoisted))
     lowest.groups_pass_needs_on(numbered, grouping)
-    topmost_users_need_it(unhoisted, numbered, grouping, unhoisted.size)
-    numbered.tree.subtrees_nest()
-    prove every user in users { needs(numbered, user, item) }
-    prove every node in 0..nodes.size {
-      if needs(numbered, node, item) { numbered.tree.finds(node, users) }
-    }
   }
-
-  names.names_match(nodes, items, numbered)
-  names.ancestors_match(nodes, items, numbered)
-  names.needs_match(nodes, items, numbered)
 }
 
 // Counting the nodes by name is the same as by number.
@@ -242,32 +234,29 @@ proof fn burdens_match(
   items: [Item],
   numbered: Numbered,
   grouping: Grouping,
-  unhoisted: [List<Size>],
   homes: [List<Size>],
   named: Homes,
   item: Int,
 ) {
-  require numbered.stands_for(nodes, items),
-    grouping.is_of(numbered),
-    is_unhoisted(unhoisted, numbered.tree, grouping.groups)
-  require names_homes(named, items, numbered, homes),
-    0 <= item < items.size,
-    all_find(numbered.tree, unhoisted[grouping.group_of[item]], homes[item])
+  require numbered.stands_for(nodes, items), grouping.is_of(numbered), numbered.is_sound(homes)
+  require names_homes(named, items, numbered, homes), 0 <= item < items.size
   claim nodes.count(leaf => rules.is_burdened(nodes, items, leaf.name, items[item].name, named))
     == leaves_finding(numbered.tree, homes[item])
-      - leaves_finding(numbered.tree, unhoisted[grouping.group_of[item]])
+      - leaves_needing(numbered, grouping, grouping.group_of[item])
 
   tree = numbered.tree
   name = items[item].name
   own = homes[item]
-  users = unhoisted[grouping.group_of[item]]
+  group = grouping.group_of[item]
   prove every leaf, given in numbered.order {
     rules.is_burdened(nodes, items, nodes[given].name, name, named)
-      == (tree.is_childless(leaf) and tree.finds(leaf, own) and not tree.finds(leaf, users))
+      == (tree.is_childless(leaf)
+        and tree.finds(leaf, own)
+        and not path_needs(numbered, grouping, leaf, group))
   } by {
     names.leaves_match(nodes, items, numbered)
     names.finds_match(nodes, items, numbered, homes, named)
-    paths_that_need(nodes, items, numbered, grouping, unhoisted, item, leaf)
+    paths_that_need(nodes, items, numbered, grouping, homes, item, leaf)
   }
 
   counts_match(
@@ -275,26 +264,36 @@ proof fn burdens_match(
     items,
     numbered,
     leaf => rules.is_burdened(nodes, items, leaf.name, name, named),
-    leaf => tree.is_childless(leaf) and tree.finds(leaf, own) and not tree.finds(leaf, users),
+    leaf => tree.is_childless(leaf)
+      and tree.finds(leaf, own)
+      and not path_needs(numbered, grouping, leaf, group),
   )
-  cover.finding_is_transitive(tree, users, own)
+  prove every leaf in 0..nodes.size {
+    if path_needs(numbered, grouping, leaf, group) { tree.finds(leaf, own) }
+  } by {
+    paths_that_need(nodes, items, numbered, grouping, homes, item, leaf)
+  }
+
   prove range_list(0, nodes.size).count(
-    leaf => tree.is_childless(leaf) and tree.finds(leaf, own) and not tree.finds(leaf, users)
-  ) == leaves_finding(tree, own) - leaves_finding(tree, users)
+    leaf => tree.is_childless(leaf)
+      and tree.finds(leaf, own)
+      and not path_needs(numbered, grouping, leaf, group)
+  ) == leaves_finding(tree, own) - leaves_needing(numbered, grouping, group)
 }
 
 spec fn extra_copies(homes: [List<Size>], group: Int) -> Int {
   if 0 <= group < homes.size { max(homes[group].size - 1, 0) } else { 0 }
 }
 
-spec fn burdened(
-  homes: [List<Size>],
-  unhoisted: [List<Size>],
-  numbered: Numbered,
-  group: Int,
-) -> Int {
-  if not 0 <= group < min(homes.size, unhoisted.size) { return 0 }
-  leaves_finding(numbered.tree, homes[group]) - leaves_finding(numbered.tree, unhoisted[group])
+spec fn burdened(homes: [List<Size>], numbered: Numbered, grouping: Grouping, group: Int) -> Int {
+  if not 0 <= group < homes.size { return 0 }
+  leaves_finding(numbered.tree, homes[group]) - leaves_needing(numbered, grouping, group)
+}
+
+// What `costs.cost_of` charges a group for the leaves that it doesn't burden.
+spec fn overcharge(numbered: Numbered, grouping: Grouping, price: Price, group: Int) -> Int {
+  if not 0 <= group < grouping.groups.size { return 0 }
+  leaves_needing(numbered, grouping, group) * pricing.per_leaf(grouping.groups[group], price)
 }
 
 proof fn costs_match(
@@ -302,45 +301,43 @@ proof fn costs_match(
   items: [Item],
   numbered: Numbered,
   grouping: Grouping,
-  unhoisted: [List<Size>],
   homes: [List<Size>],
   shared: [List<Size>],
   named: Homes,
   price: Price,
 ) {
-  require numbered.stands_for(nodes, items),
-    grouping.is_of(numbered),
-    is_unhoisted(unhoisted, numbered.tree, grouping.groups)
+  require numbered.stands_for(nodes, items), grouping.is_of(numbered), numbered.is_sound(homes)
   require names_homes(named, items, numbered, homes),
     agree(homes, shared, numbered, grouping),
     is_placement(shared, numbered.tree, grouping.groups)
   claim items.sum(item => rules.cost(nodes, items, item, named, price))
-    == costs.cost(shared, unhoisted, numbered.tree, grouping.groups, price, grouping.groups.size)
+    == costs.cost(shared, numbered.tree, grouping.groups, price, grouping.groups.size)
+      - range_list(0, grouping.groups.size)
+        .sum(group => overcharge(numbered, grouping, price, group))
 
   tree = numbered.tree
   groups = grouping.groups
-  costs.lowest_is_served(shared, unhoisted, tree, groups, groups.size)
   prove every item, group in grouping.group_of {
     rules.cost(nodes, items, items[item], named, price)
       == (
         extra_copies(shared, group) * price.per_unit_copied
-          + burdened(shared, unhoisted, numbered, group) * price.per_unit_carried
+          + burdened(shared, numbered, grouping, group) * price.per_unit_carried
       ) * numbered.sizes[item]
-        + burdened(shared, unhoisted, numbered, group) * price.per_leaf_burdened
+        + burdened(shared, numbered, grouping, group) * price.per_leaf_burdened
   } by {
     cover.homes_are_the_same(tree, homes[item], shared[group])
-    cover.finding_is_transitive(tree, shared[group], homes[item])
-    burdens_match(nodes, items, numbered, grouping, unhoisted, homes, named, item)
+    burdens_match(nodes, items, numbered, grouping, homes, named, item)
   }
 
   totals.regroup(
     numbered,
     grouping,
     group => extra_copies(shared, group) * price.per_unit_copied
-      + burdened(shared, unhoisted, numbered, group) * price.per_unit_carried,
-    group => burdened(shared, unhoisted, numbered, group) * price.per_leaf_burdened,
-    group => if 0 <= group < min(groups.size, min(shared.size, unhoisted.size)) {
-      costs.cost_of(shared[group], unhoisted[group], tree, groups[group], price)
+      + burdened(shared, numbered, grouping, group) * price.per_unit_carried,
+    group => burdened(shared, numbered, grouping, group) * price.per_leaf_burdened,
+    group => if 0 <= group < min(groups.size, shared.size) {
+      costs.cost_of(shared[group], tree, groups[group], price)
+        - overcharge(numbered, grouping, price, group)
     } else {
       0
     },
@@ -361,19 +358,62 @@ proof fn costs_match(
   )
 }
 
+// A placement that keeps the items' restrictions serves the groups' pins, and is inside their
+// fences.
+proof fn restrictions_are_shared(
+  homes: [List<Size>],
+  shared: [List<Size>],
+  pins: [List<Size>],
+  fences: [Fence],
+  numbered: Numbered,
+  grouping: Grouping,
+) {
+  require grouping.is_of(numbered),
+    are_pins(pins, numbered, grouping),
+    are_fences(fences, numbered, grouping)
+  require numbered.is_sound(homes), numbered.keeps_restrictions(homes)
+  require agree(homes, shared, numbered, grouping),
+    is_placement(shared, numbered.tree, grouping.groups)
+  claim is_allowed(shared, pins, fences, numbered.tree, grouping.groups)
+
+  tree = numbered.tree
+  prove every item, group in grouping.group_of {
+    every pin in pins[group] {
+      if numbered.is_single[item] { tree.finds(pin, shared[group]) }
+    }
+  } by {
+    prove pins[group] == [pin]
+    breaches.one_home_is_found(numbered, homes, item, pin)
+    tree.finds_through(pin, homes[item], shared[group])
+  }
+
+  prove every item, group in grouping.group_of {
+    every node in 0..tree.parents.size {
+      if tree.finds(node, shared[group]) { not numbered.is_outside(node, item) }
+    }
+  } by {
+    tree.finds_through(node, shared[group], homes[item])
+    breaches.finders_are_inside(numbered, homes, item, node)
+  }
+
+  prove costs.are_served(pins, shared, tree)
+}
+
 // Rule 5 for the groups.
 pub spec fn is_cheapest(
   homes: [List<Size>],
-  unhoisted: [List<Size>],
+  pins: [List<Size>],
+  fences: [Fence],
   numbered: Numbered,
   grouping: Grouping,
   price: Price,
 ) -> Bool {
-  is_unhoisted(unhoisted, numbered.tree, grouping.groups)
+  are_pins(pins, numbered, grouping)
+    and are_fences(fences, numbered, grouping)
     and is_placement(homes, numbered.tree, grouping.groups)
     and every other: List<List<Size>> {
-      if is_placement(other, numbered.tree, grouping.groups) {
-        costs.is_as_good(homes, other, unhoisted, numbered.tree, grouping.groups, price)
+      if is_allowed(other, pins, fences, numbered.tree, grouping.groups) {
+        costs.is_as_good(homes, other, numbered.tree, grouping.groups, price)
       }
     }
 }
@@ -390,21 +430,25 @@ pub proof fn is_cheapest_by_name(
   require numbered.stands_for(nodes, items),
     grouping.is_of(numbered),
     names_homes(named, items, numbered, grouping.by_item(homes))
-  require any unhoisted: List<List<Size>> {
-    is_cheapest(homes, unhoisted, numbered, grouping, price)
-  }
+  require numbered.has_restrictions_of(items),
+    any pins: List<List<Size>> {
+      any fences: List<Fence> { is_cheapest(homes, pins, fences, numbered, grouping, price) }
+    }
 
   claim rules.is_cheapest(nodes, items, named, price)
 
-  prove every unhoisted: List<List<Size>> {
-    every other: Homes {
-      if is_cheapest(homes, unhoisted, numbered, grouping, price)
-          and rules.is_sound(nodes, items, other) {
-        rules.is_as_good(nodes, items, named, other, price)
+  prove every pins: List<List<Size>> {
+    every fences: List<Fence> {
+      every other: Homes {
+        if is_cheapest(homes, pins, fences, numbered, grouping, price)
+            and rules.is_sound(nodes, items, other)
+            and rules.keeps_restrictions(nodes, items, other) {
+          rules.is_as_good(nodes, items, named, other, price)
+        }
       }
     }
   } by {
-    beats_one(nodes, items, numbered, grouping, unhoisted, homes, named, other, price)
+    beats_one(nodes, items, numbered, grouping, pins, fences, homes, named, other, price)
   }
 }
 
@@ -413,7 +457,8 @@ proof fn beats_one(
   items: [Item],
   numbered: Numbered,
   grouping: Grouping,
-  unhoisted: [List<Size>],
+  pins: [List<Size>],
+  fences: [Fence],
   homes: [List<Size>],
   named: Homes,
   other: Homes,
@@ -422,8 +467,9 @@ proof fn beats_one(
   require numbered.stands_for(nodes, items),
     grouping.is_of(numbered),
     names_homes(named, items, numbered, grouping.by_item(homes))
-  require is_cheapest(homes, unhoisted, numbered, grouping, price),
-    rules.is_sound(nodes, items, other)
+  require numbered.has_restrictions_of(items),
+    is_cheapest(homes, pins, fences, numbered, grouping, price)
+  require rules.is_sound(nodes, items, other), rules.keeps_restrictions(nodes, items, other)
   claim rules.is_as_good(nodes, items, named, other, price)
 
   tree = numbered.tree
@@ -432,21 +478,14 @@ proof fn beats_one(
   groups_share_homes(theirs, numbered, grouping)
   shared = by_group(theirs, grouping)
   prove every own in shared { own.size <= tree.parents.size } by { cover.fits_in_tree(tree, own) }
-  prove costs.is_as_good(homes, shared, unhoisted, tree, grouping.groups, price)
+  names.restrictions_match(nodes, items, numbered, theirs, other)
+  restrictions_are_shared(theirs, shared, pins, fences, numbered, grouping)
+  prove costs.is_as_good(homes, shared, tree, grouping.groups, price)
 
+  items_are_sound(homes, numbered, grouping)
   prove agree(grouping.by_item(homes), homes, numbered, grouping)
-  costs_match(
-    nodes,
-    items,
-    numbered,
-    grouping,
-    unhoisted,
-    grouping.by_item(homes),
-    homes,
-    named,
-    price,
-  )
-  costs_match(nodes, items, numbered, grouping, unhoisted, theirs, shared, other, price)
+  costs_match(nodes, items, numbered, grouping, grouping.by_item(homes), homes, named, price)
+  costs_match(nodes, items, numbered, grouping, theirs, shared, other, price)
   prove every item, group in grouping.group_of {
     if costs.wins_tie(homes[group], shared[group], tree) {
       rules.wins_tie(nodes, items[item].name, named, other)
