@@ -92,6 +92,11 @@ pub fn place(nodes: [Node], items: [Item], duplication: Duplication) -> Plan fai
       and every other: rules.Homes { not rules.is_allowed(nodes, items, other, duplication) }
   }
 
+  // No node outside a confined item's areas holds it or inherits it.
+  claim if succeeds {
+    every item in items { not rules.is_leaked(nodes, item, result.homes) }
+  }
+
   claim if succeeds { result.homes.keys() == items.map(item => item.name) }
 
   planning.plan(nodes, items, duplication)

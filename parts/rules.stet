@@ -302,6 +302,13 @@ pub spec fn is_outside(nodes: [Node], node: Text, item: Item) -> Bool {
   item.areas is some(areas) and not any area in areas { is_at_or_above(nodes, area, node) }
 }
 
+// The harm that confining prevents: a node outside an item's areas has it on its path.
+pub spec fn is_leaked(nodes: [Node], item: Item, homes: Homes) -> Bool {
+  any node in nodes {
+    is_outside(nodes, node.name, item) and finds(nodes, node.name, item.name, homes)
+  }
+}
+
 // For the first half of rule 8. With duplication forbidden, this allows an item's one home to be
 // anywhere, so a refusal rules out more than the placement of rule 4.
 pub spec fn is_allowed(

@@ -4,6 +4,7 @@
 import ../homes { Duplication }
 import ../parts/conflicts { Breach, Conflict }
 import ../parts/input { Item, Node, Numbered }
+import ../parts/reasons { names_homes }
 import ../parts/rules { Homes }
 import ../parts/tree { is_at_or_above }
 import ./chains { needs }
@@ -31,6 +32,29 @@ pub proof fn finders_are_inside(numbered: Numbered, homes: [List<Size>], item: I
   claim if numbered.tree.finds(node, homes[item]) { not numbered.is_outside(node, item) }
 
   if numbered.areas[item] is some(areas) { numbered.tree.finds_through(node, homes[item], areas) }
+}
+
+pub proof fn nothing_leaks(
+  nodes: [Node],
+  items: [Item],
+  numbered: Numbered,
+  homes: [List<Size>],
+  named: Homes,
+) {
+  require numbered.stands_for(nodes, items), numbered.has_restrictions_of(items)
+  require names_homes(named, items, numbered, homes), numbered.keeps_restrictions(homes)
+  claim every item in items { not rules.is_leaked(nodes, item, named) }
+
+  names.names_match(nodes, items, numbered)
+  prove every index, item in items {
+    every node, name in numbered.node_names {
+      not (rules.is_outside(nodes, name, item) and rules.finds(nodes, name, item.name, named))
+    }
+  } by {
+    names.outsides_match(nodes, items, numbered)
+    names.finds_match(nodes, items, numbered, homes, named)
+    finders_are_inside(numbered, homes, index, node)
+  }
 }
 
 proof fn chain_is_found(numbered: Numbered, homes: [List<Size>], breach: Breach, at: Int) {
