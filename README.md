@@ -35,7 +35,7 @@ demo/main.stet is a longer example, which prints whole plans.
 ## What goes in
 `place(nodes, items, duplication)` takes the nodes and the items in any order. Any node can need items, and items can depend on each other, even in a cycle. Sizes and prices have the type `Size`, a whole number from 0 to 2^56. `duplication` is one of these:
 - `:forbidden` puts each item at the lowest common ancestor of everything that needs it.
-- `:priced(price)` finds the cheapest placement of all the items together, so an item is hoisted only if that pays for the dependencies that it drags up. A tie goes to the fewest copies, and then to the lowest homes.
+- `:priced(price)` finds the cheapest placement of all the items together that keeps their restrictions, so an item is hoisted only if that pays for the dependencies that it drags up. A tie goes to the fewest copies, and then to the lowest homes.
 
 | Field of `Price` | What it's charged for |
 |-|-|
@@ -45,12 +45,62 @@ demo/main.stet is a longer example, which prints whole plans.
 
 An item burdens a leaf that has it on its path, if no node on that path needs it, even through other items. With only the first two prices, small items are duplicated and large ones are hoisted. Add the third to keep large items away from leaves that don't need them.
 
+## Single items and confined items
+An item can have either or both of two restrictions, and no price outweighs them.
+- **`is_single: true`** gives it one home at most, which suits a store. What depends on it can still be copied. What it depends on is found from its home, and can have other copies elsewhere.
+- **`areas: [...]`** keeps each copy at or below one of those nodes, which suits licensed or staff-only code. Areas can overlap or repeat. With no list it can live anywhere, and with an empty list nowhere. Whatever depends on it, even indirectly, is held inside the areas too, but what it depends on isn't.
+
+Items in a cycle share their homes, so one member's restrictions bind them all. An item that nobody needs has no home, so it breaks no restriction and pulls nothing up. With duplication forbidden, restrictions move nothing, and a home that's outside its item's areas is refused.
+
+```stet
+import scope/homes { Item, Node, Price }
+
+fn main() {
+  var nodes: List<Node> = [
+    Node { name: "app" },
+    Node { name: "shop", parent: "app" },
+    Node { name: "cart", parent: "shop", needs: ["store", "dash"] },
+    Node { name: "pay", parent: "shop", needs: ["store", "dash"] },
+    Node { name: "browse", parent: "shop" },
+    Node { name: "admin", parent: "app", needs: ["dash"] },
+    Node { name: "about", parent: "app" },
+  ]
+
+  // Unrestricted, store would be copied, and dash and charts would be hoisted to app.
+  items = [
+    Item { name: "store", size: 4, is_single: true },
+    Item { name: "dash", size: 80, needs: ["charts"] },
+    Item { name: "charts", size: 90, areas: ["shop", "admin"] },
+  ]
+
+  price = Price { per_unit_copied: 1, per_leaf_burdened: 10 }
+  plan = homes.place(nodes, items, :priced(price))
+  Console.print(plan.homes["store"].map(home => home.node).join(" "))  // shop
+  Console.print(plan.homes["dash"].map(home => home.node).join(" "))  // shop admin
+
+  // This page is outside the areas of charts, so it can't have dash.
+  nodes.push(Node { name: "blog", parent: "app", needs: ["dash"] })
+  _ = homes.place(nodes, items, :priced(price)) catch :cannot_confine(conflict) {
+    Console.print("{conflict.node} {conflict.cause}")  // blog needed_there
+    Console.print(conflict.chain.join(" "))  // dash charts
+  }
+}
+```
+
+If no placement keeps the restrictions, `place` fails with `:cannot_confine(conflict)`. The same input always gets the same conflict, and its message has all of these too.
+
+| Field of `Conflict` | What it is |
+|-|-|
+| `node` | A node that's outside a confined item's areas |
+| `chain` | Items that each depend directly on the next, with none repeated. The last is the confined item, and it may be the only one |
+| `cause` | Why the first of them has to be found from the node. With `:needed_there`, the node names it as a need. With `:one_home`, it's single or duplication is forbidden, and the node is the lowest common ancestor of the nodes that need it, directly or not |
+
 ## What comes out
 - `plan.homes[item]` lists the item's copies. An item that nobody needs has none.
 - Each copy has its `node`, and the users that it was `forced_by`. A user is a `:node` that needs the item, or an `:item` whose copy depends on it. The copy is at their lowest common ancestor. A user below another is left out, since it would be served anyway. But an item in the same cycle hides nobody, or its members would only blame each other.
 - `plan.loads[leaf]` has the total size that the leaf has `inherited` from its ancestors, and that of the items that are its `own`.
 
-`place` fails with a `Problem` if a name is repeated or unknown, the nodes don't make one tree, the sizes would overflow 64 bits or the costs 128, or a price leaves more than 2^30 choices or links between them.
+`place` fails with a `Problem` if a name is repeated or unknown, the nodes don't make one tree, or the sizes would overflow 64 bits. An area that names no node is an `:unknown_area`, even if nobody needs its item. After those, it fails if the restrictions can't be kept. Last, it fails if a price's costs would overflow 128 bits, or it leaves more than 2^30 choices or links between them.
 
 ## Speed
 With a price, each item and each dependency is weighed for every node that needs it, even indirectly. So time and memory can grow with the number of nodes times the number of items and dependencies, which is far faster than the input does. test/large.stet measured these on one core:
@@ -62,32 +112,37 @@ With a price, each item and each dependency is weighed for every node that needs
 | 5,000 nodes, 50,000 items, 150,000 dependencies, and each page names 10 items | 0.1 s | 7 s, 750 MB |
 | A tree 100,000 deep, with as many items | 0.1 s | 0.1 s |
 
+Restrictions add little to those times, and single items can shorten them, since they leave fewer choices.
+
 **Nothing limits the memory that a price takes.** With 5,000 nodes that nearly all needed the same 50,000 items, one run took 50 s and 8 GB. Most machines would run out long before `:too_many_choices`, so limit the size of any input that you don't trust.
 
 ## What's proved, and what's tested
 These are **proved** of every plan that `place` returns, in terms of the nodes and items that you gave it. parts/rules.stet has the exact words.
 - Every node finds what it needs at itself or an ancestor, and so does every copy of an item.
 - No item appears twice on one path from the root.
+- A single item has at most one home. Each copy of a confined item is inside its areas, and no node outside them inherits it.
 - Each leaf has a load, which is the size of what's on its path, and no other node has one.
 - Every user of an item is in the `forced_by` of one of its copies, or else one that's named is at a node above it.
 - `plan.homes` has every item, in the order that they were given.
-- A plan is only returned for a valid input. A valid input is never refused, except under a price, with `:costs_too_large` or `:too_many_choices`.
+- A plan is only returned for a valid input. A valid input is never refused, except with `:cannot_confine`, or under a price with `:costs_too_large` or `:too_many_choices`.
 - What a refusal says is so: the name that it gives really is repeated, unknown, a second root or cut off from the root, there really is no root, or the sizes really do overflow.
 - Costs aren't too large unless charging every node every price for every item would come to 2^127. So no price is too high for a million nodes and a terabyte of items, counted in bytes.
 - There aren't too many choices unless the number of nodes, times the number of items and dependencies, is over 2^30.
 
-These hold of every plan too, but rest on answers that are **checked on every call**. The checks are proved, and so is everything from them to the plan. If one failed, `place` would panic, and not return a worse plan.
+These hold too, but rest on answers that are **checked on every call**. The checks are proved, and so is everything from them to the answer. If one failed, `place` would panic, and not give a wrong answer.
 - With duplication forbidden, an item has one home, at the lowest common ancestor of all the nodes that need it, directly or not. If none does, it has no home.
-- With a price, no placement that keeps the first two rules costs less. Against one that costs the same, each item has fewer copies, or as many and none higher.
+- With a price, no placement that keeps the first three rules costs less. Against one that costs the same, each item has fewer copies, or as many and none higher.
 - Each copy is at the lowest common ancestor of the users that it was `forced_by`, and each of those really uses the item.
+- A conflict's node, chain and cause are as the table above says. It's only given if no placement keeps the first three rules (with at most one copy of each item, if duplication is forbidden).
 
-All three rest on the cycles of dependencies that the `graph` package finds (parts/cycles.stet checks them). The second also rests on the solver's minimum cut (parts/cut.stet checks it). Neither of those searches is proved.
+All four rest on the cycles of dependencies that the `graph` package finds (parts/cycles.stet checks them). The second also rests on the solver's minimum cut (parts/cut.stet checks it). The last also rests on the chain that `graph` finds (parts/conflicts.stet checks it). None of those searches is proved.
 
 The rest is **only tested**, by examples and on random inputs:
 - That `place` ends, and without a panic. Besides those checks, indexes, arithmetic and the order of the nodes and the cycles are checked at run time.
 - The wording of a problem's message, and that beyond the proved limit, costs are only refused if the savings or a choice's cost would overflow. Counting the choices and their links is tested with a small limit.
+- Which refusal comes first, where a valid input has both a conflict and too large a price. That a conflict's chain is a shortest one, and the same each time.
 - That `forced_by` names no user twice, that it does leave out those below another, and that following the reasons leads to a node.
 - The order of the leaves, and of an item's copies.
-- That a price doesn't make a deep tree or a long chain of dependencies slow (test/growth.stet).
+- That a price or a restriction doesn't make a deep tree or a long chain of dependencies slow (test/growth.stet).
 
-The tests also compare priced plans, ties included, with every possible placement of small inputs, and with a separate solver on larger ones. The proofs assume the claims of `graph` and of Stet's standard library.
+The tests also compare priced plans and refusals, ties and restrictions included, with every possible placement of small inputs, and with a separate solver on larger ones. The proofs assume the claims of `graph` and of Stet's standard library.

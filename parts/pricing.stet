@@ -4,6 +4,9 @@
 // cost more than it saves, or be worth it only when several dependents share that cost. But each
 // fork adds a fixed amount to the total, and hoisting to it only requires hoisting to certain other
 // forks. So the cheapest placement is a maximum closure, which can be found exactly.
+//
+// Restrictions only narrow the choices. Pins raise the homes that the forks are drawn between, and
+// a fence bars the forks that are outside it.
 import graph { Graph }
 import ../proofs/costs
 import ../proofs/cover { all_find, are_apart, is_in_order }

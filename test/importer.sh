@@ -1,6 +1,6 @@
 #!/bin/sh
-# Adds the package to a new program, which is the README's example. It has to prove, and to print
-# what the example's comments say.
+# Adds the package to a new program, which is each of the README's examples in turn. It has to
+# prove, and to print what the example's comments say.
 set -eu
 package=$(pwd)
 scratch=$(mktemp -d)
@@ -10,8 +10,20 @@ stet new "$scratch/app" tool empty
 cd "$scratch/app"
 stet add "$package" scope/homes
 rm -f src/main.tests
-sed -n '/^```stet$/,/^```$/p' "$package/README.md" | grep -v '^```' > src/main.stet
-stet prove
+
+for example in 1 2; do
+  awk -v wanted="$example" '
+    /^```$/ { is_inside = 0 }
+    is_inside { print }
+    /^```stet$/ { is_inside = (++count == wanted) }
+  ' "$package/README.md" > src/main.stet
+  stet prove
+
+  sed -n 's|.*Console.print.*  // ||p' src/main.stet > "$scratch/expected"
+  stet run > "$scratch/printed"
+  test -s "$scratch/expected"
+  diff "$scratch/expected" "$scratch/printed"
+done
 
 # A program that relies on a claim proves the package's claims again, in its own setting.
 cat >> src/main.stet <<'END'
@@ -23,8 +35,3 @@ pub fn planned(nodes: [Node], items: [Item], duplication: homes.Duplication) -> 
 }
 END
 stet prove --thorough
-
-sed -n 's|.*Console.print.*  // ||p' src/main.stet > "$scratch/expected"
-stet run > "$scratch/printed"
-test -s "$scratch/expected"
-diff "$scratch/expected" "$scratch/printed"
