@@ -26,8 +26,6 @@ fn spread(edit gains: [i128], requires: Graph) {
   claim is_spread(gains, old gains, requires)
 
   for option in reverse 0..gains.size {
-    invariant is_spread(gains, old gains, requires)
-
     if requires.successors(option).any(other => gains[other] == barred) { gains[option] = barred }
   }
 }
@@ -64,9 +62,7 @@ proof fn best_avoids_bars(chosen: [Bool], before: [i128], after: [i128], require
 
   nothing = chosen.map(_ => false)
   prove is_closed(nothing, requires) and total(nothing, after) == 0
-  prove cut.is_as_good(chosen, nothing, after)
   totals_compare(chosen, before, after, after.size)
-  prove avoids_bars(chosen, after)
   prove every other: List<Bool> {
     if is_closed(other, requires) and avoids_bars(other, before) {
       cut.is_as_good(chosen, other, before)

@@ -103,7 +103,6 @@ fn is_chain_to(last: Size, chain: [Size], numbered: Numbered) -> Bool {
 
   var is_seen = List.filled(numbered.sizes.size, false)
   for at, item in chain {
-    invariant is_seen.size == numbered.sizes.size
     invariant every done in chain[..at] { done < is_seen.size and is_seen[done] }
     invariant at == 0 or is_chain(chain[..at], numbered)
 

@@ -16,7 +16,6 @@ pub fn gaps_between(tree: Tree, areas: [Size]) -> List<Gap> {
 
   tops = tree.topmost(areas)
   proof tree.subtrees_nest()
-  prove every node in 0..tree.size() { tree.finds(node, tops) == tree.finds(node, areas) }
   var gaps = List<Gap>(), start: Size = 0
   for at, area in tops {
     invariant every later in at..tops.size { start <= tops[later] }
@@ -44,7 +43,6 @@ pub fn Fence.new(take gaps: List<Gap>) -> Fence {
   gaps.sort_by_int(gap => gap.start)
   var kept = List<Gap>()
   for at, gap in gaps {
-    invariant are_rising(kept)
     invariant every it in kept { gaps[..at].has(it) }
     invariant every done in 0..at {
       any it in kept { it.start <= gaps[done].start and gaps[done].end <= it.end }

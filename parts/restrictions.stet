@@ -19,17 +19,6 @@ internal fn pins(numbered: Numbered, grouping: Grouping) -> List<List<Size>> {
   only_homes = placing.without_copies(numbered.tree, grouping.groups)
   proof lowest.homes_are_lowest(numbered, grouping, only_homes)
   for item, group in grouping.group_of {
-    invariant pins.size == only_homes.size
-    invariant every done in 0..item {
-      if numbered.is_single[done] {
-        pins[grouping.group_of[done]] == only_homes[grouping.group_of[done]]
-      }
-    }
-
-    invariant every index, own in pins {
-      own.size == 0 or (own == only_homes[index] and has_single(index, numbered, grouping))
-    }
-
     if numbered.is_single[item] { pins[group] = only_homes[group] }
   }
 
@@ -44,7 +33,6 @@ internal fn fences(numbered: Numbered, grouping: Grouping) -> List<Fence> {
 
   var gaps = List.filled(grouping.groups.size, List<Gap>())
   for item, group in grouping.group_of {
-    invariant gaps.size == grouping.groups.size
     invariant every index, own in gaps {
       every node in 0..numbered.tree.size() {
         is_in_gap(node, own) == any done in 0..item {

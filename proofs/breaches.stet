@@ -6,8 +6,6 @@ import ../parts/conflicts { Breach, Conflict }
 import ../parts/input { Item, Node, Numbered }
 import ../parts/reasons { names_homes }
 import ../parts/rules { Homes }
-import ../parts/tree { is_at_or_above }
-import ./chains { needs }
 import ./lowest { is_lowest }
 import ./names
 import ./rivals
@@ -19,19 +17,12 @@ pub proof fn one_home_is_found(numbered: Numbered, homes: [List<Size>], item: In
   claim numbered.tree.finds(meeting, homes[item])
 
   lowest.needs_are_found(numbered, homes)
-  prove any node in 0..numbered.tree.parents.size { needs(numbered, node, item) }
-  prove homes[item].size == 1 and homes[item][0] < numbered.tree.parents.size
-  prove every node in 0..numbered.tree.parents.size {
-    if needs(numbered, node, item) { is_at_or_above(numbered.tree.parents, homes[item][0], node) }
-  }
 }
 
 // Whatever finds a copy that's inside an item's areas is inside them too.
 pub proof fn finders_are_inside(numbered: Numbered, homes: [List<Size>], item: Int, node: Int) {
   require numbered.keeps_restrictions(homes), 0 <= item < homes.size
   claim if numbered.tree.finds(node, homes[item]) { not numbered.is_outside(node, item) }
-
-  if numbered.areas[item] is some(areas) { numbered.tree.finds_through(node, homes[item], areas) }
 }
 
 pub proof fn nothing_leaks(
@@ -65,7 +56,6 @@ proof fn chain_is_found(numbered: Numbered, homes: [List<Size>], breach: Breach,
 
   if at > 0 {
     chain_is_found(numbered, homes, breach, at - 1)
-    prove numbered.depends(breach.chain[at - 1], breach.chain[at])
     numbered.tree.finds_through(breach.node, homes[breach.chain[at - 1]], homes[breach.chain[at]])
   }
 }
@@ -82,7 +72,6 @@ proof fn none_avoids(numbered: Numbered, homes: [List<Size>], breach: Breach, al
     }
 
     chain_is_found(numbered, homes, breach, last)
-    finders_are_inside(numbered, homes, breach.chain[last], breach.node)
   }
 }
 
@@ -120,23 +109,11 @@ pub proof fn is_true_by_name(
 
   first = breach.chain[0]
   last = breach.chain[breach.chain.size - 1]
-  node = nodes[numbered.order[breach.node]]
-  prove node.name == conflict.node
   prove rules.is_outside(nodes, conflict.node, items[last]) by {
     names.outsides_match(nodes, items, numbered)
   }
 
-  prove conflict.chain.all_distinct(name => name)
-  prove every at in 1..conflict.chain.size {
-    rules.depends_on(items, conflict.chain[at - 1], conflict.chain[at])
-  } by {
-    prove numbered.depends(breach.chain[at - 1], breach.chain[at])
-    prove items[breach.chain[at - 1]].needs.has(items[breach.chain[at]].name)
-  }
-
   if breach.cause is :one_home {
     names.meeting_matches(nodes, items, numbered, first, breach.node)
-  } else {
-    prove node.needs.has(items[first].name)
   }
 }

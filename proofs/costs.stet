@@ -209,14 +209,7 @@ proof fn found_options_avoid_bars(
 
   if count > 0 {
     last = count - 1
-    start = options.starts[last]
     found_options_avoid_bars(set, gains, options, homes, fences, tree, last)
-    prove every option in start..options.starts[count] {
-      not (has_option(set, option) and gains.get(option) == barred)
-    } by {
-      prove has_option(set, option)
-        == tree.finds(options.forks[last][option - start].node, homes[last])
-    }
   }
 }
 

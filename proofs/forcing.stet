@@ -76,7 +76,6 @@ proof fn unhoisted_homes_are_tight(
       }
     } by {
       lowest.groups_pass_needs_on(numbered, grouping)
-      tightness_passes_on(numbered, home, other, item)
     }
 
     prove every item, group in grouping.group_of {
@@ -87,6 +86,7 @@ proof fn unhoisted_homes_are_tight(
       if pins[last].has(home) {
         prove any other, it in grouping.group_of { it == last and is_tight(home, other, numbered) }
       } else if grouping.groups[last].needed_at.has(home) {
+        // A node that needs an item is tight for it, being the highest of the needs below itself.
         lowest.groups_pass_needs_on(numbered, grouping)
         prove needs(numbered, home, item) and is_at_or_above(numbered.tree.parents, home, home)
       } else {
@@ -96,15 +96,6 @@ proof fn unhoisted_homes_are_tight(
       }
     }
   }
-}
-
-proof fn tightness_passes_on(numbered: Numbered, home: Int, user: Int, item: Int) {
-  require is_tight(home, user, numbered),
-    every node in 0..numbered.tree.parents.size {
-      if needs(numbered, node, user) { needs(numbered, node, item) }
-    }
-
-  claim is_tight(home, item, numbered)
 }
 
 proof fn meetings_are_tight(
@@ -160,12 +151,7 @@ proof fn pinned_item_has_one_home(numbered: Numbered, item: Int, own: [Size], pi
 
   if own.size > 0 {
     prove is_tight(own[0], item, numbered)
-    prove pins.size == 1 and is_at_or_above(numbered.tree.parents, pins[0], pins[0])
     prove every home in own { is_at_or_above(numbered.tree.parents, pins[0], home) }
-    numbered.tree.subtrees_nest()
-    prove any at, top in own {
-      every home in own { is_at_or_above(numbered.tree.parents, top, home) }
-    }
   }
 }
 
@@ -183,7 +169,6 @@ pub proof fn singles_have_one_home(
   claim every item, group in grouping.group_of {
     if numbered.is_single[item] { homes[group].size <= 1 }
   } by {
-    prove grouping.by_item(homes)[item] == homes[group]
     pinned_item_has_one_home(numbered, item, homes[group], pins[group])
   }
 }

@@ -81,7 +81,6 @@ pub proof fn is_sound_by_name(
   names_match(nodes, items, numbered)
   ancestors_match(nodes, items, numbered)
   finds_match(nodes, items, numbered, homes, named)
-  prove rules.lists_items(nodes, items, named)
   prove every node in nodes {
     every need in node.needs { rules.finds(nodes, node.name, need, named) }
   }
@@ -260,7 +259,4 @@ pub proof fn restrictions_match(
   claim rules.keeps_restrictions(nodes, items, named) == numbered.keeps_restrictions(homes)
 
   outsides_match(nodes, items, numbered)
-  prove every index, item in items {
-    are_at(rules.copies_of(item.name, named), homes[index], numbered)
-  }
 }

@@ -382,21 +382,17 @@ proof fn restrictions_are_shared(
       if numbered.is_single[item] { tree.finds(pin, shared[group]) }
     }
   } by {
-    prove pins[group] == [pin]
     breaches.one_home_is_found(numbered, homes, item, pin)
-    tree.finds_through(pin, homes[item], shared[group])
   }
 
+  // Each member's areas hold the whole group, since they have the same homes.
   prove every item, group in grouping.group_of {
     every node in 0..tree.parents.size {
       if tree.finds(node, shared[group]) { not numbered.is_outside(node, item) }
     }
   } by {
     tree.finds_through(node, shared[group], homes[item])
-    breaches.finders_are_inside(numbered, homes, item, node)
   }
-
-  prove costs.are_served(pins, shared, tree)
 }
 
 // Rule 5 for the groups.
@@ -480,7 +476,6 @@ proof fn beats_one(
   prove every own in shared { own.size <= tree.parents.size } by { cover.fits_in_tree(tree, own) }
   names.restrictions_match(nodes, items, numbered, theirs, other)
   restrictions_are_shared(theirs, shared, pins, fences, numbered, grouping)
-  prove costs.is_as_good(homes, shared, tree, grouping.groups, price)
 
   items_are_sound(homes, numbered, grouping)
   prove agree(grouping.by_item(homes), homes, numbered, grouping)
