@@ -31,6 +31,10 @@ internal fn fences(numbered: Numbered, grouping: Grouping) -> List<Fence> {
   proved require grouping.is_of(numbered)
   claim are_fences(result, numbered, grouping)
 
+  if numbered.areas.all(areas => areas is none) {
+    return List.filled(grouping.groups.size, Fence.new([]))
+  }
+
   var gaps = List.filled(grouping.groups.size, List<Gap>())
   for item, group in grouping.group_of {
     invariant every index, own in gaps {
