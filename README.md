@@ -131,9 +131,9 @@ These are **proved** of every plan that `place` returns, in terms of the nodes a
 
 These hold too, but rest on answers that are **checked on every call**. The checks are proved, and so is everything from them to the answer. If one failed, `place` would panic, and not give a wrong answer.
 - With duplication forbidden, an item has one home, at the lowest common ancestor of all the nodes that need it, directly or not. If none does, it has no home.
-- With a price, no placement that keeps the first three rules costs less. Against one that costs the same, each item has fewer copies, or as many and none higher.
+- With a price, no placement that keeps the first three promises above costs less. Against one that costs the same, each item has fewer copies, or as many and none higher.
 - Each copy is at the lowest common ancestor of the users that it was `forced_by`, and each of those really uses the item.
-- A conflict's node, chain and cause are as the table above says. It's only given if no placement keeps the first three rules (with at most one copy of each item, if duplication is forbidden).
+- A conflict's node, chain and cause are as the table above says. It's only given if no placement keeps the first three promises above (with at most one copy of each item, if duplication is forbidden).
 
 All four rest on the cycles of dependencies that the `graph` package finds (parts/cycles.stet checks them). The second also rests on the solver's minimum cut (parts/cut.stet checks it). The last also rests on the chain that `graph` finds (parts/conflicts.stet checks it). None of those searches is proved.
 
