@@ -1,7 +1,8 @@
 # Notes
 
 ## Open questions about the spec
-- **Must a program that matches every case of `Problem` still compile?** Programs that use no restriction are to work unedited, but the two new refusals are new kinds of problem, and Stet makes a `match` cover every case. So a `match` on a `Problem` that has no `else` needs two more arms. The alternative is a second function for restricted items, with a failure type of its own.
+- **If a node and its ancestor both need a local item, does each get a copy?** Each node that needs one is to get its own, but no item may appear twice on one path (rule 3). Rule 3 wins, so only the ancestor holds it, and the node inherits it.
+- **Must a pattern that lists every field of `Item` or `Conflict` still compile?** Programs that mark nothing as local are to work unedited, but each of those records has a new field. It has a default, so code that builds or reads one is unaffected, but Stet makes a pattern name every field or end with `..`. `Conflict` needs its field to word its message. The alternative there is a new kind of problem, which a caller that catches `:cannot_confine` would miss.
 
 ## Rules that must always hold
 1. Every node finds each item that it needs at itself or an ancestor.
@@ -10,7 +11,7 @@
 4. With duplication forbidden, an item has one home, at the lowest common ancestor of everything that needs it.
 5. With a price, no placement that keeps rules 1 to 3 and 7 costs less than the one that's returned. A tie goes to the fewest copies, and then to the lowest homes.
 6. The report is true: a leaf's load is the size of what's on its path, and each copy is at the lowest common ancestor of the users that are said to have forced it there. A user is only left out if it's below one of those.
-7. A single item has at most one home, and each copy of a confined item is at or below one of its areas. No price outweighs either.
+7. A single item has at most one home, each copy of a confined item is at or below one of its areas, and a local item is only ever at a node that needs it, directly or through other items. No price outweighs any of these.
 8. Restrictions are only refused as impossible if no placement keeps them along with rules 1 to 4, and the reason that's given is true.
 
 ## Other rules
@@ -19,8 +20,9 @@
 - Items in a cycle of dependencies always have the same homes. An item's `forced_by` includes the members of its cycle that depend on it, but they hide no user below them, so that following the reasons always leads to a node.
 - `plan.homes` is in the order that the items were given. Leaves, and an item's copies, are in the order of a depth-first walk that takes siblings as they were given.
 - A root with no children is a leaf.
-- Costs are too large if the savings of all the hoists that pay add up to 2^127, or one hoist's saving or cost does, even if it wouldn't be chosen. A hoist out of the item's own areas, or of a single item, isn't counted.
+- Costs are too large if the savings of all the hoists that pay add up to 2^127, or one hoist's saving or cost does, even if it wouldn't be chosen. A hoist out of the item's own areas, or of a single or local item, isn't counted.
 - A price of 0 never makes a cost too large, however much it's charged on.
 - An item that nobody needs is still checked, and its size counts toward the total that has to fit in 64 bits.
 - An unknown area is only reported if nothing else is wrong with the input.
-- A conflict's chain is a shortest one that's true of its node and its confined item. If the node names the first item, that's the cause that's given, even if the item may also have only one home.
+- A conflict's chain is a shortest one that's true of its node and its last item. If the node names the first item, that's the cause that's given, even if the item may also have only one home.
+- If a local item would have to be hoisted, that's the conflict that's given, even if it or another item would also be outside its areas.
