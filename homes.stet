@@ -18,6 +18,7 @@ pub type Problem = input.Problem
 pub type Unknown = input.Unknown
 pub type Conflict = conflicts.Conflict
 pub type Cause = conflicts.Cause
+pub type Restriction = conflicts.Restriction
 pub type Load = loads.Load
 pub type Home = reasons.Home
 pub type User = reasons.User

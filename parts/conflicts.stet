@@ -1,19 +1,30 @@
-// Finds out whether the confined items can be kept in their areas, and if not, why.
+// Finds out whether the confined items can be kept in their areas, and the local ones at the nodes
+// that need them, and if not, why.
 import ../proofs/lowest { is_lowest }
 import ./fence { Fence }
 import ./groups { Grouping }
 import ./input { Item, Numbered }
+import ./locals
 import ./placing
 import ./restrictions { are_fences }
 
-// Why an item would have to be found from a node that's outside its areas. `chain` ends with that
-// item, and each of the others depends directly on the next. `cause` says why the first has to be
-// found from the node.
-pub data Conflict { node: Text, chain: List<Text>, cause: Cause } where chain.size > 0
+// Why an item would have to be found from a node that its `restriction` keeps it from. `chain` ends
+// with that item, and each of the others depends directly on the next. `cause` says why the first
+// has to be found from the node.
+pub data Conflict {
+  node: Text,
+  chain: List<Text>,
+  cause: Cause,
+  restriction: Restriction = :confined,
+} where chain.size > 0
 
 // Either the node names the item as a need, or else the item may have only one home, and the node
 // is the lowest common ancestor of all those that need it, directly or not.
 pub type Cause = needed_there | one_home
+
+// Either the node is outside the item's areas, or else the item is local, and neither the node nor
+// any of its ancestors needs it.
+pub type Restriction = confined | local
 
 pub Conflict is Shown {
   fn text(self) -> Text {
@@ -25,20 +36,37 @@ pub Conflict is Shown {
           + " of the nodes that need it"
     }
 
+    breach = match @restriction {
+      :confined => "must be found from node \"{@node}\", which is outside its areas"
+      :local => "is local, but must be hoisted to node \"{@node}\", which doesn't need it"
+    }
+
     chain = @chain.map(name => "\"{name}\"").join(" -> ")
-    "item \"{@chain[@chain.size - 1]}\" must be found from node \"{@node}\", which is outside its"
-      + " areas, because {reason} (chain: {chain})"
+    "item \"{@chain[@chain.size - 1]}\" {breach}, because {reason} (chain: {chain})"
   }
 }
 
 // A conflict in numbers.
-pub data Breach { node: Size, chain: List<Size>, cause: Cause }
+pub data Breach { node: Size, chain: List<Size>, cause: Cause, restriction: Restriction }
 
 pub fn Breach.named(self, items: [Item], numbered: Numbered) -> Conflict {
   claim @is_named(result, items, numbered)
 
   chain = @chain.map(item => items[item].name)
-  Conflict { node: numbered.node_names[@node], chain, cause: @cause }
+  Conflict { node: numbered.node_names[@node], chain, cause: @cause, restriction: @restriction }
+}
+
+// Fails if a local item has a home that doesn't need it. These have to be the lowest homes that are
+// allowed, since any others would then be hoisted too.
+internal fn check_local(
+  homes: [List<Size>],
+  numbered: Numbered,
+  grouping: Grouping,
+  allows_copies: Bool,
+) fails Breach {
+  if locals.find_hoisted(homes, numbered, grouping) is some((item, home)) {
+    fail find_breach(home, item, :local, numbered, grouping, allows_copies)
+  }
 }
 
 // Fails if one of a group's homes is outside its fence. These have to be the lowest homes that are
@@ -58,25 +86,26 @@ internal fn check(
   for group, own in homes {
     for home in own {
       if fences[group].keeps_out(home) {
-        fail find_breach(home, group, numbered, grouping, allows_copies)
+        confined = grouping.groups[group].items.first_where(
+          item => is_outside(home, item, numbered)
+        ) else panic("a fence only keeps out what one of its items does")
+        fail find_breach(home, confined, :confined, numbered, grouping, allows_copies)
       }
     }
   }
 }
 
-// Searches back through a group's dependents for the nearest item that has to be found from a node.
+// Searches back through an item's dependents for the nearest item that has to be found from a node.
 fn find_breach(
   node: Size,
-  group: Size,
+  last: Size,
+  restriction: Restriction,
   numbered: Numbered,
   grouping: Grouping,
   allows_copies: Bool,
 ) -> Breach {
   proved require grouping.is_of(numbered) and node < numbered.tree.size()
   claim result.is_true(numbered, allows_copies)
-
-  confined = grouping.groups[group].items.first_where(item => is_outside(node, item, numbered))
-    else panic("a fence only keeps out what one of its items does")
 
   only_homes = placing.without_copies(numbered.tree, grouping.groups)
   proof lowest.homes_are_lowest(numbered, grouping, only_homes)
@@ -88,13 +117,14 @@ fn find_breach(
     if cause is some(it) { is_cause(it, node, item, numbered, allows_copies) }
   }
 
-  if causes[confined] is some(cause) { return Breach { node, chain: [confined], cause } }
-  path = numbered.dependencies.reversed().shortest_path(confined, item => causes[item] is not none)
+  if causes[last] is some(cause) { return Breach { node, chain: [last], cause, restriction } }
+  path = numbered.dependencies.reversed().shortest_path(last, item => causes[item] is not none)
     else panic("a lowest home is where some dependent is needed, or has its only home")
 
   chain = path.reversed().map(item => Size(item))
-  if not is_chain_to(confined, chain, numbered) { panic("the search didn't find a chain") }
-  Breach { node, chain, cause: causes[chain[0]] else panic("the search ends at a cause") }
+  if not is_chain_to(last, chain, numbered) { panic("the search didn't find a chain") }
+  cause = causes[chain[0]] else panic("the search ends at a cause")
+  Breach { node, chain, cause, restriction }
 }
 
 // `graph` doesn't prove that its paths are right.

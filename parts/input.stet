@@ -20,6 +20,9 @@ pub data Item {
   // If there's a list, each copy has to be at one of these nodes or below one. So an empty list
   // allows no home at all.
   areas: List<Text>? = none,
+  // A local item is never hoisted. It's only at nodes that need it, directly or through other
+  // items.
+  is_local: Bool = false,
 }
 
 // A reference to a `name` that isn't defined, made by the node or item that's called `named_by`.
@@ -72,12 +75,14 @@ pub type Numbered {
   pub readonly dependencies: Graph,
   pub readonly is_single: List<Bool>,
   pub readonly areas: List<List<Size>?>,
+  pub readonly is_local: List<Bool>,
   // Where each node was in the caller's list.
   pub readonly order: ProofOnly<List<Size>>,
 }
   claim @node_names.size == @tree.parents.size and @order.size == @tree.parents.size
   claim @needed_at.size == @sizes.size and @dependencies.node_count == @sizes.size
   claim @is_single.size == @sizes.size and @areas.size == @sizes.size
+  claim @is_local.size == @sizes.size
   claim every own in @areas { are_below(own, @tree.parents.size) }
   claim every users in @needed_at {
     every node in users { node < @tree.parents.size }
@@ -208,6 +213,7 @@ pub fn number(nodes: [Node], items: [Item]) -> Numbered fails Problem {
     dependencies,
     is_single: items.map(item => item.is_single),
     areas,
+    is_local: items.map(item => item.is_local),
     order: proof_only(order),
   }
 }

@@ -63,7 +63,7 @@ fn topmost_homes(tree: Tree, group: Group, hoists: [Size], homes: [List<Size>]) 
   tree.topmost(users(group, homes) + hoists)
 }
 
-fn users(group: Group, homes: [List<Size>]) -> List<Size> {
+pub fn users(group: Group, homes: [List<Size>]) -> List<Size> {
   claim every dependent in group.dependents { dependent < homes.size }
   claim every node: Size { result.has(node) == is_user(node, group, homes) }
 

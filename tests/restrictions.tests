@@ -1,4 +1,4 @@
-// Examples of single and confined items.
+// Examples of single, confined and local items.
 import homes {
   Cause, Conflict, Duplication, Item, Load, Node, Plan, Price, Problem, Unknown, place,
 }
@@ -218,4 +218,56 @@ test "a conflict comes after bad input, and before a price's costs" {
 
   items[63].needs.push("y")
   expect place(nodes, items, never_copy) fails :unknown_dependency(_)
+}
+
+const skin = Item { name: "skin", size: 40, is_local: true }
+
+// Only an item that may have just one home can force a local one up.
+fn local_refusal(node: Str, take chain: List<Text>) -> Problem {
+  :cannot_confine(Conflict { node, chain, cause: :one_home, restriction: :local })
+}
+
+test "a single item can't drag a local one up" {
+  items = [Item { name: "store", size: 4, needs: ["skin"], is_single: true }, skin]
+  problem = local_refusal("shop", ["store", "skin"])
+  expect problem_with(site([("cart", "store"), ("pay", "store")]), items, ten_a_leaf) == problem
+  expect "{problem}"
+    == `item "skin" is local, but must be hoisted to node "shop", which doesn't need it, because`
+      + ` "store" may have only one home, and "shop" is the lowest common ancestor of the nodes`
+      + ` that need it (chain: "store" -> "skin")`
+}
+
+test "a local item with only one home can't serve two branches" {
+  nodes = site([("cart", "skin"), ("users", "skin")])
+  problem = local_refusal("app", ["skin"])
+  expect problem_with(nodes, [skin], :forbidden) == problem
+  expect problem_with(nodes, [Item { ..skin, is_single: true }], ten_a_leaf) == problem
+  expect "{problem}".contains(`"skin" is local`) and not "{problem}".contains("area")
+
+  expect place(site([("cart", "skin")]), [skin], :forbidden).nodes_of("skin") == ["cart"]
+}
+
+test "an item with one home can be wherever a local one is needed, even through other items" {
+  items = [
+    Item { name: "store", size: 4, needs: ["skin"], is_single: true },
+    Item { name: "banner", size: 1, needs: ["skin"] },
+    skin,
+  ]
+
+  user = each("shop", "app")
+  nodes = site([("cart", "store"), ("pay", "store"), (user, each("skin", "banner"))])
+  plan = place(nodes, items, each(ten_a_leaf, Duplication.forbidden))
+  expect plan.nodes_of("store") == ["shop"] and plan.nodes_of("skin") == [user]
+}
+
+test "a local item that's also confined is refused for the restriction that it would break" {
+  items = [Item { ..skin, areas: ["shop"] }]
+  expect problem_with(site([("about", "skin")]), items, each(ten_a_leaf, Duplication.forbidden))
+    == refusal("about", ["skin"], :needed_there)
+  expect problem_with(site([("cart", "skin"), ("pay", "skin")]), items, :forbidden)
+    == local_refusal("shop", ["skin"])
+
+  // This would break both.
+  expect problem_with(site([("cart", "skin"), ("users", "skin")]), items, :forbidden)
+    == local_refusal("app", ["skin"])
 }
