@@ -26,16 +26,18 @@ internal fn pins(numbered: Numbered, grouping: Grouping) -> List<List<Size>> {
 }
 
 // Returns what each group is kept out of by its own members. What's confined through a dependency
-// needs no fence, since it can't go anywhere that the dependency can't.
-internal fn fences(numbered: Numbered, grouping: Grouping) -> List<Fence> {
+// needs no fence, since it can't go anywhere that the dependency can't. A group with a local item
+// is confined to its `homes`, which have to hoist no local item.
+internal fn fences(homes: [List<Size>], numbered: Numbered, grouping: Grouping) -> List<Fence> {
   proved require grouping.is_of(numbered)
   claim are_fences(result, numbered, grouping)
 
-  if numbered.areas.all(areas => areas is none) {
+  if numbered.areas.all(areas => areas is none) and not numbered.is_local.has(true) {
     return List.filled(grouping.groups.size, Fence.new([]))
   }
 
   var gaps = List.filled(grouping.groups.size, List<Gap>())
+  var has_local = List.filled(grouping.groups.size, false)
   for item, group in grouping.group_of {
     invariant every index, own in gaps {
       every node in 0..numbered.tree.size() {
@@ -48,6 +50,13 @@ internal fn fences(numbered: Numbered, grouping: Grouping) -> List<Fence> {
     if numbered.areas[item] is some(areas) {
       gaps[group].append(fence.gaps_between(numbered.tree, areas))
     }
+
+    if numbered.is_local[item] { has_local[group] = true }
+  }
+
+  // This is done once for each group, since a long cycle may have many local items and many homes.
+  for group, own in homes {
+    if has_local[group] { gaps[group].append(fence.gaps_between(numbered.tree, own)) }
   }
 
   gaps.map(own => Fence.new(own))

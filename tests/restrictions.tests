@@ -136,11 +136,13 @@ test "savings that nearly fill 128 bits don't outweigh a restriction" {
 
 test "a hoist that an item's own restrictions settle can't make the costs too large" {
   nodes = flat_site("x0", 513)
-  var single = huge_cycle(), confined = huge_cycle()
+  var single = huge_cycle(), confined = huge_cycle(), local = huge_cycle()
   single[5].is_single = true
   confined[5].areas = nodes[1..].map(node => node.name)
+  local[5].is_local = true
   expect place(nodes, single, never_copy).nodes_of("x0") == ["app"]
   expect place(nodes, confined, never_copy).homes["x0"].size == 513
+  expect place(nodes, local, never_copy).homes["x0"].size == 513
 }
 
 fn refusal(node: Str, take chain: List<Text>, cause: Cause) -> Problem {
@@ -222,6 +224,64 @@ test "a conflict comes after bad input, and before a price's costs" {
 
 const skin = Item { name: "skin", size: 40, is_local: true }
 
+test "each node that needs a local item has its own copy, whatever the price" {
+  nodes = site([("cart", "skin"), ("pay", "skin")])
+  expect place(nodes, [Item { ..skin, is_local: false }], ten_a_leaf).nodes_of("skin") == ["shop"]
+
+  plan = place(nodes, [skin], each(ten_a_leaf, never_copy))
+  expect plan.nodes_of("skin") == ["cart", "pay"] and plan.reasons_for("skin") == ["cart", "pay"]
+  expect plan.loads["browse"].inherited == 0
+}
+
+test "what depends on a local item is held down, and what it depends on isn't" {
+  items = [
+    Item { name: "form", size: 80, needs: ["skin"] },
+    Item { ..skin, needs: ["colors"] },
+    Item { name: "colors", size: 50 },
+  ]
+
+  plan = place(site([("cart", "form"), ("pay", "form")]), items, ten_a_leaf)
+  expect plan.nodes_of("form") == ["cart", "pay"] and plan.nodes_of("skin") == ["cart", "pay"]
+  expect plan.nodes_of("colors") == ["shop"]
+  expect plan.reasons_for("colors") == ["skin at cart, skin at pay"]
+  expect plan.loads["cart"] == Load { inherited: 50, own: 120 }
+}
+
+test "a local item is inherited from a node that needs it" {
+  nodes = site([("shop", "skin"), ("users", "skin")])
+  expect place(nodes, [Item { ..skin, is_local: false }], ten_a_leaf).nodes_of("skin") == ["app"]
+
+  plan = place(nodes, [skin], ten_a_leaf)
+  expect plan.nodes_of("skin") == ["shop", "users"] and plan.loads["cart"].inherited == 40
+  expect plan.loads["reports"].inherited == 0 and plan.loads["about"].inherited == 0
+}
+
+test "a local item isn't on one path twice, even if two nodes there need it" {
+  nodes = site([("shop", "skin"), ("cart", "skin")])
+  plan = place(nodes, [skin], each(ten_a_leaf, never_burden, Duplication.forbidden))
+  expect plan.nodes_of("skin") == ["shop"] and plan.reasons_for("skin") == ["shop"]
+  expect plan.loads["cart"] == Load { inherited: 40, own: 0 }
+}
+
+test "what depends on a local item can still be hoisted as far as that item is" {
+  nodes = site([("shop", "skin"), ("cart", "form"), ("pay", "form"), ("users", "form")])
+  plan = place(nodes, [Item { name: "form", size: 80, needs: ["skin"] }, skin], never_copy)
+  expect plan.nodes_of("form") == ["shop", "users"] and plan.nodes_of("skin") == ["shop", "users"]
+}
+
+test "one local member binds a whole cycle" {
+  items = [Item { ..skin, needs: ["theme"] }, Item { name: "theme", size: 30, needs: ["skin"] }]
+  plan = place(site([("cart", "skin"), ("pay", "theme")]), items, ten_a_leaf)
+  expect plan.nodes_of("skin") == ["cart", "pay"] and plan.nodes_of("theme") == ["cart", "pay"]
+}
+
+test "a local item isn't hoisted within its areas, and has no home if nobody needs it" {
+  items = [Item { ..skin, areas: ["shop"] }]
+  plan = place(site([("cart", "skin"), ("pay", "skin")]), items, ten_a_leaf)
+  expect plan.nodes_of("skin") == ["cart", "pay"]
+  expect place(site([]), items, each(ten_a_leaf, Duplication.forbidden)).nodes_of("skin").is_empty()
+}
+
 // Only an item that may have just one home can force a local one up.
 fn local_refusal(node: Str, take chain: List<Text>) -> Problem {
   :cannot_confine(Conflict { node, chain, cause: :one_home, restriction: :local })
@@ -235,6 +295,9 @@ test "a single item can't drag a local one up" {
     == `item "skin" is local, but must be hoisted to node "shop", which doesn't need it, because`
       + ` "store" may have only one home, and "shop" is the lowest common ancestor of the nodes`
       + ` that need it (chain: "store" -> "skin")`
+
+  plan = place(site([("cart", "store"), ("pay", "skin")]), items, ten_a_leaf)
+  expect plan.nodes_of("store") == ["cart"] and plan.nodes_of("skin") == ["cart", "pay"]
 }
 
 test "a local item with only one home can't serve two branches" {
