@@ -2,7 +2,7 @@
 import graph { Network }
 import homes { Price, place }
 import random
-import ./worlds { World, random_price, random_world, restricted }
+import ./worlds { World, random_price, random_world, restricted, with_locals }
 
 // One way to place one item.
 data Choice {
@@ -105,6 +105,22 @@ test "with restrictions, it's the best that keeps them, and is only refused if n
   expect changed >= 50 and refused >= 50
 }
 
+test "so it is with local items" {
+  var changed = 0, refused = 0
+  for seed in 0..2000 {
+    var rng = random.new(seed)
+    free = random_world(edit rng, 4 + seed % 4, 1 + seed % 3)
+    world = with_locals(edit rng, free)
+    price = random_price(edit rng)
+    homes = priced_homes(world, price)
+    expect homes == cheapest_by_trying_all(world, price)
+    if homes == priced_homes(World { ..world, locals: [] }, price) { continue }
+    if homes is none { refused += 1 } else { changed += 1 }
+  }
+
+  expect changed >= 50 and refused >= 20
+}
+
 // For inputs that are too large to try every placement, this cuts a network with a point for every
 // item at every node. The points on the source's side are where the item is found. Of the cuts that
 // tie, it's the one with the fewest such points, which has the lowest homes.
@@ -124,6 +140,15 @@ fn cheapest_by_cutting(world: World, price: Price) -> List<List<Int>>? {
     if world.singles.has(item)
         and world.lowest_common_ancestor(world.all_needing(item)) is some(top) {
       edges.push((source, first + top, uncuttable))
+    }
+
+    // A node that doesn't need a local item can't hold it, so it only finds it if its parent does.
+    if world.locals.has(item) {
+      needing = world.all_needing(item)
+      for node in nodes.filter(it => not needing.has(it)) {
+        above = world.parents[node].map(parent => first + parent) else sink
+        edges.push((first + node, above, uncuttable))
+      }
     }
 
     for node in nodes {
@@ -163,7 +188,7 @@ test "the two models agree, ties included" {
     var rng = random.new(seed)
     world = random_world(edit rng, 4 + seed % 4, 1 + seed % 3)
     price = random_price(edit rng)
-    for it in [world, restricted(edit rng, world)] {
+    for it in [world, restricted(edit rng, world), with_locals(edit rng, world)] {
       expect cheapest_by_cutting(it, price) == cheapest_by_trying_all(it, price)
     }
   }
@@ -197,6 +222,22 @@ test "so is a larger plan with restrictions" {
   }
 
   expect changed >= 50 and refused >= 20
+}
+
+test "so is a larger plan with local items" {
+  var changed = 0, refused = 0
+  for seed in 0..200 {
+    var rng = random.new(seed)
+    free = random_world(edit rng, 40, 25)
+    world = with_locals(edit rng, free)
+    price = random_price(edit rng)
+    homes = priced_homes(world, price)
+    expect homes == cheapest_by_cutting(world, price)
+    if homes == priced_homes(World { ..world, locals: [] }, price) { continue }
+    if homes is none { refused += 1 } else { changed += 1 }
+  }
+
+  expect changed >= 50 and refused >= 10
 }
 
 test "so is a plan for a deep tree, where sizes and prices of 0 and 1 make many ties" {

@@ -1,7 +1,7 @@
 // Checks plans for random inputs against the rules in NOTES.md.
 import homes { Cause, Conflict, Duplication, Home, ItemCopy, Node, Plan, User, place }
 import random
-import ./worlds { World, number, random_price, random_world, restricted }
+import ./worlds { World, number, random_price, random_world, restricted, with_locals }
 
 fn expect_sound(world: World, plan: Plan) {
   homes = world.homes_in(plan)
@@ -187,13 +187,19 @@ test "a plan keeps its promises when items have many dependencies, and needs are
 fn expect_true_conflict(world: World, duplication: Duplication, conflict: Conflict) {
   node = number(conflict.node)
   chain = conflict.chain.map(name => number(name))
-  expect world.is_outside(node, chain[chain.size - 1]) and Set.of(chain).size == chain.size
+  last = chain[chain.size - 1]
+  expect match conflict.restriction {
+    :confined => world.is_outside(node, last)
+    :local => world.locals.has(last) and not world.finds(node, world.all_needing(last))
+  }
+
+  expect Set.of(chain).size == chain.size
   for at in 1..chain.size { expect world.dependencies[chain[at - 1]].has(chain[at]) }
   expect cause_at(world, duplication, node, chain[0]) == conflict.cause
 
   // No shorter chain has a cause.
   all_items = List.filled_by(world.sizes.size, item => Int(item))
-  var nearer: List<Int> = [chain[chain.size - 1]]
+  var nearer: List<Int> = [last]
   for _ in 1..chain.size {
     expect nearer.all(item => cause_at(world, duplication, node, item) is none)
     nearer += all_items.filter(item => world.dependencies[item].any(it => nearer.has(it)))
@@ -252,6 +258,50 @@ test "with no copies, restrictions move nothing, and are refused just when a hom
   }
 
   expect plans >= 100 and refusals >= 100
+}
+
+// The nodes that need an item, less those below another that does.
+fn topmost_needing(world: World, item: Int) -> List<Int> {
+  needing = world.all_needing(item)
+  needing.filter(node => needing.count(upper => world.is_at_or_above(upper, node)) == 1)
+}
+
+// Whether an item with only one home leads to a local item that nothing on the home's path needs.
+fn forces_a_hoist(world: World, duplication: Duplication) -> Bool {
+  world.locals.any(local => world.leading_to(local).any(item => {
+    (duplication is :forbidden or world.singles.has(item))
+      and world.lowest_common_ancestor(world.all_needing(item)) is some(home)
+      and not world.finds(home, world.all_needing(local))
+  }))
+}
+
+test "a local item is at the topmost nodes that need it, or else there's a true refusal" {
+  var plans = 0, long_chains = 0, kinds = Map<Text, Int>()
+  for seed in 0..3000 {
+    var rng = random.new(seed)
+    free = random_world(edit rng, 1 + seed % 20, 1 + seed % 7)
+    world = with_locals(edit rng, free)
+    price = random_price(edit rng)
+    duplication: Duplication = if seed % 3 == 0 { :forbidden } else { :priced(price) }
+    var nodes = world.nodes(), items = world.items()
+    rng.shuffle(edit nodes)
+    rng.shuffle(edit items)
+    _ = place(nodes, items, duplication) catch :cannot_confine(conflict) {
+      expect_true_conflict(world, duplication, conflict)
+      expect (conflict.restriction is :local) == forces_a_hoist(world, duplication)
+      expect place(nodes, items, duplication) fails :cannot_confine(conflict)
+      kinds.increment(conflict.restriction.name)
+      if conflict.restriction is :local and conflict.chain.size > 1 { long_chains += 1 }
+      continue
+    }
+
+    homes = world.homes_in(checked_plan(edit rng, world, duplication))
+    for item in world.locals { expect homes[item] == topmost_needing(world, item) }
+    plans += 1
+  }
+
+  expect plans >= 1000 and long_chains >= 10
+  expect kinds.size == 2 and kinds.all((_, count) => count >= 20)
 }
 
 test "the order of the nodes and the items doesn't change any home or load" {

@@ -11,6 +11,7 @@ pub data World {
   singles: List<Int> = [],
   // Only the confined items have an entry.
   areas: Map<Int, List<Int>> = Map(),
+  locals: List<Int> = [],
 }
 
 pub fn random_world(edit rng: random.Rng, node_count: Size, item_count: Size) -> World {
@@ -40,6 +41,15 @@ pub fn restricted(edit rng: random.Rng, world: World) -> World {
   }
 
   World { ..world, singles, areas }
+}
+
+// Makes a few or most of a world's items local, and half the time restricts it in the other ways
+// too.
+pub fn with_locals(edit rng: random.Rng, world: World) -> World {
+  count = world.sizes.size
+  locals = [rng.below(count)] + some_of(edit rng, count, rng.float().powi(3))
+  base = if rng.chance(0.5) { restricted(edit rng, world) } else { world }
+  World { ..base, locals }
 }
 
 // Areas that were simply drawn would nearly always be impossible. So most of these are at or a
@@ -89,6 +99,7 @@ pub fn World.items(self) -> List<Item> {
     needs: names(@dependencies[item]),
     is_single: @singles.has(item),
     areas: @areas.get(item).map(areas => names(areas)),
+    is_local: @locals.has(item),
   })
 }
 
@@ -112,7 +123,9 @@ pub fn World.finds(self, node: Int, homes: [Int]) -> Bool {
 
 // Whether an item's restrictions allow it these homes.
 pub fn World.allows(self, item: Int, homes: [Int]) -> Bool {
-  (homes.size <= 1 or not @singles.has(item)) and not homes.any(home => @is_outside(home, item))
+  (homes.size <= 1 or not @singles.has(item))
+    and not homes.any(home => @is_outside(home, item))
+    and (not @locals.has(item) or Set.of(@all_needing(item)).has_all(Set.of(homes)))
 }
 
 pub fn World.is_outside(self, node: Int, item: Int) -> Bool {
