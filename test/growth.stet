@@ -21,18 +21,18 @@ fn time_to_place(nodes: [Node], items: [Item], duplication: Duplication) -> Dura
   Clock.monotonic() - start
 }
 
-fn expect_quick(label: Str, nodes: [Node], items: [Item]) {
-  unrestricted = items.map(item => Item { ..item, is_single: false, areas: none })
+fn expect_quick(label: Str, nodes: [Node], items: [Item], duplication: Duplication = priced) {
+  unrestricted = items.map(item => Item { ..item, is_single: false, areas: none, is_local: false })
 
   // A busy machine can spoil one measurement.
   for _ in 0..3 {
-    without_price = time_to_place(nodes, unrestricted, :forbidden)
-    with_price = time_to_place(nodes, items, priced)
-    Console.print("{label}: {without_price} forbidden, {with_price} priced")
-    if with_price <= without_price * most_slowdown { return }
+    plain = time_to_place(nodes, unrestricted, :forbidden)
+    as_given = time_to_place(nodes, items, duplication)
+    Console.print("{label}: {plain} with no price or restriction, {as_given} as given")
+    if as_given <= plain * most_slowdown { return }
   }
 
-  panic("a price made it too slow")
+  panic("a price or a restriction made it too slow")
 }
 
 // Each node of a spine has a leaf that needs the item. Every other one also has a leaf that
@@ -88,6 +88,10 @@ fn random_chain(seed: Size) {
   }
 
   expect_quick("restricted chain {seed}", nodes, restricted)
+
+  restricted = items
+  for _ in 0..1 << rng.below(16) { restricted[rng.below(length * 3 / 4)].is_local = true }
+  expect_quick("local chain {seed}", nodes, restricted)
 }
 
 // Each node of a spine, which may branch, has a leaf that needs the first of a few items, and up to
@@ -120,9 +124,13 @@ fn random_deep_tree(seed: Size) {
   restricted[rng.below(count)].areas = areas.map(area => area.name)
   expect_quick("confined deep tree {seed}", nodes, restricted)
 
-  restricted = items
+  restricted = copy items
   restricted[rng.below(count)].is_single = true
   expect_quick("single deep tree {seed}", nodes, restricted)
+
+  restricted = items
+  restricted[rng.below(count)].is_local = true
+  expect_quick("local deep tree {seed}", nodes, restricted)
 }
 
 // Every member of a cycle is confined, and the first has as many areas as there are members. The
@@ -145,6 +153,23 @@ fn confined_cycle() {
   expect_quick("a confined cycle", nodes, items)
 }
 
+// Many leaves need the head of a chain, which has only one home, and the root needs the local item
+// after it. So each item has one copy, but nothing can afford to list the nodes that need each one.
+fn local_chain_with_many_users() {
+  var nodes = List.filled_by(length, index => Node { ..node(index, 0), needs: ["i0"] })
+  nodes[0].needs = ["i1"]
+  items = List.filled_by(length, index => Item {
+    name: "i{index}",
+    size: 1,
+    needs: ["i{min(index + 1, length - 1)}"],
+    is_single: index == 0,
+    is_local: index > 0,
+  })
+
+  expect_quick("a local chain with many users, priced", nodes, items)
+  expect_quick("a local chain with many users, forbidden", nodes, items, :forbidden)
+}
+
 fn main() {
   for seed in 0..24 {
     random_chain(seed)
@@ -153,4 +178,5 @@ fn main() {
 
   savings_far_from_the_burden()
   confined_cycle()
+  local_chain_with_many_users()
 }

@@ -42,6 +42,20 @@ fn wide_site(node_count: Size, item_count: Size) {
   confine_site("{label}, priced and confined", nodes, items)
   singles = items.map(item => Item { ..item, is_single: rng.chance(0.002) })
   confine_site("{label}, priced with both restrictions", nodes, singles)
+  localize_site("{label}, priced and local", nodes, items)
+}
+
+// Makes some items local. Those have to stay at pages that need something.
+fn localize_site(label: Str, nodes: [Node], take items: List<Item>) {
+  var rng = random.new(3)
+  for edit item in items { item.is_local = rng.chance(0.01) }
+  plan = timed(label, nodes, items, priced)
+  needing = Set.of(nodes.filter(page => not page.needs.is_empty()).map(page => page.name))
+  for item in items {
+    if item.is_local and not plan.homes[item.name].all(home => needing.has(home.node)) {
+      panic("a local item was hoisted")
+    }
+  }
 }
 
 // Confines some items to the homes that they'd have if burdens were dearer. So the areas can be
@@ -179,6 +193,14 @@ fn deep_tree(depth: Size) {
       if plan.homes[item.name].map(home => home.node) != ["n{2 * index}"] {
         panic("the wrong home")
       }
+    }
+  }
+
+  locals = items.map(item => Item { ..item, is_local: true })
+  plan = timed("a tree {depth} deep, priced and local", nodes, locals, priced)
+  for index, item in items {
+    if plan.homes[item.name].map(home => home.node) != ["n{2 * index + 1}", "n{2 * depth - 1}"] {
+      panic("a local item was hoisted")
     }
   }
 }
