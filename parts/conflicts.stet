@@ -1,5 +1,6 @@
 // Finds out whether the confined items can be kept in their areas, and the local ones at the nodes
 // that need them, and if not, why.
+import ../proofs/costs { is_placement }
 import ../proofs/lowest { is_lowest }
 import ./fence { Fence }
 import ./groups { Grouping }
@@ -64,6 +65,10 @@ internal fn check_local(
   grouping: Grouping,
   allows_copies: Bool,
 ) fails Breach {
+  proved require grouping.is_of(numbered) and is_placement(homes, numbered.tree, grouping.groups)
+  claim if succeeds { locals.hoists_none(homes, numbered, grouping) }
+  claim if fails Breach(breach) { breach.is_true(numbered, allows_copies) }
+
   if locals.find_hoisted(homes, numbered, grouping) is some((item, home)) {
     fail find_breach(home, item, :local, numbered, grouping, allows_copies)
   }
@@ -105,6 +110,7 @@ fn find_breach(
   allows_copies: Bool,
 ) -> Breach {
   proved require grouping.is_of(numbered) and node < numbered.tree.size()
+  proved require is_broken(restriction, node, last, numbered)
   claim result.is_true(numbered, allows_copies)
 
   only_homes = placing.without_copies(numbered.tree, grouping.groups)
@@ -177,8 +183,16 @@ pub spec fn are_inside(homes: [List<Size>], fences: [Fence]) -> Bool {
 pub spec fn Breach.is_true(self, numbered: Numbered, allows_copies: Bool) -> Bool {
   @node < numbered.tree.parents.size
     and is_chain(@chain, numbered)
-    and numbered.is_outside(@node, @chain[@chain.size - 1])
+    and is_broken(@restriction, @node, @chain[@chain.size - 1], numbered)
     and is_cause(@cause, @node, @chain[0], numbered, allows_copies)
+}
+
+// Whether it would break a restriction for a node to find an item.
+spec fn is_broken(restriction: Restriction, node: Size, item: Size, numbered: Numbered) -> Bool {
+  match restriction {
+    :confined => numbered.is_outside(node, item)
+    :local => numbered.is_shielded(node, item)
+  }
 }
 
 pub spec fn is_chain(chain: [Size], numbered: Numbered) -> Bool {
@@ -205,6 +219,7 @@ spec fn is_cause(
 pub spec fn Breach.is_named(self, conflict: Conflict, items: [Item], numbered: Numbered) -> Bool {
   numbered.node_names.get(@node) == conflict.node
     and conflict.cause == @cause
+    and conflict.restriction == @restriction
     and conflict.chain.size == @chain.size
     and every at, item in @chain { item < items.size and conflict.chain[at] == items[item].name }
 }

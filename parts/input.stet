@@ -1,9 +1,10 @@
 // Checks what a caller gives, and turns its names into numbers.
 import graph { Graph }
+import ../proofs/chains
 import ../proofs/roots
 import ./conflicts { Conflict }
 import ./rules
-import ./tree { Tree }
+import ./tree { Tree, is_at_or_above }
 
 // A place where items can live, such as a page, a component or a department. Only the root has no
 // parent. `needs` names the items that the node itself uses.
@@ -115,7 +116,9 @@ pub spec fn Numbered.stands_for(self, nodes: [Node], items: [Item]) -> Bool {
 // Whether the numbers have the same restrictions as the caller's items.
 pub spec fn Numbered.has_restrictions_of(self, items: [Item]) -> Bool {
   @sizes.size == items.size and every index, item in items {
-    @is_single[index] == item.is_single and are_areas_of(item, @areas[index], @node_names)
+    @is_single[index] == item.is_single
+      and @is_local[index] == item.is_local
+      and are_areas_of(item, @areas[index], @node_names)
   }
 }
 
@@ -160,10 +163,26 @@ pub spec fn Numbered.is_outside(self, node: Int, item: Int) -> Bool {
   0 <= item < @areas.size and @areas[item] is some(areas) and not @tree.finds(node, areas)
 }
 
+// Whether an item is local, and nothing on a node's path needs it.
+pub spec fn Numbered.is_shielded(self, node: Int, item: Int) -> Bool {
+  0 <= item < @is_local.size and @is_local[item] and not any upper in 0..@tree.parents.size {
+    is_at_or_above(@tree.parents, upper, node) and chains.needs(self, upper, item)
+  }
+}
+
+// Whether an item's own restrictions keep it off a node's path.
+pub spec fn Numbered.is_kept_from(self, node: Int, item: Int) -> Bool {
+  @is_outside(node, item) or @is_shielded(node, item)
+}
+
 // Rule 7 in numbers, given each item's homes.
 pub spec fn Numbered.keeps_restrictions(self, homes: [List<Size>]) -> Bool {
   homes.size == @sizes.size and every item, own in homes {
-    (own.size <= 1 or not @is_single[item]) and every home in own { not @is_outside(home, item) }
+    (own.size <= 1 or not @is_single[item])
+      and (every home in own { not @is_outside(home, item) })
+      and every home in own {
+        if @is_local[item] { chains.needs(self, home, item) }
+      }
   }
 }
 

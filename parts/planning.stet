@@ -8,6 +8,7 @@ import ../proofs/limits
 import ../proofs/lowest
 import ../proofs/names
 import ../proofs/rivals
+import ../proofs/shields
 import ../proofs/totals
 import ./conflicts { Breach }
 import ./fence { Fence }
@@ -119,6 +120,7 @@ fn choose_homes(numbered: input.Numbered, duplication: Duplication) -> Placement
       proof rivals.items_are_sound(cheapest, numbered, grouping)
       proof forcing.priced_homes_are_tight(cheapest, topmost_users, pins, numbered, grouping)
       proof forcing.singles_have_one_home(cheapest, pins, numbered, grouping)
+      proof shields.hoisted_homes_are_shielded(cheapest, numbered, grouping)
       prove rivals.is_cheapest(cheapest, pins, fences, numbered, grouping, price)
       cheapest
     }

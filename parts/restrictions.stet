@@ -1,9 +1,12 @@
 // Turns the items' restrictions into limits on where their groups can go. The members of a group
 // share their homes, so one member's restrictions bind them all.
+import ../proofs/costs { is_placement }
 import ../proofs/lowest { is_lowest }
+import ../proofs/shields
 import ./fence { Fence, Gap, is_in_gap }
 import ./groups { Grouping }
 import ./input { Numbered }
+import ./locals { hoists_none }
 import ./placing
 
 // Returns the nodes that each group has to be hoisted to, whatever the price. A group with a single
@@ -29,7 +32,8 @@ internal fn pins(numbered: Numbered, grouping: Grouping) -> List<List<Size>> {
 // needs no fence, since it can't go anywhere that the dependency can't. A group with a local item
 // is confined to its `homes`, which have to hoist no local item.
 internal fn fences(homes: [List<Size>], numbered: Numbered, grouping: Grouping) -> List<Fence> {
-  proved require grouping.is_of(numbered)
+  proved require grouping.is_of(numbered) and is_placement(homes, numbered.tree, grouping.groups)
+  proved require hoists_none(homes, numbered, grouping)
   claim are_fences(result, numbered, grouping)
 
   if numbered.areas.all(areas => areas is none) and not numbered.is_local.has(true) {
@@ -47,6 +51,10 @@ internal fn fences(homes: [List<Size>], numbered: Numbered, grouping: Grouping) 
       }
     }
 
+    invariant every index, it in has_local {
+      it == any done in 0..item { grouping.group_of[done] == index and numbered.is_local[done] }
+    }
+
     if numbered.areas[item] is some(areas) {
       gaps[group].append(fence.gaps_between(numbered.tree, areas))
     }
@@ -55,10 +63,20 @@ internal fn fences(homes: [List<Size>], numbered: Numbered, grouping: Grouping) 
   }
 
   // This is done once for each group, since a long cycle may have many local items and many homes.
+  spec outside = gaps
   for group, own in homes {
+    invariant gaps.size == outside.size and every index, it in gaps {
+      every node in 0..numbered.tree.size() {
+        is_in_gap(node, it)
+          == (is_in_gap(node, outside[index])
+            or (index < group and has_local[index] and not numbered.tree.finds(node, homes[index])))
+      }
+    }
+
     if has_local[group] { gaps[group].append(fence.gaps_between(numbered.tree, own)) }
   }
 
+  proof shields.homes_mark_the_shield(homes, numbered, grouping)
   gaps.map(own => Fence.new(own))
 }
 
@@ -80,12 +98,12 @@ pub spec fn has_single(group: Int, numbered: Numbered, grouping: Grouping) -> Bo
   any item, it in grouping.group_of { it == group and numbered.is_single.get(item) == true }
 }
 
-// Whether each group's fence bars exactly the nodes that are outside some member's areas.
+// Whether each group's fence bars exactly the nodes that some member is kept from.
 pub spec fn are_fences(fences: [Fence], numbered: Numbered, grouping: Grouping) -> Bool {
   fences.size == grouping.groups.size and every group, own in fences {
     every node in 0..numbered.tree.parents.size {
       own.bars(node)
-        == any item, it in grouping.group_of { it == group and numbered.is_outside(node, item) }
+        == any item, it in grouping.group_of { it == group and numbered.is_kept_from(node, item) }
     }
   }
 }

@@ -293,7 +293,21 @@ pub spec fn node_of(user: User) -> Text {
 pub spec fn keeps_restrictions(nodes: [Node], items: [Item], homes: Homes) -> Bool {
   every item in items {
     (if item.is_single { copies_of(item.name, homes).size <= 1 })
-      and every home in copies_of(item.name, homes) { not is_outside(nodes, home.node, item) }
+      and (every home in copies_of(item.name, homes) { not is_outside(nodes, home.node, item) })
+      and every home in copies_of(item.name, homes) {
+        if item.is_local { is_needed_at(nodes, items, home.node, item.name) }
+      }
+  }
+}
+
+pub spec fn is_needed_at(nodes: [Node], items: [Item], name: Text, item: Text) -> Bool {
+  any node in nodes { node.name == name and needs(items, node, item) }
+}
+
+// Whether an item is local, and neither a node nor any of its ancestors needs it.
+pub spec fn is_shielded(nodes: [Node], items: [Item], node: Text, item: Item) -> Bool {
+  item.is_local and not any upper in nodes {
+    is_at_or_above(nodes, upper.name, node) and needs(items, upper, item.name)
   }
 }
 
@@ -334,7 +348,10 @@ pub spec fn is_true_conflict(
   chain = conflict.chain
   has_node(nodes, conflict.node)
     and (any item in items {
-      item.name == chain[chain.size - 1] and is_outside(nodes, conflict.node, item)
+      item.name == chain[chain.size - 1] and match conflict.restriction {
+        :confined => is_outside(nodes, conflict.node, item)
+        :local => is_shielded(nodes, items, conflict.node, item)
+      }
     })
     and chain.all_distinct(name => name)
     and (every at in 1..chain.size { depends_on(items, chain[at - 1], chain[at]) })

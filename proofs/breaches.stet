@@ -1,6 +1,6 @@
 // Shows that a breach is a true conflict, and that no allowed placement can avoid it. Its node has
-// to find each item of the chain in turn, and a node outside an item's areas can't find a copy
-// that's inside them.
+// to find each item of the chain in turn, and a node that an item is kept from can't find a copy
+// that keeps its restrictions.
 import ../homes { Duplication }
 import ../parts/conflicts { Breach, Conflict }
 import ../parts/input { Item, Node, Numbered }
@@ -19,10 +19,11 @@ pub proof fn one_home_is_found(numbered: Numbered, homes: [List<Size>], item: In
   lowest.needs_are_found(numbered, homes)
 }
 
-// Whatever finds a copy that's inside an item's areas is inside them too.
+// Whatever finds a copy that's inside an item's areas is inside them too, and whatever finds a
+// copy at a node that needs it has that node on its path.
 pub proof fn finders_are_inside(numbered: Numbered, homes: [List<Size>], item: Int, node: Int) {
   require numbered.keeps_restrictions(homes), 0 <= item < homes.size
-  claim if numbered.tree.finds(node, homes[item]) { not numbered.is_outside(node, item) }
+  claim if numbered.tree.finds(node, homes[item]) { not numbered.is_kept_from(node, item) }
 }
 
 pub proof fn nothing_leaks(
@@ -72,6 +73,7 @@ proof fn none_avoids(numbered: Numbered, homes: [List<Size>], breach: Breach, al
     }
 
     chain_is_found(numbered, homes, breach, last)
+    finders_are_inside(numbered, homes, breach.chain[last], breach.node)
   }
 }
 
@@ -109,8 +111,14 @@ pub proof fn is_true_by_name(
 
   first = breach.chain[0]
   last = breach.chain[breach.chain.size - 1]
-  prove rules.is_outside(nodes, conflict.node, items[last]) by {
-    names.outsides_match(nodes, items, numbered)
+  if breach.restriction is :confined {
+    prove rules.is_outside(nodes, conflict.node, items[last]) by {
+      names.outsides_match(nodes, items, numbered)
+    }
+  } else {
+    prove rules.is_shielded(nodes, items, conflict.node, items[last]) by {
+      names.shields_match(nodes, items, numbered)
+    }
   }
 
   if breach.cause is :one_home {

@@ -247,6 +247,19 @@ pub proof fn outsides_match(nodes: [Node], items: [Item], numbered: Numbered) {
   ancestors_match(nodes, items, numbered)
 }
 
+pub proof fn shields_match(nodes: [Node], items: [Item], numbered: Numbered) {
+  require numbered.stands_for(nodes, items), numbered.has_restrictions_of(items)
+  claim every index, item in items {
+    every node, name in numbered.node_names {
+      rules.is_shielded(nodes, items, name, item) == numbered.is_shielded(node, index)
+    }
+  }
+
+  names_match(nodes, items, numbered)
+  ancestors_match(nodes, items, numbered)
+  needs_match(nodes, items, numbered)
+}
+
 pub proof fn restrictions_match(
   nodes: [Node],
   items: [Item],
@@ -259,4 +272,12 @@ pub proof fn restrictions_match(
   claim rules.keeps_restrictions(nodes, items, named) == numbered.keeps_restrictions(homes)
 
   outsides_match(nodes, items, numbered)
+  prove every index, item in items {
+    every node, name in numbered.node_names {
+      rules.is_needed_at(nodes, items, name, item.name) == needs(numbered, node, index)
+    }
+  } by {
+    names_match(nodes, items, numbered)
+    needs_match(nodes, items, numbered)
+  }
 }

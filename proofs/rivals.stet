@@ -385,13 +385,14 @@ proof fn restrictions_are_shared(
     breaches.one_home_is_found(numbered, homes, item, pin)
   }
 
-  // Each member's areas hold the whole group, since they have the same homes.
+  // Each member's restrictions hold the whole group, since they have the same homes.
   prove every item, group in grouping.group_of {
     every node in 0..tree.parents.size {
-      if tree.finds(node, shared[group]) { not numbered.is_outside(node, item) }
+      if tree.finds(node, shared[group]) { not numbered.is_kept_from(node, item) }
     }
   } by {
     tree.finds_through(node, shared[group], homes[item])
+    breaches.finders_are_inside(numbered, homes, item, node)
   }
 }
 
