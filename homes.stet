@@ -98,6 +98,14 @@ pub fn place(nodes: [Node], items: [Item], duplication: Duplication) -> Plan fai
     every item in items { not rules.is_leaked(nodes, item, result.homes) }
   }
 
+  // A local item reaches no path that doesn't need it, and each node that does has its own copy,
+  // unless an ancestor needs it too.
+  claim if succeeds {
+    every item in items {
+      if item.is_local { rules.is_kept_local(nodes, items, item.name, result.homes) }
+    }
+  }
+
   claim if succeeds { result.homes.keys() == items.map(item => item.name) }
 
   planning.plan(nodes, items, duplication)

@@ -42,6 +42,7 @@ pub inline fn plan(nodes: [Node], items: [Item], duplication: Duplication) -> Pl
     names.is_sound_by_name(nodes, items, numbered, by_item, named)
     names.restrictions_match(nodes, items, numbered, by_item, named)
     breaches.nothing_leaks(nodes, items, numbered, by_item, named)
+    shields.locals_are_kept(nodes, items, numbered, by_item, named)
     totals.loads_are_true(nodes, items, numbered, grouping, homes, named)
     forcing.reasons_are_true(nodes, items, numbered, by_item, named)
     forcing.users_are_named(nodes, items, numbered, by_item, named)

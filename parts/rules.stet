@@ -323,6 +323,26 @@ pub spec fn is_leaked(nodes: [Node], item: Item, homes: Homes) -> Bool {
   }
 }
 
+// What being local means for each node. It inherits the item just when an ancestor needs it, and
+// otherwise it holds a copy just when it needs the item itself.
+pub spec fn is_kept_local(nodes: [Node], items: [Item], item: Text, homes: Homes) -> Bool {
+  every node in nodes {
+    if is_needed_above(nodes, items, node.name, item) {
+      finds(nodes, node.name, item, homes) and not holds(node.name, item, homes)
+    } else if needs(items, node, item) {
+      holds(node.name, item, homes)
+    } else {
+      not finds(nodes, node.name, item, homes)
+    }
+  }
+}
+
+pub spec fn is_needed_above(nodes: [Node], items: [Item], node: Text, item: Text) -> Bool {
+  any upper in nodes {
+    upper.name != node and is_at_or_above(nodes, upper.name, node) and needs(items, upper, item)
+  }
+}
+
 // For the first half of rule 8. With duplication forbidden, this allows an item's one home to be
 // anywhere, so a refusal rules out more than the placement of rule 4.
 pub spec fn is_allowed(

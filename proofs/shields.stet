@@ -1,17 +1,19 @@
 // Shows that an item is only at nodes that need it just when it's only on paths that need it. A
 // node that needs an item finds a copy, and no path has two, so there's no copy below that node.
 import ../parts/groups { Grouping }
-import ../parts/input { Numbered }
+import ../parts/input { Item, Node, Numbered }
 import ../parts/locals { are_needing, hoists_none }
 import ../parts/placing { is_user }
-import ../parts/rules { Steps }
+import ../parts/reasons { names_homes }
+import ../parts/rules { Homes, Steps }
 import ../parts/tree { is_at_or_above }
 import ./chains { leads_to, leads_within, needs }
 import ./costs { is_placement }
 import ./lowest { needs_group }
+import ./names
 import ./rivals
 
-// In this, `homes` has an entry for each item.
+// In these, `homes` has an entry for each item.
 pub proof fn no_home_is_below_a_need(numbered: Numbered, homes: [List<Size>]) {
   require numbered.is_sound(homes)
   claim every item, own in homes {
@@ -29,6 +31,73 @@ pub proof fn no_home_is_below_a_need(numbered: Numbered, homes: [List<Size>]) {
     } by {
       tree.is_transitive(numbered.tree.parents, other, node, home)
     }
+  }
+}
+
+pub proof fn locals_are_kept(
+  nodes: [Node],
+  items: [Item],
+  numbered: Numbered,
+  homes: [List<Size>],
+  named: Homes,
+) {
+  require numbered.stands_for(nodes, items), numbered.has_restrictions_of(items)
+  require names_homes(named, items, numbered, homes)
+  require numbered.is_sound(homes), numbered.keeps_restrictions(homes)
+  claim every item in items {
+    if item.is_local { rules.is_kept_local(nodes, items, item.name, named) }
+  }
+
+  prove every index, item in items {
+    if item.is_local { rules.is_kept_local(nodes, items, item.name, named) }
+  } by {
+    one_is_kept(nodes, items, numbered, homes, named, index)
+  }
+}
+
+proof fn one_is_kept(
+  nodes: [Node],
+  items: [Item],
+  numbered: Numbered,
+  homes: [List<Size>],
+  named: Homes,
+  item: Int,
+) {
+  require numbered.stands_for(nodes, items), names_homes(named, items, numbered, homes)
+  require numbered.is_sound(homes), 0 <= item < items.size
+  require every home in homes[item] { needs(numbered, home, item) }
+  claim rules.is_kept_local(nodes, items, items[item].name, named)
+
+  name = items[item].name
+  names.names_match(nodes, items, numbered)
+  names.needs_match(nodes, items, numbered)
+  names.finds_match(nodes, items, numbered, homes, named)
+  prove every node, node_name in numbered.node_names {
+    rules.holds(node_name, name, named) == homes[item].has(node)
+  }
+
+  prove every node, node_name in numbered.node_names {
+    rules.is_needed_above(nodes, items, node_name, name) == any upper in 0..nodes.size {
+      upper != node
+        and is_at_or_above(numbered.tree.parents, upper, node)
+        and needs(numbered, upper, item)
+    }
+  } by {
+    names.ancestors_match(nodes, items, numbered)
+  }
+
+  prove every node, node_name in numbered.node_names {
+    if rules.is_needed_above(nodes, items, node_name, name) {
+      numbered.tree.finds(node, homes[item]) and not homes[item].has(node)
+    } else if needs(numbered, node, item) {
+      homes[item].has(node)
+    } else {
+      not numbered.tree.finds(node, homes[item])
+    }
+  } by {
+    no_home_is_below_a_need(numbered, homes)
+    lowest.needs_are_found(numbered, homes)
+    numbered.tree.subtrees_nest()
   }
 }
 
