@@ -46,7 +46,7 @@ demo/main.stet is a longer example, which prints whole plans.
 An item burdens a leaf that has it on its path, if no node on that path needs it, even through other items. With only the first two prices, small items are duplicated and large ones are hoisted. Add the third to keep large items away from leaves that don't need them.
 
 ## Single items and confined items
-An item can have either or both of two restrictions, and no price outweighs them.
+An item can have any of three restrictions, and no price outweighs them. Here are two, and the next section has the third.
 - **`is_single: true`** gives it one home at most, which suits a store. What depends on it can still be copied. What it depends on is found from its home, and can have other copies elsewhere.
 - **`areas: [...]`** keeps each copy at or below one of those nodes, which suits licensed or staff-only code. Areas can overlap or repeat. With no list it can live anywhere, and with an empty list nowhere. Whatever depends on it, even indirectly, is held inside the areas too, but what it depends on isn't.
 
@@ -91,9 +91,50 @@ If no placement keeps the restrictions, `place` fails with `:cannot_confine(conf
 
 | Field of `Conflict` | What it is |
 |-|-|
-| `node` | A node that's outside a confined item's areas |
-| `chain` | Items that each depend directly on the next, with none repeated. The last is the confined item, and it may be the only one |
+| `node` | A node that would have to find the chain's last item, and mustn't |
+| `chain` | Items that each depend directly on the next, with none repeated. The last is the confined or local item, and it may be the only one |
 | `cause` | Why the first of them has to be found from the node. With `:needed_there`, the node names it as a need. With `:one_home`, it's single or duplication is forbidden, and the node is the lowest common ancestor of the nodes that need it, directly or not |
+| `restriction` | Why the node mustn't find the last of them. With `:confined`, it's outside that item's areas. With `:local`, the item is local, and neither the node nor any of its ancestors needs it |
+
+## Local items
+Some items change every page that inherits them, as a stylesheet does. **`is_local: true`** means that an item is never hoisted. Each node that needs it, directly or through other items, gets its own copy, and no other node holds one. The nodes below a copy still inherit it. So if a node and its ancestor both need the item, only the ancestor holds it, since no item is on a path twice.
+
+Whatever depends on a local item, even indirectly, can go no higher than it does, but what it depends on can still be hoisted. A local item can also be single or confined. In a cycle, one local member binds them all, and a local item that nobody needs has no home.
+
+If it's single, or a single item depends on it, or duplication is forbidden, then having only one home may force it to be hoisted. That's refused with a conflict whose `restriction` is `:local`, and whose message says that the item is local.
+
+```stet
+import scope/homes { Item, Node, Price }
+
+fn main() {
+  nodes = [
+    Node { name: "shop" },
+    Node { name: "cart", parent: "shop", needs: ["form"] },
+    Node { name: "pay", parent: "shop", needs: ["form"] },
+    Node { name: "browse", parent: "shop" },
+  ]
+
+  // If skin weren't local, all three would be hoisted to shop, and skin would restyle browse.
+  var items = [
+    Item { name: "form", size: 80, needs: ["skin"] },
+    Item { name: "skin", size: 40, needs: ["colors"], is_local: true },
+    Item { name: "colors", size: 50 },
+  ]
+
+  price = Price { per_unit_copied: 1, per_leaf_burdened: 10 }
+  plan = homes.place(nodes, items, :priced(price))
+  Console.print(plan.homes["skin"].map(home => home.node).join(" "))  // cart pay
+  Console.print(plan.homes["form"].map(home => home.node).join(" "))  // cart pay
+  Console.print(plan.homes["colors"].map(home => home.node).join(" "))  // shop
+
+  // A single form would have to be at shop, and would take skin with it.
+  items[0].is_single = true
+  _ = homes.place(nodes, items, :priced(price)) catch :cannot_confine(conflict) {
+    Console.print("{conflict.node} {conflict.cause} {conflict.restriction}")  // shop one_home local
+    Console.print(conflict.chain.join(" "))  // form skin
+  }
+}
+```
 
 ## What comes out
 - `plan.homes[item]` lists the item's copies. An item that nobody needs has none.
@@ -101,6 +142,8 @@ If no placement keeps the restrictions, `place` fails with `:cannot_confine(conf
 - `plan.loads[leaf]` has the total size that the leaf has `inherited` from its ancestors, and that of the items that are its `own`.
 
 `place` fails with a `Problem` if a name is repeated or unknown, the nodes don't make one tree, or the sizes would overflow 64 bits. An area that names no node is an `:unknown_area`, even if nobody needs its item. After those, it fails if the restrictions can't be kept. Last, it fails if a price's costs would overflow 128 bits, or it leaves more than 2^30 choices or links between them.
+
+A later version may add a kind of problem. A program that handles every kind one by one may then need editing, unless its `match` has an `else`. Records may gain fields too, so end a pattern for one with `..`.
 
 ## Speed
 With a price, each item and each dependency is weighed for every node that needs it, even indirectly. So time and memory can grow with the number of nodes times the number of items and dependencies, which is far faster than the input does. test/large.stet measured these on one core:
@@ -112,7 +155,7 @@ With a price, each item and each dependency is weighed for every node that needs
 | 5,000 nodes, 50,000 items, 150,000 dependencies, and each page names 10 items | 0.1 s | 7 s, 750 MB |
 | A tree 100,000 deep, with as many items | 0.1 s | 0.1 s |
 
-Restrictions add little to those times, and single items can shorten them, since they leave fewer choices.
+Restrictions add little to those times, and single items can shorten them, since they leave fewer choices. But holding items down makes more copies, and a plan takes about 300 bytes for each. With 1 item in 100 local, the 5,000 nodes took about as long, but their plan had 12 million copies and needed 3.4 GB. Where every page needs every item, holding them all down made 8 million copies, and took 2 to 3 s.
 
 **Nothing limits the memory that a price takes.** With 5,000 nodes that nearly all needed the same 50,000 items, one run took 50 s and 8 GB. Most machines would run out long before `:too_many_choices`, so limit the size of any input that you don't trust.
 
@@ -121,6 +164,7 @@ These are **proved** of every plan that `place` returns, in terms of the nodes a
 - Every node finds what it needs at itself or an ancestor, and so does every copy of an item.
 - No item appears twice on one path from the root.
 - A single item has at most one home. Each copy of a confined item is inside its areas, and no node outside them inherits it.
+- A local item is only at nodes that need it, directly or not. Each such node has its own copy unless an ancestor needs the item too, and no node inherits it unless an ancestor needs it.
 - Each leaf has a load, which is the size of what's on its path, and no other node has one.
 - Every user of an item is in the `forced_by` of one of its copies, or else one that's named is at a node above it.
 - `plan.homes` has every item, in the order that they were given.
@@ -131,16 +175,16 @@ These are **proved** of every plan that `place` returns, in terms of the nodes a
 
 These hold too, but rest on answers that are **checked on every call**. The checks are proved, and so is everything from them to the answer. If one failed, `place` would panic, and not give a wrong answer.
 - With duplication forbidden, an item has one home, at the lowest common ancestor of all the nodes that need it, directly or not. If none does, it has no home.
-- With a price, no placement that keeps the first three promises above costs less. Against one that costs the same, each item has fewer copies, or as many and none higher.
+- With a price, no placement that keeps the first four promises above costs less. Against one that costs the same, each item has fewer copies, or as many and none higher.
 - Each copy is at the lowest common ancestor of the users that it was `forced_by`, and each of those really uses the item.
-- A conflict's node, chain and cause are as the table above says. It's only given if no placement keeps the first three promises above (with at most one copy of each item, if duplication is forbidden).
+- A conflict's node, chain, cause and restriction are as the table above says. It's only given if no placement keeps the first four promises above (with at most one copy of each item, if duplication is forbidden).
 
 All four rest on the cycles of dependencies that the `graph` package finds (parts/cycles.stet checks them). The second also rests on the solver's minimum cut (parts/cut.stet checks it). The last also rests on the chain that `graph` finds (parts/conflicts.stet checks it). None of those searches is proved.
 
 The rest is **only tested**, by examples and on random inputs:
 - That `place` ends, and without a panic. Besides those checks, indexes, arithmetic and the order of the nodes and the cycles are checked at run time.
 - The wording of a problem's message, and that beyond the proved limit, costs are only refused if the savings or a choice's cost would overflow. Counting the choices and their links is tested with a small limit.
-- Which refusal comes first, where a valid input has both a conflict and too large a price. That a conflict's chain is a shortest one, and the same each time.
+- Which refusal comes first, where a valid input has both a conflict and too large a price, or conflicts with both kinds of restriction. That a conflict's chain is a shortest one, and the same each time.
 - That `forced_by` names no user twice, that it does leave out those below another, and that following the reasons leads to a node.
 - The order of the leaves, and of an item's copies.
 - That a price or a restriction doesn't make a deep tree or a long chain of dependencies slow (test/growth.stet).
