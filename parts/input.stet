@@ -414,8 +414,6 @@ fn read_areas(items: [Item], node_names: [Text]) -> List<List<Size>?> fails Prob
   }
 
   for index, item in items {
-    invariant every done in 0..index { are_areas_of(items[done], areas[done], node_names) }
-
     if item.areas is some(names) { areas[index] = number_areas(item, names, node_numbers) }
   }
 

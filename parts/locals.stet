@@ -45,20 +45,15 @@ fn first_hoisted_homes(homes: [List<Size>], numbered: Numbered, grouping: Groupi
   // The latest group that each node was found to need.
   var latest = List<Size?>.filled(numbered.tree.size(), none)
   for index, group in grouping.groups {
-    invariant needing.size == index and hoisted.size == index
-    invariant every done in 0..index {
+    // Dependents come first, so it's already known which of their homes need them.
+    invariant needing.size == index and every done in 0..index {
       are_needing(needing[done], homes[done], done, numbered, grouping)
-    }
-
-    invariant every done in 0..index {
-      is_hoisted(hoisted[done], homes[done], done, numbered, grouping)
     }
 
     invariant latest.size == numbered.tree.size() and every it in latest { (it else -1) < index }
 
     users = placing.users(group, needing)
     for at, node in users {
-      invariant latest.size == numbered.tree.size()
       invariant every other, it in latest {
         (it else -1) <= index and (it == index) == users[..at].has(other)
       }

@@ -73,7 +73,6 @@ proof fn none_avoids(numbered: Numbered, homes: [List<Size>], breach: Breach, al
     }
 
     chain_is_found(numbered, homes, breach, last)
-    finders_are_inside(numbered, homes, breach.chain[last], breach.node)
   }
 }
 

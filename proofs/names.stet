@@ -277,7 +277,6 @@ pub proof fn restrictions_match(
       rules.is_needed_at(nodes, items, name, item.name) == needs(numbered, node, index)
     }
   } by {
-    names_match(nodes, items, numbered)
     needs_match(nodes, items, numbered)
   }
 }

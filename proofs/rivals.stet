@@ -392,7 +392,6 @@ proof fn restrictions_are_shared(
     }
   } by {
     tree.finds_through(node, shared[group], homes[item])
-    breaches.finders_are_inside(numbered, homes, item, node)
   }
 }
 
@@ -488,7 +487,6 @@ proof fn beats_one(
     }
   } by {
     cover.homes_are_the_same(tree, theirs[item], shared[group])
-    cover.finding_is_transitive(tree, shared[group], theirs[item])
     names.finds_match(nodes, items, numbered, theirs, other)
     prove are_at(named[items[item].name], homes[group], numbered)
   }

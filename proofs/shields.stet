@@ -7,7 +7,7 @@ import ../parts/placing { is_user }
 import ../parts/reasons { names_homes }
 import ../parts/rules { Homes, Steps }
 import ../parts/tree { is_at_or_above }
-import ./chains { leads_to, leads_within, needs }
+import ./chains { leads_within, needs }
 import ./costs { is_placement }
 import ./lowest { needs_group }
 import ./names
@@ -95,7 +95,6 @@ proof fn one_is_kept(
       not numbered.tree.finds(node, homes[item])
     }
   } by {
-    no_home_is_below_a_need(numbered, homes)
     lowest.needs_are_found(numbered, homes)
     numbered.tree.subtrees_nest()
   }
@@ -152,14 +151,6 @@ proof fn needs_enter_the_group(numbered: Numbered, grouping: Grouping, node: Siz
   } by {
     chain_enters_the_group(numbered, grouping, node, first, item, steps.count)
   }
-
-  prove every first, users in numbered.needed_at {
-    every item, it in grouping.group_of {
-      if users.has(node) and it == group and leads_to(numbered, first, item) {
-        enters(numbered, grouping, node, group)
-      }
-    }
-  }
 }
 
 spec fn enters(numbered: Numbered, grouping: Grouping, node: Size, group: Int) -> Bool {
@@ -194,7 +185,6 @@ proof fn chain_enters_the_group(
       }
     } by {
       chain_enters_the_group(numbered, grouping, node, first, user, steps - 1)
-      chains.is_chain(numbered, first, user, Steps { count: steps - 1 })
       prove needs_group(numbered, grouping, node, grouping.group_of[user])
     }
   }
