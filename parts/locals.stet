@@ -4,7 +4,7 @@ import ../proofs/chains { needs }
 import ../proofs/costs { is_placement }
 import ../proofs/lowest { needs_group }
 import ../proofs/shields
-import ./groups { Group, Grouping }
+import ./groups { Grouping }
 import ./input { Numbered }
 import ./placing
 
