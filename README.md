@@ -160,14 +160,20 @@ Restrictions add little to those times, and single items can shorten them, since
 **Nothing limits the memory that a price takes.** With 5,000 nodes that nearly all needed the same 50,000 items, one run took 50 s and 8 GB. Most machines would run out long before `:too_many_choices`, so limit the size of any input that you don't trust.
 
 ## What's proved, and what's tested
-These are **proved** of every plan that `place` returns, in terms of the nodes and items that you gave it. parts/rules.stet has the exact words.
+These are **proved**, in terms of the nodes and items that you gave `place`. parts/rules.stet has the exact words.
+
+Every plan keeps four rules of placement:
 - Every node finds what it needs at itself or an ancestor, and so does every copy of an item.
 - No item appears twice on one path from the root.
 - A single item has at most one home. Each copy of a confined item is inside its areas, and no node outside them inherits it.
 - A local item is only at nodes that need it, directly or not. Each such node has its own copy unless an ancestor needs the item too, and no node inherits it unless an ancestor needs it.
+
+In every plan's report:
 - Each leaf has a load, which is the size of what's on its path, and no other node has one.
-- Every user of an item is in the `forced_by` of one of its copies, or else one that's named is at a node above it.
+- An item's `forced_by` lists only leave out a user if they name another that's above it.
 - `plan.homes` has every item, in the order that they were given.
+
+When it comes to refusals:
 - A plan is only returned for a valid input. A valid input is never refused, except with `:cannot_confine`, or under a price with `:costs_too_large` or `:too_many_choices`.
 - What a refusal says is so: the name that it gives really is repeated, unknown, a second root or cut off from the root, there really is no root, or the sizes really do overflow.
 - Costs aren't too large unless charging every node every price for every item would come to 2^127. So no price is too high for a million nodes and a terabyte of items, counted in bytes.
@@ -175,11 +181,14 @@ These are **proved** of every plan that `place` returns, in terms of the nodes a
 
 These hold too, but rest on answers that are **checked on every call**. The checks are proved, and so is everything from them to the answer. If one failed, `place` would panic, and not give a wrong answer.
 - With duplication forbidden, an item has one home, at the lowest common ancestor of all the nodes that need it, directly or not. If none does, it has no home.
-- With a price, no placement that keeps the first four promises above costs less. Against one that costs the same, each item has fewer copies, or as many and none higher.
+- With a price, no placement that keeps the four rules of placement costs less. If another costs the same, then each item in the plan has fewer copies than it has there, or as many and none higher.
 - Each copy is at the lowest common ancestor of the users that it was `forced_by`, and each of those really uses the item.
-- A conflict's node, chain, cause and restriction are as the table above says. It's only given if no placement keeps the first four promises above (with at most one copy of each item, if duplication is forbidden).
+- A conflict's node, chain, cause and restriction are as the table above says. It's only given if no placement keeps the four rules of placement (with at most one copy of each item, if duplication is forbidden).
 
-All four rest on the cycles of dependencies that the `graph` package finds (parts/cycles.stet checks them). The second also rests on the solver's minimum cut (parts/cut.stet checks it). The last also rests on the chain that `graph` finds (parts/conflicts.stet checks it). None of those searches is proved.
+Three searches aren't proved, so their answers are what's checked:
+- The `graph` package finds the cycles of dependencies (checked in parts/cycles.stet and parts/groups.stet). Every promise about a plan or a conflict rests on those, including the four rules of placement.
+- The solver finds the cheapest hoists (checked in parts/cut.stet).
+- `graph` finds a conflict's chain (checked in parts/conflicts.stet).
 
 The rest is **only tested**, by examples and on random inputs:
 - That `place` ends, and without a panic. Besides those checks, indexes, arithmetic and the order of the nodes and the cycles are checked at run time.
@@ -187,6 +196,6 @@ The rest is **only tested**, by examples and on random inputs:
 - Which refusal comes first, where a valid input has both a conflict and too large a price, or conflicts with both kinds of restriction. That a conflict's chain is a shortest one, and the same each time.
 - That `forced_by` names no user twice, that it does leave out those below another, and that following the reasons leads to a node.
 - The order of the leaves, and of an item's copies.
-- That a price or a restriction doesn't make a deep tree or a long chain of dependencies slow (test/growth.stet).
+- That a price or a restriction doesn't slow down a deep tree with few items, or a long chain of dependencies in a tiny tree (test/growth.stet). **A long chain that hundreds of pages need can take minutes under a price,** and one restriction can be enough to bring that on. REVIEWS.md has an example.
 
 The tests also compare priced plans and refusals, ties and restrictions included, with every possible placement of small inputs, and with a separate solver on larger ones. The proofs assume the claims of `graph` and of Stet's standard library.
