@@ -1,0 +1,131 @@
+// Runs the inputs that were reported to take minutes under a price. Each has to get its known plan
+// within five seconds.
+import homes { Item, Node, Plan, Price, place }
+
+fn quick_plan(label: Str, nodes: [Node], items: [Item], per_leaf_burdened: Size) -> Plan {
+  // A busy machine can spoil one measurement.
+  for _ in 0..3 {
+    start = Clock.monotonic()
+    plan = place(nodes, items, :priced(Price { per_unit_copied: 1, per_leaf_burdened }))
+    time = Clock.monotonic() - start
+    Console.print("{label}, at {per_leaf_burdened} for each leaf: {time}")
+    if time <= 5s { return plan }
+  }
+
+  panic("it took more than five seconds")
+}
+
+fn homes_of(plan: Plan, item: Str) -> List<Text> { plan.homes[item].map(home => home.node) }
+
+fn expect_homes(plan: Plan, items: [Item], nodes: [Text]) {
+  expected = nodes.sorted()
+  for item in items {
+    if homes_of(plan, item.name).sorted() != expected { panic("an item has the wrong homes") }
+  }
+}
+
+fn needing(nodes: [Node]) -> List<Text> {
+  nodes.filter(node => not node.needs.is_empty()).map(node => node.name)
+}
+
+// The sizes take equal parts of the chain. Each item needs those that are `steps` after it.
+fn chain(length: Size, sizes: [Size], steps: [Int] = [1]) -> List<Item> {
+  List.filled_by(length, at => Item {
+    name: "i{at}",
+    size: sizes[at * sizes.size / length],
+    needs: steps.filter(step => at + step < length).map(step => "i{at + step}"),
+  })
+}
+
+// Half of its 800 leaves need an item.
+fn site(need: Str) -> List<Node> {
+  List.filled_by(1_000, at => Node {
+    name: "n{at}",
+    parent: if at == 0 { none } else { "n{(at - 1) / 5}" },
+    needs: if at >= 200 and at % 2 == 0 { [need] } else { [] },
+  })
+}
+
+// Returns the homes that all the items share.
+fn chain_that_many_pages_need() -> List<Text> {
+  nodes = site("i0")
+  items = chain(10_000, [150, 50])
+  plan = quick_plan("a chain that 400 pages need", nodes, items, 100)
+  shared = homes_of(plan, "i0")
+  expect_homes(plan, items, shared)
+  if shared.size != 110 or not ["n3", "n5", "n8", "n197", "n200"].all(node => shared.has(node)) {
+    panic("the chain has the wrong homes")
+  }
+
+  burdened = plan.loads.count((_, load) => load.inherited + load.own > 0) - 400
+  cost = items.sum(item => (shared.size - 1) * item.size + burdened * 100)
+  if cost != 399_000_000 { panic("the plan has the wrong cost") }
+
+  linked = chain(10_000, [150, 50], [1, 4, 9])
+  expect_homes(quick_plan("the same with more links", nodes, linked, 100), linked, shared)
+  expect_homes(
+    quick_plan("a chain that 400 pages need", nodes, items, 1_000),
+    items,
+    needing(nodes),
+  )
+  shared
+}
+
+fn chain_under_a_restriction(shared: [Text]) {
+  nodes = site("skin")
+  skin = Item { name: "skin", size: 10_000_000, needs: ["i0"] }
+  var items = [skin] + chain(10_000, [150, 50])
+  expect_homes(quick_plan("a free skin", nodes, items, 100), items, ["n0"])
+
+  ways = [
+    ("a local skin", Item { ..skin, is_local: true }),
+    ("a confined skin", Item { ..skin, areas: needing(nodes) }),
+  ]
+
+  for (label, restricted) in ways {
+    items[0] = restricted
+    plan = quick_plan(label, nodes, items, 100)
+    expect_homes(plan, items[..1], needing(nodes))
+    expect_homes(plan, items[1..], shared)
+  }
+}
+
+fn chain_in_a_tiny_tree() {
+  nodes = [
+    Node { name: "app" },
+    Node { name: "shop", parent: "app" },
+    Node { name: "admin", parent: "app" },
+    Node { name: "about", parent: "app", needs: ["i0"] },
+    Node { name: "cart", parent: "shop", needs: ["i0"] },
+    Node { name: "pay", parent: "shop", needs: ["i0"] },
+    Node { name: "browse", parent: "shop" },
+    Node { name: "users", parent: "admin", needs: ["i0"] },
+    Node { name: "reports", parent: "admin" },
+  ]
+
+  items = chain(240_000, [12, 8, 1])
+  expect_homes(quick_plan("a chain in a tiny tree", nodes, items, 10), items, ["app"])
+  expect_homes(quick_plan("a chain in a tiny tree", nodes, items, 20), items, needing(nodes))
+}
+
+fn deep_tree_with_few_items() {
+  depth = 200_000
+  var nodes = List<Node>()
+  for at in 0..depth {
+    nodes.push(Node { name: "n{at}", parent: if at == 0 { none } else { "n{at - 1}" } })
+    nodes.push(Node { name: "user {at}", parent: "n{at}", needs: ["i0"] })
+    for idle in 0..at * 4 / depth {
+      nodes.push(Node { name: "idle {at} {idle}", parent: "n{at}" })
+    }
+  }
+
+  items = chain(4, [400, 200, 200, 0])
+  expect_homes(quick_plan("a deep tree", nodes, items, 100), items, ["n0"])
+  expect_homes(quick_plan("a deep tree", nodes, items, 1_000), items, needing(nodes))
+}
+
+fn main() {
+  chain_under_a_restriction(chain_that_many_pages_need())
+  chain_in_a_tiny_tree()
+  deep_tree_with_few_items()
+}
