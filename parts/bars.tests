@@ -6,6 +6,7 @@ test "a bar spreads to whatever requires it, and not to what it requires" {
 
 test "no gain pays for a bar, even one that hasn't been spread" {
   most = i128.max_value()
-  expect best([barred, most - 1, 1], Graph.of_lists([[], [0], [1]])) == [false, false, false]
-  expect best([1, barred, most - 1], Graph.of_lists([[1], [2], []])) == [false, false, true]
+  expect best([barred, most - 1, 1], Graph.of_lists([[], [0], [1]]), [0, 3])
+    == [false, false, false]
+  expect best([1, barred, most - 1], Graph.of_lists([[1], [2], []]), [0, 3]) == [false, false, true]
 }

@@ -6,27 +6,27 @@
 // Goldberg and Tarjan's push-relabel method. `graph` has a maximum flow too, but its capacities
 // only have 32 bits.
 //
-// Heights usually count every step to a loss, so that a gain pays the nearest. But on a long chain,
-// each round then pays off just a little more of it. So if that takes too many rounds, the solver
-// starts over and counts only the steps that send an amount back. Surplus then runs down a whole
-// chain in one wave, but it's up to six times as slow on graphs that are both wide and deep.
+// Push-relabel alone takes quadratic time on a long chain, so the first round is the sweep in
+// sweep.stet. The rest take turns at two ways of measuring heights, since each has inputs that it
+// only pays off a little at a time. One counts every step to a loss, so that a gain pays the
+// nearest. The other counts only the steps that send an amount back, so that surplus runs down a
+// whole chain in one wave.
+part sweep
+
 import graph { Graph }
 import ./cut { is_best, unreachable }
 
 // Says which options to choose. Of the sets that tie, it returns the largest, which contains all
 // the others. A loss is a negative gain. The requirements can't have a cycle, and the positive
 // gains have to add up to an i128, so that no flow can overflow. It's fastest if each option only
-// requires later ones. `patience` is how many rounds it has before it starts over, and wide graphs
-// were found to need 10 to 40.
-pub fn best(take gains: List<i128>, take requires: Graph, patience: Size = 48) -> List<Bool> {
-  require gains.size == requires.node_count
+// requires later ones. `starts` has where each group's options begin, and then how many there are
+// in all. It only affects the speed.
+pub fn best(take gains: List<i128>, take requires: Graph, starts: [Size]) -> List<Bool> {
+  require gains.size == requires.node_count, starts.first() == 0, starts.last() == gains.size
   claim is_best(result, old gains, old requires)
 
   var flow = Flow.new(gains, requires), rounds = 0
   loop {
-    if rounds == patience { flow.start_over(gains) }
-    rounds += 1
-
     found = flow.measure_heights()
     active = found.filter(option => flow.balances[option] > 0)
     if active.is_empty() {
@@ -35,7 +35,9 @@ pub fn best(take gains: List<i128>, take requires: Graph, patience: Size = 48) -
       break
     }
 
-    flow.push_surplus(active)
+    if rounds == 0 { flow.sweep(starts) } else { flow.push_surplus(active) }
+    rounds += 1
+    flow.stride = u32(rounds % 2)
   }
 
   cut.checked_best(gains, flow.requires, flow.amounts, flow.heights)
@@ -81,13 +83,6 @@ fn Flow.new(take balances: List<i128>, take requires: Graph) -> Flow {
   amounts = List.filled(opposites.size, i128(0))
   heights = List.filled(count, unreachable)
   Flow { requires, required_by, opposites, amounts, balances, heights, tried: filled }
-}
-
-// What has flowed so far would only be in the way, as each amount is another step back to try.
-fn Flow.start_over(edit self, gains: [i128]) {
-  @amounts.fill(0)
-  @balances = gains
-  @stride = 0
 }
 
 // Makes every height exact, by searching back from the unpaid losses. Returns the options that can

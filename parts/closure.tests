@@ -1,11 +1,13 @@
 import random
 
-fn chosen(gains: [i128], requires: [List<Int>]) -> List<Int> {
-  is_chosen = best(gains, Graph.of_lists(requires))
+fn layers_of(width: Size, count: Size) -> List<Size> {
+  List.filled_by(count.ceil_div(width) + 1, layer => Size(min(layer * width, count)))
+}
 
-  // Small inputs take few rounds, so they only start over if they're made to.
-  for patience in 0..3 {
-    expect best(gains, Graph.of_lists(requires), patience) == is_chosen
+fn chosen(gains: [i128], requires: [List<Int>]) -> List<Int> {
+  is_chosen = best(gains, Graph.of_lists(requires), [0, gains.size])
+  for width in 1..=4 {
+    expect best(gains, Graph.of_lists(requires), layers_of(width, gains.size)) == is_chosen
   }
 
   List.filled_by(gains.size, option => Int(option)).filter(option => is_chosen[option])
@@ -62,6 +64,16 @@ test "huge gains give the same set as small ones, and don't overflow the flow or
 
     scale = i128.max_value() / max(gains.sum(gain => max(gain, 0)), 6)
     expect chosen(gains.map(gain => gain * scale), requires) == chosen(gains, requires)
+
+    // The sweep only uses edges to later options, so some or all of these are turned round.
+    var numbers = List.filled_by(gains.size, option => Int(gains.size - 1 - option))
+    if seed % 2 == 0 { rng.shuffle(edit numbers) }
+    var turned = List.filled(gains.size, List<Int>())
+    for option, others in requires {
+      turned[numbers[option]] = others.map(other => numbers[other])
+    }
+
+    expect chosen(gains.map(gain => gain * scale), turned) == chosen(gains, turned)
   }
 }
 
@@ -78,4 +90,54 @@ test "it doesn't matter whether options require earlier ones or later ones" {
     expect chosen(gains.reversed(), mirrored).reversed().map(option => last - option)
       == chosen(gains, requires)
   }
+}
+
+// Each layer is a copy of one random tree, and each option requires the one after it in its line.
+fn chain_of_trees(edit rng: random.Rng, width: Size, length: Size) -> List<List<Int>> {
+  parents = List.filled_by(width, fork => rng.below(max(fork, 1)))
+  var requires = List.filled(width * length, List<Int>())
+  for option in 0..requires.size {
+    fork = option % width
+    if fork > 0 { requires[option - fork + parents[fork]].push(option) }
+    if option >= width { requires[option - width].push(option) }
+  }
+
+  requires
+}
+
+test "if the items make a single chain, the sweep leaves no gain that could pay a loss" {
+  for seed in 0..500 {
+    var rng = random.new(seed)
+    width = 1 + seed % 7
+    requires = chain_of_trees(edit rng, width, 1 + rng.below(40))
+    gains = List.filled_by(requires.size, _ => i128(rng.below(21) - 10))
+    var flow = Flow.new(gains, Graph.of_lists(requires))
+    flow.sweep(layers_of(width, gains.size))
+    expect flow.measure_heights().all(option => flow.balances[option] <= 0)
+  }
+}
+
+test "losses that would overflow together are passed up a layer safely" {
+  for seed in 0..500 {
+    var rng = random.new(seed)
+    requires = chain_of_trees(edit rng, 1 + seed % 4, 1 + seed % 3)
+    small = List.filled_by(requires.size, _ => i128(rng.below(11) - 8))
+
+    // The lowest loss may be `i128.min_value()`, which has no opposite.
+    scale = i128(1) << if small.sum(gain => max(gain, 0)) < 8 { 124 } else { 120 }
+    expect chosen(small.map(gain => gain * scale), requires) == best_by_trying_all(small, requires)
+  }
+}
+
+test "the answer is the same if the sweep stops early" {
+  // Every loss searches through all the first option's edges.
+  count = 300
+  requires = [List.filled_by(count, at => Int(at + 1))] + List.filled(count, List<Int>())
+  losses = List.filled(count, i128(-1))
+  var flow = Flow.new([i128(count)] + losses, Graph.of_lists(requires))
+  flow.sweep(layers_of(1, count + 1))
+  expect flow.balances.has(-1)
+
+  expect chosen([i128(count)] + losses, requires).size == count + 1
+  expect chosen([i128(count - 1)] + losses, requires).is_empty()
 }

@@ -81,7 +81,7 @@ internal fn cheapest(
   requires = requirements(options, groups, most_choices, proof_only(tree.size()))
   spec all_gains = gains
   spec all_requirements = requires
-  is_chosen = bars.best(gains, requires)
+  is_chosen = bars.best(gains, requires, options.starts)
   hoists = all_hoists(pins, options, is_chosen)
   homes = placing.with_copies(tree, groups, hoists)
   proof costs.hoists_build_the_homes(
