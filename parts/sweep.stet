@@ -11,9 +11,10 @@
 // adds what comes into an option before it takes away what goes out, and can't overflow.
 part of closure
 
-// How many edges the searches may look at, for each one that the sweep passes. Chains were found to
-// need 4 at most. Wide dependencies can need hundreds, and push-relabel is faster for those.
-const search_effort = 16
+// How many edges the searches may look at, for each one that the sweep passes. A chain was found to
+// need 4 at most, and one whose links reach 100 items ahead needs over 16. Wide dependencies can
+// need hundreds, and push-relabel is faster for those.
+const search_effort = 32
 
 type Search {
   // Whether the present search has found each option, or one that failed did. No surplus in its
