@@ -1,8 +1,7 @@
 # Notes
 
 ## Open questions about the spec
-- **If a node and its ancestor both need a local item, does each get a copy?** Each node that needs one is to get its own, but no item may appear twice on one path (rule 3). Rule 3 wins, so only the ancestor holds it, and the node inherits it.
-- **Must a pattern that lists every field of `Item` or `Conflict` still compile?** Programs that mark nothing as local are to work unedited, but each of those records has a new field. It has a default, so code that builds or reads one is unaffected, but Stet makes a pattern name every field or end with `..`. `Conflict` needs its field to word its message. The alternative there is a new kind of problem, which a caller that catches `:cannot_confine` would miss.
+None.
 
 ## Rules that must always hold
 1. Every node finds each item that it needs at itself or an ancestor.
@@ -13,6 +12,7 @@
 6. The report is true: a leaf's load is the size of what's on its path, and each copy is at the lowest common ancestor of the users that are said to have forced it there. A user is only left out if it's below one of those.
 7. A single item has at most one home, each copy of a confined item is at or below one of its areas, and a local item is only ever at a node that needs it, directly or through other items. No price outweighs any of these.
 8. Restrictions are only refused as impossible if no placement keeps them along with rules 1 to 4, and the reason that's given is true.
+9. No choice of sizes, price or restriction makes the caller wait more than a few seconds for a chain of 10,000 items in a tree of 1,000 nodes, a chain of 240,000 in a tiny tree, or a few items in a tree 200,000 deep. A chain may have extra links to items nearby.
 
 ## Other rules
 - Nodes and items have separate names, so a node and an item can share one. Names are compared byte for byte.
