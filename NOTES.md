@@ -13,6 +13,7 @@ None.
 7. A single item has at most one home, each copy of a confined item is at or below one of its areas, and a local item is only ever at a node that needs it, directly or through other items. No price outweighs any of these.
 8. Restrictions are only refused as impossible if no placement keeps them along with rules 1 to 4, and the reason that's given is true.
 9. No choice of sizes, price or restriction makes the caller wait more than a few seconds for a chain of 10,000 items in a tree of 1,000 nodes, a chain of 240,000 in a tiny tree, or a few items in a tree 200,000 deep. A chain may have extra links to items nearby.
+10. A plan that's written as JSON reads back as the same plan.
 
 ## Other rules
 - Nodes and items have separate names, so a node and an item can share one. Names are compared byte for byte.

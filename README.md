@@ -145,6 +145,29 @@ fn main() {
 
 A later version may add a kind of problem. A program that handles every kind one by one may then need editing, unless its `match` has an `else`. Records may gain fields too, so end a pattern for one with `..`.
 
+## Saving a plan as JSON
+A plan can be written as JSON, alone or inside a record of your own, and reads back as the same plan. The JSON has the plan's own field names and order. A user is written by its parts, as `{"node":"pay"}` or `{"item":{"name":"form","node":"cart"}}`. So a node named "form at cart" is never mistaken for that copy, though the two print alike.
+
+```stet
+import json { Json }
+import scope/homes { Item, Node, Plan }
+
+data Build is Json { version: Int, plan: Plan }
+
+fn main() {
+  nodes = [Node { name: "app", needs: ["form"] }]
+  plan = homes.place(nodes, [Item { name: "form", size: 80 }], :forbidden)
+  text = json.encode(plan)
+  Console.print(text)  // {"homes":{"form":[{"node":"app","forced_by":[{"node":"app"}]}]},"loads":{"app":{"inherited":0,"own":80}}}
+  Console.print("{json.decode<Plan>(text) == plan}")  // true
+
+  saved = json.encode(Build { version: 3, plan })
+  Console.print("{json.decode<Build>(saved).plan.loads["app"].own}")  // 80
+}
+```
+
+Reading only checks the JSON's shape, and not that the plan keeps the rules. A load is a plain number, so a JavaScript tool may round one that's over 2^53.
+
 ## Speed
 With a price, each item and each dependency is weighed for every node that needs it, even indirectly. So time and memory can grow with the number of nodes times the number of items and dependencies, which is far faster than the input does. test/large.stet measured these on one core:
 
@@ -192,6 +215,8 @@ In every plan's report:
 - An item's `forced_by` lists only leave out a user if they name another that's above it.
 - `plan.homes` has every item, in the order that they were given.
 
+A plan that's written as JSON by itself reads back as the same plan, in the same order.
+
 When it comes to refusals:
 - A plan is only returned for a valid input. A valid input is never refused, except with `:cannot_confine`, or under a price with `:costs_too_large` or `:too_many_choices`.
 - What a refusal says is so: the name that it gives really is repeated, unknown, a second root or cut off from the root, there really is no root, or the sizes really do overflow.
@@ -215,6 +240,7 @@ The rest is **only tested**, by examples and on random inputs:
 - Which refusal comes first, where a valid input has both a conflict and too large a price, or conflicts with both kinds of restriction. That a conflict's chain is a shortest one, and the same each time.
 - That `forced_by` names no user twice, that it does leave out those below another, and that following the reasons leads to a node.
 - The order of the leaves, and of an item's copies.
+- The names and order of the fields in a plan's JSON, and that a plan reads back from inside your own record.
 - That the three shapes under Speed take at most five seconds (test/prices.stet and test/reported.stet), and that other long, thin inputs aren't slow either (test/growth.stet).
 
 The tests also compare priced plans and refusals, ties and restrictions included, with every possible placement of small inputs, and with a separate solver on larger ones. The proofs assume the claims of `graph` and of Stet's standard library.

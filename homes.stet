@@ -3,6 +3,7 @@
 
 pub module
 
+import json { Json }
 import ./parts/conflicts
 import ./parts/input
 import ./parts/loads
@@ -26,12 +27,15 @@ pub type ItemCopy = reasons.ItemCopy
 
 pub type Duplication = forbidden | priced(Price)
 
-pub data Plan {
+pub data Plan is Json {
   // Every item's copies, by the item's name. An item that nobody needs has none.
   homes: Map<Text, List<Home>>,
   // What each leaf carries, by the leaf's name.
   loads: Map<Text, Load>,
 }
+
+// A plan that's written as JSON reads back as the same plan, with its maps in the same order.
+claim every plan: Plan { json.is_copy(json.try_decode<Plan>(json.encode(plan)), plan) }
 
 // Finds a home for every item. The nodes and the items can come in any order.
 //

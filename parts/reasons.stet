@@ -1,4 +1,5 @@
 // Says which users hold each copy of an item where it is.
+import json { Json }
 import ../proofs/cover { are_apart, is_in_order }
 import ./groups { Grouping }
 import ./input { Item, Numbered }
@@ -8,6 +9,9 @@ import ./tree { Tree, is_at_or_above }
 pub type User = node(Text) | item(ItemCopy)
 
 pub data ItemCopy { name: Text, node: Text }
+
+// JSON has a user's parts and not its text, which can be the same for a node and for a copy.
+pub User is Json
 
 pub User is Shown {
   fn text(self) -> Text {

@@ -11,7 +11,7 @@ cd "$scratch/app"
 stet add "$package" scope/homes
 rm -f src/main.tests
 
-for example in 1 2 3; do
+for example in 1 2 3 4; do
   awk -v wanted="$example" '
     /^```$/ { is_inside = 0 }
     is_inside { print }
