@@ -125,12 +125,17 @@ fn expect_quick(edit rng: Rng, label: Str, take nodes: List<Node>, take items: L
   panic("it took more than five seconds")
 }
 
+fn try_seed(seed: Int) {
+  var rng = random.new(seed)
+  expect_quick(edit rng, "many pages {seed}", site(edit rng, 1_000), chain(edit rng, 10_000, 10))
+  expect_quick(edit rng, "tiny tree {seed}", site(edit rng, 15), chain(edit rng, 240_000, 10))
+  expect_quick(edit rng, "deep tree {seed}", deep_tree(edit rng, 200_000), chain(edit rng, 4, 3))
+}
+
 fn main() {
   seeds = Env.args().map(arg => arg.to_int() else panic("a seed is a number"))
-  for seed in (seeds.first() else 0)..(seeds.last() else 10) {
-    var rng = random.new(seed)
-    expect_quick(edit rng, "many pages {seed}", site(edit rng, 1_000), chain(edit rng, 10_000, 10))
-    expect_quick(edit rng, "tiny tree {seed}", site(edit rng, 15), chain(edit rng, 240_000, 10))
-    expect_quick(edit rng, "deep tree {seed}", deep_tree(edit rng, 200_000), chain(edit rng, 4, 3))
-  }
+  for seed in (seeds.first() else 0)..(seeds.last() else 10) { try_seed(seed) }
+
+  // In its deep tree, the sweep pays the wrong one of two dependencies at thousands of forks.
+  if seeds.is_empty() { try_seed(2259) }
 }
