@@ -184,9 +184,9 @@ The time also depends on the sizes and the price, and is longest where many hois
 |-|-|-|
 | 1,000 nodes, with 400 pages that need a chain of 10,000 items | 1.5 s | 4 s |
 | 15 nodes, and a chain of 240,000 items | 0.8 s | 2 s |
-| A tree 200,000 deep, whose pages need four items | 0.6 s | 2 s |
+| A tree 200,000 deep, whose pages need four items | 0.6 s | 4 s |
 
-In a chain, each item depends on the next, or on three among the next ten. The slowest runs are those whose plans have millions of copies.
+In a chain, each item depends on the next, or on three among the next ten. The slowest runs are those whose plans have millions of copies, or in the deep tree, those whose items branch. If each item just depends on the next, one pass finds the hoists. For the rest, these times are only measured, and a rare input could be slower.
 
 **Other shapes can be slower** when hundreds of pages all need many items that aren't in one chain. These take about a second or less if burdens are free. The times near break-even aren't the worst possible, and they can grow faster than the input:
 

@@ -10,7 +10,7 @@
 // sweep.stet. The rest take turns at two ways of measuring heights, since each has inputs that it
 // only pays off a little at a time. One counts every step to a loss, so that a gain pays the
 // nearest. The other counts only the steps that send an amount back, so that surplus runs down a
-// whole chain in one wave.
+// whole chain in one wave. Every fourth pair of rounds is eager, for the same reason.
 part sweep
 
 import graph { Graph }
@@ -38,6 +38,7 @@ pub fn best(take gains: List<i128>, take requires: Graph, starts: [Size]) -> Lis
     if rounds == 0 { flow.sweep(starts) } else { flow.push_surplus(active) }
     rounds += 1
     flow.stride = u32(rounds % 2)
+    flow.is_eager = (rounds - 1) % 8 >= 6
   }
 
   cut.checked_best(gains, flow.requires, flow.amounts, flow.heights)
@@ -56,6 +57,10 @@ type Flow {
   balances: List<i128>,
   // How long a step along a requirement is, which is 1 or 0. A step back is always 1.
   stride: u32 = 1,
+  // Whether an option tries its requirements before it sends anything back, and keeps its turn when
+  // it's raised. A large surplus then runs ahead past many narrow exits, and what they let through
+  // travels on together.
+  is_eager: Bool = false,
   // A lower bound on each option's distance from an unpaid loss. Surplus only takes a step that
   // goes down by at least its length.
   heights: List<u32>,
@@ -124,10 +129,10 @@ fn reach(option: u32, height: u32, edit heights: [u32], edit found: List<u32>) {
   found.push(option)
 }
 
-// Moves surplus in waves until none can move. An option that's raised waits for the next wave, so
-// that one stuck surplus can't hold up the rest. It stops early to have the heights measured
-// again, since only that shows quickly when a surplus has nowhere to go. On large inputs, stopping
-// after an eighth of the graph was up to five times as fast as stopping after all of it.
+// Moves surplus in waves until none can move. An option that's raised usually waits for the next
+// wave, so that one stuck surplus can't hold up the rest. It stops early to have the heights
+// measured again, since only that shows quickly when a surplus has nowhere to go. On large inputs,
+// stopping after an eighth of the graph was up to five times as fast as stopping after all of it.
 fn Flow.push_surplus(edit self, take active: List<u32>) {
   var work_left = (@balances.size + @amounts.size).ceil_div(8)
   while work_left > 0 and not active.is_empty() {
@@ -139,7 +144,12 @@ fn Flow.push_surplus(edit self, take active: List<u32>) {
       if @balances[option] > 0 {
         work_left -= 1 + @edge_count(option)
         @relabel(option)
-        if @heights[option] != unreachable { active.push(option) }
+        if @heights[option] == unreachable { continue }
+        if @is_eager and work_left > 0 {
+          wave.push(Turn { height: @heights[option], option }, goes_first)
+        } else {
+          active.push(option)
+        }
       }
     }
   }
@@ -153,7 +163,7 @@ fn Flow.edge_count(self, option: Size) -> Int {
 fn Flow.discharge(edit self, option: Size, edit wave: Heap<Turn>) {
   back_count = @required_by.successors(option).size
   while @tried[option] < @edge_count(option) {
-    index = Int(@tried[option])
+    index = if @is_eager { @edge_count(option) - 1 - @tried[option] } else { Int(@tried[option]) }
     if index < back_count {
       edge = @required_by.first_edge(option) + index
       target = @required_by.targets[edge]

@@ -141,3 +141,23 @@ test "the answer is the same if the sweep stops early" {
   expect chosen([i128(count)] + losses, requires).size == count + 1
   expect chosen([i128(count - 1)] + losses, requires).is_empty()
 }
+
+// Small inputs are solved before the first eager round, so this makes every round one.
+test "eager rounds find the same set" {
+  for seed in 0..300 {
+    var rng = random.new(seed)
+    requires = chain_of_trees(edit rng, 1 + seed % 7, 1 + rng.below(10))
+    gains = List.filled_by(requires.size, _ => i128(rng.below(21) - 10))
+    var flow = Flow.new(gains, Graph.of_lists(requires))
+    flow.is_eager = true
+    flow.stride = u32(seed % 2)
+    loop {
+      active = flow.measure_heights().filter(option => flow.balances[option] > 0)
+      if active.is_empty() { break }
+      flow.push_surplus(active)
+    }
+
+    expect flow.heights.map(height => height == unreachable)
+      == best(gains, Graph.of_lists(requires), [0, gains.size])
+  }
+}
