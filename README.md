@@ -192,10 +192,10 @@ In a chain, each item depends on the next, or on three among the next ten. The s
 
 | Input | Near break-even |
 |-|-|
-| 1,000 nodes, with 400 pages that need 10,000 items, each depending on three of the next 100 | 5 s |
-| The same, but three of the next 1,000, or any three later ones | 12 to 20 s |
+| 1,000 nodes, with 400 pages that need 10,000 items, each depending on three of the next 100 | 5 to 6 s |
+| The same, but three of the next 1,000, or any three later ones | 12 to 25 s |
 | The same, but the items are in 30 chains side by side, with a few links between them | 15 to 30 s |
-| A tree 1,000 deep, whose pages need 1,000 items, each depending on three of the next 100 | 6 s |
+| A tree 1,000 deep, whose pages need 1,000 items, each depending on three of the next 100 | 6 to 7 s |
 
 Checking restrictions takes little time, and single items can shorten it, since they leave fewer choices. But a restriction changes which hoists break even, so it can bring on those slower times just as a price can. And holding items down makes more copies, and a plan takes about 300 bytes for each. With 1 item in 100 local, the 5,000 nodes took about as long, but their plan had 12 million copies and needed 3.4 GB. Where every page needs every item, holding them all down made 8 million copies, and took 2 to 3 s.
 
