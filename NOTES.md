@@ -18,12 +18,8 @@ None.
 ## Other rules
 - Nodes and items have separate names, so a node and an item can share one. Names are compared byte for byte.
 - A need that's named twice counts once, and an item's need for itself is ignored.
-- Items in a cycle of dependencies always have the same homes. An item's `forced_by` includes the members of its cycle that depend on it, but they hide no user below them, so that following the reasons always leads to a node.
-- `plan.homes` is in the order that the items were given. Leaves, and an item's copies, are in the order of a depth-first walk that takes siblings as they were given.
-- A root with no children is a leaf.
-- Costs are too large if the savings of all the hoists that pay add up to 2^127, or one hoist's saving or cost does, even if it wouldn't be chosen. A hoist out of the item's own areas, or of a single or local item, isn't counted.
-- A price of 0 never makes a cost too large, however much it's charged on.
+- A root with no children is a leaf. Leaves, and an item's copies, are in the order of a depth-first walk that takes siblings as they were given.
 - An item that nobody needs is still checked, and its size counts toward the total that has to fit in 64 bits.
+- Costs are too large if the savings of all the hoists that pay add up to 2^127, or one hoist's saving or cost does, even if it wouldn't be chosen. A price of 0 adds nothing, however much it's charged on. A hoist out of the item's own areas, or of a single or local item, isn't counted.
 - An unknown area is only reported if nothing else is wrong with the input.
-- A conflict's chain is a shortest one that's true of its node and its last item. If the node names the first item, that's the cause that's given, even if the item may also have only one home.
-- If a local item would have to be hoisted, that's the conflict that's given, even if it or another item would also be outside its areas.
+- If several conflicts are true, one about a local item is given before one about areas. Its chain is a shortest one that's true of its node and its last item. If the node names the first item, the cause is `:needed_there`, even if the item may also have only one home.

@@ -34,7 +34,7 @@ pub data Plan is Json {
   loads: Map<Text, Load>,
 }
 
-// A plan that's written as JSON reads back as the same plan, with its maps in the same order.
+// Rule 10. A plan that's written as JSON reads back as the same plan, in the same order.
 claim every plan: Plan { json.is_copy(json.try_decode<Plan>(json.encode(plan)), plan) }
 
 // Finds a home for every item. The nodes and the items can come in any order.
@@ -61,7 +61,7 @@ pub fn place(nodes: [Node], items: [Item], duplication: Duplication) -> Plan fai
 
   claim if is_valid and fails :too_many_choices { rules.choice_ceiling(nodes, items) > 1 << 30 }
 
-  // These are the rules in NOTES.md, in order.
+  // These are rules 1 to 8 of NOTES.md, in order.
   claim if succeeds { rules.is_sound(nodes, items, result.homes) }
   claim if succeeds and duplication is :forbidden {
     every item in items {

@@ -1,4 +1,4 @@
-// The rules in NOTES.md, in terms of the caller's own nodes and items. `place` claims these.
+// Rules 1 to 8 of NOTES.md, in terms of the caller's own nodes and items. `place` claims these.
 // Nothing here runs, or shares any code with the rest of the package.
 import ../homes { Duplication }
 import ./conflicts { Conflict }

@@ -1,4 +1,4 @@
-// Checks plans for random inputs against the rules in NOTES.md.
+// Checks plans for random inputs against the rules of placement and reporting in NOTES.md.
 import homes { Cause, Conflict, Duplication, Home, ItemCopy, Node, Plan, User, place }
 import random
 import ./worlds { World, number, random_price, random_world, restricted, with_locals }
