@@ -1,57 +1,18 @@
 // Examples of single, confined and local items.
-import homes {
-  Cause, Conflict, Duplication, Item, Load, Node, Plan, Price, Problem, Unknown, place,
-}
+import homes { Cause, Conflict, Duplication, Item, Load, Price, Problem, Unknown, place }
+import ./examples { flat_site, huge_cycle, nodes_of, problem_with, reasons_for, site, ten_a_leaf }
 
-// app
-// ├─ shop
-// │  ├─ cart
-// │  ├─ pay
-// │  └─ browse
-// ├─ admin
-// │  ├─ users
-// │  └─ reports
-// └─ about
-fn site(needs: [(Str, Str)]) -> List<Node> {
-  var nodes: List<Node> = [
-    Node { name: "app" },
-    Node { name: "shop", parent: "app" },
-    Node { name: "cart", parent: "shop" },
-    Node { name: "pay", parent: "shop" },
-    Node { name: "browse", parent: "shop" },
-    Node { name: "admin", parent: "app" },
-    Node { name: "users", parent: "admin" },
-    Node { name: "reports", parent: "admin" },
-    Node { name: "about", parent: "app" },
-  ]
-
-  for edit node in nodes {
-    for (user, item) in needs {
-      if user == node.name { node.needs.push(item) }
-    }
-  }
-
-  nodes
-}
-
-const ten_a_leaf: Duplication = :priced(Price { per_unit_copied: 1, per_leaf_burdened: 10 })
 const never_copy: Duplication = :priced(Price { per_unit_copied: 1 << 56, per_leaf_burdened: 10 })
 const never_burden: Duplication = :priced(Price { per_unit_copied: 1, per_leaf_burdened: 1 << 56 })
-
-fn Plan.nodes_of(self, item: Str) -> List<Text> { @homes[item].map(home => home.node) }
-
-fn Plan.reasons_for(self, item: Str) -> List<Text> {
-  @homes[item].map(home => home.forced_by.map(user => "{user}").join(", "))
-}
 
 test "a single item has one home, whatever the price" {
   nodes = site([("cart", "store"), ("pay", "store")])
   store = Item { name: "store", size: 4 }
-  expect place(nodes, [store], ten_a_leaf).nodes_of("store") == ["cart", "pay"]
+  expect nodes_of(place(nodes, [store], ten_a_leaf), "store") == ["cart", "pay"]
 
   duplication = each(ten_a_leaf, never_burden, Duplication.forbidden)
   plan = place(nodes, [Item { ..store, is_single: true }], duplication)
-  expect plan.nodes_of("store") == ["shop"] and plan.reasons_for("store") == ["cart, pay"]
+  expect nodes_of(plan, "store") == ["shop"] and reasons_for(plan, "store") == ["cart, pay"]
   expect plan.loads["browse"].inherited == 4
 }
 
@@ -63,11 +24,11 @@ test "what depends on a single item can be copied, and so can what it depends on
   ]
 
   plan = place(site([("cart", "badge"), ("pay", "badge"), ("users", "util")]), items, ten_a_leaf)
-  expect plan.nodes_of("badge") == ["cart", "pay"]
-  expect plan.nodes_of("store") == ["shop"]
-  expect plan.reasons_for("store") == ["badge at cart, badge at pay"]
-  expect plan.nodes_of("util") == ["shop", "users"]
-  expect plan.reasons_for("util") == ["store at shop", "users"]
+  expect nodes_of(plan, "badge") == ["cart", "pay"]
+  expect nodes_of(plan, "store") == ["shop"]
+  expect reasons_for(plan, "store") == ["badge at cart, badge at pay"]
+  expect nodes_of(plan, "util") == ["shop", "users"]
+  expect reasons_for(plan, "util") == ["store at shop", "users"]
   expect plan.loads["cart"] == Load { inherited: 6, own: 3 }
 }
 
@@ -80,11 +41,11 @@ test "a dependency that a single item holds up is free for others to join" {
   ]
 
   free = place(nodes, items, ten_a_leaf)
-  expect items.all(item => free.nodes_of(item.name) == ["cart", "pay"])
+  expect items.all(item => nodes_of(free, item.name) == ["cart", "pay"])
 
   items[0].is_single = true
   plan = place(nodes, items, ten_a_leaf)
-  expect items.all(item => plan.nodes_of(item.name) == ["shop"])
+  expect items.all(item => nodes_of(plan, item.name) == ["shop"])
   expect plan.loads["browse"].inherited == 17
 }
 
@@ -95,7 +56,7 @@ test "a single item that nobody needs has no home, and pulls nothing up" {
   ]
 
   plan = place(site([("cart", "util"), ("pay", "util")]), items, ten_a_leaf)
-  expect plan.nodes_of("old").is_empty() and plan.nodes_of("util") == ["cart", "pay"]
+  expect nodes_of(plan, "old").is_empty() and nodes_of(plan, "util") == ["cart", "pay"]
 }
 
 test "what depends on a confined item stays in its areas, and what it depends on needn't" {
@@ -107,22 +68,13 @@ test "what depends on a confined item stays in its areas, and what it depends on
   ]
 
   free = place(nodes, items, ten_a_leaf)
-  expect items.all(item => free.nodes_of(item.name) == ["app"])
+  expect items.all(item => nodes_of(free, item.name) == ["app"])
 
   items[1].areas = ["shop", "admin"]
   plan = place(nodes, items, each(ten_a_leaf, never_copy))
-  expect plan.nodes_of("dash") == ["shop", "admin"] and plan.nodes_of("charts") == ["shop", "admin"]
-  expect plan.nodes_of("colors") == ["app"] and plan.loads["about"].inherited == 50
-}
-
-// Each copy of this cycle costs 2^118 under `never_copy`, so 512 extra ones are too many.
-fn huge_cycle() -> List<Item> {
-  List.filled_by(64, at => Item { name: "x{at}", size: 1 << 56, needs: ["x{(at + 1) % 64}"] })
-}
-
-fn flat_site(item: Str, leaves: Size) -> List<Node> {
-  [Node { name: "app" }]
-    + List.filled_by(leaves, leaf => Node { name: "{leaf}", parent: "app", needs: [item] })
+  expect nodes_of(plan, "dash") == ["shop", "admin"]
+    and nodes_of(plan, "charts") == ["shop", "admin"]
+  expect nodes_of(plan, "colors") == ["app"] and plan.loads["about"].inherited == 50
 }
 
 test "savings that nearly fill 128 bits don't outweigh a restriction" {
@@ -140,18 +92,13 @@ test "a hoist that an item's own restrictions settle can't make the costs too la
   single[5].is_single = true
   confined[5].areas = nodes[1..].map(node => node.name)
   local[5].is_local = true
-  expect place(nodes, single, never_copy).nodes_of("x0") == ["app"]
+  expect nodes_of(place(nodes, single, never_copy), "x0") == ["app"]
   expect place(nodes, confined, never_copy).homes["x0"].size == 513
   expect place(nodes, local, never_copy).homes["x0"].size == 513
 }
 
 fn refusal(node: Str, take chain: List<Text>, cause: Cause) -> Problem {
   :cannot_confine(Conflict { node, chain, cause })
-}
-
-fn problem_with(nodes: [Node], items: [Item], duplication: Duplication) -> Problem? {
-  _ = place(nodes, items, duplication) catch problem { return problem }
-  none
 }
 
 test "a need from outside an item's areas is refused, with the chain that leads to it" {
@@ -173,8 +120,8 @@ test "an item with only one home can't serve two areas" {
   session = Item { name: "session", size: 1, needs: ["keys"] }
   nodes = site([("cart", "session"), ("users", "session")])
   plan = place(nodes, [keys, session], ten_a_leaf)
-  expect plan.nodes_of("keys") == ["cart", "users"]
-    and plan.nodes_of("session") == ["cart", "users"]
+  expect nodes_of(plan, "keys") == ["cart", "users"]
+    and nodes_of(plan, "session") == ["cart", "users"]
 
   problem = refusal("app", ["session", "keys"], :one_home)
   expect problem_with(nodes, [keys, Item { ..session, is_single: true }], ten_a_leaf) == problem
@@ -192,7 +139,7 @@ test "one member's restrictions bind a whole cycle" {
   a = Item { name: "a", size: 1, needs: ["b"], is_single: true }
   b = Item { name: "b", size: 1, needs: ["a"] }
   plan = place(nodes, [a, Item { ..b, areas: ["shop", "cart", "shop"] }], ten_a_leaf)
-  expect plan.nodes_of("a") == ["shop"] and plan.nodes_of("b") == ["shop"]
+  expect nodes_of(plan, "a") == ["shop"] and nodes_of(plan, "b") == ["shop"]
   expect problem_with(nodes, [a, Item { ..b, areas: ["cart", "pay"] }], ten_a_leaf)
     == refusal("shop", ["a", "b"], :one_home)
 }
@@ -200,7 +147,7 @@ test "one member's restrictions bind a whole cycle" {
 test "an item with no areas is only refused if it's needed" {
   duplication = each(ten_a_leaf, Duplication.forbidden)
   item = Item { name: "old", size: 1, areas: [] }
-  expect place(site([]), [item], duplication).nodes_of("old").is_empty()
+  expect nodes_of(place(site([]), [item], duplication), "old").is_empty()
   expect problem_with(site([("about", "old")]), [item], duplication)
     == refusal("about", ["old"], :needed_there)
   expect problem_with(site([]), [Item { ..item, areas: ["attic"] }], duplication)
@@ -226,10 +173,10 @@ const skin = Item { name: "skin", size: 40, is_local: true }
 
 test "each node that needs a local item has its own copy, whatever the price" {
   nodes = site([("cart", "skin"), ("pay", "skin")])
-  expect place(nodes, [Item { ..skin, is_local: false }], ten_a_leaf).nodes_of("skin") == ["shop"]
+  expect nodes_of(place(nodes, [Item { ..skin, is_local: false }], ten_a_leaf), "skin") == ["shop"]
 
   plan = place(nodes, [skin], each(ten_a_leaf, never_copy))
-  expect plan.nodes_of("skin") == ["cart", "pay"] and plan.reasons_for("skin") == ["cart", "pay"]
+  expect nodes_of(plan, "skin") == ["cart", "pay"] and reasons_for(plan, "skin") == ["cart", "pay"]
   expect plan.loads["browse"].inherited == 0
 }
 
@@ -241,45 +188,46 @@ test "what depends on a local item is held down, and what it depends on isn't" {
   ]
 
   plan = place(site([("cart", "form"), ("pay", "form")]), items, ten_a_leaf)
-  expect plan.nodes_of("form") == ["cart", "pay"] and plan.nodes_of("skin") == ["cart", "pay"]
-  expect plan.nodes_of("colors") == ["shop"]
-  expect plan.reasons_for("colors") == ["skin at cart, skin at pay"]
+  expect nodes_of(plan, "form") == ["cart", "pay"] and nodes_of(plan, "skin") == ["cart", "pay"]
+  expect nodes_of(plan, "colors") == ["shop"]
+  expect reasons_for(plan, "colors") == ["skin at cart, skin at pay"]
   expect plan.loads["cart"] == Load { inherited: 50, own: 120 }
 }
 
 test "a local item is inherited from a node that needs it" {
   nodes = site([("shop", "skin"), ("users", "skin")])
-  expect place(nodes, [Item { ..skin, is_local: false }], ten_a_leaf).nodes_of("skin") == ["app"]
+  expect nodes_of(place(nodes, [Item { ..skin, is_local: false }], ten_a_leaf), "skin") == ["app"]
 
   plan = place(nodes, [skin], ten_a_leaf)
-  expect plan.nodes_of("skin") == ["shop", "users"] and plan.loads["cart"].inherited == 40
+  expect nodes_of(plan, "skin") == ["shop", "users"] and plan.loads["cart"].inherited == 40
   expect plan.loads["reports"].inherited == 0 and plan.loads["about"].inherited == 0
 }
 
 test "a local item isn't on one path twice, even if two nodes there need it" {
   nodes = site([("shop", "skin"), ("cart", "skin")])
   plan = place(nodes, [skin], each(ten_a_leaf, never_burden, Duplication.forbidden))
-  expect plan.nodes_of("skin") == ["shop"] and plan.reasons_for("skin") == ["shop"]
+  expect nodes_of(plan, "skin") == ["shop"] and reasons_for(plan, "skin") == ["shop"]
   expect plan.loads["cart"] == Load { inherited: 40, own: 0 }
 }
 
 test "what depends on a local item can still be hoisted as far as that item is" {
   nodes = site([("shop", "skin"), ("cart", "form"), ("pay", "form"), ("users", "form")])
   plan = place(nodes, [Item { name: "form", size: 80, needs: ["skin"] }, skin], never_copy)
-  expect plan.nodes_of("form") == ["shop", "users"] and plan.nodes_of("skin") == ["shop", "users"]
+  expect nodes_of(plan, "form") == ["shop", "users"] and nodes_of(plan, "skin") == ["shop", "users"]
 }
 
 test "one local member binds a whole cycle" {
   items = [Item { ..skin, needs: ["theme"] }, Item { name: "theme", size: 30, needs: ["skin"] }]
   plan = place(site([("cart", "skin"), ("pay", "theme")]), items, ten_a_leaf)
-  expect plan.nodes_of("skin") == ["cart", "pay"] and plan.nodes_of("theme") == ["cart", "pay"]
+  expect nodes_of(plan, "skin") == ["cart", "pay"] and nodes_of(plan, "theme") == ["cart", "pay"]
 }
 
 test "a local item isn't hoisted within its areas, and has no home if nobody needs it" {
   items = [Item { ..skin, areas: ["shop"] }]
   plan = place(site([("cart", "skin"), ("pay", "skin")]), items, ten_a_leaf)
-  expect plan.nodes_of("skin") == ["cart", "pay"]
-  expect place(site([]), items, each(ten_a_leaf, Duplication.forbidden)).nodes_of("skin").is_empty()
+  expect nodes_of(plan, "skin") == ["cart", "pay"]
+  expect nodes_of(place(site([]), items, each(ten_a_leaf, Duplication.forbidden)), "skin")
+    .is_empty()
 }
 
 // Only an item that may have just one home can force a local one up.
@@ -297,7 +245,7 @@ test "a single item can't drag a local one up" {
       + ` that need it (chain: "store" -> "skin")`
 
   plan = place(site([("cart", "store"), ("pay", "skin")]), items, ten_a_leaf)
-  expect plan.nodes_of("store") == ["cart"] and plan.nodes_of("skin") == ["cart", "pay"]
+  expect nodes_of(plan, "store") == ["cart"] and nodes_of(plan, "skin") == ["cart", "pay"]
 }
 
 test "a local item with only one home can't serve two branches" {
@@ -307,7 +255,7 @@ test "a local item with only one home can't serve two branches" {
   expect problem_with(nodes, [Item { ..skin, is_single: true }], ten_a_leaf) == problem
   expect "{problem}".contains(`"skin" is local`) and not "{problem}".contains("area")
 
-  expect place(site([("cart", "skin")]), [skin], :forbidden).nodes_of("skin") == ["cart"]
+  expect nodes_of(place(site([("cart", "skin")]), [skin], :forbidden), "skin") == ["cart"]
 }
 
 test "an item with one home can be wherever a local one is needed, even through other items" {
@@ -320,7 +268,7 @@ test "an item with one home can be wherever a local one is needed, even through 
   user = each("shop", "app")
   nodes = site([("cart", "store"), ("pay", "store"), (user, each("skin", "banner"))])
   plan = place(nodes, items, each(ten_a_leaf, Duplication.forbidden))
-  expect plan.nodes_of("store") == ["shop"] and plan.nodes_of("skin") == [user]
+  expect nodes_of(plan, "store") == ["shop"] and nodes_of(plan, "skin") == [user]
 }
 
 test "a local item that's also confined is refused for the restriction that it would break" {

@@ -1,22 +1,16 @@
 // Writes plans as JSON and reads them back, as a caller would.
-import homes { Item, ItemCopy, Node, Plan, Price, User, place }
+import homes { Item, ItemCopy, Node, Plan, User, place }
 import json { Json }
 import random
+import ./examples { site, ten_a_leaf }
 import ./worlds { random_price, random_world }
 
-// The second page needs colors, which the cart's form depends on.
+// The shop's second page is given this name. It needs colors, which the cart's form depends on.
 fn shop_plan(second_page: Str) -> Plan {
-  nodes = [
-    Node { name: "app" },
-    Node { name: "shop", parent: "app" },
-    Node { name: "admin", parent: "app" },
-    Node { name: "about", parent: "app" },
-    Node { name: "cart", parent: "shop", needs: ["form"] },
-    Node { name: second_page, parent: "shop", needs: ["colors"] },
-    Node { name: "browse", parent: "shop" },
-    Node { name: "users", parent: "admin" },
-    Node { name: "reports", parent: "admin" },
-  ]
+  var nodes = site([("cart", "form"), ("pay", "colors")])
+  for edit node in nodes {
+    if node.name == "pay" { node.name = second_page }
+  }
 
   items = [
     Item { name: "form", size: 80, needs: ["colors"] },
@@ -24,7 +18,7 @@ fn shop_plan(second_page: Str) -> Plan {
     Item { name: "old", size: 1 },
   ]
 
-  place(nodes, items, :priced(Price { per_unit_copied: 1, per_leaf_burdened: 10 }))
+  place(nodes, items, ten_a_leaf)
 }
 
 test "a plan is written with its own field names and order" {
