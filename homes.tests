@@ -1,4 +1,6 @@
-import ./tests/examples { flat_site, huge_cycle, nodes_of, reasons_for, small_site, ten_a_leaf }
+import ./tests/examples {
+  flat_site, huge_cycle, nodes_of, problem_with, reasons_for, site, small_site, ten_a_leaf,
+}
 
 test "an item sits at the lowest common ancestor of its users" {
   items = [Item { name: "x", size: 1 }]
@@ -173,4 +175,69 @@ test "a very high price says never to burden a leaf, or never to copy" {
   expect nodes_of(place(nodes, sized(400), :priced(never_burden)), "x") == ["0", "1"]
   never_copy = Price { per_unit_copied: 1 << 56, per_leaf_burdened: 1 }
   expect nodes_of(place(nodes, sized(400), :priced(never_copy)), "x") == ["app"]
+}
+
+test "with no items, there are no homes, and every leaf has a load of 0" {
+  plan = place(site([]), [], each(ten_a_leaf, Duplication.forbidden))
+  expect plan.homes.is_empty()
+  expect plan.loads.keys() == ["cart", "pay", "browse", "users", "reports", "about"]
+  expect plan.loads.all((_, load) => load == Load { inherited: 0, own: 0 })
+}
+
+test "a node and an item can share a name, and names that differ in case are different" {
+  items = [Item { name: "cart", size: 30 }, Item { name: "Cart", size: 5 }]
+  plan = place(site([("cart", "cart"), ("pay", "cart"), ("users", "Cart")]), items, ten_a_leaf)
+  expect plan.homes["cart"] == [Home { node: "shop", forced_by: [:node("cart"), :node("pay")] }]
+  expect nodes_of(plan, "Cart") == ["users"]
+  expect plan.loads["browse"].inherited == 30
+  expect plan.loads["users"] == Load { inherited: 0, own: 5 }
+}
+
+test "if every price is 0, the plan is the one with duplication forbidden" {
+  nodes = site([("cart", "form"), ("pay", "form"), ("users", "colors")])
+  items = [Item { name: "form", size: 80, needs: ["colors"] }, Item { name: "colors", size: 50 }]
+  plan = place(nodes, items, :priced(Price { per_unit_copied: 0, per_leaf_burdened: 0 }))
+  expect nodes_of(plan, "form") == ["shop"] and nodes_of(plan, "colors") == ["app"]
+  expect reasons_for(plan, "colors") == ["form at shop, users"]
+  expect plan == place(nodes, items, :forbidden)
+}
+
+test "a tie under a charge for what's carried goes to fewer copies" {
+  // Three copies cost 360. Copies at shop and users cost 270, and so does one at app.
+  nodes = site([("cart", "charts"), ("pay", "charts"), ("users", "charts")])
+  price = Price { per_unit_copied: 2, per_leaf_burdened: 0, per_unit_carried: 1 }
+  plan = place(nodes, [Item { name: "charts", size: 90 }], :priced(price))
+  expect nodes_of(plan, "charts") == ["app"]
+  expect plan.loads.all((_, load) => load.inherited == 90)
+}
+
+fn message_for(nodes: [Node], items: [Item] = []) -> Text? {
+  problem_with(nodes, items, ten_a_leaf).map(problem => "{problem}")
+}
+
+test "a refusal of the nodes says which are at fault" {
+  nodes = site([])
+  post = Node { name: "post", parent: "blog" }
+  expect message_for(nodes + [Node { name: "cart", parent: "admin" }])
+    == `two nodes are named "cart"`
+  expect message_for(nodes + [Node { name: "blog" }]) == `neither "app" nor "blog" has a parent`
+  expect message_for(nodes + [post]) == `node "post" has the unknown parent "blog"`
+  expect message_for(nodes + [Node { name: "blog", parent: "post" }, post])
+    == `the parents of node "blog" go round in a cycle`
+  expect message_for([]) == "the tree needs a root, which is a node with no parent"
+}
+
+test "a refusal of the items says which are at fault" {
+  form = Item { name: "form", size: 1 }
+  expect message_for(site([]), [form, form]) == `two items are named "form"`
+  expect message_for(site([]), [Item { ..form, needs: ["auth"] }])
+    == `item "form" needs the unknown item "auth"`
+}
+
+test "a refusal of too large an input names the limit" {
+  expect "{Problem.sizes_too_large}" == "the items' total size doesn't fit in 64 bits"
+  expect "{Problem.costs_too_large}"
+    == "the costs don't fit in 128 bits, so use smaller prices or larger units"
+  expect "{Problem.too_many_choices}"
+    == "there are more than 2^30 choices of home, or links between them"
 }

@@ -115,6 +115,23 @@ test "a need from outside an item's areas is refused, with the chain that leads 
       + ` needs "form" (chain: "form" -> "auth" -> "keys")`
 }
 
+test "a conflict's chain takes the shortest way to the confined item" {
+  items = [
+    Item { name: "form", size: 1, needs: ["auth", "keys"] },
+    Item { name: "auth", size: 1, needs: ["keys"] },
+    Item { name: "keys", size: 1, areas: ["admin"] },
+  ]
+
+  expect problem_with(site([("about", "form")]), items, ten_a_leaf)
+    == refusal("about", ["form", "keys"], :needed_there)
+}
+
+test "a node's own need is the cause, even where a single item's one home would be" {
+  keys = Item { name: "keys", size: 1, is_single: true, areas: ["admin"] }
+  expect problem_with(site([("shop", "keys"), ("cart", "keys")]), [keys], ten_a_leaf)
+    == refusal("shop", ["keys"], :needed_there)
+}
+
 test "an item with only one home can't serve two areas" {
   keys = Item { name: "keys", size: 1, areas: ["shop", "admin"] }
   session = Item { name: "session", size: 1, needs: ["keys"] }

@@ -75,3 +75,15 @@ test "any names and sizes read back" (node: Text, item: Text, size: Size) {
   plan = place([Node { name: node, needs: [item] }], [Item { name: item, size }], :forbidden)
   expect json.decode<Plan>(json.encode(plan)) == plan
 }
+
+test "a plan that no input gives still reads, and is written back the same" {
+  text = `{"homes":{"form":[{"node":"nowhere","forced_by":[]}]},"loads":{}}`
+  expect json.encode(json.decode<Plan>(text)) == text
+}
+
+test "JSON with no loads, or with a user as it prints, doesn't read as a plan" {
+  expect json.try_decode<Plan>(`{"homes":{}}`) is none
+
+  printed = `{"homes":{"form":[{"node":"cart","forced_by":["form at cart"]}]},"loads":{}}`
+  expect json.try_decode<Plan>(printed) is none
+}
