@@ -6,15 +6,48 @@
 // Goldberg and Tarjan's push-relabel method. `graph` has a maximum flow too, but its capacities
 // only have 32 bits.
 //
-// Push-relabel alone takes quadratic time on a long chain, so the first round is the sweep in
-// sweep.stet. The rest take turns at two ways of measuring heights, since each has inputs that it
-// only pays off a little at a time. One counts every step to a loss, so that a gain pays the
-// nearest. The other counts only the steps that send an amount back, so that surplus runs down a
-// whole chain in one wave. Every fourth pair of rounds is eager, for the same reason.
+// Push-relabel alone takes quadratic time on a long chain, so the flow starts with the sweep in
+// sweep.stet. Rounds of push-relabel then pay what's left, as `schedule` says.
 part sweep
 
 import graph { Graph }
 import ./cut { is_best, unreachable }
+
+// What an option's height counts on the way to an unpaid loss. A step that sends an amount back
+// always counts 1, and `stride` is what a step along a requirement counts. With `:every_step`, a
+// gain pays the nearest loss. With `:steps_back`, surplus runs down a whole chain in one wave.
+table Measure | stride: u32 {
+  every_step  | 1
+  steps_back  | 0
+}
+
+// How an option gets rid of a surplus. A patient one sends back what it can before it tries its
+// requirements, and once it's raised it waits for the next wave, so that one stuck surplus can't
+// hold up the rest. An eager one tries its requirements first, and keeps its turn when it's raised.
+type Pace = patient | eager
+
+data Round { measure: Measure, pace: Pace }
+
+// The rounds of push-relabel, which repeat until no more can be paid. Any of them would find the
+// answer alone, so this only affects the speed.
+//
+// The measures take turns, since each has inputs that it only pays off a little at a time.
+//
+// Eager rounds are for a large surplus that has to leave by thousands of narrow edges, as in a deep
+// tree whose few items branch. In a patient round it keeps falling back the way it came, and uses
+// two or three of them. In an eager one it runs ahead, and what they let through travels on
+// together. But eager rounds are slower on wide dependencies, so there are only two in eight. They
+// come last, so that an input that's solved in six rounds never pays for one.
+const schedule = [
+  Round { measure: :every_step, pace: :patient },
+  Round { measure: :steps_back, pace: :patient },
+  Round { measure: :every_step, pace: :patient },
+  Round { measure: :steps_back, pace: :patient },
+  Round { measure: :every_step, pace: :patient },
+  Round { measure: :steps_back, pace: :patient },
+  Round { measure: :every_step, pace: :eager },
+  Round { measure: :steps_back, pace: :eager },
+]
 
 // Says which options to choose. Of the sets that tie, it returns the largest, which contains all
 // the others. A loss is a negative gain. The requirements can't have a cycle, and the positive
@@ -25,9 +58,10 @@ pub fn best(take gains: List<i128>, take requires: Graph, starts: [Size]) -> Lis
   require gains.size == requires.node_count, starts.first() == 0, starts.last() == gains.size
   claim is_best(result, old gains, old requires)
 
-  var flow = Flow.new(gains, requires), rounds = 0
+  var flow = Flow.new(gains, requires), has_swept = false, rounds_done = 0
   loop {
-    found = flow.measure_heights()
+    round = schedule[rounds_done % schedule.size]
+    found = flow.measure_heights(round.measure)
     active = found.filter(option => flow.balances[option] > 0)
     if active.is_empty() {
       // The check needs every step toward a loss to go down, as it does in the search's order.
@@ -35,10 +69,13 @@ pub fn best(take gains: List<i128>, take requires: Graph, starts: [Size]) -> Lis
       break
     }
 
-    if rounds == 0 { flow.sweep(starts) } else { flow.push_surplus(active) }
-    rounds += 1
-    flow.stride = u32(rounds % 2)
-    flow.is_eager = (rounds - 1) % 8 >= 6
+    if has_swept {
+      flow.push_surplus(active, round)
+      rounds_done += 1
+    } else {
+      flow.sweep(starts)
+      has_swept = true
+    }
   }
 
   cut.checked_best(gains, flow.requires, flow.amounts, flow.heights)
@@ -55,14 +92,8 @@ type Flow {
   amounts: List<i128>,
   // Each option's surplus, or if it's negative, the part of its loss that's unpaid.
   balances: List<i128>,
-  // How long a step along a requirement is, which is 1 or 0. A step back is always 1.
-  stride: u32 = 1,
-  // Whether an option tries its requirements before it sends anything back, and keeps its turn when
-  // it's raised. A large surplus then runs ahead past many narrow exits, and what they let through
-  // travels on together.
-  is_eager: Bool = false,
   // A lower bound on each option's distance from an unpaid loss. Surplus only takes a step that
-  // goes down by at least its length.
+  // goes down by at least what the round's measure counts for it.
   heights: List<u32>,
   // How many of each option's edges have been found to be of no use at its present height.
   tried: List<u32>,
@@ -92,7 +123,7 @@ fn Flow.new(take balances: List<i128>, take requires: Graph) -> Flow {
 
 // Makes every height exact, by searching back from the unpaid losses. Returns the options that can
 // reach one, in the order that they were found.
-fn Flow.measure_heights(edit self) -> List<u32> {
+fn Flow.measure_heights(edit self, measure: Measure) -> List<u32> {
   @heights.fill(unreachable)
   @tried.fill(0)
   var found = List<u32>(), at = 0, height: u32 = 0
@@ -104,7 +135,7 @@ fn Flow.measure_heights(edit self) -> List<u32> {
     level_start = at
     while at < found.size and @heights[found[at]] == height {
       for other in @required_by.successors(found[at]) {
-        reach(other, height + @stride, edit @heights, edit found)
+        reach(other, height + measure.stride, edit @heights, edit found)
       }
 
       at += 1
@@ -129,23 +160,22 @@ fn reach(option: u32, height: u32, edit heights: [u32], edit found: List<u32>) {
   found.push(option)
 }
 
-// Moves surplus in waves until none can move. An option that's raised usually waits for the next
-// wave, so that one stuck surplus can't hold up the rest. It stops early to have the heights
-// measured again, since only that shows quickly when a surplus has nowhere to go. On large inputs,
-// stopping after an eighth of the graph was up to five times as fast as stopping after all of it.
-fn Flow.push_surplus(edit self, take active: List<u32>) {
+// Moves surplus in waves until none can move. It stops early to have the heights measured again,
+// since only that shows quickly when a surplus has nowhere to go. On large inputs, stopping after
+// an eighth of the graph was up to five times as fast as stopping after all of it.
+fn Flow.push_surplus(edit self, take active: List<u32>, round: Round) {
   var work_left = (@balances.size + @amounts.size).ceil_div(8)
   while work_left > 0 and not active.is_empty() {
     var wave = Heap.of(active.map(option => Turn { height: @heights[option], option }), goes_first)
     active.clear()
     while wave.pop(goes_first) is some(Turn { option, .. }) {
-      @discharge(option, edit wave)
+      @discharge(option, round, edit wave)
       work_left -= 1
       if @balances[option] > 0 {
         work_left -= 1 + @edge_count(option)
-        @relabel(option)
+        @relabel(option, round.measure)
         if @heights[option] == unreachable { continue }
-        if @is_eager and work_left > 0 {
+        if round.pace is :eager and work_left > 0 {
           wave.push(Turn { height: @heights[option], option }, goes_first)
         } else {
           active.push(option)
@@ -160,29 +190,50 @@ fn Flow.edge_count(self, option: Size) -> Int {
 }
 
 // Passes on as much of an option's surplus as its height and its edges allow.
-fn Flow.discharge(edit self, option: Size, edit wave: Heap<Turn>) {
-  back_count = @required_by.successors(option).size
+fn Flow.discharge(edit self, option: Size, round: Round, edit wave: Heap<Turn>) {
   while @tried[option] < @edge_count(option) {
-    index = if @is_eager { @edge_count(option) - 1 - @tried[option] } else { Int(@tried[option]) }
-    if index < back_count {
-      edge = @required_by.first_edge(option) + index
-      target = @required_by.targets[edge]
-      if @heights[target] < @heights[option] {
-        amount = min(@balances[option], @amounts[@opposites[edge]])
-        @amounts[@opposites[edge]] -= amount
-        @transfer(option, target, amount, edit wave)
+    match @next_exit(option, round.pace) {
+      :back(edge) => {
+        target = @required_by.targets[edge]
+        if @heights[target] < @heights[option] {
+          amount = min(@balances[option], @amounts[@opposites[edge]])
+          @amounts[@opposites[edge]] -= amount
+          @transfer(option, target, amount, edit wave)
+        }
       }
-    } else {
-      edge = @requires.first_edge(option) + index - back_count
-      target = @requires.targets[edge]
-      if Int(@heights[target]) + @stride <= @heights[option] {
-        @amounts[edge] += @balances[option]
-        @transfer(option, target, @balances[option], edit wave)
+      :ahead(edge) => {
+        target = @requires.targets[edge]
+        if Int(@heights[target]) + round.measure.stride <= @heights[option] {
+          @amounts[edge] += @balances[option]
+          @transfer(option, target, @balances[option], edit wave)
+        }
       }
     }
 
     if @balances[option] == 0 { return }
     @tried[option] += 1
+  }
+}
+
+// A way out for a surplus, which is an edge of `required_by` or one of `requires`.
+type Exit = back(Int) | ahead(Int)
+
+// The first exit that an option hasn't tried at its present height.
+fn Flow.next_exit(self, option: Size, pace: Pace) -> Exit {
+  tried = Int(@tried[option])
+  match pace {
+    // It goes back and then ahead, each from the first edge to the last.
+    :patient => {
+      back_count = @required_by.successors(option).size
+      if tried < back_count { return :back(@required_by.first_edge(option) + tried) }
+      :ahead(@requires.first_edge(option) + tried - back_count)
+    }
+    // It goes ahead and then back, each from the last edge to the first.
+    :eager => {
+      ahead_count = @requires.successors(option).size
+      if tried < ahead_count { return :ahead(@requires.first_edge(option + 1) - 1 - tried) }
+      :back(@required_by.first_edge(option + 1) - 1 - (tried - ahead_count))
+    }
   }
 }
 
@@ -196,9 +247,12 @@ fn Flow.transfer(edit self, from: Size, to: u32, amount: i128, edit wave: Heap<T
 }
 
 // Raises an option just enough that it can send to a neighbor.
-fn Flow.relabel(edit self, option: Size) {
+fn Flow.relabel(edit self, option: Size, measure: Measure) {
   var lowest = Int(unreachable)
-  for other in @requires.successors(option) { lowest = min(lowest, Int(@heights[other]) + @stride) }
+  for other in @requires.successors(option) {
+    lowest = min(lowest, Int(@heights[other]) + measure.stride)
+  }
+
   for index, other in @required_by.successors(option) {
     can_send_back = @amounts[@opposites[@required_by.first_edge(option) + index]] > 0
     if can_send_back { lowest = min(lowest, Int(@heights[other]) + 1) }

@@ -113,7 +113,7 @@ test "if the items make a single chain, the sweep leaves no gain that could pay 
     gains = List.filled_by(requires.size, _ => i128(rng.below(21) - 10))
     var flow = Flow.new(gains, Graph.of_lists(requires))
     flow.sweep(layers_of(width, gains.size))
-    expect flow.measure_heights().all(option => flow.balances[option] <= 0)
+    expect flow.measure_heights(:every_step).all(option => flow.balances[option] <= 0)
   }
 }
 
@@ -149,12 +149,11 @@ test "eager rounds find the same set" {
     requires = chain_of_trees(edit rng, 1 + seed % 7, 1 + rng.below(10))
     gains = List.filled_by(requires.size, _ => i128(rng.below(21) - 10))
     var flow = Flow.new(gains, Graph.of_lists(requires))
-    flow.is_eager = true
-    flow.stride = u32(seed % 2)
+    round = Round { measure: if seed % 2 == 0 { :steps_back } else { :every_step }, pace: :eager }
     loop {
-      active = flow.measure_heights().filter(option => flow.balances[option] > 0)
+      active = flow.measure_heights(round.measure).filter(option => flow.balances[option] > 0)
       if active.is_empty() { break }
-      flow.push_surplus(active)
+      flow.push_surplus(active, round)
     }
 
     expect flow.heights.map(height => height == unreachable)
