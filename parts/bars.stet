@@ -8,14 +8,14 @@ import ./cut { is_closed, total }
 pub const barred: i128 = i128.min_value()
 
 // Like `closure.best`, but it never chooses a barred option.
-internal fn best(take gains: List<i128>, take requires: Graph, starts: [Size]) -> List<Bool> {
+internal fn best(take gains: List<i128>, take requires: Graph, layers: [u32]) -> List<Bool> {
   proved require savings(gains) <= i128.max_value()
   claim is_best(result, old gains, old requires)
 
   if gains.has(barred) { spread(edit gains, requires) }
   spec spread_gains = gains
   spec edges = requires
-  chosen = closure.best(gains, requires, starts)
+  chosen = closure.best(gains, requires, layers)
   proof best_avoids_bars(chosen, old gains, spread_gains, edges)
   chosen
 }

@@ -6,7 +6,8 @@ test "a bar spreads to whatever requires it, and not to what it requires" {
 
 test "no gain pays for a bar, even one that hasn't been spread" {
   most = i128.max_value()
-  expect best([barred, most - 1, 1], Graph.of_lists([[], [0], [1]]), [0, 3])
+  expect best([barred, most - 1, 1], Graph.of_lists([[], [0], [1]]), [0, 0, 0])
     == [false, false, false]
-  expect best([1, barred, most - 1], Graph.of_lists([[1], [2], []]), [0, 3]) == [false, false, true]
+  expect best([1, barred, most - 1], Graph.of_lists([[1], [2], []]), [0, 0, 0])
+    == [false, false, true]
 }

@@ -52,10 +52,10 @@ const schedule = [
 // Says which options to choose. Of the sets that tie, it returns the largest, which contains all
 // the others. A loss is a negative gain. The requirements can't have a cycle, and the positive
 // gains have to add up to an i128, so that no flow can overflow. It's fastest if each option only
-// requires later ones. `starts` has where each group's options begin, and then how many there are
-// in all. It only affects the speed.
-pub fn best(take gains: List<i128>, take requires: Graph, starts: [Size]) -> List<Bool> {
-  require gains.size == requires.node_count, starts.first() == 0, starts.last() == gains.size
+// requires later ones. `layers` has each option's layer, as sweep.stet describes. It only affects
+// the speed.
+pub fn best(take gains: List<i128>, take requires: Graph, layers: [u32]) -> List<Bool> {
+  require gains.size == requires.node_count, layers.size == gains.size
   claim is_best(result, old gains, old requires)
 
   var flow = Flow.new(gains, requires), has_swept = false, rounds_done = 0
@@ -73,7 +73,7 @@ pub fn best(take gains: List<i128>, take requires: Graph, starts: [Size]) -> Lis
       flow.push_surplus(active, round)
       rounds_done += 1
     } else {
-      flow.sweep(starts)
+      flow.sweep(layers)
       has_swept = true
     }
   }

@@ -1,11 +1,13 @@
 import random
 
-fn layers_of(width: Size, count: Size) -> List<Size> {
-  List.filled_by(count.ceil_div(width) + 1, layer => Size(min(layer * width, count)))
+fn layers_of(width: Size, count: Size) -> List<u32> {
+  List.filled_by(count, option => u32(option / width))
 }
 
+fn one_layer(count: Size) -> List<u32> { List.filled(count, u32(0)) }
+
 fn chosen(gains: [i128], requires: [List<Int>]) -> List<Int> {
-  is_chosen = best(gains, Graph.of_lists(requires), [0, gains.size])
+  is_chosen = best(gains, Graph.of_lists(requires), one_layer(gains.size))
   for width in 1..=4 {
     expect best(gains, Graph.of_lists(requires), layers_of(width, gains.size)) == is_chosen
   }
@@ -157,6 +159,6 @@ test "eager rounds find the same set" {
     }
 
     expect flow.heights.map(height => height == unreachable)
-      == best(gains, Graph.of_lists(requires), [0, gains.size])
+      == best(gains, Graph.of_lists(requires), one_layer(gains.size))
   }
 }

@@ -81,7 +81,7 @@ internal fn cheapest(
   requires = requirements(options, groups, most_choices, proof_only(tree.size()))
   spec all_gains = gains
   spec all_requirements = requires
-  is_chosen = bars.best(gains, requires, options.starts)
+  is_chosen = bars.best(gains, requires, layers_of(options))
   hoists = all_hoists(pins, options, is_chosen)
   homes = placing.with_copies(tree, groups, hoists)
   proof costs.hoists_build_the_homes(
@@ -313,6 +313,13 @@ fn add_shared_forks(options: Options, dependent: Size, group: Size, edit pairs: 
       pairs.push((options.starts[dependent] + index, options.starts[group] + own))
     }
   }
+}
+
+// Returns each option's layer for the solver, which is the number of its group.
+fn layers_of(options: Options) -> List<u32> {
+  var layers = List<u32>()
+  for group, end in options.starts[1..] { layers.grow_to(end, u32(group)) }
+  layers
 }
 
 // Returns each group's pins, and the nodes of its chosen forks.

@@ -1,11 +1,13 @@
 // Finds a first flow, in one sweep through the options. On a long chain of items it leaves the
 // rounds of push-relabel little or nothing to do.
 //
-// The options make a grid. A layer has one group's options, linked down the tree, and a line has
-// one fork's options, linked along the dependencies. Each loss is paid from its own line if it can
-// be, earliest first, and is otherwise passed up its layer to the next fork. That spends first the
-// gains that can reach the least, on the losses that the fewest gains can reach. If the items make
-// a single chain, no other flow pays more.
+// The options make a grid. They come in layers, which are numbered in order, and the requirements
+// inside a layer lead down a tree. Those between layers make the lines. (When items are placed, a
+// layer has one group's forks, and a line follows one fork along the dependencies.)
+//
+// Each loss is paid from its own line if it can be, earliest first, and is otherwise passed up its
+// layer. That spends first the gains that can reach the least, on the losses that the fewest gains
+// can reach. If the items make a single chain, no other flow pays more.
 //
 // A surplus may pass an unpaid loss, so the sweep only uses edges to later options. Then the check
 // adds what comes into an option before it takes away what goes out, and can't overflow.
@@ -28,20 +30,22 @@ type Search {
 // along `edge`, or if `is_back`, as much as has come to it that way.
 data Step { option: u32, toward: u32, edge: u32, is_back: Bool }
 
-fn Flow.sweep(edit self, starts: [Size]) {
-  var layers = List<u32>()
-  for layer, end in starts[1..] { layers.grow_to(end, u32(layer)) }
-  @pay_in_order(starts, layers)
+fn Flow.sweep(edit self, layers: [u32]) {
+  @pay_in_order(layers)
   @return_unpaid(layers)
 }
 
-// It stops early if the searches take too long.
-fn Flow.pay_in_order(edit self, starts: [Size], layers: [u32]) {
+// Takes the layers in order, and each from the bottom of its tree. It stops early if the searches
+// take too long.
+fn Flow.pay_in_order(edit self, layers: [u32]) {
   // This is enough to search the whole graph. Saving up more would only put off stopping.
   reserve = 2 * (layers.size + @amounts.size)
   var search = Search { is_found: List.filled(layers.size, false), edges_left: reserve }
-  for layer, end in starts[1..] {
-    for option in reverse starts[layer]..end {
+  var end = 0
+  while end < layers.size {
+    start = end
+    while end < layers.size and layers[end] == layers[start] { end += 1 }
+    for option in reverse start..end {
       search.edges_left = min(search.edges_left + search_effort * @edge_count(option), reserve)
       @pay_from_line(option, layers, edit search)
       if search.edges_left < 0 { return }
@@ -125,7 +129,7 @@ fn Flow.pass_along(edit self, option: Size, layers: [u32]) {
   }
 }
 
-// Has the fork above take over an unpaid loss, unless that would overflow.
+// Has the option above take over an unpaid loss, unless that would overflow.
 fn Flow.pass_up(edit self, option: Size, layers: [u32]) {
   others = @required_by.successors(option)
   index = others.find_where(other => other < option and layers[other] == layers[option]) else return
