@@ -57,14 +57,35 @@ pub fn Breach.named(self, items: [Item], numbered: Numbered) -> Conflict {
   Conflict { node: numbered.node_names[@node], chain, cause: @cause, restriction: @restriction }
 }
 
-// Fails if a local item has a home that doesn't need it. These have to be the lowest homes that are
-// allowed, since any others would then be hoisted too.
-internal fn check_local(
+// Returns each group's fence, or fails if these homes break a restriction. They have to be as low
+// as any placement's can be, since then every other placement would break it too.
+//
+// Local items have to be checked first. A local item's fence is drawn round these homes, so it's
+// only right if none of them is hoisted. That's also why a conflict about a local item is given
+// before one about areas.
+internal fn checked_fences(
   homes: [List<Size>],
   numbered: Numbered,
   grouping: Grouping,
   allows_copies: Bool,
-) fails Breach {
+) -> List<Fence> fails Breach {
+  proved require grouping.is_of(numbered) and is_placement(homes, numbered.tree, grouping.groups)
+  claim if succeeds { locals.hoists_none(homes, numbered, grouping) }
+  claim if succeeds {
+    are_fences(result, numbered, grouping) and are_inside(homes, result)
+  }
+
+  claim if fails Breach(breach) { breach.is_true(numbered, allows_copies) }
+
+  check_local(homes, numbered, grouping, allows_copies)
+  fences = restrictions.fences(homes, numbered, grouping)
+  check_areas(homes, fences, numbered, grouping, allows_copies)
+  fences
+}
+
+// Fails if a local item has a home that doesn't need it.
+fn check_local(homes: [List<Size>], numbered: Numbered, grouping: Grouping, allows_copies: Bool)
+    fails Breach {
   proved require grouping.is_of(numbered) and is_placement(homes, numbered.tree, grouping.groups)
   claim if succeeds { locals.hoists_none(homes, numbered, grouping) }
   claim if fails Breach(breach) { breach.is_true(numbered, allows_copies) }
@@ -74,9 +95,9 @@ internal fn check_local(
   }
 }
 
-// Fails if one of a group's homes is outside its fence. These have to be the lowest homes that are
-// allowed, since any others would then be outside too.
-internal fn check(
+// Fails if a confined item has a home outside its areas. A local item's part of a fence never keeps
+// out the homes that it was drawn round.
+fn check_areas(
   homes: [List<Size>],
   fences: [Fence],
   numbered: Numbered,

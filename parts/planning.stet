@@ -102,9 +102,7 @@ fn choose_homes(numbered: input.Numbered, duplication: Duplication) -> Placement
   homes = match duplication {
     :forbidden => {
       single = placing.without_copies(numbered.tree, grouping.groups)
-      conflicts.check_local(single, numbered, grouping, allows_copies: false)
-      fences = restrictions.fences(single, numbered, grouping)
-      conflicts.check(single, fences, numbered, grouping, allows_copies: false)
+      _ = conflicts.checked_fences(single, numbered, grouping, allows_copies: false)
       proof lowest.homes_are_lowest(numbered, grouping, single)
       proof forcing.lowest_homes_are_tight(grouping.by_item(single), numbered)
       single
@@ -112,9 +110,7 @@ fn choose_homes(numbered: input.Numbered, duplication: Duplication) -> Placement
     :priced(price) => {
       pins = restrictions.pins(numbered, grouping)
       unhoisted = placing.with_copies(numbered.tree, grouping.groups, pins)
-      conflicts.check_local(unhoisted, numbered, grouping, allows_copies: true)
-      fences = restrictions.fences(unhoisted, numbered, grouping)
-      conflicts.check(unhoisted, fences, numbered, grouping, allows_copies: true)
+      fences = conflicts.checked_fences(unhoisted, numbered, grouping, allows_copies: true)
       spec topmost_users = unhoisted
       proof limits.groups_have_the_ceiling(numbered, grouping, price)
       cheapest = pricing.cheapest(numbered.tree, grouping.groups, pins, fences, unhoisted, price)

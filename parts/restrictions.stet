@@ -29,8 +29,8 @@ internal fn pins(numbered: Numbered, grouping: Grouping) -> List<List<Size>> {
 }
 
 // Returns what each group is kept out of by its own members. What's confined through a dependency
-// needs no fence, since it can't go anywhere that the dependency can't. A group with a local item
-// is confined to its `homes`, which have to hoist no local item.
+// needs no fence, since it can't go anywhere that the dependency can't. The `homes` have to hoist
+// no local item.
 internal fn fences(homes: [List<Size>], numbered: Numbered, grouping: Grouping) -> List<Fence> {
   proved require grouping.is_of(numbered) and is_placement(homes, numbered.tree, grouping.groups)
   proved require hoists_none(homes, numbered, grouping)
@@ -40,8 +40,24 @@ internal fn fences(homes: [List<Size>], numbered: Numbered, grouping: Grouping) 
     return List.filled(grouping.groups.size, Fence.new([]))
   }
 
+  var gaps = gaps_outside_areas(numbered, grouping)
+  add_gaps_around_locals(edit gaps, homes, numbered, grouping)
+  proof shields.homes_mark_the_shield(homes, numbered, grouping)
+  gaps.map(own => Fence.new(own))
+}
+
+// Returns, for each group, the nodes that are outside the areas of one of its members.
+fn gaps_outside_areas(numbered: Numbered, grouping: Grouping) -> List<List<Gap>> {
+  proved require grouping.is_of(numbered)
+  claim result.size == grouping.groups.size
+  claim every index, own in result {
+    every node in 0..numbered.tree.size() {
+      is_in_gap(node, own)
+        == any item, it in grouping.group_of { it == index and numbered.is_outside(node, item) }
+    }
+  }
+
   var gaps = List.filled(grouping.groups.size, List<Gap>())
-  var has_local = List.filled(grouping.groups.size, false)
   for item, group in grouping.group_of {
     invariant every index, own in gaps {
       every node in 0..numbered.tree.size() {
@@ -51,33 +67,61 @@ internal fn fences(homes: [List<Size>], numbered: Numbered, grouping: Grouping) 
       }
     }
 
-    invariant every index, it in has_local {
-      it == any done in 0..item { grouping.group_of[done] == index and numbered.is_local[done] }
-    }
-
     if numbered.areas[item] is some(areas) {
       gaps[group].append(fence.gaps_between(numbered.tree, areas))
     }
-
-    if numbered.is_local[item] { has_local[group] = true }
   }
 
-  // This is done once for each group, since a long cycle may have many local items and many homes.
-  spec outside = gaps
+  gaps
+}
+
+// Keeps each group with a local item at or below its `homes`. This is done once for each group,
+// since a long cycle may have many local items and many homes.
+fn add_gaps_around_locals(
+  edit gaps: [List<Gap>],
+  homes: [List<Size>],
+  numbered: Numbered,
+  grouping: Grouping,
+) {
+  proved require grouping.is_of(numbered) and gaps.size == homes.size == grouping.groups.size
+  claim every index, own in gaps {
+    every node in 0..numbered.tree.size() {
+      is_in_gap(node, own)
+        == (is_in_gap(node, (old gaps)[index])
+          or (has_local(index, numbered, grouping) and not numbered.tree.finds(node, homes[index])))
+    }
+  }
+
+  is_local = local_groups(numbered, grouping)
   for group, own in homes {
-    invariant gaps.size == outside.size and every index, it in gaps {
+    invariant every index, it in gaps {
       every node in 0..numbered.tree.size() {
         is_in_gap(node, it)
-          == (is_in_gap(node, outside[index])
-            or (index < group and has_local[index] and not numbered.tree.finds(node, homes[index])))
+          == (is_in_gap(node, (old gaps)[index])
+            or (index < group and is_local[index] and not numbered.tree.finds(node, homes[index])))
       }
     }
 
-    if has_local[group] { gaps[group].append(fence.gaps_between(numbered.tree, own)) }
+    if is_local[group] { gaps[group].append(fence.gaps_between(numbered.tree, own)) }
+  }
+}
+
+// Says whether each group has a local item.
+fn local_groups(numbered: Numbered, grouping: Grouping) -> List<Bool> {
+  proved require grouping.is_of(numbered)
+  claim result.size == grouping.groups.size
+  claim every index, it in result { it == has_local(index, numbered, grouping) }
+
+  var is_local = List.filled(grouping.groups.size, false)
+  for item, group in grouping.group_of {
+    invariant every index, it in is_local {
+      it == any done in 0..item { grouping.group_of[done] == index and numbered.is_local[done] }
+    }
+
+    if numbered.is_local[item] { is_local[group] = true }
   }
 
-  proof shields.homes_mark_the_shield(homes, numbered, grouping)
-  gaps.map(own => Fence.new(own))
+  is_local
 }
 
 // Whether each group with a single item is pinned as rule 4 would place that item, and no other is.
@@ -96,6 +140,10 @@ pub spec fn are_pins(pins: [List<Size>], numbered: Numbered, grouping: Grouping)
 
 pub spec fn has_single(group: Int, numbered: Numbered, grouping: Grouping) -> Bool {
   any item, it in grouping.group_of { it == group and numbered.is_single.get(item) == true }
+}
+
+spec fn has_local(group: Int, numbered: Numbered, grouping: Grouping) -> Bool {
+  any item, it in grouping.group_of { it == group and numbered.is_local.get(item) == true }
 }
 
 // Whether each group's fence bars exactly the nodes that some member is kept from.
