@@ -4,30 +4,29 @@ import ../proofs/cover { all_find, are_apart, is_in_order }
 import ./groups { Group }
 import ./tree { Tree, is_at_or_above }
 
-// Puts each group at the lowest common ancestor of its users, or nowhere if it has none.
+// Gives each group its only home, at the lowest common ancestor of its users, or none if it has no
+// users.
 pub fn without_copies(tree: Tree, groups: [Group]) -> List<List<Size>> {
   claim result.size == groups.size
   claim every index, group in groups { is_served(tree, group, result[index], result) }
-  claim every index, group in groups { is_single_and_lowest(tree, group, result[index], result) }
+  claim every index, group in groups { is_only_home(tree, group, result[index], result) }
   claim every nodes in result { tree.has_all(nodes) }
 
   var homes = List<List<Size>>()
   for index, group in groups {
     invariant homes.size == index
     invariant every done in 0..index { is_served(tree, groups[done], homes[done], homes) }
-    invariant every done in 0..index {
-      is_single_and_lowest(tree, groups[done], homes[done], homes)
-    }
+    invariant every done in 0..index { is_only_home(tree, groups[done], homes[done], homes) }
 
-    homes.push(single_home(tree, group, homes))
+    homes.push(only_home(tree, group, homes))
   }
 
   homes
 }
 
-fn single_home(tree: Tree, group: Group, homes: [List<Size>]) -> List<Size> {
+fn only_home(tree: Tree, group: Group, homes: [List<Size>]) -> List<Size> {
   claim is_served(tree, group, result, homes)
-  claim is_single_and_lowest(tree, group, result, homes)
+  claim is_only_home(tree, group, result, homes)
 
   if tree.ancestor_of_all(users(group, homes)) is some(home) { [home] } else { [] }
 }
@@ -100,12 +99,7 @@ pub spec fn is_drawn_from(
 }
 
 // A group with no users has no home. Any other has one, and no lower node is above all its users.
-pub spec fn is_single_and_lowest(
-  tree: Tree,
-  group: Group,
-  own: [Size],
-  homes: [List<Size>],
-) -> Bool {
+pub spec fn is_only_home(tree: Tree, group: Group, own: [Size], homes: [List<Size>]) -> Bool {
   if every node: Size { not is_user(node, group, homes) } { return own.size == 0 }
   own.size == 1 and every upper in 0..tree.parents.size {
     is_at_or_above(tree.parents, upper, own[0]) == every node: Size {

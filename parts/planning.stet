@@ -101,21 +101,21 @@ fn choose_homes(numbered: input.Numbered, duplication: Duplication) -> Placement
   grouping = groups.find(numbered)
   homes = match duplication {
     :forbidden => {
-      single = placing.without_copies(numbered.tree, grouping.groups)
-      _ = conflicts.checked_fences(single, numbered, grouping, allows_copies: false)
-      proof lowest.homes_are_lowest(numbered, grouping, single)
-      proof forcing.lowest_homes_are_tight(grouping.by_item(single), numbered)
-      single
+      only_homes = placing.without_copies(numbered.tree, grouping.groups)
+      _ = conflicts.checked_fences(only_homes, numbered, grouping, allows_copies: false)
+      proof lowest.homes_are_lowest(numbered, grouping, only_homes)
+      proof forcing.lowest_homes_are_tight(grouping.by_item(only_homes), numbered)
+      only_homes
     }
     :priced(price) => {
       pins = restrictions.pins(numbered, grouping)
       unhoisted = placing.with_copies(numbered.tree, grouping.groups, pins)
       fences = conflicts.checked_fences(unhoisted, numbered, grouping, allows_copies: true)
-      spec topmost_users = unhoisted
+      spec old_unhoisted = unhoisted  // Pricing takes it, to free it early.
       proof limits.groups_have_the_ceiling(numbered, grouping, price)
       cheapest = pricing.cheapest(numbered.tree, grouping.groups, pins, fences, unhoisted, price)
       proof rivals.items_are_sound(cheapest, numbered, grouping)
-      proof forcing.priced_homes_are_tight(cheapest, topmost_users, pins, numbered, grouping)
+      proof forcing.priced_homes_are_tight(cheapest, old_unhoisted, pins, numbered, grouping)
       proof forcing.singles_have_one_home(cheapest, pins, numbered, grouping)
       proof shields.hoisted_homes_are_shielded(cheapest, numbered, grouping)
       prove rivals.is_cheapest(cheapest, pins, fences, numbered, grouping, price)

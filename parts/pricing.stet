@@ -40,17 +40,17 @@ pub const most_choices = 1 << 30
 // ends with how many there are in all.
 pub data Options { forks: List<List<Fork>>, starts: List<Size> }
 
-// Returns each group's homes. `lowest` has those that it would have if it were only hoisted to its
-// `pins`.
+// Returns each group's homes. `unhoisted` has those that it has before any hoist is chosen, at the
+// topmost of its users and its `pins`.
 internal fn cheapest(
   tree: Tree,
   groups: [Group],
   pins: [List<Size>],
   fences: [Fence],
-  take lowest: List<List<Size>>,
+  take unhoisted: List<List<Size>>,
   price: Price,
 ) -> List<List<Size>> fails Problem {
-  proved require costs.is_unhoisted(lowest, pins, tree, groups) and are_inside(lowest, fences)
+  proved require costs.is_unhoisted(unhoisted, pins, tree, groups) and are_inside(unhoisted, fences)
   claim succeeds or fails :costs_too_large or fails :too_many_choices
   claim if fails :costs_too_large {
     tree.parents.size * all_prices(groups, price) > i128.max_value()
@@ -64,7 +64,7 @@ internal fn cheapest(
 
   claim if succeeds {
     every group, own in result {
-      is_in_order(own) and costs.are_at_points(own, (old lowest)[group], tree)
+      is_in_order(own) and costs.are_at_points(own, (old unhoisted)[group], tree)
     }
   }
 
@@ -76,7 +76,7 @@ internal fn cheapest(
     }
   }
 
-  options = options_for(tree, lowest)
+  options = options_for(tree, unhoisted)
   gains = gains_of(options, groups, fences, price, proof_only(tree.size()))
   requires = requirements(options, groups, most_choices, proof_only(tree.size()))
   spec all_gains = gains
@@ -89,13 +89,13 @@ internal fn cheapest(
     options,
     hoists,
     homes,
-    old lowest,
+    old unhoisted,
     pins,
     tree,
     groups,
   )
-  proof costs.built_homes_match_the_set(is_chosen, options, homes, old lowest, tree, groups)
-  proof costs.built_homes_are_inside(is_chosen, all_gains, options, homes, old lowest, fences)
+  proof costs.built_homes_match_the_set(is_chosen, options, homes, old unhoisted, tree, groups)
+  proof costs.built_homes_are_inside(is_chosen, all_gains, options, homes, old unhoisted, fences)
   prove every other: List<List<Size>> {
     if costs.is_allowed(other, pins, fences, tree, groups) {
       costs.is_as_good(homes, other, tree, groups, price)
@@ -108,7 +108,7 @@ internal fn cheapest(
       options,
       homes,
       other,
-      old lowest,
+      old unhoisted,
       pins,
       fences,
       tree,
@@ -120,14 +120,14 @@ internal fn cheapest(
   homes
 }
 
-// It takes `lowest` so that it's freed before the solver needs the memory.
-fn options_for(tree: Tree, take lowest: List<List<Size>>) -> Options {
-  proved require every users in lowest { is_in_order(users) and are_apart(tree, users) }
-  claim result.are_for(tree, old lowest)
+// It takes `unhoisted` so that it's freed before the solver needs the memory.
+fn options_for(tree: Tree, take unhoisted: List<List<Size>>) -> Options {
+  proved require every users in unhoisted { is_in_order(users) and are_apart(tree, users) }
+  claim result.are_for(tree, old unhoisted)
   claim every own in result.forks { forks.are_within(own, tree.parents.size) }
 
   var options = Options { forks: [], starts: [0] }
-  for index, users in lowest {
+  for index, users in unhoisted {
     own = forks.between(tree, users)
     options.starts.push(options.starts[index] + own.size)
     options.forks.push(own)
@@ -351,8 +351,8 @@ pub spec fn Options.are_numbered(self) -> Bool {
 
 pub spec fn Options.count(self) -> Int { @starts.last() else 0 }
 
-pub spec fn Options.are_for(self, tree: Tree, lowest: [List<Size>]) -> Bool {
-  @are_numbered() and @forks.size == lowest.size and every group, users in lowest {
+pub spec fn Options.are_for(self, tree: Tree, unhoisted: [List<Size>]) -> Bool {
+  @are_numbered() and @forks.size == unhoisted.size and every group, users in unhoisted {
     forks.are_forks_of(@forks[group], tree, users) and every homes: List<Size> {
       if are_apart(tree, homes) and all_find(tree, users, homes) {
         forks.counts_hold(@forks[group], tree, users, homes)

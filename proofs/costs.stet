@@ -47,23 +47,23 @@ pub spec fn is_allowed(
 
 // Whether each group is at the topmost of its pins and its users, direct or not.
 pub spec fn is_unhoisted(
-  lowest: [List<Size>],
+  unhoisted: [List<Size>],
   pins: [List<Size>],
   tree: Tree,
   groups: [Group],
 ) -> Bool {
-  is_baseline(lowest, tree, groups)
-    and are_served(pins, lowest, tree)
+  is_baseline(unhoisted, tree, groups)
+    and are_served(pins, unhoisted, tree)
     and every index, group in groups {
-      every home in lowest[index] { pins[index].has(home) or is_user(home, group, lowest) }
+      every home in unhoisted[index] { pins[index].has(home) or is_user(home, group, unhoisted) }
     }
 }
 
 // Whether savings can be counted from a placement. Its homes then stand in for each group's users.
-spec fn is_baseline(lowest: [List<Size>], tree: Tree, groups: [Group]) -> Bool {
-  is_placement(lowest, tree, groups) and every index, group in groups {
+spec fn is_baseline(unhoisted: [List<Size>], tree: Tree, groups: [Group]) -> Bool {
+  is_placement(unhoisted, tree, groups) and every index, group in groups {
     group.size >= 0
-      and is_in_order(lowest[index])
+      and is_in_order(unhoisted[index])
       and (every dependent in group.dependents { dependent < index })
   }
 }
@@ -112,9 +112,9 @@ pub spec fn is_as_good(
 }
 
 // Any placement that serves the pins serves the unhoisted homes.
-pub proof fn lowest_is_served(
+pub proof fn unhoisted_homes_are_served(
   homes: [List<Size>],
-  lowest: [List<Size>],
+  unhoisted: [List<Size>],
   pins: [List<Size>],
   tree: Tree,
   groups: [Group],
@@ -122,16 +122,16 @@ pub proof fn lowest_is_served(
 ) {
   require is_placement(homes, tree, groups),
     are_served(pins, homes, tree),
-    is_unhoisted(lowest, pins, tree, groups),
+    is_unhoisted(unhoisted, pins, tree, groups),
     0 <= count <= groups.size
   decreases count
-  claim every group in 0..count { all_find(tree, lowest[group], homes[group]) }
+  claim every group in 0..count { all_find(tree, unhoisted[group], homes[group]) }
 
   if count > 0 {
     last = count - 1
-    lowest_is_served(homes, lowest, pins, tree, groups, last)
+    unhoisted_homes_are_served(homes, unhoisted, pins, tree, groups, last)
     prove every dependent in groups[last].dependents {
-      all_find(tree, lowest[dependent], homes[last])
+      all_find(tree, unhoisted[dependent], homes[last])
     } by {
       cover.finding_is_transitive(tree, homes[dependent], homes[last])
     }
@@ -168,12 +168,12 @@ proof fn found_options_are_closed(
   set: [Bool],
   options: Options,
   homes: [List<Size>],
-  lowest: [List<Size>],
+  unhoisted: [List<Size>],
   tree: Tree,
   groups: [Group],
 ) {
   require is_placement(homes, tree, groups),
-    options.are_for(tree, lowest),
+    options.are_for(tree, unhoisted),
     marks_all(set, options, homes, tree)
   claim every group in 0..groups.size { options.allow_group(set, groups, group) } by {
     prove options.reach_down(set, group) by { tree.subtrees_nest() }
@@ -271,32 +271,33 @@ proof fn placement_saves_its_gains(
   gains: [i128],
   options: Options,
   homes: [List<Size>],
-  lowest: [List<Size>],
+  unhoisted: [List<Size>],
   tree: Tree,
   groups: [Group],
   price: Price,
   count: Int,
 ) {
   require is_placement(homes, tree, groups),
-    is_baseline(lowest, tree, groups),
-    are_served(lowest, homes, tree),
+    is_baseline(unhoisted, tree, groups),
+    are_served(unhoisted, homes, tree),
     0 <= count <= groups.size
-  require options.are_for(tree, lowest),
+  require options.are_for(tree, unhoisted),
     options.have_gains(gains, groups, price),
     marks_all(set, options, homes, tree),
     avoids_bars(set, gains)
   decreases count
 
-  spec saving = cost(lowest, tree, groups, price, count) - cost(homes, tree, groups, price, count)
+  spec saving =
+    cost(unhoisted, tree, groups, price, count) - cost(homes, tree, groups, price, count)
 
   claim saving <= total_before(set, gains, options.starts[count])
-  claim if every group in 0..count { are_at_points(homes[group], lowest[group], tree) } {
+  claim if every group in 0..count { are_at_points(homes[group], unhoisted[group], tree) } {
     saving == total_before(set, gains, options.starts[count])
   }
 
   if count > 0 {
     last = count - 1
-    placement_saves_its_gains(set, gains, options, homes, lowest, tree, groups, price, last)
+    placement_saves_its_gains(set, gains, options, homes, unhoisted, tree, groups, price, last)
     cover.fits_in_tree(tree, homes[last])
     gains_price_counts(
       set,
@@ -308,28 +309,35 @@ proof fn placement_saves_its_gains(
       groups[last],
       price,
     )
-    group_saves_its_gains(homes[last], lowest[last], options.forks[last], tree, groups[last], price)
+    group_saves_its_gains(
+      homes[last],
+      unhoisted[last],
+      options.forks[last],
+      tree,
+      groups[last],
+      price,
+    )
   }
 }
 
 // Whether each home is a user of the group, one of its chosen forks or no higher than a home in
-// `lowest`, and each of those finds a home.
+// `unhoisted`, and each of those finds a home.
 pub spec fn is_built_from(
   set: [Bool],
   options: Options,
   homes: [List<Size>],
-  lowest: [List<Size>],
+  unhoisted: [List<Size>],
   groups: [Group],
   tree: Tree,
 ) -> Bool {
   options.are_numbered()
-    and are_served(lowest, homes, tree)
+    and are_served(unhoisted, homes, tree)
     and homes.size == options.forks.size == groups.size
     and every group, own in homes {
       (every home in own {
         is_user(home, groups[group], homes)
           or is_chosen_fork(home, set, options, group)
-          or tree.finds(home, lowest[group])
+          or tree.finds(home, unhoisted[group])
       })
         and every at, fork in options.forks[group] {
           if has_option(set, options.starts[group] + at) { tree.finds(fork.node, own) }
@@ -349,12 +357,12 @@ pub proof fn hoists_build_the_homes(
   options: Options,
   hoists: [List<Size>],
   homes: [List<Size>],
-  lowest: [List<Size>],
+  unhoisted: [List<Size>],
   pins: [List<Size>],
   tree: Tree,
   groups: [Group],
 ) {
-  require is_placement(homes, tree, groups), is_unhoisted(lowest, pins, tree, groups)
+  require is_placement(homes, tree, groups), is_unhoisted(unhoisted, pins, tree, groups)
   require options.are_numbered(), hoists.size == options.forks.size == groups.size
   require every group, nodes in hoists {
     pricing.are_hoists(nodes, pins[group], options.forks[group], options.starts[group], set)
@@ -362,9 +370,9 @@ pub proof fn hoists_build_the_homes(
   }
 
   claim are_served(pins, homes, tree)
-  claim is_built_from(set, options, homes, lowest, groups, tree)
+  claim is_built_from(set, options, homes, unhoisted, groups, tree)
 
-  lowest_is_served(homes, lowest, pins, tree, groups, groups.size)
+  unhoisted_homes_are_served(homes, unhoisted, pins, tree, groups, groups.size)
 }
 
 // A dependent's fork joins two users, which are below one of this group's users or else two.
@@ -395,41 +403,41 @@ proof fn homes_are_at_points(
   set: [Bool],
   options: Options,
   homes: [List<Size>],
-  lowest: [List<Size>],
+  unhoisted: [List<Size>],
   tree: Tree,
   groups: [Group],
   count: Int,
 ) {
   require is_placement(homes, tree, groups),
-    is_baseline(lowest, tree, groups),
+    is_baseline(unhoisted, tree, groups),
     0 <= count <= groups.size
-  require options.are_for(tree, lowest),
+  require options.are_for(tree, unhoisted),
     options.allow(set, groups),
-    is_built_from(set, options, homes, lowest, groups, tree)
+    is_built_from(set, options, homes, unhoisted, groups, tree)
   decreases count
   claim every group in 0..count {
     every home in homes[group] {
-      lowest[group].has(home) or is_chosen_fork(home, set, options, group)
+      unhoisted[group].has(home) or is_chosen_fork(home, set, options, group)
     }
   }
 
   if count > 0 {
     last = count - 1
-    homes_are_at_points(set, options, homes, lowest, tree, groups, last)
+    homes_are_at_points(set, options, homes, unhoisted, tree, groups, last)
     prove every dependent in groups[last].dependents {
       every home in homes[dependent] {
-        tree.finds(home, lowest[last]) or is_chosen_fork(home, set, options, last)
+        tree.finds(home, unhoisted[last]) or is_chosen_fork(home, set, options, last)
       }
     } by {
       prove options.follow(set, dependent, last)
-      if not lowest[dependent].has(home) {
+      if not unhoisted[dependent].has(home) {
         prove is_chosen_fork(home, set, options, dependent)
-        forks_pass_down(home, lowest[dependent], lowest[last], tree)
+        forks_pass_down(home, unhoisted[dependent], unhoisted[last], tree)
       }
     }
 
     prove every home in homes[last] {
-      if tree.finds(home, lowest[last]) { lowest[last].has(home) }
+      if tree.finds(home, unhoisted[last]) { unhoisted[last].has(home) }
     } by {
       tree.subtrees_nest()
     }
@@ -465,23 +473,23 @@ pub proof fn built_homes_match_the_set(
   set: [Bool],
   options: Options,
   homes: [List<Size>],
-  lowest: [List<Size>],
+  unhoisted: [List<Size>],
   tree: Tree,
   groups: [Group],
 ) {
-  require is_placement(homes, tree, groups), is_baseline(lowest, tree, groups)
-  require options.are_for(tree, lowest),
+  require is_placement(homes, tree, groups), is_baseline(unhoisted, tree, groups)
+  require options.are_for(tree, unhoisted),
     options.allow(set, groups),
-    is_built_from(set, options, homes, lowest, groups, tree)
+    is_built_from(set, options, homes, unhoisted, groups, tree)
   claim every group, own in homes {
     marks(set, options.starts[group], options.forks[group], own, tree)
-      and are_at_points(own, lowest[group], tree)
+      and are_at_points(own, unhoisted[group], tree)
       and (every home in own {
-        lowest[group].has(home) or is_chosen_fork(home, set, options, group)
+        unhoisted[group].has(home) or is_chosen_fork(home, set, options, group)
       })
   } by {
-    homes_are_at_points(set, options, homes, lowest, tree, groups, groups.size)
-    points.forks_are_above_users(tree, lowest[group])
+    homes_are_at_points(set, options, homes, unhoisted, tree, groups, groups.size)
+    points.forks_are_above_users(tree, unhoisted[group])
     prove every upper, high in options.forks[group] {
       every lower, low in options.forks[group] {
         if is_at_or_above(tree.parents, high.node, low.node) {
@@ -499,14 +507,14 @@ pub proof fn built_homes_are_inside(
   gains: [i128],
   options: Options,
   homes: [List<Size>],
-  lowest: [List<Size>],
+  unhoisted: [List<Size>],
   fences: [Fence],
 ) {
-  require are_inside(lowest, fences), options.have_bars(gains, fences), avoids_bars(set, gains)
-  require homes.size == lowest.size,
+  require are_inside(unhoisted, fences), options.have_bars(gains, fences), avoids_bars(set, gains)
+  require homes.size == unhoisted.size,
     every group, own in homes {
       every home in own {
-        lowest[group].has(home) or is_chosen_fork(home, set, options, group)
+        unhoisted[group].has(home) or is_chosen_fork(home, set, options, group)
       }
     }
 
@@ -560,7 +568,7 @@ pub proof fn best_set_is_cheapest(
   options: Options,
   homes: [List<Size>],
   other: [List<Size>],
-  lowest: [List<Size>],
+  unhoisted: [List<Size>],
   pins: [List<Size>],
   fences: [Fence],
   tree: Tree,
@@ -569,30 +577,32 @@ pub proof fn best_set_is_cheapest(
 ) {
   require is_placement(homes, tree, groups),
     is_allowed(other, pins, fences, tree, groups),
-    is_unhoisted(lowest, pins, tree, groups)
-  require options.are_for(tree, lowest),
+    is_unhoisted(unhoisted, pins, tree, groups)
+  require options.are_for(tree, unhoisted),
     options.have_gains(gains, groups, price),
     options.have_bars(gains, fences),
     options.have_requirements(requires, groups)
   require bars.is_best(chosen, gains, requires),
-    is_built_from(chosen, options, homes, lowest, groups, tree)
+    is_built_from(chosen, options, homes, unhoisted, groups, tree)
   claim is_as_good(homes, other, tree, groups, price)
 
-  built_homes_match_the_set(chosen, options, homes, lowest, tree, groups)
-  placement_saves_its_gains(chosen, gains, options, homes, lowest, tree, groups, price, groups.size)
+  built_homes_match_the_set(chosen, options, homes, unhoisted, tree, groups)
+  placement_saves_its_gains(
+    chosen, gains, options, homes, unhoisted, tree, groups, price, groups.size,
+  )
 
   set = found_options(options, other, tree, groups.size)
-  found_options_are_closed(set, options, other, lowest, tree, groups)
+  found_options_are_closed(set, options, other, unhoisted, tree, groups)
   found_options_avoid_bars(set, gains, options, other, fences, tree, groups.size)
-  lowest_is_served(other, lowest, pins, tree, groups, groups.size)
-  placement_saves_its_gains(set, gains, options, other, lowest, tree, groups, price, groups.size)
+  unhoisted_homes_are_served(other, unhoisted, pins, tree, groups, groups.size)
+  placement_saves_its_gains(set, gains, options, other, unhoisted, tree, groups, price, groups.size)
   prove cut.is_as_good(chosen, set, gains)
 
   if cut.total(set, gains) == cut.total(chosen, gains) {
     prove every group, own in homes { wins_tie(own, other[group], tree) } by {
       cover.fits_in_tree(tree, own)
 
-      more_forks_win_ties(own, other[group], lowest[group], options.forks[group], tree)
+      more_forks_win_ties(own, other[group], unhoisted[group], options.forks[group], tree)
     }
   }
 }

@@ -2,7 +2,7 @@
 // common ancestor is the one that rule 4 asks for.
 import ../parts/groups { Grouping }
 import ../parts/input { Numbered }
-import ../parts/placing { is_single_and_lowest, is_user }
+import ../parts/placing { is_only_home, is_user }
 import ../parts/rules { Steps }
 import ../parts/tree { is_at_or_above }
 import ./chains { chains_join, leads_to, leads_within, needs }
@@ -124,7 +124,7 @@ pub proof fn homes_are_lowest(numbered: Numbered, grouping: Grouping, homes: [Li
     homes.size == grouping.groups.size,
     numbered.is_sound(grouping.by_item(homes))
   require every index, group in grouping.groups {
-    is_single_and_lowest(numbered.tree, group, homes[index], homes)
+    is_only_home(numbered.tree, group, homes[index], homes)
   }
 
   claim every item, own in grouping.by_item(homes) { is_lowest(numbered, item, own) } by {
@@ -164,7 +164,7 @@ spec fn is_low_enough(numbered: Numbered, grouping: Grouping, group: Int, own: [
 proof fn none_is_too_high(numbered: Numbered, grouping: Grouping, homes: [List<Size>], count: Int) {
   require grouping.is_of(numbered), 0 <= count <= homes.size == grouping.groups.size
   require every index, group in grouping.groups {
-    is_single_and_lowest(numbered.tree, group, homes[index], homes)
+    is_only_home(numbered.tree, group, homes[index], homes)
   }
 
   decreases count

@@ -30,12 +30,12 @@ fn wide_site(node_count: Size, item_count: Size) {
   })
 
   label = "{node_count} nodes and {item_count} items"
-  single = timed("{label}, forbidden", nodes, items, :forbidden)
+  uncopied = timed("{label}, forbidden", nodes, items, :forbidden)
   copied = timed("{label}, priced", nodes, items, priced)
-  if single.homes.any((_, homes) => homes.size > 1) { panic("an item was duplicated") }
+  if uncopied.homes.any((_, homes) => homes.size > 1) { panic("an item was duplicated") }
   if not copied.homes.any((_, homes) => homes.size > 1) { panic("no item was duplicated") }
   for leaf, load in copied.loads {
-    before = single.loads[leaf]
+    before = uncopied.loads[leaf]
     if load.inherited + load.own > before.inherited + before.own { panic("copies added to a load") }
   }
 
