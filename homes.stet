@@ -9,14 +9,15 @@ import ./parts/input
 import ./parts/loads
 import ./parts/planning
 import ./parts/pricing
+import ./parts/problems
 import ./parts/reasons
 import ./parts/rules
 
 pub type Node = input.Node
 pub type Item = input.Item
 pub type Price = pricing.Price
-pub type Problem = input.Problem
-pub type Unknown = input.Unknown
+pub type Problem = problems.Problem
+pub type Unknown = problems.Unknown
 pub type Conflict = conflicts.Conflict
 pub type Cause = conflicts.Cause
 pub type Restriction = conflicts.Restriction

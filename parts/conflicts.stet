@@ -4,8 +4,9 @@ import ../proofs/costs { is_placement }
 import ../proofs/lowest { is_lowest }
 import ./fence { Fence }
 import ./groups { Grouping }
-import ./input { Item, Numbered }
+import ./input { Item }
 import ./locals
+import ./numbering { Numbered }
 import ./placing
 import ./restrictions { are_fences }
 

@@ -1,7 +1,7 @@
 // Checks that the items of each group really are in a cycle. `graph` finds the cycles, but doesn't
 // prove that it's right, and an item that was grouped by mistake would be placed too high.
 import ../proofs/chains { chains_join, leads_to }
-import ./input { Numbered }
+import ./numbering { Numbered }
 
 type Way = to_dependencies | to_dependents
 

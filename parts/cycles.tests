@@ -8,7 +8,7 @@ fn with_dependencies(dependencies: [List<Int>]) -> Numbered {
     needs: dependencies[item].map(other => "{other}"),
   })
 
-  input.number([Node { name: "app" }], items)
+  numbering.number([Node { name: "app" }], items)
 }
 
 test "items can share a label only if each leads to the other" {

@@ -2,7 +2,7 @@
 // group. Any other item is a group by itself.
 import ../proofs/chains { leads_to }
 import ./cycles
-import ./input { Numbered }
+import ./numbering { Numbered }
 
 pub data Group {
   items: List<Size>,

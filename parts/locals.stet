@@ -5,7 +5,7 @@ import ../proofs/costs { is_placement }
 import ../proofs/lowest { needs_group }
 import ../proofs/shields
 import ./groups { Grouping }
-import ./input { Numbered }
+import ./numbering { Numbered }
 import ./placing
 
 // Returns a local item and a home of its that doesn't need it, if there is one.

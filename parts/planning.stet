@@ -13,15 +13,17 @@ import ../proofs/totals
 import ./conflicts { Breach }
 import ./fence { Fence }
 import ./groups
-import ./input { Item, Node, Problem }
+import ./input { Item, Node }
 import ./loads
+import ./numbering { Numbered }
 import ./placing
 import ./pricing
+import ./problems { Problem }
 import ./reasons
 import ./restrictions
 
 pub inline fn plan(nodes: [Node], items: [Item], duplication: Duplication) -> Plan fails Problem {
-  numbered = input.number(nodes, items)
+  numbered = numbering.number(nodes, items)
   proof if duplication is :priced(price) { limits.ceilings_match(nodes, items, numbered, price) }
   proof limits.choices_are_under(nodes, items, numbered)
   Placement { grouping, homes } = choose_homes(numbered, duplication) catch Breach(breach) {
@@ -59,8 +61,7 @@ pub inline fn plan(nodes: [Node], items: [Item], duplication: Duplication) -> Pl
 // `homes` has an entry for each group.
 data Placement { grouping: groups.Grouping, homes: List<List<Size>> }
 
-fn choose_homes(numbered: input.Numbered, duplication: Duplication) -> Placement
-    fails Problem | Breach {
+fn choose_homes(numbered: Numbered, duplication: Duplication) -> Placement fails Problem | Breach {
   claim succeeds
     or fails Breach
     or (duplication is :priced(_) and (fails :costs_too_large or fails :too_many_choices))

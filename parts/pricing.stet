@@ -17,8 +17,8 @@ import ./cut
 import ./fence { Fence }
 import ./forks { Fork }
 import ./groups { Group }
-import ./input { Problem }
 import ./placing
+import ./problems { Problem }
 import ./tree { Tree }
 
 // What a placement costs, in any currency. Only the ratios matter. A leaf is burdened by an item if

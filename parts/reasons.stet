@@ -2,7 +2,8 @@
 import json { Json }
 import ../proofs/cover { are_apart, is_in_order }
 import ./groups { Grouping }
-import ./input { Item, Numbered }
+import ./input { Item }
+import ./numbering { Numbered }
 import ./tree { Tree, is_at_or_above }
 
 // A node that needs an item, or a copy of another item that depends on it.

@@ -5,8 +5,8 @@ import ../proofs/lowest { is_lowest }
 import ../proofs/shields
 import ./fence { Fence, Gap, is_in_gap }
 import ./groups { Grouping }
-import ./input { Numbered }
 import ./locals { hoists_none }
+import ./numbering { Numbered }
 import ./placing
 
 // Returns the nodes that each group has to be hoisted to, whatever the price. A group with a single

@@ -2,9 +2,10 @@
 // Nothing here runs, or shares any code with the rest of the package.
 import ../homes { Duplication }
 import ./conflicts { Conflict }
-import ./input { Item, Node, Problem }
+import ./input { Item, Node }
 import ./loads { Load }
 import ./pricing { Price }
+import ./problems { Problem }
 import ./reasons { Home, User }
 
 // Each item's copies, by the item's name.

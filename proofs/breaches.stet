@@ -3,7 +3,8 @@
 // that keeps its restrictions.
 import ../homes { Duplication }
 import ../parts/conflicts { Breach, Conflict }
-import ../parts/input { Item, Node, Numbered }
+import ../parts/input { Item, Node }
+import ../parts/numbering { Numbered }
 import ../parts/reasons { names_homes }
 import ../parts/rules { Homes }
 import ./lowest { is_lowest }

@@ -1,5 +1,5 @@
 // What it means to need an item through other items, in numbers.
-import ../parts/input { Numbered }
+import ../parts/numbering { Numbered }
 import ../parts/rules { Steps }
 
 // Whether `from` is `to`, or depends on it through some chain of items.

@@ -2,7 +2,8 @@
 // the nodes below it that need the item, and each of those has a named user at or above it.
 import ../parts/forks
 import ../parts/groups { Grouping }
-import ../parts/input { Item, Node, Numbered }
+import ../parts/input { Item, Node }
+import ../parts/numbering { Numbered }
 import ../parts/reasons { Use, User, are_explained, are_forcing, are_at, lists_uses, names_homes }
 import ../parts/restrictions { are_pins }
 import ../parts/rules { Homes, Steps }

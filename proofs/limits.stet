@@ -2,7 +2,8 @@
 // their groups.
 import ../parts/forks { Fork, are_within }
 import ../parts/groups { Group, Grouping }
-import ../parts/input { Item, Node, Numbered }
+import ../parts/input { Item, Node }
+import ../parts/numbering { Numbered }
 import ../parts/pricing { Price, all_prices, per_copy, per_leaf }
 import ../parts/rules
 import ./sums

@@ -1,7 +1,7 @@
 // Shows that a group's users stand for exactly the nodes that need its items, so that their lowest
 // common ancestor is the one that rule 4 asks for.
 import ../parts/groups { Grouping }
-import ../parts/input { Numbered }
+import ../parts/numbering { Numbered }
 import ../parts/placing { is_only_home, is_user }
 import ../parts/rules { Steps }
 import ../parts/tree { is_at_or_above }

@@ -1,5 +1,6 @@
 // Shows that each rule means the same in numbers as in the caller's names.
-import ../parts/input { Item, Node, Numbered }
+import ../parts/input { Item, Node }
+import ../parts/numbering { Numbered }
 import ../parts/reasons { Home, are_at, names_homes }
 import ../parts/rules { Homes, Steps }
 import ../parts/tree { is_at_or_above }

@@ -3,15 +3,16 @@
 // the same cost.
 import ../parts/fence { Fence }
 import ../parts/groups { Grouping }
-import ../parts/input { Item, Node, Numbered }
+import ../parts/input { Item, Node }
+import ../parts/numbering { Numbered }
 import ../parts/placing { is_served }
 import ../parts/pricing { Price }
 import ../parts/reasons { Home, are_at, names_homes }
 import ../parts/restrictions { are_fences, are_pins }
 import ../parts/rules { Homes }
 import ../parts/tree { is_at_or_above }
-import ./chains { needs }
 import ./breaches
+import ./chains { needs }
 import ./costs { is_allowed, is_placement }
 import ./cover { all_find, are_apart, leaves_finding }
 import ./lowest { needs_group }

@@ -1,6 +1,7 @@
 // Shows that the reader accepts the nodes just when they make one tree.
-import ../parts/input { Node, is_tree_of }
+import ../parts/input { Node }
 import ../parts/rules { climbs_to }
+import ../parts/tree_reading { is_tree_of }
 
 pub spec fn have_known_parents(nodes: [Node]) -> Bool {
   every node in nodes {

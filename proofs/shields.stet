@@ -1,8 +1,9 @@
 // Shows that an item is only at nodes that need it just when it's only on paths that need it. A
 // node that needs an item finds a copy, and no path has two, so there's no copy below that node.
 import ../parts/groups { Grouping }
-import ../parts/input { Item, Node, Numbered }
+import ../parts/input { Item, Node }
 import ../parts/locals { are_needing, hoists_none }
+import ../parts/numbering { Numbered }
 import ../parts/placing { is_user }
 import ../parts/reasons { names_homes }
 import ../parts/rules { Homes, Steps }

@@ -1,7 +1,8 @@
 // Shows that a total over the groups is one over their items.
 import ../parts/groups { Grouping }
-import ../parts/input { Item, Node, Numbered }
+import ../parts/input { Item, Node }
 import ../parts/loads { Load }
+import ../parts/numbering { Numbered }
 import ../parts/reasons { names_homes }
 import ../parts/rules { Homes }
 import ./names { finds_match, names_match }

@@ -1,3 +1,5 @@
+import ./problems { Unknown }
+
 fn root(name: Str) -> Node { Node { name } }
 fn child(name: Str, parent: Str) -> Node { Node { name, parent } }
 
