@@ -169,7 +169,7 @@ fn main() {
 Reading only checks the JSON's shape, and not that the plan keeps the rules. A load is a plain number, so a JavaScript tool may round one that's over 2^53.
 
 ## Speed
-With a price, each item and each dependency is weighed for every node that needs it, even indirectly. So time and memory can grow with the number of nodes times the number of items and dependencies, which is far faster than the input does. test/large.stet measured these on one core:
+With a price, each item and each dependency is weighed for every node that needs it, even indirectly. So time and memory can grow with the number of nodes times the number of items and dependencies, which is far faster than the input does. test/speed_large_inputs.stet measured these on one core:
 
 | Input | Forbidden | Priced |
 |-|-|-|
@@ -178,7 +178,7 @@ With a price, each item and each dependency is weighed for every node that needs
 | 5,000 nodes, 50,000 items, 150,000 dependencies, and each page names 10 items | 0.1 s | 7 s, 750 MB |
 | A tree 100,000 deep, with as many items | 0.1 s | 0.1 s |
 
-The time also depends on the sizes and the price, and is longest where many hoists about break even. **These three shapes take a few seconds at most, whatever the sizes, price and restrictions.** test/prices.stet draws those at random, and hundreds of draws gave these times:
+The time also depends on the sizes and the price, and is longest where many hoists about break even. **These three shapes take a few seconds at most, whatever the sizes, price and restrictions.** test/speed_random_inputs.stet draws those at random, and hundreds of draws gave these times:
 
 | Input | Usually | Slowest |
 |-|-|-|
@@ -241,6 +241,6 @@ The rest is **only tested**, by examples and on random inputs:
 - That `forced_by` names no user twice, that it does leave out those below another, and that following the reasons leads to a node.
 - The order of the leaves, and of an item's copies.
 - The names and order of the fields in a plan's JSON, and that a plan reads back from inside your own record.
-- That the three shapes under Speed take at most five seconds (test/prices.stet and test/reported.stet), and that other long, thin inputs aren't slow either (test/growth.stet).
+- That the three shapes under Speed take at most five seconds (test/speed_random_inputs.stet and test/speed_known_hard_inputs.stet), and that other long, thin inputs aren't slow either (test/speed_thin_inputs.stet).
 
 The tests also compare priced plans and refusals, ties and restrictions included, with every possible placement of small inputs, and with a separate solver on larger ones. The proofs assume the claims of `graph` and of Stet's standard library.
