@@ -1,18 +1,13 @@
-// Runs the inputs that were reported to take minutes under a price. Each has to get its known plan
-// within five seconds.
-import homes { Item, Node, Plan, Price, place }
+// Runs the fixed inputs that once took minutes under a price. Each has to get its known plan within
+// five seconds.
+import homes { Duplication, Item, Node, Plan, Price, place }
+import ./support/timing { expect_quick, five_seconds }
 
-fn quick_plan(label: Str, nodes: [Node], items: [Item], per_leaf_burdened: Size) -> Plan {
-  // A busy machine can spoil one measurement.
-  for _ in 0..3 {
-    start = Clock.monotonic()
-    plan = place(nodes, items, :priced(Price { per_unit_copied: 1, per_leaf_burdened }))
-    time = Clock.monotonic() - start
-    Console.print("{label}, at {per_leaf_burdened} for each leaf: {time}")
-    if time <= 5s { return plan }
-  }
-
-  panic("it took more than five seconds")
+// Checks the time that a price takes, and returns its plan.
+fn try_price(label: Str, nodes: [Node], items: [Item], per_leaf_burdened: Size) -> Plan {
+  priced: Duplication = :priced(Price { per_unit_copied: 1, per_leaf_burdened })
+  expect_quick("{label}, at {per_leaf_burdened} for each leaf", nodes, items, priced, five_seconds)
+  place(nodes, items, priced)
 }
 
 fn homes_of(plan: Plan, item: Str) -> List<Text> { plan.homes[item].map(home => home.node) }
@@ -50,7 +45,7 @@ fn site(need: Str) -> List<Node> {
 fn chain_that_many_pages_need() -> List<Text> {
   nodes = site("i0")
   items = chain(10_000, [150, 50])
-  plan = quick_plan("a chain that 400 pages need", nodes, items, 100)
+  plan = try_price("a chain that 400 pages need", nodes, items, 100)
   shared = homes_of(plan, "i0")
   expect_homes(plan, items, shared)
   if shared.size != 110 or not ["n3", "n5", "n8", "n197", "n200"].all(node => shared.has(node)) {
@@ -62,12 +57,8 @@ fn chain_that_many_pages_need() -> List<Text> {
   if cost != 399_000_000 { panic("the plan has the wrong cost") }
 
   linked = chain(10_000, [150, 50], [1, 4, 9])
-  expect_homes(quick_plan("the same with more links", nodes, linked, 100), linked, shared)
-  expect_homes(
-    quick_plan("a chain that 400 pages need", nodes, items, 1_000),
-    items,
-    needing(nodes),
-  )
+  expect_homes(try_price("the same with more links", nodes, linked, 100), linked, shared)
+  expect_homes(try_price("a chain that 400 pages need", nodes, items, 1_000), items, needing(nodes))
   shared
 }
 
@@ -75,7 +66,7 @@ fn chain_under_a_restriction(shared: [Text]) {
   nodes = site("skin")
   skin = Item { name: "skin", size: 10_000_000, needs: ["i0"] }
   var items = [skin] + chain(10_000, [150, 50])
-  expect_homes(quick_plan("a free skin", nodes, items, 100), items, ["n0"])
+  expect_homes(try_price("a free skin", nodes, items, 100), items, ["n0"])
 
   ways = [
     ("a local skin", Item { ..skin, is_local: true }),
@@ -84,7 +75,7 @@ fn chain_under_a_restriction(shared: [Text]) {
 
   for (label, restricted) in ways {
     items[0] = restricted
-    plan = quick_plan(label, nodes, items, 100)
+    plan = try_price(label, nodes, items, 100)
     expect_homes(plan, items[..1], needing(nodes))
     expect_homes(plan, items[1..], shared)
   }
@@ -104,8 +95,8 @@ fn chain_in_a_tiny_tree() {
   ]
 
   items = chain(240_000, [12, 8, 1])
-  expect_homes(quick_plan("a chain in a tiny tree", nodes, items, 10), items, ["app"])
-  expect_homes(quick_plan("a chain in a tiny tree", nodes, items, 20), items, needing(nodes))
+  expect_homes(try_price("a chain in a tiny tree", nodes, items, 10), items, ["app"])
+  expect_homes(try_price("a chain in a tiny tree", nodes, items, 20), items, needing(nodes))
 }
 
 fn deep_tree_with_few_items() {
@@ -120,8 +111,8 @@ fn deep_tree_with_few_items() {
   }
 
   items = chain(4, [400, 200, 200, 0])
-  expect_homes(quick_plan("a deep tree", nodes, items, 100), items, ["n0"])
-  expect_homes(quick_plan("a deep tree", nodes, items, 1_000), items, needing(nodes))
+  expect_homes(try_price("a deep tree", nodes, items, 100), items, ["n0"])
+  expect_homes(try_price("a deep tree", nodes, items, 1_000), items, needing(nodes))
 }
 
 fn main() {

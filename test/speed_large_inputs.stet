@@ -1,18 +1,12 @@
 // Runs large inputs of six shapes, checks what's known of their answers, and prints the times.
-import homes { Duplication, Item, Node, Plan, Price, place }
+import homes { Duplication, Item, Node, Price, place }
 import random
+import ./support/timing { timed_plan }
 
 const priced: Duplication = :priced(Price { per_unit_copied: 1, per_leaf_burdened: 100 })
 
 fn node(index: Int, parent: Int) -> Node {
   Node { name: "n{index}", parent: if index == 0 { none } else { "n{parent}" } }
-}
-
-fn timed(label: Str, nodes: [Node], items: [Item], duplication: Duplication) -> Plan {
-  start = Clock.monotonic()
-  plan = place(nodes, items, duplication)
-  Console.print("{label}: {Clock.monotonic() - start}")
-  plan
 }
 
 // Each page needs ten items, and each item needs three others.
@@ -30,8 +24,8 @@ fn wide_site(node_count: Size, item_count: Size) {
   })
 
   label = "{node_count} nodes and {item_count} items"
-  uncopied = timed("{label}, forbidden", nodes, items, :forbidden)
-  copied = timed("{label}, priced", nodes, items, priced)
+  uncopied = timed_plan("{label}, forbidden", nodes, items, :forbidden)
+  copied = timed_plan("{label}, priced", nodes, items, priced)
   if uncopied.homes.any((_, homes) => homes.size > 1) { panic("an item was duplicated") }
   if not copied.homes.any((_, homes) => homes.size > 1) { panic("no item was duplicated") }
   for leaf, load in copied.loads {
@@ -49,7 +43,7 @@ fn wide_site(node_count: Size, item_count: Size) {
 fn localize_site(label: Str, nodes: [Node], take items: List<Item>) {
   var rng = random.new(3)
   for edit item in items { item.is_local = rng.chance(0.01) }
-  plan = timed(label, nodes, items, priced)
+  plan = timed_plan(label, nodes, items, priced)
   needing = Set.of(nodes.filter(page => not page.needs.is_empty()).map(page => page.name))
   for item in items {
     if item.is_local and not plan.homes[item.name].all(home => needing.has(home.node)) {
@@ -67,7 +61,7 @@ fn confine_site(label: Str, nodes: [Node], take items: List<Item>) {
     if rng.chance(0.01) { item.areas = lower.homes[item.name].map(home => home.node) }
   }
 
-  plan = timed(label, nodes, items, priced)
+  plan = timed_plan(label, nodes, items, priced)
   parents = Map.of(nodes, node => (node.name, node.parent))
   for item in items {
     if item.is_single and plan.homes[item.name].size > 1 { panic("a single item was copied") }
@@ -94,8 +88,12 @@ fn shared_framework(node_count: Size, item_count: Size) {
   })
 
   for (way, duplication) in [("forbidden", Duplication.forbidden), ("priced", priced)] {
-    plan =
-      timed("{node_count} nodes that share {item_count} items, {way}", nodes, items, duplication)
+    plan = timed_plan(
+      "{node_count} nodes that share {item_count} items, {way}",
+      nodes,
+      items,
+      duplication,
+    )
     if plan.homes.any((_, homes) => homes.map(home => home.node) != ["n0"]) {
       panic("an item isn't at the root")
     }
@@ -119,7 +117,7 @@ fn long_chain(length: Size) {
     if saved >= most_saved { (most_saved, first_hoisted) = (saved, index) }
   }
 
-  plan = timed("a chain of {length} items, priced", nodes, items, priced)
+  plan = timed_plan("a chain of {length} items, priced", nodes, items, priced)
   for index, item in items {
     if (plan.homes[item.name].size == 1) != (index >= first_hoisted) { panic("the wrong tail") }
   }
@@ -161,7 +159,7 @@ fn long_cycle(length: Size) {
   })
 
   for (way, duplication) in [("forbidden", Duplication.forbidden), ("priced", priced)] {
-    plan = timed("a cycle of {length} items, {way}", nodes, items, duplication)
+    plan = timed_plan("a cycle of {length} items, {way}", nodes, items, duplication)
     if plan.homes.any((_, homes) => homes.map(home => home.node) != ["n0"]) {
       panic("the cycle was split")
     }
@@ -188,7 +186,7 @@ fn deep_tree(depth: Size) {
   ]
 
   for (way, duplication, given) in ways {
-    plan = timed("a tree {depth} deep, {way}", nodes, given, duplication)
+    plan = timed_plan("a tree {depth} deep, {way}", nodes, given, duplication)
     for index, item in items {
       if plan.homes[item.name].map(home => home.node) != ["n{2 * index}"] {
         panic("the wrong home")
@@ -197,7 +195,7 @@ fn deep_tree(depth: Size) {
   }
 
   locals = items.map(item => Item { ..item, is_local: true })
-  plan = timed("a tree {depth} deep, priced and local", nodes, locals, priced)
+  plan = timed_plan("a tree {depth} deep, priced and local", nodes, locals, priced)
   for index, item in items {
     if plan.homes[item.name].map(home => home.node) != ["n{2 * index + 1}", "n{2 * depth - 1}"] {
       panic("a local item was hoisted")

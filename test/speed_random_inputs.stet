@@ -2,8 +2,9 @@
 // seconds. It draws them for three shapes, at the scale that README.md promises.
 //
 // To search for longer, build it, and run it with the start and the end of a range of seeds.
-import homes { Item, Node, Price, place }
+import homes { Item, Node, Price }
 import random { Rng }
+import ./support/timing { expect_quick, five_seconds }
 
 // Numbers from 0 to about 200, which fall in steps, drift, are drawn at random or hardly vary.
 fn levels(edit rng: Rng, count: Size) -> List<Size> {
@@ -109,27 +110,18 @@ fn restrict(edit rng: Rng, nodes: [Node], edit items: [Item]) {
   }
 }
 
-fn expect_quick(edit rng: Rng, label: Str, take nodes: List<Node>, take items: List<Item>) {
+// Draws a price, and half the time some restrictions.
+fn try_shape(edit rng: Rng, label: Str, take nodes: List<Node>, take items: List<Item>) {
   price = close_price(edit rng, nodes, items)
   if rng.chance(0.5) { restrict(edit rng, nodes, edit items) }
-
-  // A busy machine can spoil one measurement.
-  for _ in 0..3 {
-    start = Clock.monotonic()
-    _ = place(nodes, items, :priced(price))
-    time = Clock.monotonic() - start
-    Console.print("{label}: {time}")
-    if time <= 5s { return }
-  }
-
-  panic("it took more than five seconds")
+  expect_quick(label, nodes, items, :priced(price), five_seconds)
 }
 
 fn try_seed(seed: Int) {
   var rng = random.new(seed)
-  expect_quick(edit rng, "many pages {seed}", site(edit rng, 1_000), chain(edit rng, 10_000, 10))
-  expect_quick(edit rng, "tiny tree {seed}", site(edit rng, 15), chain(edit rng, 240_000, 10))
-  expect_quick(edit rng, "deep tree {seed}", deep_tree(edit rng, 200_000), chain(edit rng, 4, 3))
+  try_shape(edit rng, "many pages {seed}", site(edit rng, 1_000), chain(edit rng, 10_000, 10))
+  try_shape(edit rng, "tiny tree {seed}", site(edit rng, 15), chain(edit rng, 240_000, 10))
+  try_shape(edit rng, "deep tree {seed}", deep_tree(edit rng, 200_000), chain(edit rng, 4, 3))
 }
 
 fn main() {

@@ -1,7 +1,8 @@
 // Checks that a price or a restriction doesn't make a long, thin input slow. Each of these has few
 // nodes or few items, so weighing the copies should take about as long as reading the input does.
-import homes { Duplication, Item, Node, Price, place }
+import homes { Duplication, Item, Node, Price }
 import random
+import ./support/timing { Limit, expect_quick }
 
 // An item of size 100 breaks even if each copy that it saves burdens one leaf.
 const priced: Duplication = :priced(Price { per_unit_copied: 1, per_leaf_burdened: 100 })
@@ -9,30 +10,10 @@ const length = 60_000
 
 // How many times as long a price may take. It's 20 at most, and time that grew with the square
 // of the length would make it hundreds.
-const most_slowdown = 40
+const limit: Limit = :slowdown(40)
 
 fn node(index: Int, parent: Int) -> Node {
   Node { name: "n{index}", parent: if index == 0 { none } else { "n{parent}" } }
-}
-
-fn time_to_place(nodes: [Node], items: [Item], duplication: Duplication) -> Duration {
-  start = Clock.monotonic()
-  _ = place(nodes, items, duplication)
-  Clock.monotonic() - start
-}
-
-fn expect_quick(label: Str, nodes: [Node], items: [Item], duplication: Duplication = priced) {
-  unrestricted = items.map(item => Item { ..item, is_single: false, areas: none, is_local: false })
-
-  // A busy machine can spoil one measurement.
-  for _ in 0..3 {
-    plain = time_to_place(nodes, unrestricted, :forbidden)
-    as_given = time_to_place(nodes, items, duplication)
-    Console.print("{label}: {plain} with no price or restriction, {as_given} as given")
-    if as_given <= plain * most_slowdown { return }
-  }
-
-  panic("a price or a restriction made it too slow")
 }
 
 // Each node of a spine has a leaf that needs the item. Every other one also has a leaf that
@@ -45,7 +26,7 @@ fn savings_far_from_the_burden() {
     for _ in 0..idle { nodes.push(node(nodes.size, at)) }
   }
 
-  expect_quick("a deep tree with one item", nodes, [Item { name: "x", size: 100 }])
+  expect_quick("a deep tree with one item", nodes, [Item { name: "x", size: 100 }], priced, limit)
 }
 
 // Numbers from 0 to 200, in runs that each drift from one level to another. They're often exactly
@@ -78,7 +59,7 @@ fn random_chain(seed: Size) {
     needs: [1, 1 + rng.below(reach)].map(step => "i{min(index + step, length - 1)}"),
   })
 
-  expect_quick("chain {seed}", nodes, items)
+  expect_quick("chain {seed}", nodes, items, priced, limit)
 
   // The head of the chain is held down, and its tail is held up.
   var restricted = copy items
@@ -87,11 +68,11 @@ fn random_chain(seed: Size) {
     restricted[length - 1 - rng.below(length / 8)].is_single = true
   }
 
-  expect_quick("restricted chain {seed}", nodes, restricted)
+  expect_quick("restricted chain {seed}", nodes, restricted, priced, limit)
 
   restricted = items
   for _ in 0..1 << rng.below(16) { restricted[rng.below(length * 3 / 4)].is_local = true }
-  expect_quick("local chain {seed}", nodes, restricted)
+  expect_quick("local chain {seed}", nodes, restricted, priced, limit)
 }
 
 // Each node of a spine, which may branch, has a leaf that needs the first of a few items, and up to
@@ -115,22 +96,22 @@ fn random_deep_tree(seed: Size) {
     needs: ["i{min(index + 1, count - 1)}"],
   })
 
-  expect_quick("deep tree {seed}", nodes, items)
+  expect_quick("deep tree {seed}", nodes, items, priced, limit)
 
   // One item is confined to each leaf that needs it, and to the lower part of the spine.
   var restricted = copy items
   top = rng.below(length)
   areas = nodes[top..length] + nodes.filter(page => not page.needs.is_empty())
   restricted[rng.below(count)].areas = areas.map(area => area.name)
-  expect_quick("confined deep tree {seed}", nodes, restricted)
+  expect_quick("confined deep tree {seed}", nodes, restricted, priced, limit)
 
   restricted = copy items
   restricted[rng.below(count)].is_single = true
-  expect_quick("single deep tree {seed}", nodes, restricted)
+  expect_quick("single deep tree {seed}", nodes, restricted, priced, limit)
 
   restricted = items
   restricted[rng.below(count)].is_local = true
-  expect_quick("local deep tree {seed}", nodes, restricted)
+  expect_quick("local deep tree {seed}", nodes, restricted, priced, limit)
 }
 
 // Every member of a cycle is confined, and the first has as many areas as there are members. The
@@ -150,7 +131,7 @@ fn confined_cycle() {
   })
 
   items[0].areas = nodes.filter(page => page.name == "n1" or page.parent == "n2").map(it => it.name)
-  expect_quick("a confined cycle", nodes, items)
+  expect_quick("a confined cycle", nodes, items, priced, limit)
 }
 
 // Many leaves need the head of a chain, which has only one home, and the root needs the local item
@@ -166,8 +147,8 @@ fn local_chain_with_many_users() {
     is_local: index > 0,
   })
 
-  expect_quick("a local chain with many users, priced", nodes, items)
-  expect_quick("a local chain with many users, forbidden", nodes, items, :forbidden)
+  expect_quick("a local chain with many users, priced", nodes, items, priced, limit)
+  expect_quick("a local chain with many users, forbidden", nodes, items, :forbidden, limit)
 }
 
 fn main() {
