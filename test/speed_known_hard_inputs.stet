@@ -1,6 +1,7 @@
 // Runs the fixed inputs that once took minutes under a price. Each has to get its known plan within
 // five seconds.
 import homes { Duplication, Item, Node, Plan, Price, place }
+import ./support/shapes { chain, linked_chain, node, regular_site }
 import ./support/timing { expect_quick, five_seconds }
 
 // Checks the time that a price takes, and returns its plan.
@@ -20,35 +21,22 @@ fn expect_homes(plan: Plan, items: [Item], nodes: [Text]) {
 }
 
 fn needing(nodes: [Node]) -> List<Text> {
-  nodes.filter(node => not node.needs.is_empty()).map(node => node.name)
+  nodes.filter(it => not it.needs.is_empty()).map(it => it.name)
 }
 
-// The sizes take equal parts of the chain. Each item needs those that are `steps` after it.
-fn chain(length: Size, sizes: [Size], steps: [Int] = [1]) -> List<Item> {
-  List.filled_by(length, at => Item {
-    name: "i{at}",
-    size: sizes[at * sizes.size / length],
-    needs: steps.filter(step => at + step < length).map(step => "i{at + step}"),
-  })
-}
-
-// Half of its 800 leaves need an item.
-fn site(need: Str) -> List<Node> {
-  List.filled_by(1_000, at => Node {
-    name: "n{at}",
-    parent: if at == 0 { none } else { "n{(at - 1) / 5}" },
-    needs: if at >= 200 and at % 2 == 0 { [need] } else { [] },
-  })
+// A list in which each of the sizes takes an equal part.
+fn in_parts(length: Size, sizes: [Size]) -> List<Size> {
+  List.filled_by(length, at => sizes[at * sizes.size / length])
 }
 
 // Returns the homes that all the items share.
 fn chain_that_many_pages_need() -> List<Text> {
-  nodes = site("i0")
-  items = chain(10_000, [150, 50])
+  nodes = regular_site(1_000, "i0", step: 2)
+  items = chain(in_parts(10_000, [150, 50]))
   plan = try_price("a chain that 400 pages need", nodes, items, 100)
   shared = homes_of(plan, "i0")
   expect_homes(plan, items, shared)
-  if shared.size != 110 or not ["n3", "n5", "n8", "n197", "n200"].all(node => shared.has(node)) {
+  if shared.size != 110 or not ["n3", "n5", "n8", "n197", "n200"].all(home => shared.has(home)) {
     panic("the chain has the wrong homes")
   }
 
@@ -56,16 +44,16 @@ fn chain_that_many_pages_need() -> List<Text> {
   cost = items.sum(item => (shared.size - 1) * item.size + burdened * 100)
   if cost != 399_000_000 { panic("the plan has the wrong cost") }
 
-  linked = chain(10_000, [150, 50], [1, 4, 9])
+  linked = linked_chain(in_parts(10_000, [150, 50]), _ => [1, 4, 9])
   expect_homes(try_price("the same with more links", nodes, linked, 100), linked, shared)
   expect_homes(try_price("a chain that 400 pages need", nodes, items, 1_000), items, needing(nodes))
   shared
 }
 
 fn chain_under_a_restriction(shared: [Text]) {
-  nodes = site("skin")
+  nodes = regular_site(1_000, "skin", step: 2)
   skin = Item { name: "skin", size: 10_000_000, needs: ["i0"] }
-  var items = [skin] + chain(10_000, [150, 50])
+  var items = [skin] + chain(in_parts(10_000, [150, 50]))
   expect_homes(try_price("a free skin", nodes, items, 100), items, ["n0"])
 
   ways = [
@@ -94,7 +82,7 @@ fn chain_in_a_tiny_tree() {
     Node { name: "reports", parent: "admin" },
   ]
 
-  items = chain(240_000, [12, 8, 1])
+  items = chain(in_parts(240_000, [12, 8, 1]))
   expect_homes(try_price("a chain in a tiny tree", nodes, items, 10), items, ["app"])
   expect_homes(try_price("a chain in a tiny tree", nodes, items, 20), items, needing(nodes))
 }
@@ -103,14 +91,14 @@ fn deep_tree_with_few_items() {
   depth = 200_000
   var nodes = List<Node>()
   for at in 0..depth {
-    nodes.push(Node { name: "n{at}", parent: if at == 0 { none } else { "n{at - 1}" } })
+    nodes.push(node(at, at - 1))
     nodes.push(Node { name: "user {at}", parent: "n{at}", needs: ["i0"] })
     for idle in 0..at * 4 / depth {
       nodes.push(Node { name: "idle {at} {idle}", parent: "n{at}" })
     }
   }
 
-  items = chain(4, [400, 200, 200, 0])
+  items = chain([400, 200, 200, 0])
   expect_homes(try_price("a deep tree", nodes, items, 100), items, ["n0"])
   expect_homes(try_price("a deep tree", nodes, items, 1_000), items, needing(nodes))
 }

@@ -1,13 +1,13 @@
 // Runs large inputs of six shapes, checks what's known of their answers, and prints the times.
 import homes { Duplication, Item, Node, Price, place }
 import random
+import ./support/shapes { chain, cycle, flat_tree, node, regular_site }
 import ./support/timing { timed_plan }
 
 const priced: Duplication = :priced(Price { per_unit_copied: 1, per_leaf_burdened: 100 })
 
-fn node(index: Int, parent: Int) -> Node {
-  Node { name: "n{index}", parent: if index == 0 { none } else { "n{parent}" } }
-}
+// Most are small, and a few are up to 65,536.
+fn random_size(edit rng: random.Rng) -> Size { 1 + rng.below(1 << rng.below(17)) }
 
 // Each page needs ten items, and each item needs three others.
 fn wide_site(node_count: Size, item_count: Size) {
@@ -17,10 +17,9 @@ fn wide_site(node_count: Size, item_count: Size) {
     for _ in 0..10 { page.needs.push("i{rng.below(item_count)}") }
   }
 
-  items = List.filled_by(item_count, index => Item {
-    name: "i{index}",
-    size: 1 + rng.below(1 << rng.below(17)),
-    needs: List.filled_by(min(index, 3), _ => "i{rng.below(index)}"),
+  items = List.filled_by(item_count, index => {
+    size = random_size(edit rng)
+    shapes.item(index, size, List.filled_by(min(index, 3), _ => Int(rng.below(index))))
   })
 
   label = "{node_count} nodes and {item_count} items"
@@ -75,16 +74,12 @@ fn confine_site(label: Str, nodes: [Node], take items: List<Item>) {
 
 // Every leaf needs the last item, which leads to all the others. So they all go to the root.
 fn shared_framework(node_count: Size, item_count: Size) {
-  var rng = random.new(1), nodes = List.filled_by(node_count, index => node(index, (index - 1) / 5))
-  for edit page in nodes[node_count / 5..] { page.needs.push("i{item_count - 1}") }
-  items = List.filled_by(item_count, index => Item {
-    name: "i{index}",
-    size: 1 + rng.below(1 << rng.below(17)),
-    needs: if index == 0 {
-      []
-    } else {
-      [index - 1, rng.below(index), rng.below(index)].map(it => "i{it}")
-    },
+  var rng = random.new(1)
+  nodes = regular_site(node_count, "i{item_count - 1}", step: 1)
+  items = List.filled_by(item_count, index => {
+    size = random_size(edit rng)
+    if index == 0 { return shapes.item(index, size) }
+    shapes.item(index, size, [index - 1, rng.below(index), rng.below(index)])
   })
 
   for (way, duplication) in [("forbidden", Duplication.forbidden), ("priced", priced)] {
@@ -103,13 +98,9 @@ fn shared_framework(node_count: Size, item_count: Size) {
 // Each item needs the next, and two of three leaves need the first. So some tail of the chain is
 // hoisted, and it should be the one that saves the most.
 fn long_chain(length: Size) {
-  var rng = random.new(1), nodes = List.filled_by(4, index => node(index, 0))
+  var rng = random.new(1), nodes = flat_tree(3)
   for edit page in nodes[1..3] { page.needs.push("i0") }
-  items = List.filled_by(length, index => Item {
-    name: "i{index}",
-    size: rng.below(201),
-    needs: if index + 1 < length { ["i{index + 1}"] } else { [] },
-  })
+  items = chain(List.filled_by(length, _ => rng.below(201)))
 
   var saved = 0, most_saved = 0, first_hoisted = length
   for index, item in reverse items {
@@ -125,14 +116,11 @@ fn long_chain(length: Size) {
 
 // Each item needs the next, and the last is confined to a leaf. Another leaf needs the first.
 fn long_conflict(length: Size) {
-  var nodes = List.filled_by(3, index => node(index, 0))
+  var nodes = flat_tree(2)
   nodes[1].needs.push("i0")
-  items = List.filled_by(length, index => Item {
-    name: "i{index}",
-    size: 1,
-    needs: if index + 1 < length { ["i{index + 1}"] } else { [] },
-    areas: if index + 1 < length { ["n0"] } else { ["n2"] },
-  })
+  var items = chain(List.filled(length, Size(1)))
+  for edit item in items { item.areas = ["n0"] }
+  items[length - 1].areas = ["n2"]
 
   start = Clock.monotonic()
   _ = place(nodes, items, priced) catch :cannot_confine(conflict) {
@@ -149,15 +137,10 @@ fn long_conflict(length: Size) {
 // Each item needs the next, and the last needs the first. Two leaves each need one, so all go to
 // the root.
 fn long_cycle(length: Size) {
-  var nodes = List.filled_by(3, index => node(index, 0))
+  var nodes = flat_tree(2)
   nodes[1].needs.push("i0")
   nodes[2].needs.push("i{length / 2}")
-  items = List.filled_by(length, index => Item {
-    name: "i{index}",
-    size: 1,
-    needs: ["i{(index + 1) % length}"],
-  })
-
+  items = cycle(length)
   for (way, duplication) in [("forbidden", Duplication.forbidden), ("priced", priced)] {
     plan = timed_plan("a cycle of {length} items, {way}", nodes, items, duplication)
     if plan.homes.any((_, homes) => homes.map(home => home.node) != ["n0"]) {
@@ -169,7 +152,7 @@ fn long_cycle(length: Size) {
 // The even nodes make a spine, and each has a leaf. An item is needed by one leaf and by the last.
 fn deep_tree(depth: Size) {
   var nodes = List.filled_by(2 * depth, index => node(index, (index - 1) / 2 * 2))
-  items = List.filled_by(depth - 1, index => Item { name: "i{index}", size: 1 << 30 })
+  items = List.filled_by(depth - 1, index => shapes.item(index, 1 << 30))
   for index, item in items {
     nodes[2 * index + 1].needs.push(item.name)
     nodes[2 * depth - 1].needs.push(item.name)

@@ -4,72 +4,37 @@
 // To search for longer, build it, and run it with the start and the end of a range of seeds.
 import homes { Item, Node, Price }
 import random { Rng }
+import ./support/levels
+import ./support/shapes { add_leaves, linked_chain, node, regular_site, spine }
 import ./support/timing { expect_quick, five_seconds }
 
-// Numbers from 0 to about 200, which fall in steps, drift, are drawn at random or hardly vary.
-fn levels(edit rng: Rng, count: Size) -> List<Size> {
-  runs = 2 + rng.below(1 << rng.below(6))
-  var marks = List.filled_by(runs + 1, _ => rng.below(201))
-  if rng.chance(0.7) { marks.sort_by(mark => -mark) }
-  noise = if rng.chance(0.5) { 0 } else { rng.below(50) }
-  kind = rng.below(4)
-  List.filled_by(count, at => {
-    run = at * runs / count
-    level = match kind {
-      0 => marks[run]
-      1 => marks[run] + (marks[run + 1] - marks[run]) * (at * runs % count) / count
-      2 => rng.below(201)
-      else => 95 + rng.below(11)
-    }
-
-    max(level + rng.below(2 * noise + 1) - noise, 0)
-  })
-}
-
 // Each item needs the next, or the first, fourth and ninth after it, or three of the next `reach`.
-fn chain(edit rng: Rng, length: Size, reach: Size) -> List<Item> {
-  sizes = levels(edit rng, length)
+fn random_chain(edit rng: Rng, length: Size, reach: Size) -> List<Item> {
+  sizes = levels.varied(edit rng, length)
   kind = rng.below(4)
-  List.filled_by(length, at => {
-    steps: List<Int> = match kind {
-      0 => [1]
-      1 => [1, 4, 9]
-      else => List.filled_by(3, _ => 1 + rng.below(reach))
-    }
-
-    needs = steps.filter(step => at + step < length).map(step => "i{at + step}")
-    Item { name: "i{at}", size: sizes[at], needs }
+  linked_chain(sizes, _ => match kind {
+    0 => [1]
+    1 => [1, 4, 9]
+    else => List.filled_by(3, _ => 1 + rng.below(reach))
   })
-}
-
-fn node(index: Int, parent: Int, is_user: Bool = false) -> Node {
-  Node {
-    name: "n{index}",
-    parent: if index == 0 { none } else { "n{parent}" },
-    needs: if is_user { ["i0"] } else { [] },
-  }
 }
 
 // A fifth of the nodes have children, and about half of the others are users.
-fn site(edit rng: Rng, count: Size) -> List<Node> {
-  is_regular = rng.chance(0.5)
+fn random_site(edit rng: Rng, count: Size) -> List<Node> {
+  if rng.chance(0.5) { return regular_site(count, "i0", step: 2) }
   List.filled_by(count, at => {
-    parent = if is_regular { (at - 1) / 5 } else { rng.below(at / 5 + 1) }
-    node(at, parent, at >= count / 5 and if is_regular { at % 2 == 0 } else { rng.chance(0.5) })
+    parent = rng.below(at / 5 + 1)
+    node(at, parent, if at >= count / 5 and rng.chance(0.5) { ["i0"] } else { [] })
   })
 }
 
 // Each node of a spine, which may branch, has a user and up to four other leaves.
-fn deep_tree(edit rng: Rng, depth: Size) -> List<Node> {
+fn random_deep_tree(edit rng: Rng, depth: Size) -> List<Node> {
   branching = if rng.chance(0.7) { 0.0 } else { 0.0002 }
-  var nodes = List.filled_by(depth, at => {
-    node(at, if at > 0 and rng.chance(branching) { rng.below(at) } else { at - 1 })
-  })
-
+  var nodes = spine(edit rng, depth, branching)
   spread = 1 + 69 * rng.below(2)
-  for at, level in levels(edit rng, depth).reversed() {
-    nodes.push(node(nodes.size, at, is_user: true))
-    for _ in 0..(level + rng.below(spread)) / 70 { nodes.push(node(nodes.size, at)) }
+  for at, level in levels.varied(edit rng, depth).reversed() {
+    add_leaves(edit nodes, at, "i0", idle: (level + rng.below(spread)) / 70)
   }
 
   nodes
@@ -119,9 +84,24 @@ fn try_shape(edit rng: Rng, label: Str, take nodes: List<Node>, take items: List
 
 fn try_seed(seed: Int) {
   var rng = random.new(seed)
-  try_shape(edit rng, "many pages {seed}", site(edit rng, 1_000), chain(edit rng, 10_000, 10))
-  try_shape(edit rng, "tiny tree {seed}", site(edit rng, 15), chain(edit rng, 240_000, 10))
-  try_shape(edit rng, "deep tree {seed}", deep_tree(edit rng, 200_000), chain(edit rng, 4, 3))
+  try_shape(
+    edit rng,
+    "many pages {seed}",
+    random_site(edit rng, 1_000),
+    random_chain(edit rng, 10_000, 10),
+  )
+  try_shape(
+    edit rng,
+    "tiny tree {seed}",
+    random_site(edit rng, 15),
+    random_chain(edit rng, 240_000, 10),
+  )
+  try_shape(
+    edit rng,
+    "deep tree {seed}",
+    random_deep_tree(edit rng, 200_000),
+    random_chain(edit rng, 4, 3),
+  )
 }
 
 fn main() {
