@@ -15,7 +15,7 @@ test "choices are refused only if there are more than the limit" {
   expect links([[], []], 3) fails :too_many_choices
 }
 
-test "so are the links between them" {
+test "the links between choices are refused only if there are more than the limit" {
   expect links([[], [0], [0, 1]], 9) == [[1, 2, 4], [3, 5], [3, 4], [5], [5], []]
   expect links([[], [0], [0, 1]], 8) fails :too_many_choices
 }

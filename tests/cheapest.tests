@@ -2,7 +2,14 @@
 import graph { Network }
 import homes { Price, place }
 import random
-import ./worlds { World, random_price, random_world, restricted, with_locals }
+import ./worlds { Mix, World, random_price, random_world, restricted }
+
+// Every placement of one of these can be tried.
+fn small_world(edit rng: random.Rng, seed: Size) -> World {
+  random_world(edit rng, 4 + seed % 4, 1 + seed % 3)
+}
+
+fn larger_world(edit rng: random.Rng, _seed: Size) -> World { random_world(edit rng, 40, 25) }
 
 // One way to place one item.
 data Choice {
@@ -74,7 +81,7 @@ fn fits(world: World, earlier: [Choice], choice: Choice) -> Bool {
 test "the plan is the best of all placements, ties included" {
   for seed in 0..600 {
     var rng = random.new(seed)
-    world = random_world(edit rng, 4 + seed % 4, 1 + seed % 3)
+    world = small_world(edit rng, seed)
     price = random_price(edit rng)
     plan = place(world.nodes(), world.items(), :priced(price))
     expect world.homes_in(plan) == cheapest_by_trying_all(world, price)
@@ -90,35 +97,47 @@ fn priced_homes(world: World, price: Price) -> List<List<Int>>? {
   world.homes_in(plan)
 }
 
-test "with restrictions, it's the best that keeps them, and is only refused if none does" {
-  var changed = 0, refused = 0
-  for seed in 0..2000 {
+// How many plans a mix of restrictions changed, and how many it made impossible. A test would show
+// little if either were rare.
+data Effects { changed: Int = 0, refused: Int = 0 }
+
+// Expects each restricted world to get the model's homes, or to be refused if the model has none.
+fn compare_restricted(
+  mix: Mix,
+  seeds: Size,
+  world_for: fn(edit random.Rng, Size) -> World,
+  model: fn(World, Price) -> List<List<Int>>?,
+) -> Effects {
+  var effects = Effects {}
+  for seed in 0..seeds {
     var rng = random.new(seed)
-    free = random_world(edit rng, 4 + seed % 4, 1 + seed % 3)
-    world = restricted(edit rng, free)
+    free = world_for(edit rng, seed)
+    world = restricted(edit rng, free, mix)
     price = random_price(edit rng)
     homes = priced_homes(world, price)
-    expect homes == cheapest_by_trying_all(world, price)
-    if homes is none { refused += 1 } else if homes != priced_homes(free, price) { changed += 1 }
+    expect homes == model(world, price)
+
+    // Only what the mix is named for counts as its effect.
+    without_mix = match mix {
+      :single_and_confined => free
+      :mainly_local => World { ..world, locals: [] }
+    }
+
+    if homes == priced_homes(without_mix, price) { continue }
+    if homes is none { effects.refused += 1 } else { effects.changed += 1 }
   }
 
-  expect changed >= 50 and refused >= 50
+  effects
 }
 
-test "so it is with local items" {
-  var changed = 0, refused = 0
-  for seed in 0..2000 {
-    var rng = random.new(seed)
-    free = random_world(edit rng, 4 + seed % 4, 1 + seed % 3)
-    world = with_locals(edit rng, free)
-    price = random_price(edit rng)
-    homes = priced_homes(world, price)
-    expect homes == cheapest_by_trying_all(world, price)
-    if homes == priced_homes(World { ..world, locals: [] }, price) { continue }
-    if homes is none { refused += 1 } else { changed += 1 }
-  }
+test "with single and confined items, a plan is the best allowed, or is refused if none is" {
+  effects = compare_restricted(:single_and_confined, 2000, small_world, cheapest_by_trying_all)
+  expect effects.changed >= 50 and effects.refused >= 50
+}
 
-  expect changed >= 50 and refused >= 20
+test "with local items, a plan is the best allowed, or is refused if none is" {
+  effects = compare_restricted(:mainly_local, 2000, small_world, cheapest_by_trying_all)
+  expect effects.changed >= 50 and effects.refused >= 20
 }
 
 // For inputs that are too large to try every placement, this cuts a network with a point for every
@@ -186,9 +205,9 @@ fn cheapest_by_cutting(world: World, price: Price) -> List<List<Int>>? {
 test "the two models agree, ties included" {
   for seed in 0..200 {
     var rng = random.new(seed)
-    world = random_world(edit rng, 4 + seed % 4, 1 + seed % 3)
+    world = small_world(edit rng, seed)
     price = random_price(edit rng)
-    for it in [world, restricted(edit rng, world), with_locals(edit rng, world)] {
+    for it in [world] + Mix.all.map(mix => restricted(edit rng, world, mix)) {
       expect cheapest_by_cutting(it, price) == cheapest_by_trying_all(it, price)
     }
   }
@@ -198,7 +217,7 @@ test "a larger plan is the one that a cut of the whole network finds, ties inclu
   var mixed_plans = 0
   for seed in 0..100 {
     var rng = random.new(seed)
-    world = random_world(edit rng, 40, 25)
+    world = larger_world(edit rng, seed)
     price = random_price(edit rng)
     homes = world.homes_in(place(world.nodes(), world.items(), :priced(price)))
     expect homes == cheapest_by_cutting(world, price)
@@ -209,38 +228,17 @@ test "a larger plan is the one that a cut of the whole network finds, ties inclu
   expect mixed_plans >= 30
 }
 
-test "so is a larger plan with restrictions" {
-  var changed = 0, refused = 0
-  for seed in 0..200 {
-    var rng = random.new(seed)
-    free = random_world(edit rng, 40, 25)
-    world = restricted(edit rng, free)
-    price = random_price(edit rng)
-    homes = priced_homes(world, price)
-    expect homes == cheapest_by_cutting(world, price)
-    if homes is none { refused += 1 } else if homes != priced_homes(free, price) { changed += 1 }
-  }
-
-  expect changed >= 50 and refused >= 20
+test "with single and confined items, a larger plan or refusal agrees with a cut of the network" {
+  effects = compare_restricted(:single_and_confined, 200, larger_world, cheapest_by_cutting)
+  expect effects.changed >= 50 and effects.refused >= 20
 }
 
-test "so is a larger plan with local items" {
-  var changed = 0, refused = 0
-  for seed in 0..200 {
-    var rng = random.new(seed)
-    free = random_world(edit rng, 40, 25)
-    world = with_locals(edit rng, free)
-    price = random_price(edit rng)
-    homes = priced_homes(world, price)
-    expect homes == cheapest_by_cutting(world, price)
-    if homes == priced_homes(World { ..world, locals: [] }, price) { continue }
-    if homes is none { refused += 1 } else { changed += 1 }
-  }
-
-  expect changed >= 50 and refused >= 10
+test "with local items, a larger plan or refusal agrees with a cut of the network" {
+  effects = compare_restricted(:mainly_local, 200, larger_world, cheapest_by_cutting)
+  expect effects.changed >= 50 and effects.refused >= 10
 }
 
-test "so is a plan for a deep tree, where sizes and prices of 0 and 1 make many ties" {
+test "a deep tree's plan agrees with a cut of the network, where 0s and 1s make many ties" {
   for seed in 0..200 {
     var rng = random.new(seed)
     var world = random_world(edit rng, 50, 8)
@@ -259,7 +257,7 @@ test "so is a plan for a deep tree, where sizes and prices of 0 and 1 make many 
 test "only the ratios matter, however large the sizes and the prices are" {
   for seed in 0..300 {
     var rng = random.new(seed)
-    world = random_world(edit rng, 40, 25)
+    world = larger_world(edit rng, seed)
     var price = random_price(edit rng)
 
     // The price of a burden grows with both of these, so it's dropped if it wouldn't be a Size.

@@ -1,7 +1,7 @@
 // Checks plans for random inputs against the rules of placement and reporting in NOTES.md.
 import homes { Cause, Conflict, Duplication, Home, ItemCopy, Node, Plan, User, place }
 import random
-import ./worlds { World, number, random_price, random_world, restricted, with_locals }
+import ./worlds { World, number, random_price, random_world, restricted }
 
 fn expect_sound(world: World, plan: Plan) {
   homes = world.homes_in(plan)
@@ -213,12 +213,12 @@ fn cause_at(world: World, duplication: Duplication, node: Int, item: Int) -> Cau
   if has_one_home and is_meeting { :one_home } else { none }
 }
 
-test "with restrictions, a plan keeps its promises, and a refusal is true and always the same" {
+test "with single and confined items, a plan keeps its promises, or else there's a true refusal" {
   var plans = 0, long_chains = Map<Text, Int>()
   for seed in 0..3000 {
     var rng = random.new(seed)
     free = random_world(edit rng, 1 + seed % 20, 1 + seed % 7)
-    world = restricted(edit rng, free)
+    world = restricted(edit rng, free, :single_and_confined)
     duplication = Duplication.priced(random_price(edit rng))
     var nodes = world.nodes(), items = world.items()
     rng.shuffle(edit nodes)
@@ -237,12 +237,12 @@ test "with restrictions, a plan keeps its promises, and a refusal is true and al
   expect plans >= 1000 and long_chains.size == 2 and long_chains.all((_, count) => count >= 20)
 }
 
-test "with no copies, restrictions move nothing, and are refused just when a home breaks one" {
+test "with no copies, single and confined items move nothing, and only leaving an area is refused" {
   var plans = 0, refusals = 0
   for seed in 0..600 {
     var rng = random.new(seed)
     free = random_world(edit rng, 1 + seed % 20, 1 + seed % 7)
-    world = restricted(edit rng, free)
+    world = restricted(edit rng, free, :single_and_confined)
     expected = place(free.nodes(), free.items(), :forbidden)
     homes = free.homes_in(expected)
     is_allowed = world.areas.all((item, _) => world.allows(item, homes[item]))
@@ -280,7 +280,7 @@ test "a local item is at the topmost nodes that need it, or else there's a true 
   for seed in 0..3000 {
     var rng = random.new(seed)
     free = random_world(edit rng, 1 + seed % 20, 1 + seed % 7)
-    world = with_locals(edit rng, free)
+    world = restricted(edit rng, free, :mainly_local)
     price = random_price(edit rng)
     duplication: Duplication = if seed % 3 == 0 { :forbidden } else { :priced(price) }
     var nodes = world.nodes(), items = world.items()

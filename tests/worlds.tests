@@ -32,8 +32,19 @@ pub fn random_world(edit rng: random.Rng, node_count: Size, item_count: Size) ->
   }
 }
 
-// Restricts none, a few or most of a world's items.
-pub fn restricted(edit rng: random.Rng, world: World) -> World {
+// Which restrictions a world is given. With `:mainly_local`, a few or most of its items are local,
+// and half the time it has single and confined items too.
+pub type Mix = single_and_confined | mainly_local
+
+pub fn restricted(edit rng: random.Rng, world: World, mix: Mix) -> World {
+  match mix {
+    :single_and_confined => with_singles_and_areas(edit rng, world)
+    :mainly_local => with_locals(edit rng, world)
+  }
+}
+
+// Makes none, a few or most of a world's items single, and likewise confined.
+fn with_singles_and_areas(edit rng: random.Rng, world: World) -> World {
   singles = some_of(edit rng, world.sizes.size, rng.float().powi(3))
   var areas = Map<Int, List<Int>>()
   for item in some_of(edit rng, world.sizes.size, rng.float().powi(2)) {
@@ -43,12 +54,10 @@ pub fn restricted(edit rng: random.Rng, world: World) -> World {
   World { ..world, singles, areas }
 }
 
-// Makes a few or most of a world's items local, and half the time restricts it in the other ways
-// too.
-pub fn with_locals(edit rng: random.Rng, world: World) -> World {
+fn with_locals(edit rng: random.Rng, world: World) -> World {
   count = world.sizes.size
   locals = [rng.below(count)] + some_of(edit rng, count, rng.float().powi(3))
-  base = if rng.chance(0.5) { restricted(edit rng, world) } else { world }
+  base = if rng.chance(0.5) { with_singles_and_areas(edit rng, world) } else { world }
   World { ..base, locals }
 }
 
