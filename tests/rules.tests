@@ -1,5 +1,5 @@
 // Checks plans for random inputs against the rules of placement and reporting in NOTES.md.
-import homes { Cause, Conflict, Duplication, Home, ItemCopy, Node, Plan, User, place }
+import homes { Cause, Conflict, Duplication, Home, Item, ItemCopy, Node, Plan, User, place }
 import random
 import ./worlds { World, number, random_price, random_world, restricted }
 
@@ -42,31 +42,6 @@ fn node_of(user: User) -> Int {
   }
 }
 
-fn expect_true_reasons(world: World, plan: Plan) {
-  homes = world.homes_in(plan)
-  for item in 0..homes.size {
-    for home in plan.homes["{item}"] {
-      nodes = home.forced_by.map(node_of)
-      expect world.lowest_common_ancestor(nodes) == number(home.node)
-      for user in home.forced_by {
-        expect home.forced_by.count(other => other == user) == 1
-        expect match user {
-          :node(name) => world.needs[number(name)].has(item)
-          :item(it) => world.dependencies[number(it.name)].has(item)
-            and homes[number(it.name)].has(number(it.node))
-        }
-      }
-    }
-
-    // A node that needs the item is named, unless another user above it is.
-    named = plan.homes["{item}"].flat_map(home => home.forced_by)
-    for node, needs in world.needs {
-      if not needs.has(item) or named.has(:node("{node}")) { continue }
-      expect named.any(user => node_of(user) != node and world.is_at_or_above(node_of(user), node))
-    }
-  }
-}
-
 // Everything that uses an item, other than the item itself.
 fn all_users(world: World, homes: [List<Int>], item: Int) -> List<User> {
   needing = world.all_nodes().filter(node => world.needs[node].has(item))
@@ -81,8 +56,9 @@ fn all_users(world: World, homes: [List<Int>], item: Int) -> List<User> {
   users
 }
 
-// A copy names every user that it serves, less those below a user from outside the item's cycle.
-fn expect_exact_reasons(world: World, plan: Plan) {
+// A copy names every user that it serves once, less those below a user from outside the item's
+// cycle. It's at their lowest common ancestor.
+fn expect_true_reasons(world: World, plan: Plan) {
   homes = world.homes_in(plan)
   for item in 0..homes.size {
     users = all_users(world, homes, item)
@@ -100,6 +76,7 @@ fn expect_exact_reasons(world: World, plan: Plan) {
       })
 
       expect home.forced_by.size == expected.size and Set.of(home.forced_by) == Set.of(expected)
+      expect world.lowest_common_ancestor(home.forced_by.map(node_of)) == number(home.node)
     }
   }
 }
@@ -131,16 +108,20 @@ fn expect_walk_order(nodes: [Node], plan: Plan) {
   }
 }
 
-// Places a world's nodes and items, given in a random order, and checks all that any plan promises.
-fn checked_plan(edit rng: random.Rng, world: World, duplication: Duplication) -> Plan {
+fn shuffled_input(edit rng: random.Rng, world: World) -> (List<Node>, List<Item>) {
   var nodes = world.nodes(), items = world.items()
   rng.shuffle(edit nodes)
   rng.shuffle(edit items)
+  (nodes, items)
+}
+
+// Places a world's nodes and items, given in a random order, and checks all that any plan promises.
+fn checked_plan(edit rng: random.Rng, world: World, duplication: Duplication) -> Plan {
+  (nodes, items) = shuffled_input(edit rng, world)
   plan = place(nodes, items, duplication)
   expect_sound(world, plan)
   expect_true_loads(world, plan)
   expect_true_reasons(world, plan)
-  expect_exact_reasons(world, plan)
   expect plan.homes.all((_, copies) => copies.all(home => leads_to_a_node(plan, home)))
   expect plan.homes.keys() == items.map(item => item.name)
   expect_walk_order(nodes, plan)
@@ -213,6 +194,31 @@ fn cause_at(world: World, duplication: Duplication, node: Int, item: Int) -> Cau
   if has_one_home and is_meeting { :one_home } else { none }
 }
 
+// Whether an item with only one home leads to a local item that nothing on the home's path needs.
+fn forces_a_hoist(world: World, duplication: Duplication) -> Bool {
+  world.locals.any(local => world.leading_to(local).any(item => {
+    (duplication is :forbidden or world.singles.has(item))
+      and world.lowest_common_ancestor(world.all_needing(item)) is some(home)
+      and not world.finds(home, world.all_needing(local))
+  }))
+}
+
+type Outcome = planned(Plan) | refused(Conflict)
+
+// Like `checked_plan`, but a world may also be refused, for a reason that's true and always the
+// same.
+fn checked_outcome(edit rng: random.Rng, world: World, duplication: Duplication) -> Outcome {
+  (nodes, items) = shuffled_input(edit rng, world)
+  _ = place(nodes, items, duplication) catch :cannot_confine(conflict) {
+    expect_true_conflict(world, duplication, conflict)
+    expect (conflict.restriction is :local) == forces_a_hoist(world, duplication)
+    expect place(nodes, items, duplication) fails :cannot_confine(conflict)
+    return :refused(conflict)
+  }
+
+  :planned(checked_plan(edit rng, world, duplication))
+}
+
 test "with single and confined items, a plan keeps its promises, or else there's a true refusal" {
   var plans = 0, long_chains = Map<Text, Int>()
   for seed in 0..3000 {
@@ -220,18 +226,12 @@ test "with single and confined items, a plan keeps its promises, or else there's
     free = random_world(edit rng, 1 + seed % 20, 1 + seed % 7)
     world = restricted(edit rng, free, :single_and_confined)
     duplication = Duplication.priced(random_price(edit rng))
-    var nodes = world.nodes(), items = world.items()
-    rng.shuffle(edit nodes)
-    rng.shuffle(edit items)
-    _ = place(nodes, items, duplication) catch :cannot_confine(conflict) {
-      expect_true_conflict(world, duplication, conflict)
-      expect place(nodes, items, duplication) fails :cannot_confine(conflict)
-      if conflict.chain.size > 1 { long_chains.increment(conflict.cause.name) }
-      continue
+    match checked_outcome(edit rng, world, duplication) {
+      :planned(_) => plans += 1
+      :refused(conflict) => if conflict.chain.size > 1 {
+        long_chains.increment(conflict.cause.name)
+      }
     }
-
-    _ = checked_plan(edit rng, world, duplication)
-    plans += 1
   }
 
   expect plans >= 1000 and long_chains.size == 2 and long_chains.all((_, count) => count >= 20)
@@ -266,15 +266,6 @@ fn topmost_needing(world: World, item: Int) -> List<Int> {
   needing.filter(node => needing.count(upper => world.is_at_or_above(upper, node)) == 1)
 }
 
-// Whether an item with only one home leads to a local item that nothing on the home's path needs.
-fn forces_a_hoist(world: World, duplication: Duplication) -> Bool {
-  world.locals.any(local => world.leading_to(local).any(item => {
-    (duplication is :forbidden or world.singles.has(item))
-      and world.lowest_common_ancestor(world.all_needing(item)) is some(home)
-      and not world.finds(home, world.all_needing(local))
-  }))
-}
-
 test "a local item is at the topmost nodes that need it, or else there's a true refusal" {
   var plans = 0, long_chains = 0, kinds = Map<Text, Int>()
   for seed in 0..3000 {
@@ -283,21 +274,17 @@ test "a local item is at the topmost nodes that need it, or else there's a true 
     world = restricted(edit rng, free, :mainly_local)
     price = random_price(edit rng)
     duplication: Duplication = if seed % 3 == 0 { :forbidden } else { :priced(price) }
-    var nodes = world.nodes(), items = world.items()
-    rng.shuffle(edit nodes)
-    rng.shuffle(edit items)
-    _ = place(nodes, items, duplication) catch :cannot_confine(conflict) {
-      expect_true_conflict(world, duplication, conflict)
-      expect (conflict.restriction is :local) == forces_a_hoist(world, duplication)
-      expect place(nodes, items, duplication) fails :cannot_confine(conflict)
-      kinds.increment(conflict.restriction.name)
-      if conflict.restriction is :local and conflict.chain.size > 1 { long_chains += 1 }
-      continue
+    match checked_outcome(edit rng, world, duplication) {
+      :planned(plan) => {
+        homes = world.homes_in(plan)
+        for item in world.locals { expect homes[item] == topmost_needing(world, item) }
+        plans += 1
+      }
+      :refused(conflict) => {
+        kinds.increment(conflict.restriction.name)
+        if conflict.restriction is :local and conflict.chain.size > 1 { long_chains += 1 }
+      }
     }
-
-    homes = world.homes_in(checked_plan(edit rng, world, duplication))
-    for item in world.locals { expect homes[item] == topmost_needing(world, item) }
-    plans += 1
   }
 
   expect plans >= 1000 and long_chains >= 10
@@ -309,10 +296,8 @@ test "the order of the nodes and the items doesn't change any home or load" {
     var rng = random.new(seed)
     world = random_world(edit rng, 1 + seed % 20, 1 + seed % 7)
     price = random_price(edit rng)
-    var nodes = world.nodes(), items = world.items()
-    plan = place(nodes, items, :priced(price))
-    rng.shuffle(edit nodes)
-    rng.shuffle(edit items)
+    plan = place(world.nodes(), world.items(), :priced(price))
+    (nodes, items) = shuffled_input(edit rng, world)
     shuffled = place(nodes, items, :priced(price))
     expect world.homes_in(shuffled) == world.homes_in(plan) and shuffled.loads == plan.loads
   }
