@@ -1,6 +1,6 @@
 #!/bin/sh
-# Adds the package to a new program, which is each of the README's examples in turn. It has to
-# prove, and to print what the example's comments say.
+# Adds the package to a new program, which is each example of the README and the guide in turn. It
+# has to prove, and to print what the example's comments say.
 set -eu
 package=$(pwd)
 scratch=$(mktemp -d)
@@ -16,7 +16,7 @@ for example in 1 2 3 4; do
     /^```$/ { is_inside = 0 }
     is_inside { print }
     /^```stet$/ { is_inside = (++count == wanted) }
-  ' "$package/README.md" > src/main.stet
+  ' "$package/README.md" "$package/docs/guide.md" > src/main.stet
   stet prove
 
   sed -n 's|.*Console.print.*  // ||p' src/main.stet > "$scratch/expected"
