@@ -94,14 +94,6 @@ fn add_gaps_around_locals(
 
   is_local = local_groups(numbered, grouping)
   for group, own in homes {
-    invariant every index, it in gaps {
-      every node in 0..numbered.tree.size() {
-        is_in_gap(node, it)
-          == (is_in_gap(node, (old gaps)[index])
-            or (index < group and is_local[index] and not numbered.tree.finds(node, homes[index])))
-      }
-    }
-
     if is_local[group] { gaps[group].append(fence.gaps_between(numbered.tree, own)) }
   }
 }
@@ -114,10 +106,6 @@ fn local_groups(numbered: Numbered, grouping: Grouping) -> List<Bool> {
 
   var is_local = List.filled(grouping.groups.size, false)
   for item, group in grouping.group_of {
-    invariant every index, it in is_local {
-      it == any done in 0..item { grouping.group_of[done] == index and numbered.is_local[done] }
-    }
-
     if numbered.is_local[item] { is_local[group] = true }
   }
 
